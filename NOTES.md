@@ -1,0 +1,33 @@
+# Notes
+
+## Open questions
+SPEC.md leaves these open. Each says what the program does until the owner decides.
+
+1. **What is the group's line protocol?** It wasn't given, so README.md defines one.
+2. **Which coordinates do the handhelds send?** Eastings and northings in metres, on one projected
+   grid such as a UTM zone. Latitude and longitude aren't converted.
+3. **Which rates are meant?** The two that are usual for shorelines: the end-point rate and the
+   linear regression rate. A year is 365.25 days.
+4. **What about two surveys on one date?** Surveys have no time of day, so neither is the later one.
+   Both count in the regression, and the end-point rate uses their mean.
+5. **What about a crossing that's far to one side of its transect?** No tolerance is given, so it's
+   measured at the nearest point on the transect's line, however far away that is.
+6. **What if one survey crosses a transect twice?** The first distance stands, and a different one is
+   refused. To correct a survey, retract it and send it under a new name.
+7. **What about a survey that's dated in the future?** It would decide the end-point rate for years,
+   so a date after tomorrow in UTC is refused.
+8. **Who may do what?** Everyone signs in with a token. Anyone who has one may send their own surveys
+   and read the rates. Only a coordinator may define a transect or retract a survey.
+
+## Rules that must always hold
+1. A transect's rates are what its surviving surveys would give if they had arrived in date order.
+2. A retracted survey leaves no trace in any rate, even if its crossings arrive after the retraction.
+3. A crossing is measured to the nearest centimetre along its transect. One that's off either end is
+   rejected with the distance by which it missed, and changes nothing.
+4. A rate is in whole millimetres per year, with halves rounded away from zero.
+5. What the server has confirmed is never lost, and sending it again never counts it twice.
+6. A researcher who is watching a transect always ends up with its current rates.
+7. Only a coordinator can retract a survey, and nobody can add to someone else's.
+
+## Other rules
+- A transect can't be moved or removed, and a retraction can't be undone.
