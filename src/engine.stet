@@ -1,0 +1,33 @@
+// The commands and queries that reach the Coast. They run one at a time, and a command is in the
+// log on disk before it's answered.
+import bytes { Bytes }
+import server/state_machine
+import ./coast { Coast }
+import ./geometry { Line }
+import ./names { Name }
+import ./refusal { Refusal }
+
+pub type Command = define(transect: Name, line: Line)
+pub type Answer = defined
+pub data Query {}
+pub data Report {}
+
+pub Command is Bytes
+
+pub shared port Engine = state_machine.Machine<Coast, Command, Query, Answer, Refusal, Report>
+
+// Loads what was saved in `folder`, and runs the engine for as long as `serve` runs.
+pub fn run(folder: Path, serve: concurrent fn()) {
+  state_machine.run(Engine, folder, Coast.new, state_machine.Config {}, execute, look_up, serve)
+}
+
+fn execute(edit coast: Coast, command: Command) -> Answer {
+  match command {
+    :define(transect, line) => {
+      coast.define(transect, line)
+      :defined
+    }
+  }
+}
+
+fn look_up(_coast: Coast, _query: Query) -> Report { Report {} }

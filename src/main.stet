@@ -1,0 +1,37 @@
+// shoreline --listen HOST:PORT [--data DIR]
+//
+// Takes walkers' shoreline crossings, and keeps each transect's rates of change. README.md
+// describes the protocol.
+import cli
+import net
+import system
+import tasks
+import server/listener
+import server/state_machine
+import ./engine { Engine }
+import ./talk
+
+data Options is cli.Cli {
+  listen: net.Address,  // where clients connect
+  data: cli.File?,      // the folder that holds the surveys (data by default)
+}
+
+// The exit code is 2 for a bad setting.
+fn main() {
+  system.private_file_modes()  // so that this machine's other users can't read what it saves
+  options = cli.read<Options>("shoreline")
+  folder: Path = options.data?.path() else "data"
+  with Engine = state_machine.new() { engine.run(folder, () => serve(options.listen)) }
+}
+
+fn serve(address: net.Address) {
+  has_listened = listener.serve(
+    address.host,
+    address.port,
+    talk.options,
+    port => Console.line("listening on {address.line_with_port(port)}"),
+    connection => talk.handle_connection(edit connection),
+    talk.send_goodbye,
+  )
+  if not has_listened { tasks.quit(1) }
+}

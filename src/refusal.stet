@@ -1,0 +1,7 @@
+// Why a request was refused. A refused request changes nothing.
+pub type Refusal =
+  | unknown_command
+  | syntax          // An argument is missing, extra, malformed or out of range.
+  | bad_ends        // A transect's ends are the same, or too far apart.
+  | transect_fixed  // A transect already has that name, and other ends.
+  | full            // A quota has been reached, or the disk or memory is full.

@@ -1,0 +1,55 @@
+// Handles one connection: it reads each line, carries out the request, and sends the reply.
+import error
+import net
+import server/listener
+import server/state_machine
+import ./engine { Engine }
+import ./protocol { Request }
+import ./refusal { Refusal }
+
+const max_line_size = 4_096
+
+pub const options: listener.Options = listener.Options {
+  idle_timeout: 30m,  // A walker may take a while to reach the next transect.
+  request_read_timeout: 1m,
+  shutdown_timeout: 4s,
+}
+
+pub fn handle_connection(edit connection: listener.Connection) {
+  loop {
+    connection.mark_idle()  // A shutdown doesn't wait for a connection that is between requests.
+    line = connection.read_line(max_line_size)
+    reply = respond(protocol.parse(line)) catch e {
+      match e {
+        // The client may be speaking another protocol, so its later lines mustn't run as commands.
+        Refusal(:unknown_command) => return connection.send(protocol.refusal_line(:unknown_command))
+        Refusal(refusal) => protocol.refusal_line(refusal)
+        error.Error(failure) => failure_line(failure)
+      }
+    }
+
+    connection.send(reply)
+  }
+}
+
+fn respond(request: Request) -> Text {
+  match request {
+    :define(transect, line) =>
+      protocol.answer_line(state_machine.execute(Engine, :define(transect, line)))
+  }
+}
+
+// Only status 507 means that there was no room. After any other, a command may still be saved.
+fn failure_line(failure: error.Error) -> Text {
+  Log.line("can't carry out a request: {failure}")
+  if failure.status == 507 { protocol.refusal_line(:full) } else { "ERR try_again\n" }
+}
+
+// The listener calls this whenever a connection ends, unless handle_connection returned normally.
+pub fn send_goodbye(socket: net.Conn, reason: listener.EndReason) {
+  match reason {
+    :full => _ = Net.write(socket, "ERR try_again\n")
+    :too_long => _ = Net.write(socket, "ERR too_long\n")
+    :draining | :idle | :stopped(_) | :closed | :aborted => {}
+  }
+}
