@@ -1,4 +1,4 @@
-// shoreline --listen HOST:PORT [--data DIR]
+// TOKENS=name:token,… COORDINATORS=name,… shoreline --listen HOST:PORT [--data DIR]
 //
 // Takes walkers' shoreline crossings, and keeps each transect's rates of change. README.md
 // describes the protocol.
@@ -8,6 +8,7 @@ import system
 import tasks
 import server/listener
 import server/state_machine
+import ./access { Roster }
 import ./engine { Engine }
 import ./talk
 
@@ -20,17 +21,18 @@ data Options is cli.Cli {
 fn main() {
   system.private_file_modes()  // so that this machine's other users can't read what it saves
   options = cli.read<Options>("shoreline")
+  roster = Roster.from_settings()
   folder: Path = options.data?.path() else "data"
-  with Engine = state_machine.new() { engine.run(folder, () => serve(options.listen)) }
+  with Engine = state_machine.new() { engine.run(folder, () => serve(options.listen, roster)) }
 }
 
-fn serve(address: net.Address) {
+fn serve(address: net.Address, roster: Roster) {
   has_listened = listener.serve(
     address.host,
     address.port,
     talk.options,
     port => Console.line("listening on {address.line_with_port(port)}"),
-    connection => talk.handle_connection(edit connection),
+    connection => talk.handle_connection(edit connection, roster),
     talk.send_goodbye,
   )
   if not has_listened { tasks.quit(1) }

@@ -1,12 +1,34 @@
 // These tests run the real main on a simulated network, disk and clock.
 import server/scenarios {
-  checkpoint, power_loss, send_sigterm, set_disk_fault, start, wait, write_bytes,
+  checkpoint, close, power_loss, send_sigterm, set_disk_fault, start, wait, write_bytes,
 }
 
 with scenarios
 
+// cora is the coordinator, ann and bo walk the beach, and rita is a researcher.
+const members: List<Text> = ["cora", "ann", "bo", "rita"]
+
+fn token_of(member: Str) -> Text { "{member}-has-a-long-token" }
+
+// Each member starts out signed in, on a connection with their own name.
 fn with_server(scene: fn()) {
-  scenarios.run(main, settings: ["--listen", "127.0.0.1:8090"], scene)
+  tokens = members.map(member => "{member}:{token_of(member)}").join(",")
+  settings = ["--listen", "127.0.0.1:8090", "TOKENS={tokens}", "COORDINATORS=cora"]
+  scenarios.run(main, settings: settings.map(setting => setting[..]), () => {
+    for member in members { sign_in(member) }
+    scene()
+  })
+}
+
+fn sign_in(member: Str) {
+  expect ask(member, "AUTH {token_of(member)}") == "OK {member}"
+}
+
+fn reconnect() {
+  for member in members {
+    close(member)
+    sign_in(member)
+  }
 }
 
 // Sends a request on the named connection, which stays open. Returns what comes back, without its
@@ -19,40 +41,43 @@ fn ask(connection: Str, request: Str) -> Text {
 fn restart(is_clean: Bool) {
   if is_clean { send_sigterm() } else { power_loss() }
   start([])
+  reconnect()
 }
 
-test "a transect is fixed once it's defined, even across a restart" {
+// ## Connections
+
+test "a client that doesn't sign in first is turned away, and its later lines aren't run" {
   with_server(() => {
-    expect ask("before", "TRANSECT a 0 0 100 0") == "OK"
-    restart(each(true, false))
-    expect ask("after", "TRANSECT a 0 0 0 100") == "ERR transect_fixed"
-    expect ask("after", "TRANSECT a 0 0 100.000 0") == "OK"
+    first_line = each("AUTH wrong", "AUTH", "TRANSECT a 0 0 100 0")
+    reply = write_bytes("stranger", "{first_line}\nAUTH {token_of("cora")}\n", 1s)
+    expect reply.bytes() == "ERR unauthorized\n"
+    expect reply.is_closed()
   })
 }
 
-test "a full disk is reported, and the command has no effect" {
-  with_server(() => {
-    set_disk_fault(:full)
-    expect ask("client", "TRANSECT a 0 0 100 0") == "ERR full"
-    set_disk_fault(:ok)
-    wait(1m)
-    expect ask("client", "TRANSECT a 0 0 0 100") == "OK"
+test "the server won't start with a bad roster" {
+  scenarios.run(main, autostart: false, () => {
+    since = checkpoint()
+    (tokens, coordinators) = each(("cora:x", ""), ("cora:x", "carl"), ("cora:x,a/b:y", "cora"))
+    start(["--listen", "127.0.0.1:8090", "TOKENS={tokens}", "COORDINATORS={coordinators}"])
+    expect since.exit_codes() == [2]
   })
 }
 
 test "a line that isn't a command closes the connection, and the lines after it aren't run" {
   with_server(() => {
-    expect ask("client", "TRANSECT a") == "ERR syntax"
-    reply = write_bytes("client", "HELLO\nTRANSECT a 0 0 100 0\n", 1s)
+    expect ask("cora", "TRANSECT a") == "ERR syntax"
+    reply = write_bytes("cora", "HELLO\nTRANSECT a 0 0 100 0\n", 1s)
     expect reply.bytes() == "ERR unknown_command\n"
     expect reply.is_closed()
-    expect ask("other", "TRANSECT a 0 0 0 100") == "OK"
+    reconnect()
+    expect ask("cora", "TRANSECT a 0 0 0 100") == "OK"
   })
 }
 
 test "a line that's too long closes the connection" {
   with_server(() => {
-    reply = write_bytes("client", "TRANSECT {"a".repeat(5_000)}\n", 1s)
+    reply = write_bytes("cora", "TRANSECT {"a".repeat(5_000)}\n", 1s)
     expect reply.bytes() == "ERR too_long\n"
     expect reply.is_closed()
   })
@@ -60,10 +85,37 @@ test "a line that's too long closes the connection" {
 
 test "a shutdown doesn't wait for an idle client" {
   with_server(() => {
-    expect ask("client", "TRANSECT a 0 0 100 0") == "OK"
     since = checkpoint()
     send_sigterm()
     expect since.exit_codes() == [0]
     expect checkpoint().at - since.at < 1000
+  })
+}
+
+// ## Transects
+
+test "only a coordinator may define a transect" {
+  with_server(() => {
+    expect ask("ann", "TRANSECT a 0 0 100 0") == "ERR forbidden"
+    expect ask("cora", "TRANSECT a 0 0 0 100") == "OK"
+  })
+}
+
+test "a transect is fixed once it's defined, even across a restart" {
+  with_server(() => {
+    expect ask("cora", "TRANSECT a 0 0 100 0") == "OK"
+    restart(each(true, false))
+    expect ask("cora", "TRANSECT a 0 0 0 100") == "ERR transect_fixed"
+    expect ask("cora", "TRANSECT a 0 0 100.000 0") == "OK"
+  })
+}
+
+test "a full disk is reported, and the command has no effect" {
+  with_server(() => {
+    set_disk_fault(:full)
+    expect ask("cora", "TRANSECT a 0 0 100 0") == "ERR full"
+    set_disk_fault(:ok)
+    wait(1m)
+    expect ask("cora", "TRANSECT a 0 0 0 100") == "OK"
   })
 }

@@ -1,12 +1,19 @@
 // Reads requests and writes replies. README.md describes the protocol.
-import ./engine { Answer }
+import ./engine { Answer, Command }
 import ./geometry { Coordinate, Line, Position }
 import ./names { Name }
 import ./refusal { Refusal }
 
-pub type Request = define(transect: Name, line: Line)
+pub type Request = command(Command)
 
 // ## Requests
+
+// Returns the token in a connection's first line.
+pub fn parse_sign_in(line: [u8]) -> Text {
+  text = line.utf8() else fail Refusal.unauthorized
+  ["AUTH", token] = text.words().list() else fail Refusal.unauthorized
+  token
+}
 
 pub fn parse(line: [u8]) -> Request {
   text = line.utf8() else fail Refusal.unknown_command
@@ -15,7 +22,7 @@ pub fn parse(line: [u8]) -> Request {
       transect = parse_name(name)
       landward = parse_position(land_easting, land_northing)
       seaward = parse_position(sea_easting, sea_northing)
-      :define(transect, Line.between(landward, seaward) else fail Refusal.bad_ends)
+      :command(:define(transect, Line.between(landward, seaward) else fail Refusal.bad_ends))
     }
     ["TRANSECT", ..] => fail Refusal.syntax
     else => fail Refusal.unknown_command

@@ -1,6 +1,9 @@
 // Why a request was refused. A refused request changes nothing.
 pub type Refusal =
   | unknown_command
+  | unauthorized    // The first line wasn't AUTH with a valid token.
+  | try_again       // The client has sent too many wrong tokens.
+  | forbidden       // The client is signed in, but may not do that.
   | syntax          // An argument is missing, extra, malformed or out of range.
   | bad_ends        // A transect's ends are the same, or too far apart.
   | transect_fixed  // A transect already has that name, and other ends.
