@@ -1,0 +1,218 @@
+// Works out a transect's rates from its crossings. A Trend keeps only exact whole-number totals,
+// which don't depend on the order of the crossings, and rounds once, when it's asked for the rates.
+must not panic
+
+import bytes { Bytes }
+import time { DayNumber }
+import ./geometry { Distance }
+
+// A transect's quota, which is a survey every day for 54 years.
+pub const max_points = 20_000
+
+type Count = Int where 0 <= it <= max_points
+
+// Where the shoreline was on one date.
+pub data Point { day: DayNumber, distance: Distance }
+
+pub Point is Bytes
+
+// In millimetres per year. A positive rate is an advance to seaward, and a negative one a retreat.
+pub data Rates { end_point: i128, regression: i128 }
+
+// The points on one date.
+data DateTotal { day: DayNumber = 0, count: Count = 0, distances: Int = 0 }
+
+pub type Trend {
+  pub readonly points: ProofOnly<List<Point>> = proof_only([]),
+  pub readonly count: Count = 0,
+  days: Int = 0,
+  distances: Int = 0,
+  squared_days: Int = 0,
+  products: Int = 0,
+  first: DateTotal = DateTotal {},
+  last: DateTotal = DateTotal {},
+}
+  claim @count == @points.size
+  claim @days == sum_of_days(@points) and @distances == sum_of_distances(@points)
+  claim @squared_days == sum_of_squared_days(@points) and @products == sum_of_products(@points)
+  claim every point in @points { @first.day <= point.day <= @last.day }
+  claim is_total_of(@first, @points) and is_total_of(@last, @points)
+
+pub fn Trend.new() -> Trend {
+  claim result.points == []
+
+  Trend {}
+}
+
+pub fn Trend.add(edit self, point: Point) {
+  proved require @count < max_points
+  claim @points == old @points + [point]
+
+  if @count == 0 or point.day < @first.day { @first = DateTotal { day: point.day } }
+  if @count == 0 or point.day > @last.day { @last = DateTotal { day: point.day } }
+  if point.day == @first.day { @first.add(point) }
+  if point.day == @last.day { @last.add(point) }
+
+  @count += 1
+  @days += point.day
+  @distances += point.distance
+  @squared_days += point.day * point.day
+  @products += point.day * point.distance
+  @points = proof_only(@points + [point])
+}
+
+inline fn DateTotal.add(edit self, point: Point) {
+  @count += 1
+  @distances += point.distance
+}
+
+pub fn Trend.rates(self) -> Rates? {
+  // **Rates.** There are none until the points are on two different dates. After that each is its
+  // exact value, rounded once.
+  claim (result is none) == every a in @points {
+    every b in @points { a.day == b.day }
+  }
+
+  claim if result is some(rates) {
+    is_end_point_rate(rates.end_point, @points, @first.day, @last.day)
+      and is_regression_rate(rates.regression, @points)
+  }
+
+  if @count == 0 or @first.day == @last.day { return none }
+
+  proof two_dates_have_a_spread(@points, @first.day, @last.day)
+  Rates {
+    end_point: millimetres_per_year(
+      i128(@last.distances) * @first.count - i128(@first.distances) * @last.count,
+      i128(@last.day - @first.day) * (@first.count * @last.count),
+    ),
+    regression: millimetres_per_year(
+      i128(@count) * @products - i128(@days) * @distances,
+      i128(@count) * @squared_days - i128(@days) * @days,
+    ),
+  }
+}
+
+// A year is 365.25 days, so a centimetre a day is 7305 / 2 millimetres a year.
+fn millimetres_per_year(centimetres: i128, days: i128) -> i128 {
+  proved require -(1 << 100) <= centimetres <= 1 << 100 and 0 < days <= 1 << 100
+  claim is_yearly_rate(result, centimetres, days)
+
+  (centimetres * 7305).div_round(days * 2, :half_up) else never
+}
+
+// ## What the rates mean
+
+// The slope from the mean distance on the first date to the mean distance on the last.
+spec fn is_end_point_rate(rate: Int, points: [Point], first: Int, last: Int) -> Bool {
+  is_yearly_rate(
+    rate,
+    distances_on(points, last) * count_on(points, first)
+      - distances_on(points, first) * count_on(points, last),
+    (last - first) * count_on(points, first) * count_on(points, last),
+  )
+}
+
+// The slope of the least-squares line through all the points.
+spec fn is_regression_rate(rate: Int, points: [Point]) -> Bool {
+  is_yearly_rate(
+    rate,
+    points.size * sum_of_products(points) - sum_of_days(points) * sum_of_distances(points),
+    spread(points),
+  )
+}
+
+// **Rounding.** The rate is within half a millimetre a year of the exact value, and if it's just
+// that far off, it's further from zero. Both are multiplied by 100 * days, to keep them whole.
+spec fn is_yearly_rate(rate: Int, centimetres: Int, days: Int) -> Bool {
+  exact = centimetres * 10 * 36_525
+  rounded = rate * days * 100
+  half = days * 50
+  if exact >= 0 { -half < rounded - exact <= half } else { -half <= rounded - exact < half }
+}
+
+// The variance of the dates, times the square of their number.
+spec fn spread(points: [Point]) -> Int {
+  points.size * sum_of_squared_days(points) - sum_of_days(points) * sum_of_days(points)
+}
+
+spec fn sum_of_days(points: [Point]) -> Int { points.sum(point => point.day) }
+spec fn sum_of_distances(points: [Point]) -> Int { points.sum(point => point.distance) }
+spec fn sum_of_squared_days(points: [Point]) -> Int { points.sum(point => point.day * point.day) }
+spec fn sum_of_products(points: [Point]) -> Int { points.sum(point => point.day * point.distance) }
+
+spec fn count_on(points: [Point], day: Int) -> Int { points.count(point => point.day == day) }
+
+spec fn distances_on(points: [Point], day: Int) -> Int {
+  points.sum(point => if point.day == day { point.distance } else { 0 })
+}
+
+spec fn is_total_of(total: DateTotal, points: [Point]) -> Bool {
+  total.count == count_on(points, total.day)
+    and total.distances == distances_on(points, total.day)
+    and (points.size == 0 or total.count > 0)
+}
+
+// ## Proofs
+
+// **Order.** The same points give the same rates, whatever order they were added in.
+pub proof fn order_is_ignored(a: Trend, b: Trend) {
+  require is_permutation(a.points, b.points)
+  claim a.rates() == b.rates()
+
+  permutation_sum(a.points, b.points, point => point.day)
+  permutation_sum(a.points, b.points, point => point.distance)
+  permutation_sum(a.points, b.points, point => point.day * point.day)
+  permutation_sum(a.points, b.points, point => point.day * point.distance)
+  if a.count > 0 {
+    dates_are_within(a, b)
+    dates_are_within(b, a)
+    same_date_totals(a.points, b.points, a.first.day)
+    same_date_totals(a.points, b.points, a.last.day)
+    prove a.first == b.first and a.last == b.last
+  }
+}
+
+proof fn dates_are_within(a: Trend, b: Trend) {
+  require is_permutation(a.points, b.points), a.count > 0
+  claim b.first.day <= a.first.day and a.last.day <= b.last.day
+
+  prove every point in a.points { b.first.day <= point.day <= b.last.day }
+}
+
+proof fn same_date_totals(a: [Point], b: [Point], day: Int) {
+  require is_permutation(a, b)
+  claim count_on(a, day) == count_on(b, day) and distances_on(a, day) == distances_on(b, day)
+}
+
+// So the regression never divides by zero.
+proof fn two_dates_have_a_spread(points: [Point], first: Int, last: Int) {
+  require first != last, count_on(points, first) > 0, count_on(points, last) > 0
+  claim spread(points) > 0
+
+  spec n = points.size
+  spec total = sum_of_days(points)
+  deviations(points, n, total, first)
+  deviations(points, n, total, last)
+  prove n * first != total or n * last != total
+  prove n * spread(points) > 0
+}
+
+// This is the sum of (scale * day - offset) squared, multiplied out.
+proof fn deviations(points: [Point], scale: Int, offset: Int, day: Int) {
+  spec squares = scale * scale * sum_of_squared_days(points)
+    - 2 * scale * offset * sum_of_days(points)
+    + points.size * offset * offset
+  claim squares >= 0
+  claim if count_on(points, day) > 0 and scale * day != offset { squares > 0 }
+
+  if points.last() is some(point) {
+    spec rest = points[..points.size - 1]
+    deviations(rest, scale, offset, day)
+    prove sum_of_days(points) == sum_of_days(rest) + point.day
+    prove sum_of_squared_days(points) == sum_of_squared_days(rest) + point.day * point.day
+    spec deviation = scale * point.day - offset
+    prove deviation * deviation >= 0
+    prove deviation == 0 or deviation * deviation > 0
+  }
+}
