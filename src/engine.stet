@@ -2,13 +2,13 @@
 // log on disk before it's answered.
 import bytes { Bytes }
 import server/state_machine
-import ./coast { Coast }
-import ./geometry { Line }
+import ./coast { Coast, Crossing }
+import ./geometry { Distance, Line }
 import ./names { Name }
 import ./refusal { Refusal }
 
-pub type Command = define(transect: Name, line: Line)
-pub type Answer = defined
+pub type Command = define(transect: Name, line: Line) | record(Crossing)
+pub type Answer = defined | recorded(Distance)
 pub data Query {}
 pub data Report {}
 
@@ -27,6 +27,7 @@ fn execute(edit coast: Coast, command: Command) -> Answer {
       coast.define(transect, line)
       :defined
     }
+    :record(crossing) => :recorded(coast.record(crossing))
   }
 }
 

@@ -119,3 +119,50 @@ test "a full disk is reported, and the command has no effect" {
     expect ask("cora", "TRANSECT a 0 0 0 100") == "OK"
   })
 }
+
+// ## Crossings
+
+// Transects a and b are 100 m long, and both run east, so a crossing's easting is its distance.
+fn with_transects(scene: fn()) {
+  with_server(() => {
+    expect ask("cora", "TRANSECT a 0 0 100 0") == "OK"
+    expect ask("cora", "TRANSECT b 0 50 100 50") == "OK"
+    scene()
+  })
+}
+
+test "a crossing is answered with its distance, or with how far it missed" {
+  with_transects(() => {
+    expect ask("ann", "CROSS s 2020-01-01 a 103.21 0") == "ERR off_end seaward 321"
+    expect ask("ann", "CROSS s 2020-01-01 a -0.4 0") == "ERR off_end landward 40"
+    expect ask("ann", "CROSS s 2020-01-01 z 50 0") == "ERR no_such_transect"
+
+    // Those left nothing behind, not even the survey's date.
+    expect ask("ann", "CROSS s 2021-01-01 a 42.195 0.3") == "OK 4220"
+  })
+}
+
+test "a crossing can be sent again, but can't be changed, even after a restart" {
+  with_transects(() => {
+    expect ask("ann", "CROSS s 2020-01-01 a 50 0") == "OK 5000"
+    restart(each(true, false))
+    expect ask("ann", "CROSS s 2020-01-01 a 51 0") == "ERR already_crossed 5000"
+    expect ask("ann", "CROSS s 2020-01-02 b 50 50") == "ERR other_date 2020-01-01"
+    expect ask("ann", "CROSS s 2020-01-01 a 50 0") == "OK 5000"
+  })
+}
+
+test "two walkers can use the same name for their surveys" {
+  with_transects(() => {
+    expect ask("ann", "CROSS s 2020-01-01 a 50 0") == "OK 5000"
+    expect ask("bo", "CROSS s 2021-01-01 a 60 0") == "OK 6000"
+  })
+}
+
+test "a line that's cut short when a walker loses coverage isn't recorded" {
+  with_transects(() => {
+    _ = write_bytes("ann", "CROSS s 2020-01-01 a 50 1", 1s)
+    reconnect()
+    expect ask("ann", "CROSS s 2020-01-01 a 60 0") == "OK 6000"
+  })
+}

@@ -1,7 +1,9 @@
 // Reads requests and writes replies. README.md describes the protocol.
+import time { DayNumber }
+import ./coast { Crossing }
 import ./engine { Answer, Command }
 import ./geometry { Coordinate, Line, Position }
-import ./names { Name }
+import ./names { Name, SurveyId }
 import ./refusal { Refusal }
 
 pub type Request = command(Command)
@@ -15,7 +17,8 @@ pub fn parse_sign_in(line: [u8]) -> Text {
   token
 }
 
-pub fn parse(line: [u8]) -> Request {
+// `member` is who sent the line, and `today` is the date in UTC.
+pub fn parse(line: [u8], member: Name, today: time.Date) -> Request {
   text = line.utf8() else fail Refusal.unknown_command
   match text.words().list() {
     ["TRANSECT", name, land_easting, land_northing, sea_easting, sea_northing] => {
@@ -24,12 +27,29 @@ pub fn parse(line: [u8]) -> Request {
       seaward = parse_position(sea_easting, sea_northing)
       :command(:define(transect, Line.between(landward, seaward) else fail Refusal.bad_ends))
     }
-    ["TRANSECT", ..] => fail Refusal.syntax
+    ["CROSS", survey, date, transect, easting, northing] => {
+      crossing = Crossing {
+        survey: SurveyId { walker: member, name: parse_name(survey) },
+        day: parse_survey_date(date, today),
+        transect: parse_name(transect),
+        position: parse_position(easting, northing),
+      }
+
+      :command(:record(crossing))
+    }
+    ["TRANSECT" | "CROSS", ..] => fail Refusal.syntax
     else => fail Refusal.unknown_command
   }
 }
 
 fn parse_name(word: Str) -> Name { Name.of(word) else fail Refusal.syntax }
+
+// A walker's own date may be a day ahead of UTC.
+fn parse_survey_date(word: Str, today: time.Date) -> DayNumber {
+  date = time.Date.parse(word) else fail Refusal.syntax
+  if time.days_between(today, date) > 1 { fail Refusal.future_date }
+  date.day_number()
+}
 
 fn parse_position(easting: Str, northing: Str) -> Position {
   Position {
@@ -47,7 +67,26 @@ fn parse_coordinate(word: Str) -> Coordinate? { Coordinate.of((try Metres.read(w
 pub fn answer_line(answer: Answer) -> Text {
   match answer {
     :defined => "OK\n"
+    :recorded(distance) => "OK {distance}\n"
   }
 }
 
-pub fn refusal_line(refusal: Refusal) -> Text { "ERR {refusal.name}\n" }
+pub fn refusal_line(refusal: Refusal) -> Text {
+  reason = match refusal {
+    :unknown_command => "unknown_command"
+    :unauthorized => "unauthorized"
+    :try_again => "try_again"
+    :forbidden => "forbidden"
+    :syntax => "syntax"
+    :bad_ends => "bad_ends"
+    :transect_fixed => "transect_fixed"
+    :no_such_transect => "no_such_transect"
+    :future_date => "future_date"
+    :off_end(miss) => "off_end {miss.end.name} {miss.centimetres}"
+    :other_date(day) => "other_date {time.Date.from_day_number(day)}"
+    :already_crossed(distance) => "already_crossed {distance}"
+    :full => "full"
+  }
+
+  "ERR {reason}\n"
+}

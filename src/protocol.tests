@@ -10,10 +10,21 @@ test parse_coordinate {
   "NaN"            => none
 }
 
-expect parse("TRANSECT a 0 0 10000 -10000") succeeds
-expect parse("TRANSECT a 0 0 10000.001 0") fails :bad_ends
-expect parse("TRANSECT a 5 5 5 5") fails :bad_ends
-expect parse("TRANSECT a/b 0 0 1 1") fails :syntax
-expect parse("TRANSECT a 0 0 1") fails :syntax
-expect parse("") fails :unknown_command
-expect parse([0xff]) fails :unknown_command
+fn parse_line(line: [u8]) -> Request {
+  parse(line, "ann", time.Date { year: 2027, month: 3, day: 1 })
+}
+
+expect parse_line("TRANSECT a 0 0 10000 -10000") succeeds
+expect parse_line("TRANSECT a 0 0 10000.001 0") fails :bad_ends
+expect parse_line("TRANSECT a 5 5 5 5") fails :bad_ends
+expect parse_line("TRANSECT a/b 0 0 1 1") fails :syntax
+expect parse_line("TRANSECT a 0 0 1") fails :syntax
+expect parse_line("") fails :unknown_command
+expect parse_line([0xff]) fails :unknown_command
+
+expect parse_line("CROSS s 1850-06-01 a 1 2") succeeds
+expect parse_line("CROSS s 2027-03-02 a 1 2") succeeds
+expect parse_line("CROSS s 2027-03-03 a 1 2") fails :future_date
+expect parse_line("CROSS s 2027-02-29 a 1 2") fails :syntax
+expect parse_line("CROSS bo/s 2027-03-01 a 1 2") fails :syntax
+expect parse_line("CROSS s 2027-03-01 a 1") fails :syntax

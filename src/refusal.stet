@@ -1,4 +1,7 @@
 // Why a request was refused. A refused request changes nothing.
+import time { DayNumber }
+import ./geometry { Distance, Miss }
+
 pub type Refusal =
   | unknown_command
   | unauthorized    // The first line wasn't AUTH with a valid token.
@@ -7,4 +10,9 @@ pub type Refusal =
   | syntax          // An argument is missing, extra, malformed or out of range.
   | bad_ends        // A transect's ends are the same, or too far apart.
   | transect_fixed  // A transect already has that name, and other ends.
-  | full            // A quota has been reached, or the disk or memory is full.
+  | no_such_transect
+  | future_date
+  | off_end(Miss)
+  | other_date(DayNumber)      // The survey's earlier crossings have this date.
+  | already_crossed(Distance)  // The survey has crossed the transect at this distance.
+  | full                       // A quota has been reached, or the disk or memory is full.

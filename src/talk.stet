@@ -1,6 +1,7 @@
 // Handles one connection: it reads each line, carries out the request, and sends the reply.
 import error
 import net
+import time
 import server/listener
 import server/state_machine
 import ./access { Member, Roster }
@@ -35,7 +36,8 @@ fn serve_member(edit connection: listener.Connection, member: Member) {
   loop {
     connection.mark_idle()  // A shutdown doesn't wait for a connection that is between requests.
     line = connection.read_line(max_line_size)
-    reply = respond(member, protocol.parse(line)) catch e {
+    today = time.date(Clock.now())
+    reply = respond(member, protocol.parse(line, member.name, today)) catch e {
       match e {
         // The client may be speaking another protocol, so its later lines mustn't run as commands.
         Refusal(:unknown_command) => return connection.send(protocol.refusal_line(:unknown_command))

@@ -1,0 +1,45 @@
+// One transect, with the point at which each surviving survey crossed it.
+must not panic
+
+import ./geometry { Line }
+import ./names { SurveyId }
+import ./refusal { Refusal }
+import ./trend { Point, Trend }
+
+pub type Transect {
+  pub readonly line: Line,
+  pub readonly points: Map<SurveyId, Point> = Map(),
+  pub readonly trend: Trend = Trend.new(),
+}
+  // The rates come from exactly these points, with each survey counted once.
+  claim @trend.points == @points.values()
+
+pub fn Transect.new(line: Line) -> Transect {
+  claim result.line == line and result.points.is_empty()
+
+  Transect { line }
+}
+
+// Recording the same point again does nothing, so a handheld can safely resend.
+pub fn Transect.record(edit self, survey: SurveyId, point: Point) {
+  claim succeeds
+    == if (old @points).get(survey) is some(existing) {
+      existing == point
+    } else {
+      old @points.size < trend.max_points
+    }
+
+  claim if succeeds { @points.get(survey) == point } else { identical(self, old self) }
+  claim every other: SurveyId {
+    other == survey or @points.get(other) == (old @points).get(other)
+  }
+
+  if @points.get(survey) is some(existing) {
+    if existing != point { fail Refusal.already_crossed(existing.distance) }
+    return
+  }
+
+  if @points.size >= trend.max_points { fail Refusal.full }
+  @points[survey] = point
+  @trend.add(point)
+}
