@@ -6,11 +6,12 @@ import ./coast { Coast, Crossing }
 import ./geometry { Distance, Line }
 import ./names { Name }
 import ./refusal { Refusal }
+import ./reports { Reading, Selection }
 
 pub type Command = define(transect: Name, line: Line) | record(Crossing)
 pub type Answer = defined | recorded(Distance)
-pub data Query {}
-pub data Report {}
+pub type Query = readings(Selection)
+pub type Report = readings(List<Reading>) | no_such_transect
 
 pub Command is Bytes
 
@@ -31,4 +32,9 @@ fn execute(edit coast: Coast, command: Command) -> Answer {
   }
 }
 
-fn look_up(_coast: Coast, _query: Query) -> Report { Report {} }
+fn look_up(coast: Coast, query: Query) -> Report {
+  match query {
+    :readings(selection) =>
+      :readings(reports.readings(coast, selection) else return :no_such_transect)
+  }
+}

@@ -166,3 +166,37 @@ test "a line that's cut short when a walker loses coverage isn't recorded" {
     expect ask("ann", "CROSS s 2020-01-01 a 60 0") == "OK 6000"
   })
 }
+
+// ## Rates
+
+// These are four and twelve years apart, so their rates can be checked by hand.
+const surveys_of_a: List<Text> = [
+  "CROSS first 2008-01-01 a 60 0",
+  "CROSS second 2012-01-01 a 54 0",
+  "CROSS third 2020-01-01 a 57 0",
+]
+
+fn send_all(member: Str, requests: [Text]) {
+  for request in requests { expect ask(member, request).starts_with("OK") }
+}
+
+test "a transect has rates once it has surveys on two dates" {
+  with_transects(() => {
+    expect ask("rita", "RATES") == "OK 2\nRATE a 0 - -\nRATE b 0 - -"
+    send_all("ann", surveys_of_a[..1])
+    expect ask("rita", "RATES a") == "OK 1\nRATE a 1 - -"
+    send_all("ann", surveys_of_a[1..2])
+    expect ask("rita", "RATES b a") == "OK 2\nRATE b 0 - -\nRATE a 2 -1500 -1500"
+    expect ask("rita", "RATES a z") == "ERR no_such_transect"
+  })
+}
+
+test "late surveys give the same rates as date order does, before and after a restart" {
+  with_transects(() => {
+    order = each([0, 1, 2], [0, 2, 1], [1, 0, 2], [1, 2, 0], [2, 0, 1], [2, 1, 0])
+    send_all("ann", order.map(index => surveys_of_a[index]))
+    expect ask("rita", "RATES a") == "OK 1\nRATE a 3 -250 -161"
+    restart(each(true, false))
+    expect ask("rita", "RATES a") == "OK 1\nRATE a 3 -250 -161"
+  })
+}

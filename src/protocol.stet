@@ -1,12 +1,14 @@
 // Reads requests and writes replies. README.md describes the protocol.
 import time { DayNumber }
 import ./coast { Crossing }
-import ./engine { Answer, Command }
+import ./engine { Answer, Command, Query, Report }
 import ./geometry { Coordinate, Line, Position }
 import ./names { Name, SurveyId }
 import ./refusal { Refusal }
+import ./reports { Reading, Selection }
+import ./trend { Rates }
 
-pub type Request = command(Command)
+pub type Request = command(Command) | query(Query)
 
 // ## Requests
 
@@ -20,7 +22,8 @@ pub fn parse_sign_in(line: [u8]) -> Text {
 // `member` is who sent the line, and `today` is the date in UTC.
 pub fn parse(line: [u8], member: Name, today: time.Date) -> Request {
   text = line.utf8() else fail Refusal.unknown_command
-  match text.words().list() {
+  words = text.words().list()
+  match words {
     ["TRANSECT", name, land_easting, land_northing, sea_easting, sea_northing] => {
       transect = parse_name(name)
       landward = parse_position(land_easting, land_northing)
@@ -37,12 +40,17 @@ pub fn parse(line: [u8], member: Name, today: time.Date) -> Request {
 
       :command(:record(crossing))
     }
+    ["RATES", ..] => :query(:readings(parse_selection(words[1..])))
     ["TRANSECT" | "CROSS", ..] => fail Refusal.syntax
     else => fail Refusal.unknown_command
   }
 }
 
 fn parse_name(word: Str) -> Name { Name.of(word) else fail Refusal.syntax }
+
+fn parse_selection(words: [Str]) -> Selection {
+  if words.is_empty() { :all } else { :named(words.map(word => parse_name(word))) }
+}
 
 // A walker's own date may be a day ahead of UTC.
 fn parse_survey_date(word: Str, today: time.Date) -> DayNumber {
@@ -69,6 +77,23 @@ pub fn answer_line(answer: Answer) -> Text {
     :defined => "OK\n"
     :recorded(distance) => "OK {distance}\n"
   }
+}
+
+pub fn report_lines(report: Report) -> Text {
+  match report {
+    :readings(readings) => "OK {readings.size}\n{reading_lines(readings)}"
+    :no_such_transect => refusal_line(:no_such_transect)
+  }
+}
+
+fn reading_lines(readings: [Reading]) -> Text {
+  readings
+    .map(reading => "RATE {reading.transect} {reading.surveys} {rate_words(reading.rates)}\n")
+    .join("")
+}
+
+fn rate_words(rates: Rates?) -> Text {
+  if rates is some(known) { "{known.end_point} {known.regression}" } else { "- -" }
 }
 
 pub fn refusal_line(refusal: Refusal) -> Text {

@@ -53,6 +53,7 @@ fn serve_member(edit connection: listener.Connection, member: Member) {
 fn respond(member: Member, request: Request) -> Text {
   match request {
     :command(command) => protocol.answer_line(execute(member, command))
+    :query(query) => protocol.report_lines(state_machine.look_up(Engine, query))
   }
 }
 

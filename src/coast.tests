@@ -1,0 +1,29 @@
+fn at(easting: geometry.Coordinate) -> Position { Position { easting, northing: 0 } }
+
+const eastward = Line.between(at(0), at(100_000)) else panic("those ends are allowed")
+
+fn numbered(number: Int) -> Name { Name.of("n{number}") else panic("that's a name") }
+
+fn crossing(survey: Int) -> Crossing {
+  Crossing {
+    survey: SurveyId { walker: "ann", name: numbered(survey) },
+    day: 0,
+    transect: "a",
+    position: at(50_000),
+  }
+}
+
+test "a full coast takes no new transect, but still accepts a repeat" {
+  var coast = Coast.new()
+  for number in 0..max_transects { coast.define(numbered(number), eastward) }
+  expect coast.define("another", eastward) fails :full
+  expect coast.define(numbered(0), eastward) succeeds
+}
+
+test "a full transect takes no new survey, but still accepts a repeat" {
+  var coast = Coast.new()
+  coast.define("a", eastward)
+  for survey in 0..trend.max_points { _ = coast.record(crossing(survey)) }
+  expect coast.record(crossing(trend.max_points)) fails :full
+  expect coast.record(crossing(0)) == 5_000
+}
