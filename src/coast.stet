@@ -20,12 +20,31 @@ pub Crossing is Bytes
 pub type Coast {
   pub readonly transects: Map<Name, Transect> = Map(),
   survey_days: Map<SurveyId, DayNumber> = Map(),
+  retracted: Set<SurveyId> = Set(),
+}
+  // **Retraction.** No transect ever has a point from a retracted survey.
+  claim every _, transect in @transects {
+    every survey in @retracted { not transect.points.has(survey) }
+  }
+  claim every method {
+    every survey in old @retracted { @retracted.has(survey) }
+  }
+
+// Where a survey crossed a transect, if that counts toward its rates.
+spec fn Coast.point_at(self, name: Name, survey: SurveyId) -> Point? {
+  (try @transects.get(name)).points.get(survey)
 }
 
 pub fn Coast.new() -> Coast { Coast {} }
 
 // Defining the same transect again does nothing, so a client can safely retry.
 pub fn Coast.define(edit self, name: Name, line: Line) {
+  claim every other: Name {
+    every survey: SurveyId {
+      @point_at(other, survey) == (old self).point_at(other, survey)
+    }
+  }
+
   if @transects.get(name) is some(existing) {
     if existing.line != line { fail Refusal.transect_fixed }
     return
@@ -37,6 +56,21 @@ pub fn Coast.define(edit self, name: Name, line: Line) {
 
 // Measures a crossing and adds it to its transect. Returns its distance.
 pub fn Coast.record(edit self, crossing: Crossing) -> Distance {
+  // An accepted crossing counts at the distance that its walker is told, and no other point
+  // changes.
+  claim if succeeds {
+    @point_at(crossing.transect, crossing.survey) is some(point)
+      and point.day == crossing.day
+      and point.distance == result
+  }
+
+  claim every name: Name {
+    every survey: SurveyId {
+      (succeeds and name == crossing.transect and survey == crossing.survey)
+        or @point_at(name, survey) == (old self).point_at(name, survey)
+    }
+  }
+
   transect = @transects.get(crossing.transect) else fail Refusal.no_such_transect
   distance = transect.line.locate(crossing.position) catch miss { fail Refusal.off_end(miss) }
   @add_point(crossing.transect, crossing.survey, Point { day: crossing.day, distance })
@@ -44,16 +78,38 @@ pub fn Coast.record(edit self, crossing: Crossing) -> Distance {
 }
 
 fn Coast.add_point(edit self, name: Name, survey: SurveyId, point: Point) {
+  if @retracted.has(survey) { fail Refusal.retracted }
   if @survey_days.get(survey) is some(day) and day != point.day { fail Refusal.other_date(day) }
   edit transect = @transects.get(name) else fail Refusal.no_such_transect
   transect.record(survey, point)
   @survey_days[survey] = point.day
 }
 
+// Returns how many crossings it withdrew. A survey that hasn't arrived yet can be retracted too,
+// because its walker may still be out of coverage.
+pub fn Coast.retract(edit self, survey: SurveyId) -> Int {
+  claim @retracted.has(survey)
+  claim every name: Name {
+    every other: SurveyId {
+      other == survey or @point_at(name, other) == (old self).point_at(name, other)
+    }
+  }
+
+  var withdrawn = 0
+  for _, edit transect in @transects {
+    if transect.withdraw(survey) { withdrawn += 1 }
+  }
+
+  @survey_days.swap_remove(survey)
+  @retracted.add(survey)
+  withdrawn
+}
+
 // ## Snapshots
 // A snapshot has no totals or rates. They're worked out again as its points are restored.
 
 pub type Row =
+  | retracted(SurveyId)
   | transect(name: Name, line: Line)
   | point(transect: Name, survey: SurveyId, point: Point)
 
@@ -63,6 +119,9 @@ pub Coast is state_machine.InRows {
   Row = Row
 
   fn each_row(self, save: fn(take Row)) {
+    // These come first, so that restoring one has no transects to search.
+    for survey in @retracted { save(:retracted(survey)) }
+
     for name, transect in @transects {
       save(:transect(name, transect.line))
       for survey, point in transect.points { save(:point(name, survey, point)) }
@@ -71,6 +130,7 @@ pub Coast is state_machine.InRows {
 
   fn restore(edit self, row: Row) {
     match row {
+      :retracted(survey) => _ = @retract(survey)
       :transect(name, line) => @define(name, line)
       :point(transect, survey, point) => @add_point(transect, survey, point)
     } catch _ {

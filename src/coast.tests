@@ -26,4 +26,8 @@ test "a full transect takes no new survey, but still accepts a repeat" {
   for survey in 0..trend.max_points { _ = coast.record(crossing(survey)) }
   expect coast.record(crossing(trend.max_points)) fails :full
   expect coast.record(crossing(0)) == 5_000
+
+  // A retracted survey doesn't use up the quota.
+  expect coast.retract(crossing(0).survey) == 1
+  expect coast.record(crossing(trend.max_points)) == 5_000
 }

@@ -4,12 +4,12 @@ import bytes { Bytes }
 import server/state_machine
 import ./coast { Coast, Crossing }
 import ./geometry { Distance, Line }
-import ./names { Name }
+import ./names { Name, SurveyId }
 import ./refusal { Refusal }
 import ./reports { Reading, Selection }
 
-pub type Command = define(transect: Name, line: Line) | record(Crossing)
-pub type Answer = defined | recorded(Distance)
+pub type Command = define(transect: Name, line: Line) | record(Crossing) | retract(SurveyId)
+pub type Answer = defined | recorded(Distance) | retracted(crossings: Int)
 pub type Query = readings(Selection)
 pub type Report = readings(List<Reading>) | no_such_transect
 
@@ -19,8 +19,12 @@ pub shared port Engine = state_machine.Machine<Coast, Command, Query, Answer, Re
 
 // Loads what was saved in `folder`, and runs the engine for as long as `serve` runs.
 pub fn run(folder: Path, serve: concurrent fn()) {
-  state_machine.run(Engine, folder, Coast.new, state_machine.Config {}, execute, look_up, serve)
+  config = state_machine.Config<Command> { may_grow }
+  state_machine.run(Engine, folder, Coast.new, config, execute, look_up, serve)
 }
+
+// A coordinator can still retract a survey when memory is too short to take any more.
+fn may_grow(command: Command) -> Bool { command is not :retract(_) }
 
 fn execute(edit coast: Coast, command: Command) -> Answer {
   match command {
@@ -29,6 +33,7 @@ fn execute(edit coast: Coast, command: Command) -> Answer {
       :defined
     }
     :record(crossing) => :recorded(coast.record(crossing))
+    :retract(survey) => :retracted(coast.retract(survey))
   }
 }
 

@@ -200,3 +200,37 @@ test "late surveys give the same rates as date order does, before and after a re
     expect ask("rita", "RATES a") == "OK 1\nRATE a 3 -250 -161"
   })
 }
+
+// ## Retractions
+
+test "a retracted survey leaves no trace, wherever its date falls" {
+  with_transects(() => {
+    send_all("ann", surveys_of_a)
+    date = each("2000-01-01", "2008-01-01", "2015-01-01", "2020-01-01", "2026-01-01")
+    send_all("bo", ["CROSS bad {date} a 99 0", "CROSS bad {date} b 99 50"])
+    expect ask("cora", "RETRACT bo/bad") == "OK 2"
+    expect ask("rita", "RATES") == "OK 2\nRATE a 3 -250 -161\nRATE b 0 - -"
+    expect ask("cora", "RETRACT bo/bad") == "OK 0"
+  })
+}
+
+test "a retracted survey stays out, even if it arrives later and after a restart" {
+  with_transects(() => {
+    expect ask("bo", "CROSS begun 2020-01-01 a 99 0") == "OK 9900"
+    expect ask("cora", "RETRACT bo/begun") == "OK 1"
+    expect ask("cora", "RETRACT bo/unsent") == "OK 0"
+    restart(each(true, false))
+    expect ask("bo", "CROSS begun 2020-01-01 a 99 0") == "ERR retracted"
+    expect ask("bo", "CROSS begun 2020-01-01 b 99 50") == "ERR retracted"
+    expect ask("bo", "CROSS unsent 2021-01-01 a 99 0") == "ERR retracted"
+    expect ask("rita", "RATES") == "OK 2\nRATE a 0 - -\nRATE b 0 - -"
+  })
+}
+
+test "only a coordinator may retract a survey" {
+  with_transects(() => {
+    send_all("ann", surveys_of_a)
+    expect ask(each("ann", "rita"), "RETRACT ann/first") == "ERR forbidden"
+    expect ask("rita", "RATES a") == "OK 1\nRATE a 3 -250 -161"
+  })
+}

@@ -40,13 +40,19 @@ pub fn parse(line: [u8], member: Name, today: time.Date) -> Request {
 
       :command(:record(crossing))
     }
+    ["RETRACT", survey] => :command(:retract(parse_survey_id(survey)))
     ["RATES", ..] => :query(:readings(parse_selection(words[1..])))
-    ["TRANSECT" | "CROSS", ..] => fail Refusal.syntax
+    ["TRANSECT" | "CROSS" | "RETRACT", ..] => fail Refusal.syntax
     else => fail Refusal.unknown_command
   }
 }
 
 fn parse_name(word: Str) -> Name { Name.of(word) else fail Refusal.syntax }
+
+fn parse_survey_id(word: Str) -> SurveyId {
+  (walker, name) = word.cut('/')
+  SurveyId { walker: parse_name(walker), name: parse_name(name else fail Refusal.syntax) }
+}
 
 fn parse_selection(words: [Str]) -> Selection {
   if words.is_empty() { :all } else { :named(words.map(word => parse_name(word))) }
@@ -76,6 +82,7 @@ pub fn answer_line(answer: Answer) -> Text {
   match answer {
     :defined => "OK\n"
     :recorded(distance) => "OK {distance}\n"
+    :retracted(crossings) => "OK {crossings}\n"
   }
 }
 
@@ -107,6 +114,7 @@ pub fn refusal_line(refusal: Refusal) -> Text {
     :transect_fixed => "transect_fixed"
     :no_such_transect => "no_such_transect"
     :future_date => "future_date"
+    :retracted => "retracted"
     :off_end(miss) => "off_end {miss.end.name} {miss.centimetres}"
     :other_date(day) => "other_date {time.Date.from_day_number(day)}"
     :already_crossed(distance) => "already_crossed {distance}"

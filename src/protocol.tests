@@ -28,3 +28,7 @@ expect parse_line("CROSS s 2027-03-03 a 1 2") fails :future_date
 expect parse_line("CROSS s 2027-02-29 a 1 2") fails :syntax
 expect parse_line("CROSS bo/s 2027-03-01 a 1 2") fails :syntax
 expect parse_line("CROSS s 2027-03-01 a 1") fails :syntax
+
+expect parse_line("RETRACT bo/s") == :command(:retract(SurveyId { walker: "bo", name: "s" }))
+expect parse_line("RETRACT s") fails :syntax
+expect parse_line("RETRACT bo/s/t") fails :syntax

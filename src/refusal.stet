@@ -12,6 +12,7 @@ pub type Refusal =
   | transect_fixed  // A transect already has that name, and other ends.
   | no_such_transect
   | future_date
+  | retracted
   | off_end(Miss)
   | other_date(DayNumber)      // The survey's earlier crossings have this date.
   | already_crossed(Distance)  // The survey has crossed the transect at this distance.

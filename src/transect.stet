@@ -43,3 +43,26 @@ pub fn Transect.record(edit self, survey: SurveyId, point: Point) {
   @points[survey] = point
   @trend.add(point)
 }
+
+// Removes a survey's point, and returns whether there was one. The trend starts afresh, since it
+// can't tell which date comes next once its first or last is gone.
+pub fn Transect.withdraw(edit self, survey: SurveyId) -> Bool {
+  claim result == (old @points).has(survey) and not @points.has(survey)
+  claim every other: SurveyId {
+    other == survey or @points.get(other) == (old @points).get(other)
+  }
+
+  if @points.swap_remove(survey) is none { return false }
+  @trend = Trend.of(@points.values())
+  true
+}
+
+// **History doesn't matter.** Two transects with the same surviving points have the same rates,
+// whatever order those arrived in, and whatever else came and went. `==` ignores a Map's order.
+pub proof fn only_surviving_points_count(a: Transect, b: Transect) {
+  require a.points == b.points
+  claim a.trend.rates() == b.trend.rates()
+
+  permutation_of_equal_maps(a.points, b.points)
+  trend.order_is_ignored(a.trend, b.trend)
+}

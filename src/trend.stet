@@ -44,6 +44,20 @@ pub fn Trend.new() -> Trend {
   Trend {}
 }
 
+pub fn Trend.of(points: [Point]) -> Trend {
+  proved require points.size <= max_points
+  claim result.points == points
+
+  var trend = Trend.new()
+  for index, point in points {
+    invariant trend.points == points[..index]
+
+    trend.add(point)
+  }
+
+  trend
+}
+
 pub fn Trend.add(edit self, point: Point) {
   proved require @count < max_points
   claim @points == old @points + [point]
