@@ -7,7 +7,7 @@ import server/state_machine
 import ./geometry { Distance, Line, Position }
 import ./names { Name, SurveyId }
 import ./refusal { Refusal }
-import ./transect { Transect }
+import ./transect { Revision, Transect }
 import ./trend { Point }
 
 const max_transects = 10_000
@@ -19,6 +19,7 @@ pub Crossing is Bytes
 
 pub type Coast {
   pub readonly transects: Map<Name, Transect> = Map(),
+  pub readonly revision: Revision = 0,
   survey_days: Map<SurveyId, DayNumber> = Map(),
   retracted: Set<SurveyId> = Set(),
 }
@@ -51,7 +52,8 @@ pub fn Coast.define(edit self, name: Name, line: Line) {
   }
 
   if @transects.size >= max_transects { fail Refusal.full }
-  @transects[name] = Transect.new(line)
+  @revision += 1
+  @transects[name] = Transect.new(line, @revision)
 }
 
 // Measures a crossing and adds it to its transect. Returns its distance.
@@ -81,7 +83,12 @@ fn Coast.add_point(edit self, name: Name, survey: SurveyId, point: Point) {
   if @retracted.has(survey) { fail Refusal.retracted }
   if @survey_days.get(survey) is some(day) and day != point.day { fail Refusal.other_date(day) }
   edit transect = @transects.get(name) else fail Refusal.no_such_transect
+  is_repeat = transect.points.has(survey)
   transect.record(survey, point)
+  if is_repeat { return }
+
+  @revision += 1
+  transect.changed_at = @revision
   @survey_days[survey] = point.day
 }
 
@@ -95,9 +102,13 @@ pub fn Coast.retract(edit self, survey: SurveyId) -> Int {
     }
   }
 
+  @revision += 1
   var withdrawn = 0
   for _, edit transect in @transects {
-    if transect.withdraw(survey) { withdrawn += 1 }
+    if transect.withdraw(survey) {
+      transect.changed_at = @revision
+      withdrawn += 1
+    }
   }
 
   @survey_days.swap_remove(survey)
@@ -112,6 +123,7 @@ pub type Row =
   | retracted(SurveyId)
   | transect(name: Name, line: Line)
   | point(transect: Name, survey: SurveyId, point: Point)
+  | revision(Revision)
 
 pub Row is Bytes
 
@@ -126,6 +138,8 @@ pub Coast is state_machine.InRows {
       save(:transect(name, transect.line))
       for survey, point in transect.points { save(:point(name, survey, point)) }
     }
+
+    save(:revision(@revision))
   }
 
   fn restore(edit self, row: Row) {
@@ -133,6 +147,13 @@ pub Coast is state_machine.InRows {
       :retracted(survey) => _ = @retract(survey)
       :transect(name, line) => @define(name, line)
       :point(transect, survey, point) => @add_point(transect, survey, point)
+
+      // A full disk makes the engine load a snapshot while watchers are connected. The count has
+      // to carry on from where it was, or they'd take later changes for ones that they've seen.
+      :revision(revision) => {
+        @revision = revision
+        for _, edit transect in @transects { transect.changed_at = revision }
+      }
     } catch _ {
       panic("a snapshot only holds what was accepted")
     }

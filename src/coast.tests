@@ -1,3 +1,5 @@
+import ./reports
+
 fn at(easting: geometry.Coordinate) -> Position { Position { easting, northing: 0 } }
 
 const eastward = Line.between(at(0), at(100_000)) else panic("those ends are allowed")
@@ -30,4 +32,19 @@ test "a full transect takes no new survey, but still accepts a repeat" {
   // A retracted survey doesn't use up the quota.
   expect coast.retract(crossing(0).survey) == 1
   expect coast.record(crossing(trend.max_points)) == 5_000
+}
+
+test "a watcher who was up to date before a snapshot was loaded sees the next change" {
+  var coast = Coast.new()
+  coast.define("a", eastward)
+  for survey in 0..3 { _ = coast.record(crossing(survey)) }
+  _ = coast.retract(crossing(0).survey)
+  cursor = reports.Cursor { selection: :all, seen: coast.revision }
+
+  var loaded = Coast.new()
+  coast.each_row(row => loaded.restore(row))
+  expect reports.news(loaded, cursor)?.readings == []
+  _ = loaded.record(crossing(3))
+  expect reports.news(loaded, cursor)?.readings
+    == [reports.Reading { transect: "a", surveys: 3, rates: none }]
 }

@@ -6,12 +6,12 @@ import ./coast { Coast, Crossing }
 import ./geometry { Distance, Line }
 import ./names { Name, SurveyId }
 import ./refusal { Refusal }
-import ./reports { Reading, Selection }
+import ./reports { Cursor, News }
 
 pub type Command = define(transect: Name, line: Line) | record(Crossing) | retract(SurveyId)
 pub type Answer = defined | recorded(Distance) | retracted(crossings: Int)
-pub type Query = readings(Selection)
-pub type Report = readings(List<Reading>) | no_such_transect
+pub type Query = news(Cursor)
+pub type Report = news(News) | no_such_transect
 
 pub Command is Bytes
 
@@ -39,7 +39,6 @@ fn execute(edit coast: Coast, command: Command) -> Answer {
 
 fn look_up(coast: Coast, query: Query) -> Report {
   match query {
-    :readings(selection) =>
-      :readings(reports.readings(coast, selection) else return :no_such_transect)
+    :news(cursor) => :news(reports.news(coast, cursor) else return :no_such_transect)
   }
 }

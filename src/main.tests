@@ -1,6 +1,7 @@
 // These tests run the real main on a simulated network, disk and clock.
 import server/scenarios {
   checkpoint, close, power_loss, send_sigterm, set_disk_fault, start, wait, write_bytes,
+  write_bytes_until,
 }
 
 with scenarios
@@ -83,8 +84,9 @@ test "a line that's too long closes the connection" {
   })
 }
 
-test "a shutdown doesn't wait for an idle client" {
+test "a shutdown doesn't wait for an idle client or a watcher" {
   with_server(() => {
+    expect ask("rita", "WATCH") == "OK 0"
     since = checkpoint()
     send_sigterm()
     expect since.exit_codes() == [0]
@@ -232,5 +234,79 @@ test "only a coordinator may retract a survey" {
     send_all("ann", surveys_of_a)
     expect ask(each("ann", "rita"), "RETRACT ann/first") == "ERR forbidden"
     expect ask("rita", "RATES a") == "OK 1\nRATE a 3 -250 -161"
+  })
+}
+
+// ## Watching
+
+// Returns what has been pushed to a connection.
+fn pushed(connection: Str) -> Text { write_bytes(connection, "", 1s).bytes().utf8_lossy() }
+
+test "a watcher gets new rates as surveys land and are retracted" {
+  with_transects(() => {
+    send_all("ann", surveys_of_a[2..])
+    expect ask("rita", "WATCH") == "OK 2\nRATE a 1 - -\nRATE b 0 - -"
+    wait(2h)  // That's too long for anyone but a watcher to be silent.
+    for member in ["ann", "cora"] {
+      close(member)
+      sign_in(member)
+    }
+
+    send_all("ann", surveys_of_a[..2])
+    expect pushed("rita") == "RATE a 2 -250 -250\nRATE a 3 -250 -161\n"
+    send_all("cora", ["RETRACT ann/third", "TRANSECT c 0 99 100 99"])
+    expect pushed("rita") == "RATE a 2 -1500 -1500\nRATE c 0 - -\n"
+  })
+}
+
+test "a watcher hears nothing of other transects, repeats or refusals" {
+  with_transects(() => {
+    send_all("ann", surveys_of_a[..1])
+    expect ask("rita", "WATCH a") == "OK 1\nRATE a 1 - -"
+    send_all("ann", [surveys_of_a[0], "CROSS other 2020-01-01 b 50 50"])
+    expect ask("ann", "CROSS other 2020-01-01 a 101 0") == "ERR off_end seaward 100"
+    send_all("cora", ["RETRACT ann/other"])
+    expect pushed("rita") == ""
+  })
+}
+
+test "a watcher can go on making requests, and a new WATCH replaces the old one" {
+  with_transects(() => {
+    expect ask("ann", "WATCH a") == "OK 1\nRATE a 0 - -"
+    expect ask("ann", "WATCH z") == "ERR no_such_transect"
+    expect ask("ann", "CROSS s 2020-01-01 a 50 0") == "OK 5000\nRATE a 1 - -"
+    expect ask("ann", "WATCH b") == "OK 1\nRATE b 0 - -"
+    expect ask("ann", "CROSS t 2021-01-01 a 50 0") == "OK 5000"
+  })
+}
+
+test "a watcher isn't told of a crossing that couldn't be saved" {
+  with_transects(() => {
+    expect ask("rita", "WATCH a") == "OK 1\nRATE a 0 - -"
+    set_disk_fault(:full)
+    expect ask("ann", surveys_of_a[0]) == "ERR full"
+    expect pushed("rita") == ""
+
+    set_disk_fault(:ok)
+    wait(1m)
+    send_all("ann", surveys_of_a[1..2])
+    expect pushed("rita") == "RATE a 1 - -\n"
+  })
+}
+
+test "a watcher who stops reading doesn't hold up walkers, and catches up later" {
+  with_server(() => {
+    // Each push is over 70 bytes, so these fill the 64 KB that the simulated network holds.
+    name = "t".repeat(64)
+    send_all("cora", ["TRANSECT {name} 0 0 100 0"])
+    expect ask("rita", "WATCH").starts_with("OK 1")
+    crossings = List.filled_by(1_200, number => "CROSS s{number} 2020-01-01 {name} 50 0\n")
+    expected = "OK 5000\n".repeat(1_200)
+    replies = write_bytes_until("ann", crossings.join(""), 1m, reply => reply.bytes() == expected)
+    expect replies.bytes() == expected
+
+    backlog = pushed("rita")
+    expect backlog.size >= 64 << 10 and backlog.lines().size < 1_200
+    expect backlog.ends_with("RATE {name} 1200 - -\n")
   })
 }

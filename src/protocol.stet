@@ -5,10 +5,10 @@ import ./engine { Answer, Command, Query, Report }
 import ./geometry { Coordinate, Line, Position }
 import ./names { Name, SurveyId }
 import ./refusal { Refusal }
-import ./reports { Reading, Selection }
+import ./reports { Cursor, Reading, Selection }
 import ./trend { Rates }
 
-pub type Request = command(Command) | query(Query)
+pub type Request = command(Command) | query(Query) | watch(Selection)
 
 // ## Requests
 
@@ -41,7 +41,8 @@ pub fn parse(line: [u8], member: Name, today: time.Date) -> Request {
       :command(:record(crossing))
     }
     ["RETRACT", survey] => :command(:retract(parse_survey_id(survey)))
-    ["RATES", ..] => :query(:readings(parse_selection(words[1..])))
+    ["RATES", ..] => :query(:news(Cursor { selection: parse_selection(words[1..]) }))
+    ["WATCH", ..] => :watch(parse_selection(words[1..]))
     ["TRANSECT" | "CROSS" | "RETRACT", ..] => fail Refusal.syntax
     else => fail Refusal.unknown_command
   }
@@ -88,12 +89,12 @@ pub fn answer_line(answer: Answer) -> Text {
 
 pub fn report_lines(report: Report) -> Text {
   match report {
-    :readings(readings) => "OK {readings.size}\n{reading_lines(readings)}"
+    :news(news) => "OK {news.readings.size}\n{reading_lines(news.readings)}"
     :no_such_transect => refusal_line(:no_such_transect)
   }
 }
 
-fn reading_lines(readings: [Reading]) -> Text {
+pub fn reading_lines(readings: [Reading]) -> Text {
   readings
     .map(reading => "RATE {reading.transect} {reading.surveys} {rate_words(reading.rates)}\n")
     .join("")

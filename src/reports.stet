@@ -3,7 +3,7 @@ must only panic explicitly
 
 import ./coast { Coast }
 import ./names { Name }
-import ./transect { Transect }
+import ./transect { Revision, Transect }
 import ./trend { Rates }
 
 pub type Selection = all | named(List<Name>)
@@ -11,17 +11,28 @@ pub type Selection = all | named(List<Name>)
 // A transect's rates, and how many surveys they come from.
 pub data Reading { transect: Name, surveys: Int, rates: Rates? }
 
+// Asks for the selected transects that have changed after revision `seen`, or for all of them if
+// it's 0.
+pub data Cursor { selection: Selection, seen: Revision = 0 }
+
+// A reader who has these is up to date as of `revision`.
+pub data News { readings: List<Reading>, revision: Revision }
+
 // The readings are in the order that the transects were named, or else in the order that they were
 // defined. Returns none if a name is unknown.
-pub fn readings(coast: Coast, selection: Selection) -> List<Reading>? {
-  names = match selection {
-    :all => coast.transects.keys()
-    :named(named) => copy named
+pub fn news(coast: Coast, cursor: Cursor) -> News? {
+  var readings = List<Reading>()
+  match cursor.selection {
+    :all => for name, transect in coast.transects {
+      if transect.changed_at > cursor.seen { readings.push(reading(name, transect)) }
+    }
+    :named(names) => for name in names {
+      transect = try coast.transects.get(name)
+      if transect.changed_at > cursor.seen { readings.push(reading(name, transect)) }
+    }
   }
 
-  var found = List<Reading>()
-  for name in names { found.push(reading(name, try coast.transects.get(name))) }
-  found
+  News { readings, revision: coast.revision }
 }
 
 fn reading(name: Name, transect: Transect) -> Reading {

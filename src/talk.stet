@@ -8,6 +8,7 @@ import ./access { Member, Roster }
 import ./engine { Answer, Command, Engine }
 import ./protocol { Request }
 import ./refusal { Refusal }
+import ./reports { Cursor }
 
 const max_line_size = 4_096
 
@@ -33,11 +34,15 @@ pub fn handle_connection(edit connection: listener.Connection, roster: Roster) {
 }
 
 fn serve_member(edit connection: listener.Connection, member: Member) {
+  var watched: Cursor? = none
   loop {
-    connection.mark_idle()  // A shutdown doesn't wait for a connection that is between requests.
-    line = connection.read_line(max_line_size)
+    line = read_request(edit connection, edit watched) catch error.Error(failure) {
+      // Closing tells a watcher that its feed has stopped, where silence would look like no news.
+      return connection.send(failure_line(failure))
+    }
+
     today = time.date(Clock.now())
-    reply = respond(member, protocol.parse(line, member.name, today)) catch e {
+    reply = respond(member, protocol.parse(line, member.name, today), edit watched) catch e {
       match e {
         // The client may be speaking another protocol, so its later lines mustn't run as commands.
         Refusal(:unknown_command) => return connection.send(protocol.refusal_line(:unknown_command))
@@ -50,10 +55,44 @@ fn serve_member(edit connection: listener.Connection, member: Member) {
   }
 }
 
-fn respond(member: Member, request: Request) -> Text {
+// Waits for the client's next line, and meanwhile sends it any news of what it's watching. A
+// watcher who falls behind skips ahead to the latest rates, so nothing piles up for them.
+fn read_request(edit connection: listener.Connection, edit watched: Cursor?) -> List<u8> {
+  edit cursor = watched else {
+    connection.mark_idle()  // A shutdown doesn't wait for a connection that is between requests.
+    return connection.read_line(max_line_size)
+  }
+
+  connection.idle_timeout = forever  // TCP keepalive drops a watcher who has gone.
+  changes = state_machine.on_change()
+  loop {
+    // The watch begins before the news is read, so a change that comes just after isn't missed.
+    line = changes.watch(watch => {
+      send_news(edit connection, edit cursor)
+      connection.mark_idle()
+      connection.read_line_or(max_line_size, changes, () => watch.was_woken())
+    })
+
+    return line else continue
+  }
+}
+
+fn send_news(edit connection: listener.Connection, edit cursor: Cursor) {
+  :news(news) =
+    state_machine.look_up(Engine, :news(cursor)) else panic("a transect is never removed")
+  cursor.seen = news.revision
+  if not news.readings.is_empty() { connection.send(protocol.reading_lines(news.readings)) }
+}
+
+fn respond(member: Member, request: Request, edit watched: Cursor?) -> Text {
   match request {
     :command(command) => protocol.answer_line(execute(member, command))
     :query(query) => protocol.report_lines(state_machine.look_up(Engine, query))
+    :watch(selection) => {
+      report = state_machine.look_up(Engine, :news(Cursor { selection }))
+      if report is :news(news) { watched = Cursor { selection, seen: news.revision } }
+      protocol.report_lines(report)
+    }
   }
 }
 

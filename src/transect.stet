@@ -6,18 +6,22 @@ import ./names { SurveyId }
 import ./refusal { Refusal }
 import ./trend { Point, Trend }
 
+// Counts the changes to the whole coast, from 1, so that a watcher can ask what's new.
+pub type Revision = Int
+
 pub type Transect {
   pub readonly line: Line,
   pub readonly points: Map<SurveyId, Point> = Map(),
   pub readonly trend: Trend = Trend.new(),
+  pub changed_at: Revision,
 }
   // The rates come from exactly these points, with each survey counted once.
   claim @trend.points == @points.values()
 
-pub fn Transect.new(line: Line) -> Transect {
+pub fn Transect.new(line: Line, changed_at: Revision) -> Transect {
   claim result.line == line and result.points.is_empty()
 
-  Transect { line }
+  Transect { line, changed_at }
 }
 
 // Recording the same point again does nothing, so a handheld can safely resend.
