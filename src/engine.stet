@@ -6,12 +6,12 @@ import ./coast { Coast, Crossing }
 import ./geometry { Distance, Line }
 import ./names { Name, SurveyId }
 import ./refusal { Refusal }
-import ./reports { Cursor, News }
+import ./reports { Cursor, News, Step }
 
 pub type Command = define(transect: Name, line: Line) | record(Crossing) | retract(SurveyId)
 pub type Answer = defined | recorded(Distance) | retracted(crossings: Int)
-pub type Query = news(Cursor)
-pub type Report = news(News) | no_such_transect
+pub type Query = news(Cursor) | history(transect: Name)
+pub type Report = news(News) | history(List<Step>) | no_such_transect
 
 pub Command is Bytes
 
@@ -40,5 +40,7 @@ fn execute(edit coast: Coast, command: Command) -> Answer {
 fn look_up(coast: Coast, query: Query) -> Report {
   match query {
     :news(cursor) => :news(reports.news(coast, cursor) else return :no_such_transect)
+    :history(name) =>
+      :history(reports.history(coast.transects.get(name) else return :no_such_transect))
   }
 }

@@ -203,6 +203,22 @@ test "late surveys give the same rates as date order does, before and after a re
   })
 }
 
+test "a history has the running rates in date order, and breaks ties by name" {
+  with_transects(() => {
+    send_all("bo", ["CROSS again 2020-01-01 a 51 0"])
+    send_all("ann", surveys_of_a.reversed())
+    expect ask("rita", "HISTORY a") == """
+      OK 4
+      SURVEY ann/first 2008-01-01 6000 - -
+      SURVEY ann/second 2012-01-01 5400 -1500 -1500
+      SURVEY ann/third 2020-01-01 5700 -250 -161
+      SURVEY bo/again 2020-01-01 5100 -500 -389
+      """
+    expect ask("rita", "HISTORY b") == "OK 0"
+    expect ask("rita", "HISTORY z") == "ERR no_such_transect"
+  })
+}
+
 // ## Retractions
 
 test "a retracted survey leaves no trace, wherever its date falls" {

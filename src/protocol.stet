@@ -5,7 +5,7 @@ import ./engine { Answer, Command, Query, Report }
 import ./geometry { Coordinate, Line, Position }
 import ./names { Name, SurveyId }
 import ./refusal { Refusal }
-import ./reports { Cursor, Reading, Selection }
+import ./reports { Cursor, Reading, Selection, Step }
 import ./trend { Rates }
 
 pub type Request = command(Command) | query(Query) | watch(Selection)
@@ -42,8 +42,9 @@ pub fn parse(line: [u8], member: Name, today: time.Date) -> Request {
     }
     ["RETRACT", survey] => :command(:retract(parse_survey_id(survey)))
     ["RATES", ..] => :query(:news(Cursor { selection: parse_selection(words[1..]) }))
+    ["HISTORY", transect] => :query(:history(parse_name(transect)))
     ["WATCH", ..] => :watch(parse_selection(words[1..]))
-    ["TRANSECT" | "CROSS" | "RETRACT", ..] => fail Refusal.syntax
+    ["TRANSECT" | "CROSS" | "RETRACT" | "HISTORY", ..] => fail Refusal.syntax
     else => fail Refusal.unknown_command
   }
 }
@@ -90,6 +91,7 @@ pub fn answer_line(answer: Answer) -> Text {
 pub fn report_lines(report: Report) -> Text {
   match report {
     :news(news) => "OK {news.readings.size}\n{reading_lines(news.readings)}"
+    :history(steps) => "OK {steps.size}\n{steps.map(step_line).join("")}"
     :no_such_transect => refusal_line(:no_such_transect)
   }
 }
@@ -98,6 +100,12 @@ pub fn reading_lines(readings: [Reading]) -> Text {
   readings
     .map(reading => "RATE {reading.transect} {reading.surveys} {rate_words(reading.rates)}\n")
     .join("")
+}
+
+fn step_line(step: Step) -> Text {
+  date = time.Date.from_day_number(step.point.day)
+  survey = "{step.survey.walker}/{step.survey.name}"
+  "SURVEY {survey} {date} {step.point.distance} {rate_words(step.rates)}\n"
 }
 
 fn rate_words(rates: Rates?) -> Text {

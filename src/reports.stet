@@ -2,9 +2,9 @@
 must only panic explicitly
 
 import ./coast { Coast }
-import ./names { Name }
+import ./names { Name, SurveyId }
 import ./transect { Revision, Transect }
-import ./trend { Rates }
+import ./trend { Point, Rates, Trend }
 
 pub type Selection = all | named(List<Name>)
 
@@ -37,4 +37,24 @@ pub fn news(coast: Coast, cursor: Cursor) -> News? {
 
 fn reading(name: Name, transect: Transect) -> Reading {
   Reading { transect: name, surveys: transect.trend.count, rates: transect.trend.rates() }
+}
+
+// A survey's point on a transect, and the running rates up to and including it.
+pub data Step { survey: SurveyId, point: Point, rates: Rates? }
+
+// Returns a transect's surviving surveys in date order. Those on one date are in order of their
+// names, so that nothing here depends on when they arrived.
+pub fn history(transect: Transect) -> List<Step> {
+  var entries = transect.points.entry_list()
+  entries.sort_by(entry => (entry.value.day, entry.key.walker[..], entry.key.name[..]))
+
+  var running = Trend.new(), steps = List<Step>()
+  for index, entry in entries {
+    invariant running.count == index
+
+    running.add(entry.value)
+    steps.push(Step { survey: entry.key, point: entry.value, rates: running.rates() })
+  }
+
+  steps
 }

@@ -12,6 +12,8 @@ import ./reports { Cursor }
 
 const max_line_size = 4_096
 
+const history_memory = 16 << 20  // Enough to build the longest HISTORY reply.
+
 const sign_in_timeout = 30s
 const member_timeout = 30m  // A walker may take a while to reach the next transect.
 
@@ -42,8 +44,14 @@ fn serve_member(edit connection: listener.Connection, member: Member) {
     }
 
     today = time.date(Clock.now())
-    reply = respond(member, protocol.parse(line, member.name, today), edit watched) catch e {
+    reply = {
+      request = protocol.parse(line, member.name, today)
+      if request is :query(:history(_)) { connection.reserve_memory(history_memory) }
+      respond(member, request, edit watched)
+    } catch e {
       match e {
+        listener.EndReason(reason) => fail reason
+
         // The client may be speaking another protocol, so its later lines mustn't run as commands.
         Refusal(:unknown_command) => return connection.send(protocol.refusal_line(:unknown_command))
         Refusal(refusal) => protocol.refusal_line(refusal)
