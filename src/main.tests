@@ -3,6 +3,7 @@ import server/scenarios {
   checkpoint, close, power_loss, send_sigterm, set_disk_fault, start, wait, write_bytes,
   write_bytes_until,
 }
+import ./model { Model }
 
 with scenarios
 
@@ -324,5 +325,26 @@ test "a watcher who stops reading doesn't hold up walkers, and catches up later"
     backlog = pushed("rita")
     expect backlog.size >= 64 << 10 and backlog.lines().size < 1_200
     expect backlog.ends_with("RATE {name} 1200 - -\n")
+  })
+}
+
+// ## Against the model
+
+type Step = request(model.Request) | restart(is_clean: Bool)
+type Steps = List<Step> where it.size <= 24
+
+fn submit(request: model.Request) -> Text { ask(request.sender(), request.line()) }
+
+test "the server agrees with the model, whatever arrives in whatever order" (steps: Steps) {
+  with_transects(() => {
+    var expected = Model {}
+    for step in steps {
+      match step {
+        :request(request) => expect submit(request) == expected.reply(request)
+        :restart(is_clean) => restart(is_clean)
+      }
+
+      expect submit(:rates) == expected.reply(:rates)
+    }
   })
 }

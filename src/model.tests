@@ -1,0 +1,105 @@
+// A slow, plain model of the server, written from SPEC.md and README.md. It calls none of the
+// server's code, and works each rate out afresh from the surviving crossings in date order.
+//
+// It knows two transects, a and b, which run 100 m east from easting 0.
+import time
+
+// With so few surveys, random requests often name the same one. Two of them share a date.
+pub table Survey | walker: Str | date: Str {
+  oldest         | "ann"       | "1999-12-31"
+  spring         | "bo"        | "2020-04-01"
+  autumn         | "ann"       | "2020-10-01"
+  twin           | "bo"        | "2020-10-01"
+  newest         | "ann"       | "2026-02-28"
+}
+
+pub type Transect = a | b
+pub type Centimetres = Int where -100 <= it <= 10_100
+pub type Request = cross(Survey, Transect, Centimetres) | retract(Survey) | rates
+
+pub fn Request.sender(self) -> Str {
+  match self {
+    :cross(survey, _, _) => survey.walker
+    :retract(_) => "cora"
+    :rates => "rita"
+  }
+}
+
+pub fn Request.line(self) -> Text {
+  match self {
+    :cross(survey, transect, centimetres) => {
+      easting = (F64(centimetres) / 100.0).to_fixed(2)
+      "CROSS {survey.name} {survey.date} {transect.name} {easting} 25"
+    }
+    :retract(survey) => "RETRACT {survey.walker}/{survey.name}"
+    :rates => "RATES"
+  }
+}
+
+data Crossing { survey: Survey, transect: Transect, day: Int, centimetres: Int }
+
+pub data Model { crossings: List<Crossing> = [], retracted: Set<Survey> = Set() }
+
+// Carries out a request, and returns the reply that the server should give.
+pub fn Model.reply(edit self, request: Request) -> Text {
+  match request {
+    :cross(survey, transect, centimetres) => @cross(survey, transect, centimetres)
+    :retract(survey) => {
+      @retracted.add(survey)
+      withdrawn = @crossings.count(crossing => crossing.survey == survey)
+      @crossings.retain(crossing => crossing.survey != survey)
+      "OK {withdrawn}"
+    }
+    :rates => "OK 2\n{@rate_line(:a)}\n{@rate_line(:b)}"
+  }
+}
+
+fn Model.cross(edit self, survey: Survey, transect: Transect, centimetres: Int) -> Text {
+  if centimetres < 0 { return "ERR off_end landward {-centimetres}" }
+  if centimetres > 10_000 { return "ERR off_end seaward {centimetres - 10_000}" }
+  if @retracted.has(survey) { return "ERR retracted" }
+
+  if @crossings.first_where(c => c.survey == survey and c.transect == transect) is some(earlier) {
+    if earlier.centimetres != centimetres { return "ERR already_crossed {earlier.centimetres}" }
+  } else {
+    day = (time.Date.parse(survey.date) else panic("that's a date")).day_number()
+    @crossings.push(Crossing { survey, transect, day, centimetres })
+  }
+
+  "OK {centimetres}"
+}
+
+pub fn Model.rate_line(self, transect: Transect) -> Text {
+  crossings = @crossings.filter(c => c.transect == transect).sorted_by(c => c.day)
+  dates = crossings.chunks_by(c => c.day).list()
+  if dates.size < 2 { return "RATE {transect.name} {crossings.size} - -" }
+
+  // A difference of two means is the mean of the differences between their items.
+  var moved = 0, elapsed = 0
+  for first in dates[0] {
+    for last in dates[dates.size - 1] {
+      moved += last.centimetres - first.centimetres
+      elapsed += last.day - first.day
+    }
+  }
+
+  // A least-squares slope is the mean of every pair's slope, weighted by the square of its days.
+  var weighted = 0, weights = 0
+  for index, later in crossings {
+    for earlier in crossings[..index] {
+      days = later.day - earlier.day
+      weighted += (later.centimetres - earlier.centimetres) * days
+      weights += days * days
+    }
+  }
+
+  "RATE {transect.name} {crossings.size} {yearly(moved, elapsed)} {yearly(weighted, weights)}"
+}
+
+// Four years are 1,461 days.
+fn yearly(centimetres: Int, days: Int) -> Int {
+  numerator = centimetres.abs() * 10 * 1_461
+  denominator = days * 4
+  rounds_up = 2 * (numerator % denominator) >= denominator
+  centimetres.sign() * (numerator / denominator + if rounds_up { 1 } else { 0 })
+}
