@@ -1,4 +1,6 @@
 // These tests run the real main on a simulated network, disk and clock.
+import concurrency_check
+import tasks
 import server/scenarios {
   checkpoint, close, power_loss, send_sigterm, set_disk_fault, start, wait, write_bytes,
   write_bytes_until,
@@ -346,5 +348,123 @@ test "the server agrees with the model, whatever arrives in whatever order" (ste
 
       expect submit(:rates) == expected.reply(:rates)
     }
+  })
+}
+
+// ## Races and failures
+
+type Script = List<model.Request> where it.size <= 4
+
+// Each caller has its own connection for each member, so that no request queues behind another's.
+fn open_connections(caller: Int) {
+  for member in members {
+    expect ask("{member}-{caller}", "AUTH {token_of(member)}") == "OK {member}"
+  }
+}
+
+fn run_script(caller: Int, script: Script) -> List<concurrency_check.Call<model.Request, Text>> {
+  timing = concurrency_check.Timing { gaps: [0ms, 1ms, 5ms] }
+  script.map(step => {
+    concurrency_check.call(step, timing, request => {
+      ask("{request.sender()}-{caller}", request.line())
+    })
+  })
+}
+
+// Runs the scripts at the same time, while a researcher watches.
+fn check_race(scripts: [Script]) {
+  with_transects(() => {
+    for caller in 0..scripts.size { open_connections(caller) }
+    first_news = ask("rita", "WATCH")
+
+    var histories = simulate(only: [], () => {
+      tasks.map_index(scripts.size, caller => run_script(caller, scripts[caller]))
+    })
+
+    histories.push(run_script(0, [:rates]))
+    calls = concurrency_check.merge(histories)
+    expect calls.all(call => call.result is not none)
+    violation = concurrency_check.find_violation(Model {}, calls, (expected, call) => {
+      call.result == expected.reply(call.request)
+    })
+
+    expect violation is none
+
+    news = "{first_news}\n{pushed("rita")}"
+    for current in ask("cora", "RATES").lines()[1..] {
+      expect news.lines().last_where(line => line.starts_with(current.first_bytes(7))) == current
+    }
+  })
+}
+
+test "concurrent requests match some sequential order, and a watcher ends up current" (
+  scripts: [Script; 3],
+) {
+  check_race(scripts)
+}
+
+test "a retraction that races with its survey's crossings removes them all" {
+  check_race([
+    [:cross(:oldest, :a, 6_000), :cross(:autumn, :a, 5_000), :rates],
+    [:cross(:spring, :a, 9_900), :cross(:spring, :b, 9_900), :rates],
+    [:rates, :retract(:spring), :rates],
+  ])
+}
+
+// This runs many times, with a crash, a power failure, a full disk or a failed sync at each write.
+test "whatever fails, what's confirmed is kept, and resending counts nothing twice" {
+  with_transects(() => {
+    var expected = Model {}
+    earlier: List<model.Request> = [
+      :cross(:newest, :a, 5_000),
+      :cross(:spring, :a, 9_900),
+      :cross(:spring, :b, 9_900),
+    ]
+    for request in earlier { expect submit(request) == expected.reply(request) }
+
+    request: model.Request = each(model.Request.cross(:oldest, :a, 6_000), :retract(:spring))
+    rates_without = expected.reply(:rates)
+    confirmation = expected.reply(request)
+    rates_with = expected.reply(:rates)
+    has_snapshot = each(true, false)
+    reply = simulate(() => {
+      answer = submit(request)
+      if has_snapshot {
+        send_sigterm()
+        start([])
+      }
+
+      answer
+    })
+
+    restart(is_clean: false)
+    found = submit(:rates)
+    if reply == confirmation {
+      expect found == rates_with
+    } else if reply == "ERR full" {
+      expect found == rates_without
+    } else {
+      expect reply is "" | "ERR try_again"
+      expect found == rates_with or found == rates_without
+    }
+
+    expect submit(request).starts_with("OK")
+    restart(is_clean: false)
+    expect submit(:rates) == rates_with
+  })
+}
+
+test "whatever fails, a watcher either ends up current or is disconnected" {
+  with_transects(() => {
+    first_news = ask("rita", "WATCH a")
+    simulate(() => {
+      for crossing in surveys_of_a[..2] { _ = ask("ann", crossing) }
+    })
+
+    later_news = write_bytes("rita", "", 5s)
+    if later_news.is_closed() { return }
+    news = "{first_news}\n{later_news.bytes().utf8_lossy()}"
+    reconnect()
+    expect news.trim_end().lines().last() == ask("rita", "RATES a").lines().last()
   })
 }
