@@ -1,0 +1,158 @@
+#!/usr/bin/env python3
+"""Runs the built server at its quotas, with many clients, and checks it against exact fractions.
+
+It's run in an empty folder, with the program's path in PROGRAM and a free port in PORT.
+"""
+import os
+import random
+import socket
+import subprocess
+import time
+from concurrent.futures import ThreadPoolExecutor
+from contextlib import contextmanager
+from datetime import date, timedelta
+from fractions import Fraction
+
+PORT = int(os.environ["PORT"])
+TRANSECTS = 10_000
+SURVEYS = 20_000
+WRITERS = 50
+WATCHERS = 50
+TOKEN = "cora-has-a-long-token"
+
+
+@contextmanager
+def running_server():
+    server = subprocess.Popen(
+        [os.environ["PROGRAM"], "--listen", f"127.0.0.1:{PORT}"],
+        env={**os.environ, "TOKENS": f"cora:{TOKEN}", "COORDINATORS": "cora"},
+        stdout=subprocess.PIPE,
+    )
+    try:
+        assert server.stdout.readline().startswith(b"listening"), "the server didn't start"
+        yield server
+    finally:
+        server.kill()
+        server.wait()
+
+
+@contextmanager
+def timed(what):
+    start = time.monotonic()
+    yield
+    print(f"{what}: {time.monotonic() - start:.3f} s")
+
+
+class Client:
+    def __init__(self):
+        self.socket = socket.create_connection(("127.0.0.1", PORT), timeout=60)
+        self.lines = self.socket.makefile("r")
+        assert self.ask(f"AUTH {TOKEN}") == "OK cora"
+
+    def read(self):
+        line = self.lines.readline()
+        assert line.endswith("\n"), "the server closed the connection"
+        return line[:-1]
+
+    def ask(self, request):
+        self.socket.sendall(f"{request}\n".encode())
+        return self.read()
+
+    def listing(self, request):
+        return [self.read() for _ in range(int(self.ask(request).removeprefix("OK ")))]
+
+
+def send_together(exchanges):
+    """Shares out (request, expected reply) pairs among many connections."""
+
+    def send(share):
+        client = Client()
+        for request, expected in share:
+            reply = client.ask(request)
+            assert reply == expected, (request, reply)
+
+    with ThreadPoolExecutor(WRITERS) as pool:
+        list(pool.map(send, [exchanges[i::WRITERS] for i in range(WRITERS)]))
+
+
+def name(number):
+    return f"{number:064}"
+
+
+# Every transect is 500 m long, and goes 3 m east for each 4 m north.
+def position(transect, centimetres):
+    easting = 400_000_000 + transect * 20_000 + 6 * centimetres
+    northing = 6_000_000_000 + 8 * centimetres
+    return f"{easting / 1000:.3f} {northing / 1000:.3f}"
+
+
+def crossing(survey, day, transect, centimetres):
+    when = date(1960, 1, 1) + timedelta(days=day)
+    request = f"CROSS {survey} {when} {name(transect)} {position(transect, centimetres)}"
+    return request, f"OK {centimetres}"
+
+
+def yearly(centimetres_per_day):
+    exact = centimetres_per_day * Fraction("3652.5")
+    return int(exact + Fraction(1 if exact > 0 else -1, 2))
+
+
+def rate_words(points):
+    """The points are (day, centimetres) pairs, each on a different day."""
+    first, last = min(points), max(points)
+    end_point = Fraction(last[1] - first[1], last[0] - first[0])
+    mean_day = Fraction(sum(day for day, _ in points), len(points))
+    covariance = sum((day - mean_day) * centimetres for day, centimetres in points)
+    variance = sum((day - mean_day) ** 2 for day, _ in points)
+    return f"{yearly(end_point)} {yearly(covariance / variance)}"
+
+
+def main():
+    generator = random.Random(1)
+    points = [(day, 45_000 - 2 * day + generator.randrange(3_000)) for day in range(SURVEYS)]
+    generator.shuffle(points)
+    expected = [f"RATE {name(0)} {SURVEYS} {rate_words(points)}"]
+    expected += [f"RATE {name(transect)} 0 - -" for transect in range(1, TRANSECTS)]
+
+    with running_server():
+        with timed(f"defining {TRANSECTS} transects"):
+            send_together([
+                (f"TRANSECT {name(t)} {position(t, 0)} {position(t, 50_000)}", "OK")
+                for t in range(TRANSECTS)
+            ])
+
+        client = Client()
+        assert client.ask("TRANSECT another 0 0 1 1") == "ERR full"
+        with timed("one survey of every transect"):
+            send_together([crossing("bad", 22_000, t, 49_999) for t in range(TRANSECTS)])
+
+        watchers = [Client() for _ in range(WATCHERS)]
+        for watcher in watchers:
+            assert len(watcher.listing("WATCH")) == TRANSECTS
+
+        with timed("retracting it"):
+            assert client.ask("RETRACT cora/bad") == f"OK {TRANSECTS}"
+        with timed(f"{SURVEYS} surveys of one transect, with {WATCHERS} watchers"):
+            send_together([crossing(name(day), day, 0, centimetres) for day, centimetres in points])
+        assert client.ask(crossing("another", 0, 0, 0)[0]) == "ERR full"
+
+        for watcher in watchers:
+            while watcher.read() != expected[0]:
+                pass
+
+    # That server was killed, so the next one replays its log. The one after loads a snapshot.
+    for _ in range(2):
+        with running_server() as server:
+            client = Client()
+            with timed("RATES"):
+                assert sorted(client.listing("RATES")) == expected
+            with timed("HISTORY"):
+                history = client.listing(f"HISTORY {name(0)}")
+            assert [int(line.split()[3]) for line in history] == [cm for _, cm in sorted(points)]
+            assert history[999].endswith(" " + rate_words(sorted(points)[:1_000]))
+
+            server.terminate()
+            assert server.wait(30) == 0
+
+
+main()
