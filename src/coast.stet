@@ -36,6 +36,19 @@ spec fn Coast.point_at(self, name: Name, survey: SurveyId) -> Point? {
   (try @transects.get(name)).points.get(survey)
 }
 
+// The survey isn't retracted and has no other date, and its point is a repeat or within the quota.
+spec fn Coast.has_place_for(
+  self,
+  target: Transect,
+  survey: SurveyId,
+  day: Int,
+  distance: Int,
+) -> Bool {
+  if @retracted.has(survey) or (@survey_days.get(survey) else day) != day { return false }
+  existing = target.points.get(survey) else return target.points.size < trend.max_points
+  existing.day == day and existing.distance == distance
+}
+
 pub fn Coast.new() -> Coast { Coast {} }
 
 // Defining the same transect again does nothing, so a client can safely retry.
@@ -58,6 +71,17 @@ pub fn Coast.define(edit self, name: Name, line: Line) {
 
 // Measures a crossing and adds it to its transect. Returns its distance.
 pub fn Coast.record(edit self, crossing: Crossing) -> Distance {
+  // A crossing is accepted exactly when it's between its transect's ends and has a place there.
+  claim if (old @transects).get(crossing.transect) is some(target) {
+    distance = target.line.along(crossing.position)
+    succeeds
+        == (0 <= distance <= target.line.length()
+          and (old self).has_place_for(target, crossing.survey, crossing.day, distance))
+      and (fails or result == distance)
+  } else {
+    fails
+  }
+
   // An accepted crossing counts at the distance that its walker is told, and no other point
   // changes.
   claim if succeeds {

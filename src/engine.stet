@@ -23,6 +23,12 @@ pub fn run(folder: Path, serve: concurrent fn()) {
   state_machine.run(Engine, folder, Coast.new, config, execute, look_up, serve)
 }
 
+// Runs a command, and returns its answer once it's on disk.
+pub fn submit(command: Command) -> Answer { state_machine.execute(Engine, command) }
+
+// Runs a query. It reports nothing that isn't on disk.
+pub fn ask(query: Query) -> Report { state_machine.look_up(Engine, query) }
+
 // A coordinator can still retract a survey when memory is too short to take any more.
 fn may_grow(command: Command) -> Bool { command is not :retract(_) }
 

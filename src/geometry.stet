@@ -74,7 +74,7 @@ pub fn Line.length(self) -> Distance {
 }
 
 // In whole centimetres, which are negative behind the landward end.
-fn Line.along(self, position: Position) -> Int {
+pub fn Line.along(self, position: Position) -> Int {
   spec dot =
     (position.easting - @start.easting) * @east + (position.northing - @start.northing) * @north
 

@@ -5,7 +5,7 @@ import time
 import server/listener
 import server/state_machine
 import ./access { Member, Roster }
-import ./engine { Answer, Command, Engine }
+import ./engine { Answer, Command }
 import ./protocol { Request }
 import ./refusal { Refusal }
 import ./reports { Cursor }
@@ -36,6 +36,16 @@ pub fn handle_connection(edit connection: listener.Connection, roster: Roster) {
 }
 
 fn serve_member(edit connection: listener.Connection, member: Member) {
+  // **Permissions.** A retraction or a transect only reaches the engine from a coordinator, and a
+  // crossing only from its survey's own walker.
+  claim before engine.submit(command) {
+    if command is :record(crossing) {
+      crossing.survey.walker == member.name
+    } else {
+      member.is_coordinator
+    }
+  }
+
   var watched: Cursor? = none
   loop {
     line = read_request(edit connection, edit watched) catch error.Error(failure) {
@@ -86,8 +96,7 @@ fn read_request(edit connection: listener.Connection, edit watched: Cursor?) -> 
 }
 
 fn send_news(edit connection: listener.Connection, edit cursor: Cursor) {
-  :news(news) =
-    state_machine.look_up(Engine, :news(cursor)) else panic("a transect is never removed")
+  :news(news) = engine.ask(:news(cursor)) else panic("a transect is never removed")
   cursor.seen = news.revision
   if not news.readings.is_empty() { connection.send(protocol.reading_lines(news.readings)) }
 }
@@ -95,9 +104,9 @@ fn send_news(edit connection: listener.Connection, edit cursor: Cursor) {
 fn respond(member: Member, request: Request, edit watched: Cursor?) -> Text {
   match request {
     :command(command) => protocol.answer_line(execute(member, command))
-    :query(query) => protocol.report_lines(state_machine.look_up(Engine, query))
+    :query(query) => protocol.report_lines(engine.ask(query))
     :watch(selection) => {
-      report = state_machine.look_up(Engine, :news(Cursor { selection }))
+      report = engine.ask(:news(Cursor { selection }))
       if report is :news(news) { watched = Cursor { selection, seen: news.revision } }
       protocol.report_lines(report)
     }
@@ -106,7 +115,7 @@ fn respond(member: Member, request: Request, edit watched: Cursor?) -> Text {
 
 fn execute(member: Member, command: Command) -> Answer {
   if not member.may_run(command) { fail Refusal.forbidden }
-  state_machine.execute(Engine, command)
+  engine.submit(command)
 }
 
 // Only status 507 means that there was no room. After any other, a command may still be saved.
