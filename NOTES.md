@@ -31,3 +31,17 @@ SPEC.md leaves these open. Each says what the program does until the owner decid
 
 ## Other rules
 - A transect can't be moved or removed, and a retraction can't be undone.
+- Retracting a survey that the server hasn't seen answers `OK 0` and bars that name, even if it was a
+  typing mistake.
+- A distance and a transect's length are both rounded to centimetres, with halves away from zero,
+  before they're compared. So a miss is always at least 1 cm, and the ends themselves are accepted.
+- A coordinate is at most 100,000 km either side of the grid's origin.
+- A survey's date is set by its first accepted crossing.
+- `HISTORY` lists surveys that share a date by walker and then by name.
+- A new `WATCH` replaces the connection's old one, unless it's refused. With no names, it also covers
+  transects that are defined later.
+- If a watcher's rates can't be read, it gets an `ERR` line and is disconnected, so it knows to
+  reconnect.
+- A client has 30 seconds to begin signing in. After that it's disconnected after 30 minutes of
+  silence, unless it's watching.
+- Tokens and coordinators are read at startup, and the server won't start without a coordinator.
