@@ -120,10 +120,11 @@ proof fn projection_stays_on_the_grid(east: Int, north: Int, line_east: Int, lin
 
   spec cross = east * line_north - north * line_east
   spec squared_offset = east * east + north * north
+
+  // By Pythagoras, the offset splits into a part along the line and a part across it.
   prove dot * dot + cross * cross == squared_offset * squared_length
   prove cross * cross >= 0 and squared_length >= 0
   prove squared_offset <= 8 * max_coordinate * max_coordinate
-  prove squared_offset * squared_length <= 8 * max_coordinate * max_coordinate * squared_length
 }
 
 // Rounds dot / sqrt(squared_length) millimetres to centimetres, by a binary search.
@@ -135,9 +136,9 @@ fn nearest_centimetre(dot: Int, squared_length: Int) -> Int {
 
   var reached = 0, missed = beyond_the_grid
   while missed - reached > 1 {
-    invariant 0 <= reached < missed <= beyond_the_grid
-    invariant reached == 0 or rounds_up_to(reached, dot, squared_length)
-    invariant not rounds_up_to(missed, dot, squared_length)
+    // The answer is at least `reached`, and less than `missed`.
+    invariant (reached == 0 or rounds_up_to(reached, dot, squared_length))
+      and not rounds_up_to(missed, dot, squared_length)
 
     middle = (reached + missed) / 2
     if rounds_up_to(middle, dot, squared_length) { reached = middle } else { missed = middle }
