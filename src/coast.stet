@@ -30,6 +30,12 @@ pub type Coast {
   claim every method {
     every survey in old @retracted { @retracted.has(survey) }
   }
+  // **Transects.** None is ever moved or removed.
+  claim every method {
+    every name, transect in old @transects { @line_of(name) == transect.line }
+  }
+
+spec fn Coast.line_of(self, name: Name) -> Line? { (try @transects.get(name)).line }
 
 // Where a survey crossed a transect, if that counts toward its rates.
 spec fn Coast.point_at(self, name: Name, survey: SurveyId) -> Point? {
@@ -53,6 +59,21 @@ pub fn Coast.new() -> Coast { Coast {} }
 
 // Defining the same transect again does nothing, so a client can safely retry.
 pub fn Coast.define(edit self, name: Name, line: Line) {
+  // A new name is accepted while there's room, and an old one only with the line that it has.
+  claim if (old self).line_of(name) is some(existing) {
+    identical(self, old self)
+      and if existing == line { succeeds } else { fails Refusal(:transect_fixed) }
+  } else if old @transects.size < 10_000 {
+    succeeds
+  } else {
+    identical(self, old self) and fails Refusal(:full)
+  }
+
+  claim if succeeds { @line_of(name) == line }
+  claim every other: Name {
+    other == name or @line_of(other) == (old self).line_of(other)
+  }
+
   claim every other: Name {
     every survey: SurveyId {
       @point_at(other, survey) == (old self).point_at(other, survey)

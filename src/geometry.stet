@@ -26,6 +26,12 @@ pub Line is Bytes
 
 // Returns none if the ends are the same, or too far apart.
 pub fn Line.between(landward: Position, seaward: Position) -> Line? {
+  // Any two different ends are accepted, if they're within 10 km of each other along both axes.
+  claim (result is not none)
+    == (landward != seaward
+      and -10_000_000 <= seaward.easting - landward.easting <= 10_000_000
+      and -10_000_000 <= seaward.northing - landward.northing <= 10_000_000)
+
   claim if result is some(line) {
     line.start == landward
       and line.start.easting + line.east == seaward.easting
@@ -64,6 +70,13 @@ pub fn Line.locate(self, position: Position) -> Distance fails Miss {
   if distance < 0 { fail Miss { end: :landward, centimetres: -distance } }
   if distance > length { fail Miss { end: :seaward, centimetres: distance - length } }
   distance
+}
+
+// A walker who stands on either of the ends that the coordinator gave is never turned away.
+pub proof fn ends_are_on_the_line(landward: Position, seaward: Position) {
+  claim if Line.between(landward, seaward) is some(line) {
+    line.locate(landward) == 0 and line.locate(seaward) == line.length()
+  }
 }
 
 // In whole centimetres.
