@@ -4,7 +4,7 @@ must only panic explicitly
 import bytes { Bytes }
 import time { DayNumber }
 import server/state_machine
-import ./geometry { Distance, Line, Position }
+import ./geometry { Distance, Line, Miss, Position }
 import ./names { Name, SurveyId }
 import ./refusal { Refusal }
 import ./transect { Revision, Transect }
@@ -42,17 +42,31 @@ spec fn Coast.point_at(self, name: Name, survey: SurveyId) -> Point? {
   (try @transects.get(name)).points.get(survey)
 }
 
-// The survey isn't retracted and has no other date, and its point is a repeat or within the quota.
-spec fn Coast.has_place_for(
-  self,
-  target: Transect,
-  survey: SurveyId,
-  day: Int,
-  distance: Int,
-) -> Bool {
-  if @retracted.has(survey) or (@survey_days.get(survey) else day) != day { return false }
-  existing = target.points.get(survey) else return target.points.size < trend.max_points
-  existing.day == day and existing.distance == distance
+// Why a crossing has to be refused, or none if it has to be accepted. If there are several reasons,
+// its walker is told the first.
+spec fn Coast.refusal_of(self, crossing: Crossing) -> Refusal? {
+  target = @transects.get(crossing.transect) else return :no_such_transect
+  distance = target.line.along(crossing.position)
+  length = target.line.length()
+  if distance < 0 {
+    return :off_end(Miss { end: :landward, centimetres: -distance })
+  }
+
+  if distance > length {
+    return :off_end(Miss { end: :seaward, centimetres: distance - length })
+  }
+
+  if @retracted.has(crossing.survey) { return :retracted }
+  if @survey_days.get(crossing.survey) is some(day) and day != crossing.day {
+    return :other_date(day)
+  }
+
+  if target.points.get(crossing.survey) is some(existing) {
+    is_repeat = existing.day == crossing.day and existing.distance == distance
+    return if is_repeat { none } else { :already_crossed(existing.distance) }
+  }
+
+  if target.points.size >= 20_000 { :full } else { none }
 }
 
 pub fn Coast.new() -> Coast { Coast {} }
@@ -92,15 +106,16 @@ pub fn Coast.define(edit self, name: Name, line: Line) {
 
 // Measures a crossing and adds it to its transect. Returns its distance.
 pub fn Coast.record(edit self, crossing: Crossing) -> Distance {
-  // A crossing is accepted exactly when it's between its transect's ends and has a place there.
-  claim if (old @transects).get(crossing.transect) is some(target) {
-    distance = target.line.along(crossing.position)
-    succeeds
-        == (0 <= distance <= target.line.length()
-          and (old self).has_place_for(target, crossing.survey, crossing.day, distance))
-      and (fails or result == distance)
+  // **Refusals.** A walker is told just why a crossing was refused, and by how much it missed. A
+  // refused crossing changes nothing, and nor does one that's sent again.
+  claim if (old self).refusal_of(crossing) is some(reason) {
+    fails Refusal(refusal) and refusal == reason
   } else {
-    fails
+    succeeds and result == (old self).line_of(crossing.transect)?.along(crossing.position)
+  }
+
+  claim if fails or (old self).point_at(crossing.transect, crossing.survey) is not none {
+    identical(self, old self)
   }
 
   // An accepted crossing counts at the distance that its walker is told, and no other point
@@ -125,6 +140,8 @@ pub fn Coast.record(edit self, crossing: Crossing) -> Distance {
 }
 
 fn Coast.add_point(edit self, name: Name, survey: SurveyId, point: Point) {
+  claim if fails or (old self).point_at(name, survey) is not none { identical(self, old self) }
+
   if @retracted.has(survey) { fail Refusal.retracted }
   if @survey_days.get(survey) is some(day) and day != point.day { fail Refusal.other_date(day) }
   edit transect = @transects.get(name) else fail Refusal.no_such_transect

@@ -34,6 +34,7 @@ pub fn Transect.record(edit self, survey: SurveyId, point: Point) {
     }
 
   claim if succeeds { @points.get(survey) == point } else { identical(self, old self) }
+  claim if (old @points).has(survey) { identical(self, old self) }
   claim every other: SurveyId {
     other == survey or @points.get(other) == (old @points).get(other)
   }
