@@ -30,6 +30,14 @@ pub type Coast {
   claim every method {
     every survey in old @retracted { @retracted.has(survey) }
   }
+  claim every method except [retract, restore] { identical(@retracted, old @retracted) }
+  // **Dates.** A survey has one date on all its transects, and no date until it has crossed one.
+  claim every _, transect in @transects {
+    every survey, point in transect.points { @survey_days.get(survey) == point.day }
+  }
+  claim every survey, _ in @survey_days {
+    any _, transect in @transects { transect.points.has(survey) }
+  }
   // **Transects.** None is ever moved or removed.
   claim every method {
     every name, transect in old @transects { @line_of(name) == transect.line }
@@ -56,14 +64,18 @@ spec fn Coast.refusal_of(self, crossing: Crossing) -> Refusal? {
     return :off_end(Miss { end: :seaward, centimetres: distance - length })
   }
 
-  if @retracted.has(crossing.survey) { return :retracted }
-  if @survey_days.get(crossing.survey) is some(day) and day != crossing.day {
-    return :other_date(day)
-  }
+  @refusal_of_point(target, crossing.survey, Point { day: crossing.day, distance })
+}
 
-  if target.points.get(crossing.survey) is some(existing) {
-    is_repeat = existing.day == crossing.day and existing.distance == distance
-    return if is_repeat { none } else { :already_crossed(existing.distance) }
+spec fn Coast.refusal_of_point(self, target: Transect, survey: SurveyId, point: Point) -> Refusal? {
+  if @retracted.has(survey) { return :retracted }
+  if @survey_days.get(survey) is some(day) and day != point.day { return :other_date(day) }
+  if target.points.get(survey) is some(existing) {
+    return if existing.distance == point.distance {
+      none
+    } else {
+      :already_crossed(existing.distance)
+    }
   }
 
   if target.points.size >= 20_000 { :full } else { none }
@@ -140,6 +152,14 @@ pub fn Coast.record(edit self, crossing: Crossing) -> Distance {
 }
 
 fn Coast.add_point(edit self, name: Name, survey: SurveyId, point: Point) {
+  claim if (old @transects).get(name) is some(target) {
+    if (old self).refusal_of_point(target, survey, point) is some(reason) {
+      fails Refusal(refusal) and refusal == reason
+    } else {
+      succeeds
+    }
+  }
+
   claim if fails or (old self).point_at(name, survey) is not none { identical(self, old self) }
 
   if @retracted.has(survey) { fail Refusal.retracted }
@@ -158,6 +178,10 @@ fn Coast.add_point(edit self, name: Name, survey: SurveyId, point: Point) {
 // because its walker may still be out of coverage.
 pub fn Coast.retract(edit self, survey: SurveyId) -> Int {
   claim @retracted.has(survey)
+  claim result == (old @transects).values().count(transect => transect.points.has(survey))
+
+  // It neither withdraws nor bars any other survey.
+  claim every other in @retracted { other == survey or (old @retracted).has(other) }
   claim every name: Name {
     every other: SurveyId {
       other == survey or @point_at(name, other) == (old self).point_at(name, other)
@@ -167,12 +191,17 @@ pub fn Coast.retract(edit self, survey: SurveyId) -> Int {
   @revision += 1
   var withdrawn = 0
   for _, edit transect in @transects {
+    invariant every _, each in @transects {
+      every other, point in each.points { @survey_days.get(other) == point.day }
+    }
+
     if transect.withdraw(survey) {
       transect.changed_at = @revision
       withdrawn += 1
     }
   }
 
+  prove every _, transect in @transects { not transect.points.has(survey) }
   @survey_days.swap_remove(survey)
   @retracted.add(survey)
   withdrawn
