@@ -18,9 +18,32 @@ pub data Cursor { selection: Selection, seen: Revision = 0 }
 // A reader who has these is up to date as of `revision`.
 pub data News { readings: List<Reading>, revision: Revision }
 
+// **Readings.** There's one for each selected transect that has changed, and it has the rates of
+// that transect's surviving crossings.
+pub spec fn is_news_of(found: News, coast: Coast, cursor: Cursor) -> Bool {
+  selected = if cursor.selection is :named(names) { names } else { coast.transects.keys() }
+  changed = selected.filter(name => (coast.transects.get(name)?.changed_at else 0) > cursor.seen)
+  found.revision == coast.revision
+    and found.readings.map(each => each.transect) == changed
+    and every each in found.readings {
+      coast.transects.get(each.transect) is some(transect) and is_reading_of(each, transect)
+    }
+}
+
+spec fn is_reading_of(found: Reading, transect: Transect) -> Bool {
+  found.surveys == transect.points.size
+    and found.rates == transect.trend.rates()
+    and trend.are_rates_of(found.rates, transect.points.values())
+}
+
 // The readings are in the order that the transects were named, or else in the order that they were
 // defined. Returns none if a name is unknown.
 pub fn news(coast: Coast, cursor: Cursor) -> News? {
+  claim (result is none)
+    == (cursor.selection is :named(names) and any name in names { not coast.transects.has(name) })
+
+  claim if result is some(found) { is_news_of(found, coast, cursor) }
+
   var readings = List<Reading>()
   match cursor.selection {
     :all => for name, transect in coast.transects {
@@ -36,25 +59,72 @@ pub fn news(coast: Coast, cursor: Cursor) -> News? {
 }
 
 fn reading(name: Name, transect: Transect) -> Reading {
+  claim result.transect == name and is_reading_of(result, transect)
+
   Reading { transect: name, surveys: transect.trend.count, rates: transect.trend.rates() }
 }
 
 // A survey's point on a transect, and the running rates up to and including it.
 pub data Step { survey: SurveyId, point: Point, rates: Rates? }
 
+// **History.** It lists each surviving survey once, in date order, with the rates of the surveys so
+// far. The last of those are the transect's own rates, however its surveys really arrived.
+pub spec fn is_history_of(steps: [Step], transect: Transect) -> Bool {
+  points = steps.map(step => step.point)
+  steps.size == transect.points.size
+    and (every step in steps { transect.points.get(step.survey) == step.point })
+    and (every later in 0..steps.size {
+      every earlier in 0..later {
+        listing_order(steps[earlier].survey, steps[earlier].point)
+          < listing_order(steps[later].survey, steps[later].point)
+      }
+    })
+    and (every index, step in steps { trend.are_rates_of(step.rates, points[..=index]) })
+    and steps.last()?.rates == transect.trend.rates()
+}
+
+spec fn listing_order(survey: SurveyId, point: Point) -> (Int, Str, Str) {
+  (point.day, survey.walker, survey.name)
+}
+
 // Returns a transect's surviving surveys in date order. Those on one date are in order of their
 // names, so that nothing here depends on when they arrived.
 pub fn history(transect: Transect) -> List<Step> {
+  claim is_history_of(result, transect)
+
   var entries = transect.points.entry_list()
   entries.sort_by(entry => (entry.value.day, entry.key.walker[..], entry.key.name[..]))
 
+  // No two entries tie, since no two have the same survey.
+  proof permutation_distinct(entries, transect.points.entry_list(), entry => entry.key)
+  prove every later, b in entries {
+    every a in entries[..later] { a.key != b.key }
+  }
+
+  prove every later in 0..entries.size {
+    every earlier in 0..later {
+      listing_order(entries[earlier].key, entries[earlier].value)
+        < listing_order(entries[later].key, entries[later].value)
+    }
+  }
+
   var running = Trend.new(), steps = List<Step>()
   for index, entry in entries {
-    invariant running.count == index
+    invariant running.count == index and steps.size == index
+    invariant running.points == entries[..index].map(each => each.value)
+    invariant steps.map(step => step.point) == running.points
+    invariant every at, step in steps {
+      step.survey == entries[at].key and step.point == entries[at].value
+    }
+
+    invariant every at, step in steps { trend.are_rates_of(step.rates, running.points[..=at]) }
+    invariant steps.last()?.rates == running.rates()
 
     running.add(entry.value)
     steps.push(Step { survey: entry.key, point: entry.value, rates: running.rates() })
   }
 
+  proof permutation_map(entries, transect.points.entry_list(), entry => entry.value)
+  proof trend.order_is_ignored(running, transect.trend)
   steps
 }

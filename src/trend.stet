@@ -88,6 +88,8 @@ pub fn Trend.rates(self) -> Rates? {
       and is_regression_rate(rates.regression, @points)
   }
 
+  claim are_rates_of(result, @points)
+
   if @count == 0 or @first.day == @last.day { return none }
 
   proof two_dates_have_a_spread(@points, @first.day, @last.day)
@@ -112,6 +114,17 @@ fn millimetres_per_year(centimetres: i128, days: i128) -> i128 {
 }
 
 // ## What the rates mean
+
+// Whether these are the points' rates. It needs no Trend, so a claim about a report can use it.
+pub spec fn are_rates_of(rates: Rates?, points: [Point]) -> Bool {
+  opaque
+  first = points.min_by(point => point.day) else return rates is none
+  last = points.max_by(point => point.day) else return rates is none
+  if first.day == last.day { return rates is none }
+  rates is some(known)
+    and is_end_point_rate(known.end_point, points, first.day, last.day)
+    and is_regression_rate(known.regression, points)
+}
 
 // The slope from the mean distance on the first date to the mean distance on the last.
 spec fn is_end_point_rate(rate: Int, points: [Point], first: Int, last: Int) -> Bool {
