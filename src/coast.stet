@@ -42,6 +42,26 @@ pub type Coast {
   claim every method {
     every name, transect in old @transects { @line_of(name) == transect.line }
   }
+  // **Changes.** Each is marked with a later revision than any that a watcher could have seen.
+  claim @revision >= @transects.size
+  claim every _, transect in @transects { 1 <= transect.changed_at <= @revision }
+  claim every method except [restore] { @follows(old self) }
+
+// Every transect that's new since `earlier`, or has other points, is marked as changed since then.
+pub spec fn Coast.follows(self, earlier: Coast) -> Bool {
+  @revision >= earlier.revision and every name, transect in @transects {
+    transect.changed_at > earlier.revision
+      or (earlier.transects.get(name) is some(was)
+        and transect.points == was.points
+        and transect.changed_at >= was.changed_at)
+  }
+}
+
+// So it holds however many changes a watcher sleeps through.
+pub proof fn following_is_transitive(first: Coast, second: Coast, third: Coast) {
+  require second.follows(first), third.follows(second)
+  claim third.follows(first)
+}
 
 spec fn Coast.line_of(self, name: Name) -> Line? { (try @transects.get(name)).line }
 
@@ -195,13 +215,18 @@ pub fn Coast.retract(edit self, survey: SurveyId) -> Int {
       every other, point in each.points { @survey_days.get(other) == point.day }
     }
 
+    invariant every name, each in @transects { _rest.has(name) or not each.points.has(survey) }
+    invariant every name, each in @transects {
+      (old @transects).get(name) is some(was)
+        and (each.changed_at == @revision or identical(each, was))
+    }
+
     if transect.withdraw(survey) {
       transect.changed_at = @revision
       withdrawn += 1
     }
   }
 
-  prove every _, transect in @transects { not transect.points.has(survey) }
   @survey_days.swap_remove(survey)
   @retracted.add(survey)
   withdrawn
@@ -242,6 +267,7 @@ pub Coast is state_machine.InRows {
       // A full disk makes the engine load a snapshot while watchers are connected. The count has
       // to carry on from where it was, or they'd take later changes for ones that they've seen.
       :revision(revision) => {
+        if revision < @transects.size { panic("defining a transect counts as a change") }
         @revision = revision
         for _, edit transect in @transects { transect.changed_at = revision }
       }

@@ -64,6 +64,47 @@ fn reading(name: Name, transect: Transect) -> Reading {
   Reading { transect: name, surveys: transect.trend.count, rates: transect.trend.rates() }
 }
 
+// Of the readings that a watcher has heard, the latest for each selected transect is its current
+// one.
+spec fn is_up_to_date(heard: [Reading], coast: Coast, selection: Selection) -> Bool {
+  every name, transect in coast.transects {
+    (selection is :named(names) and not names.has(name))
+      or (heard.last_where(each => each.transect == name) is some(latest)
+        and is_reading_of(latest, transect))
+  }
+}
+
+// **Watching.** The first news brings a watcher up to date.
+pub proof fn first_news_is_complete(first: News, coast: Coast, selection: Selection) {
+  require is_news_of(first, coast, Cursor { selection })
+  claim is_up_to_date(first.readings, coast, selection)
+}
+
+// And so does each later one, whatever has happened since the one before.
+pub proof fn later_news_catches_up(
+  heard: [Reading],
+  earlier: Coast,
+  next: News,
+  coast: Coast,
+  selection: Selection,
+) {
+  require is_up_to_date(heard, earlier, selection), coast.follows(earlier)
+  require is_news_of(next, coast, Cursor { selection, seen: earlier.revision })
+  claim is_up_to_date(heard + next.readings, coast, selection)
+
+  prove every name, current in coast.transects {
+    if current.changed_at <= earlier.revision {
+      earlier.transects.get(name) is some(was)
+        and was.points.size == current.points.size
+        and was.trend.rates() == current.trend.rates()
+    }
+  } by {
+    if earlier.transects.get(name) is some(was) {
+      transect.only_surviving_points_count(current, was)
+    }
+  }
+}
+
 // A survey's point on a transect, and the running rates up to and including it.
 pub data Step { survey: SurveyId, point: Point, rates: Rates? }
 

@@ -96,12 +96,37 @@ fn read_request(edit connection: listener.Connection, edit watched: Cursor?) -> 
 }
 
 fn send_news(edit connection: listener.Connection, edit cursor: Cursor) {
+  // The cursor only moves past news that the watcher is sent.
+  claim before engine.ask(query) { query is :news(asked) and asked == old cursor }
+  claim if succeeds {
+    last engine.ask returned :news(news)
+      and cursor == Cursor { ..old cursor, seen: news.revision }
+      and (news.readings.is_empty() or any listener.Connection.send(_, sent) returned _ {
+        sent == protocol.reading_lines(news.readings)
+      })
+  }
+
   :news(news) = engine.ask(:news(cursor)) else panic("a transect is never removed")
   cursor.seen = news.revision
   if not news.readings.is_empty() { connection.send(protocol.reading_lines(news.readings)) }
 }
 
 fn respond(member: Member, request: Request, edit watched: Cursor?) -> Text {
+  // A watch starts from the readings in its reply. Any other request leaves the old watch alone.
+  claim before engine.ask(query) {
+    if request is :watch(selection) {
+      query is :news(asked) and asked == Cursor { selection, seen: 0 }
+    }
+  }
+
+  claim if request is :watch(selection) and last engine.ask returned :news(news) {
+    succeeds
+      and watched == Cursor { selection, seen: news.revision }
+      and result == protocol.report_lines(:news(news))
+  } else {
+    watched == old watched
+  }
+
   match request {
     :command(command) => protocol.answer_line(execute(member, command))
     :query(query) => protocol.report_lines(engine.ask(query))

@@ -57,6 +57,7 @@ pub fn Transect.withdraw(edit self, survey: SurveyId) -> Bool {
     other == survey or @points.get(other) == (old @points).get(other)
   }
 
+  claim result or identical(self, old self)
   claim every other, point in @points { (old @points).get(other) == point }
 
   if @points.swap_remove(survey) is none { return false }
