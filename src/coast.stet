@@ -1,13 +1,15 @@
 // Everything that the server knows about the coast, and the rules for changing it.
 must only panic explicitly
 
+part proofs/snapshot
+
 import bytes { Bytes }
 import time { DayNumber }
 import server/state_machine
 import ./geometry { Distance, Line, Miss, Position }
 import ./names { Name, SurveyId }
 import ./refusal { Refusal }
-import ./transect { Revision, Transect }
+import ./transect { Revision, Transect, only_surviving_points_count }
 import ./trend { Point }
 
 const max_transects = 10_000
@@ -42,10 +44,14 @@ pub type Coast {
   claim every method {
     every name, transect in old @transects { @line_of(name) == transect.line }
   }
+  claim every method except [define, restore] {
+    every name: Name { @line_of(name) == (old self).line_of(name) }
+  }
   // **Changes.** Each is marked with a later revision than any that a watcher could have seen.
   claim @revision >= @transects.size
+  claim @transects.size <= max_transects
   claim every _, transect in @transects { 1 <= transect.changed_at <= @revision }
-  claim every method except [restore] { @follows(old self) }
+  claim every method except [restore] { @follows(old self) and @revision <= old @revision + 1 }
 
 // Every transect that's new since `earlier`, or has other points, is marked as changed since then.
 pub spec fn Coast.follows(self, earlier: Coast) -> Bool {
@@ -181,6 +187,13 @@ fn Coast.add_point(edit self, name: Name, survey: SurveyId, point: Point) {
   }
 
   claim if fails or (old self).point_at(name, survey) is not none { identical(self, old self) }
+  claim if succeeds { @point_at(name, survey) == point }
+  claim every other_name: Name {
+    every other: SurveyId {
+      (other_name == name and other == survey)
+        or @point_at(other_name, other) == (old self).point_at(other_name, other)
+    }
+  }
 
   if @retracted.has(survey) { fail Refusal.retracted }
   if @survey_days.get(survey) is some(day) and day != point.day { fail Refusal.other_date(day) }
@@ -247,18 +260,65 @@ pub Coast is state_machine.InRows {
   Row = Row
 
   fn each_row(self, save: fn(take Row)) {
-    // These come first, so that restoring one has no transects to search.
-    for survey in @retracted { save(:retracted(survey)) }
+    claim before save_row(row, _) { @rows().get(save_row.calls.size) == row }
+    claim save_row.calls.size == @rows().size
 
-    for name, transect in @transects {
-      save(:transect(name, transect.line))
-      for survey, point in transect.points { save(:point(name, survey, point)) }
+    // These come first, so that restoring one has no transects to search.
+    for survey in @retracted {
+      invariant save_row.calls.size == @retracted.size - _rest.size()
+
+      save_row(:retracted(survey), save)
     }
 
-    save(:revision(@revision))
+    spec entries = @transects.entry_list()
+    spec var done = 0
+    for name, transect in @transects {
+      invariant done == @transects.size - _rest.size()
+      invariant save_row.calls.size == @retracted.size + transect_rows(entries[..done]).size
+
+      spec start = save_row.calls.size
+      proof rows_are_in_place(self, done)
+      save_row(:transect(name, transect.line), save)
+      for survey, point in transect.points {
+        invariant save_row.calls.size == start + 1 + transect.points.size - _rest.size()
+
+        save_row(:point(name, survey, point), save)
+      }
+
+      spec done += 1
+    }
+
+    save_row(:revision(@revision), save)
   }
 
   fn restore(edit self, row: Row) {
+    // A row adds what it says, and nothing else. proofs/snapshot.stet puts the rows together.
+    claim @has_row(row)
+    claim if row is :revision(revision) {
+      @is_marked_as(revision)
+    } else {
+      @revision <= old @revision + 1
+    }
+
+    claim every survey in @retracted { (old @retracted).has(survey) or row == :retracted(survey) }
+    claim every name: Name {
+      @line_of(name) == (old self).line_of(name)
+        or (row is :transect(defined, _) and defined == name)
+    }
+
+    claim every name: Name {
+      every survey: SurveyId {
+        @point_at(name, survey) == (old self).point_at(name, survey)
+          or (row is :point(crossed, walked, _)
+            and crossed == name
+            and walked == survey
+            and (old self).point_at(name, survey) is none)
+          or (row is :retracted(withdrawn)
+            and withdrawn == survey
+            and @point_at(name, survey) is none)
+      }
+    }
+
     match row {
       :retracted(survey) => _ = @retract(survey)
       :transect(name, line) => @define(name, line)
@@ -276,3 +336,6 @@ pub Coast is state_machine.InRows {
     }
   }
 }
+
+// A claim can't name a closure's calls, so each row goes through here.
+fn save_row(take row: Row, save: fn(take Row)) { save(row) }
