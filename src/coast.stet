@@ -69,16 +69,18 @@ pub proof fn following_is_transitive(first: Coast, second: Coast, third: Coast) 
   claim third.follows(first)
 }
 
-spec fn Coast.line_of(self, name: Name) -> Line? { (try @transects.get(name)).line }
+pub spec fn Coast.line_of(self, name: Name) -> Line? { (try @transects.get(name)).line }
+
+pub spec fn Coast.has_retracted(self, survey: SurveyId) -> Bool { @retracted.has(survey) }
 
 // Where a survey crossed a transect, if that counts toward its rates.
-spec fn Coast.point_at(self, name: Name, survey: SurveyId) -> Point? {
+pub spec fn Coast.point_at(self, name: Name, survey: SurveyId) -> Point? {
   (try @transects.get(name)).points.get(survey)
 }
 
 // Why a crossing has to be refused, or none if it has to be accepted. If there are several reasons,
 // its walker is told the first.
-spec fn Coast.refusal_of(self, crossing: Crossing) -> Refusal? {
+pub spec fn Coast.refusal_of(self, crossing: Crossing) -> Refusal? {
   target = @transects.get(crossing.transect) else return :no_such_transect
   distance = target.line.along(crossing.position)
   length = target.line.length()

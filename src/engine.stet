@@ -7,6 +7,7 @@ import ./geometry { Distance, Line }
 import ./names { Name, SurveyId }
 import ./refusal { Refusal }
 import ./reports { Cursor, News, Step }
+import ./trend { Point }
 
 pub type Command = define(transect: Name, line: Line) | record(Crossing) | retract(SurveyId)
 pub type Answer = defined | recorded(Distance) | retracted(crossings: Int)
@@ -33,6 +34,37 @@ pub fn ask(query: Query) -> Report { state_machine.look_up(Engine, query) }
 fn may_grow(command: Command) -> Bool { command is not :retract(_) }
 
 fn execute(edit coast: Coast, command: Command) -> Answer {
+  // An answer means that the command took effect, and a refusal that nothing did.
+  claim if fails { identical(coast, old coast) }
+  claim match command {
+    :define(name, line) => fails or (result is :defined and coast.line_of(name) == line)
+    :record(crossing) => if (old coast).refusal_of(crossing) is some(reason) {
+      fails Refusal(refusal) and refusal == reason
+    } else {
+      succeeds
+        and result is :recorded(distance)
+        and distance == coast.line_of(crossing.transect)?.along(crossing.position)
+        and coast.point_at(crossing.transect, crossing.survey)
+          == Point { day: crossing.day, distance }
+    }
+    :retract(survey) => succeeds and coast.has_retracted(survey)
+  }
+
+  // No command loses or changes a crossing, except a retraction of its own survey.
+  claim every name: Name {
+    every survey: SurveyId {
+      coast.point_at(name, survey) == (old coast).point_at(name, survey) or match command {
+        :define(..) => false
+        :record(crossing) => crossing.survey == survey
+          and crossing.transect == name
+          and (old coast).point_at(name, survey) is none
+        :retract(retracted) => retracted == survey
+      }
+    }
+  }
+
+  claim coast.follows(old coast)
+
   match command {
     :define(transect, line) => {
       coast.define(transect, line)
@@ -44,6 +76,20 @@ fn execute(edit coast: Coast, command: Command) -> Answer {
 }
 
 fn look_up(coast: Coast, query: Query) -> Report {
+  // A report is about the transects that were asked for, and only an unknown name prevents one.
+  claim match query {
+    :news(cursor) => if reports.has_unknown_name(cursor.selection, coast) {
+      result is :no_such_transect
+    } else {
+      result is :news(news) and reports.is_news_of(news, coast, cursor)
+    }
+    :history(name) => if coast.transects.get(name) is some(transect) {
+      result is :history(steps) and reports.is_history_of(steps, transect)
+    } else {
+      result is :no_such_transect
+    }
+  }
+
   match query {
     :news(cursor) => :news(reports.news(coast, cursor) else return :no_such_transect)
     :history(name) =>

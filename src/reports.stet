@@ -18,6 +18,10 @@ pub data Cursor { selection: Selection, seen: Revision = 0 }
 // A reader who has these is up to date as of `revision`.
 pub data News { readings: List<Reading>, revision: Revision }
 
+pub spec fn has_unknown_name(selection: Selection, coast: Coast) -> Bool {
+  selection is :named(names) and any name in names { not coast.transects.has(name) }
+}
+
 // **Readings.** There's one for each selected transect that has changed, and it has the rates of
 // that transect's surviving crossings.
 pub spec fn is_news_of(found: News, coast: Coast, cursor: Cursor) -> Bool {
@@ -39,9 +43,7 @@ spec fn is_reading_of(found: Reading, transect: Transect) -> Bool {
 // The readings are in the order that the transects were named, or else in the order that they were
 // defined. Returns none if a name is unknown.
 pub fn news(coast: Coast, cursor: Cursor) -> News? {
-  claim (result is none)
-    == (cursor.selection is :named(names) and any name in names { not coast.transects.has(name) })
-
+  claim (result is none) == has_unknown_name(cursor.selection, coast)
   claim if result is some(found) { is_news_of(found, coast, cursor) }
 
   var readings = List<Reading>()
