@@ -26,6 +26,17 @@ pub fn Roster.from_settings() -> Roster {
 }
 
 pub fn Roster.sign_in(self, socket: net.Conn, token: Str) -> Member {
+  // A client becomes the owner of the token that it sent, and a coordinator only if they're listed.
+  claim before auth_throttle.verify_token_text(_, sent, tokens) {
+    sent == token and identical(tokens, @tokens)
+  }
+
+  claim if succeeds {
+    last auth_throttle.verify_token_text returned :valid(owner)
+      and result.name == owner
+      and result.is_coordinator == @coordinators.has(owner)
+  }
+
   match auth_throttle.verify_token_text(socket, token, @tokens) {
     :valid(name) => Member {
       name: Name.of(name) else panic("the names were checked at startup"),

@@ -12,6 +12,11 @@ import ./access { Roster }
 import ./engine { Engine }
 import ./talk
 
+// The only way to change the coast is through `serve_member`, whose claim says who may do what.
+claim never uses engine.submit except [talk.serve_member]
+claim never uses state_machine.execute except [engine.submit]
+claim never uses state_machine.call_all except [engine.submit, engine.ask]
+
 data Options is cli.Cli {
   listen: net.Address,  // where clients connect
   data: cli.File?,      // the folder that holds the surveys (data by default)

@@ -24,6 +24,13 @@ pub const options: listener.Options = listener.Options {
 }
 
 pub fn handle_connection(edit connection: listener.Connection, roster: Roster) {
+  // A client is only ever served as the member that it signed in as.
+  claim before serve_member(_, member) {
+    last Roster.sign_in returned signed_in and signed_in == member
+  }
+
+  claim never uses engine.ask except [serve_member]
+
   connection.mark_idle()
   line = connection.read_line(max_line_size)
   member = roster.sign_in(connection.socket, protocol.parse_sign_in(line)) catch refusal {
@@ -139,6 +146,20 @@ fn respond(member: Member, request: Request, edit watched: Cursor?) -> Text {
 }
 
 fn execute(member: Member, command: Command) -> Answer {
+  // Nothing is confirmed unless the engine answered it, and a coordinator or a survey's own walker
+  // is never turned away.
+  claim if succeeds {
+    last engine.submit(command) returned answer and answer == result
+  }
+
+  claim if (if command is :record(crossing) {
+    crossing.survey.walker == member.name
+  } else {
+    member.is_coordinator
+  }) {
+    engine.submit(command) called
+  }
+
   if not member.may_run(command) { fail Refusal.forbidden }
   engine.submit(command)
 }
