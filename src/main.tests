@@ -2,7 +2,7 @@
 import concurrency_check
 import tasks
 import server/scenarios {
-  checkpoint, close, power_loss, send_sigterm, set_disk_fault, start, wait, write_bytes,
+  checkpoint, close, move_clock, power_loss, send_sigterm, set_disk_fault, start, wait, write_bytes,
   write_bytes_until,
 }
 import ./model { Model }
@@ -62,7 +62,8 @@ test "a client that doesn't sign in first is turned away, and its later lines ar
 test "the server won't start with a bad roster" {
   scenarios.run(main, autostart: false, () => {
     since = checkpoint()
-    (tokens, coordinators) = each(("cora:x", ""), ("cora:x", "carl"), ("cora:x,a/b:y", "cora"))
+    (tokens, coordinators) =
+      each(("cora:x", ""), ("cora:x", "carl"), ("cora:x", "cora,carl"), ("cora:x,a/b:y", "cora"))
     start(["--listen", "127.0.0.1:8090", "TOKENS={tokens}", "COORDINATORS={coordinators}"])
     expect since.exit_codes() == [2]
   })
@@ -84,6 +85,31 @@ test "a line that's too long closes the connection" {
     reply = write_bytes("cora", "TRANSECT {"a".repeat(5_000)}\n", 1s)
     expect reply.bytes() == "ERR too_long\n"
     expect reply.is_closed()
+  })
+}
+
+test "a line may have 4,096 bytes, and may end in CR LF" {
+  with_server(() => {
+    expect ask("rita", "RATES\r") == "OK 0"
+    expect ask("rita", "RATES".pad_end(4_096)) == "OK 0"
+    expect ask("rita", "RATES".pad_end(4_097)) == "ERR too_long"
+  })
+}
+
+test "a client has 30 seconds to begin signing in" {
+  with_server(() => {
+    expect not write_bytes("stranger", "", 29s).is_closed()
+    expect write_bytes("stranger", "", 2s).is_closed()
+  })
+}
+
+test "a member is disconnected after 30 minutes of silence" {
+  with_server(() => {
+    wait(29m)
+    expect ask("ann", "RATES") == "OK 0"
+    wait(2m)
+    expect write_bytes("bo", "", 1s).is_closed()
+    expect ask("ann", "RATES") == "OK 0"
   })
 }
 
@@ -154,6 +180,22 @@ test "a crossing can be sent again, but can't be changed, even after a restart" 
     expect ask("ann", "CROSS s 2020-01-01 a 51 0") == "ERR already_crossed 5000"
     expect ask("ann", "CROSS s 2020-01-02 b 50 50") == "ERR other_date 2020-01-01"
     expect ask("ann", "CROSS s 2020-01-01 a 50 0") == "OK 5000"
+  })
+}
+
+test "a survey may be dated tomorrow but no later, going by the clock when it's sent" {
+  with_transects(() => {
+    // The simulated clock starts on 2027-03-01, just after 09:00 UTC.
+    expect ask("ann", "CROSS s 2027-03-02 a 50 0") == "OK 5000"
+    move_clock(14h)
+    expect ask("ann", "CROSS t 2027-03-03 a 50 0") == "ERR future_date"
+    move_clock(1h)
+    expect ask("ann", "CROSS t 2027-03-03 a 50 0") == "OK 5000"
+
+    // What was accepted stays, even if the clock is then put back.
+    move_clock(-48h)
+    restart(each(true, false))
+    expect ask("rita", "RATES a") == "OK 1\nRATE a 2 0 0"
   })
 }
 

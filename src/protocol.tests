@@ -32,3 +32,61 @@ expect parse_line("CROSS s 2027-03-01 a 1") fails :syntax
 expect parse_line("RETRACT bo/s") == :command(:retract(SurveyId { walker: "bo", name: "s" }))
 expect parse_line("RETRACT s") fails :syntax
 expect parse_line("RETRACT bo/s/t") fails :syntax
+
+test "every command says `syntax` of a missing, extra or malformed argument" {
+  line = each(
+    "TRANSECT a 0 0 1 1 1",
+    "TRANSECT a 0 0 1 north",
+    "CROSS s 2027-03-01 a 1 2 3",
+    "CROSS s 2027-03-01 a east 2",
+    "CROSS s 2027-03-01 a 1 north",
+    "RETRACT",
+    "RETRACT bo/",
+    "RETRACT /s",
+    "RETRACT bo/s bo/t",
+    "HISTORY",
+    "HISTORY a b",
+    "RATES a b/c",
+    "WATCH a b/c",
+  )
+  expect parse_line(line) fails :syntax
+}
+
+test "a name is 1 to 64 letters, digits, hyphens, underscores or dots" {
+  expect parse_name("azAZ09-_.") == "azAZ09-_."
+  expect parse_name("n".repeat(64)) succeeds
+  expect parse_name("n".repeat(65)) fails :syntax
+  expect parse_name(each("", "a b", "a\n", "a/b", "a:b", "a@b", "a[b", "é")) fails :syntax
+}
+
+expect parse_sign_in("AUTH secret") == "secret"
+expect parse_sign_in(each("HELLO secret", "AUTH secret more", "secret", "")) fails :unauthorized
+expect parse_sign_in(concat(["AUTH ", [0xff]])) fails :unauthorized
+
+fn metres(millimetres: Coordinate) -> Text {
+  sign = if millimetres < 0 { "-" } else { "" }
+  "{sign}{millimetres.abs() / 1_000}.{(millimetres.abs() % 1_000).zero_pad(3)}"
+}
+
+test "a crossing is read to the millimetre, anywhere on the grid" (position: Position) {
+  line = "CROSS s 1969-12-31 a {metres(position.easting)} {metres(position.northing)}"
+  survey = SurveyId { walker: "ann", name: "s" }
+  expect parse_line(line)
+    == :command(:record(Crossing { survey, day: -1, transect: "a", position }))
+}
+
+test refusal_line {
+  :unknown_command        => "ERR unknown_command\n"
+  :unauthorized           => "ERR unauthorized\n"
+  :try_again              => "ERR try_again\n"
+  :forbidden              => "ERR forbidden\n"
+  :syntax                 => "ERR syntax\n"
+  :bad_ends               => "ERR bad_ends\n"
+  :transect_fixed         => "ERR transect_fixed\n"
+  :no_such_transect       => "ERR no_such_transect\n"
+  :future_date            => "ERR future_date\n"
+  :retracted              => "ERR retracted\n"
+  :other_date(-1)         => "ERR other_date 1969-12-31\n"
+  :already_crossed(5_000) => "ERR already_crossed 5000\n"
+  :full                   => "ERR full\n"
+}
