@@ -141,6 +141,14 @@ test "a transect is fixed once it's defined, even across a restart" {
   })
 }
 
+test "transects are listed in the order that they were defined, even across a restart" {
+  with_server(() => {
+    send_all("cora", ["TRANSECT m 0 0 1 0", "TRANSECT z 0 0 1 0", "TRANSECT a 0 0 1 0"])
+    restart(each(true, false))
+    expect ask("rita", "RATES") == "OK 3\nRATE m 0 - -\nRATE z 0 - -\nRATE a 0 - -"
+  })
+}
+
 test "a full disk is reported, and the command has no effect" {
   with_server(() => {
     set_disk_fault(:full)
@@ -352,6 +360,50 @@ test "a watcher isn't told of a crossing that couldn't be saved" {
     wait(1m)
     send_all("ann", surveys_of_a[1..2])
     expect pushed("rita") == "RATE a 1 - -\n"
+  })
+}
+
+test "a full disk that makes the engine load a snapshot doesn't cost a watcher any later news" {
+  with_transects(() => {
+    // A repeated retraction counts as a change but adds no row, so the two counts differ.
+    send_all("ann", surveys_of_a[..2])
+    send_all("cora", ["RETRACT bo/bad", "RETRACT bo/bad", "RETRACT bo/bad"])
+    restart(is_clean: true)
+    expect ask("rita", "WATCH a") == "OK 1\nRATE a 2 -1500 -1500"
+
+    set_disk_fault(:full)
+    expect ask("cora", "RETRACT ann/first") == "ERR full"
+    set_disk_fault(:ok)
+    wait(1m)
+    expect pushed("rita") == ""
+    send_all("ann", surveys_of_a[2..])
+    expect pushed("rita") == "RATE a 3 -250 -161\n"
+  })
+}
+
+test "when a sync fails, the walker is told to try again, and a watcher is disconnected" {
+  with_transects(() => {
+    expect ask("rita", "WATCH a") == "OK 1\nRATE a 0 - -"
+    set_disk_fault(:error)
+    expect ask("ann", surveys_of_a[0]) == "ERR try_again"
+    news = write_bytes("rita", "", 1m)
+    expect news.bytes() == "ERR try_again\n"
+    expect news.is_closed()
+
+    set_disk_fault(:ok)
+    restart(is_clean: false)
+    expect ask("ann", surveys_of_a[0]) == "OK 6000"
+    expect ask("rita", "WATCH a") == "OK 1\nRATE a 1 - -"
+  })
+}
+
+test "a watcher who is partway through a request still gets news, and the request isn't lost" {
+  with_transects(() => {
+    expect ask("rita", "WATCH a") == "OK 1\nRATE a 0 - -"
+    _ = write_bytes("rita", "RAT", 1s)
+    send_all("ann", surveys_of_a[..1])
+    expect pushed("rita") == "RATE a 1 - -\n"
+    expect ask("rita", "ES b") == "OK 1\nRATE b 0 - -"
   })
 }
 
