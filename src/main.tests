@@ -431,16 +431,39 @@ type Steps = List<Step> where it.size <= 24
 
 fn submit(request: model.Request) -> Text { ask(request.sender(), request.line()) }
 
+// Opens a connection that watches every transect, and returns its first readings.
+fn start_watcher() -> Text {
+  expect ask("watcher", "AUTH {token_of("rita")}") == "OK rita"
+  ask("watcher", "WATCH")
+}
+
 test "the server agrees with the model, whatever arrives in whatever order" (steps: Steps) {
   with_transects(() => {
     var expected = Model {}
+    expect start_watcher() == expected.reply(:rates)
     for step in steps {
       match step {
-        :request(request) => expect submit(request) == expected.reply(request)
-        :restart(is_clean) => restart(is_clean)
+        :request(request) => {
+          earlier = expected.reply(:rates)
+          expect submit(request) == expected.reply(request)
+
+          // The watcher is sent the lines that changed, and no others.
+          later = expected.reply(:rates)
+          expect pushed("watcher").lines()
+            == later.lines().filter(line => not earlier.lines().has(line))
+        }
+        :restart(is_clean) => {
+          restart(is_clean)
+          close("watcher")
+          expect start_watcher() == expected.reply(:rates)
+        }
       }
 
       expect submit(:rates) == expected.reply(:rates)
+    }
+
+    for transect in model.Transect.all {
+      expect submit(:history(transect)) == expected.reply(:history(transect))
     }
   })
 }
@@ -502,6 +525,14 @@ test "a retraction that races with its survey's crossings removes them all" {
     [:cross(:oldest, :a, 6_000), :cross(:autumn, :a, 5_000), :rates],
     [:cross(:spring, :a, 9_900), :cross(:spring, :b, 9_900), :rates],
     [:rates, :retract(:spring), :rates],
+  ])
+}
+
+test "when crossings of one survey race with different dates, only one date gets in" {
+  check_race([
+    [:cross(:spring, :a, 5_000), :history(:b)],
+    [:misdate(:spring, :b, 6_000), :history(:a)],
+    [:cross(:spring, :a, 5_000), :cross(:spring, :b, 7_000)],
   ])
 }
 

@@ -15,35 +15,48 @@ pub table Survey | walker: Str | date: Str {
 
 pub type Transect = a | b
 pub type Centimetres = Int where -100 <= it <= 10_100
-pub type Request = cross(Survey, Transect, Centimetres) | retract(Survey) | rates
+
+pub type Request =
+  | cross(Survey, Transect, Centimetres)
+  | misdate(Survey, Transect, Centimetres)  // A crossing that's sent with `wrong_date`.
+  | retract(Survey)
+  | rates
+  | history(Transect)
+
+const wrong_date = "2010-06-15"
 
 pub fn Request.sender(self) -> Str {
   match self {
-    :cross(survey, _, _) => survey.walker
+    :cross(survey, _, _) | :misdate(survey, _, _) => survey.walker
     :retract(_) => "cora"
-    :rates => "rita"
+    :rates | :history(_) => "rita"
   }
 }
 
 pub fn Request.line(self) -> Text {
   match self {
-    :cross(survey, transect, centimetres) => {
-      easting = (F64(centimetres) / 100.0).to_fixed(2)
-      "CROSS {survey.name} {survey.date} {transect.name} {easting} 25"
-    }
+    :cross(survey, transect, centimetres) => cross_line(survey, survey.date, transect, centimetres)
+    :misdate(survey, transect, centimetres) => cross_line(survey, wrong_date, transect, centimetres)
     :retract(survey) => "RETRACT {survey.walker}/{survey.name}"
     :rates => "RATES"
+    :history(transect) => "HISTORY {transect.name}"
   }
 }
 
-data Crossing { survey: Survey, transect: Transect, day: Int, centimetres: Int }
+fn cross_line(survey: Survey, date: Str, transect: Transect, centimetres: Int) -> Text {
+  easting = (F64(centimetres) / 100.0).to_fixed(2)
+  "CROSS {survey.name} {date} {transect.name} {easting} 25"
+}
+
+data Crossing { survey: Survey, transect: Transect, date: Text, day: Int, centimetres: Int }
 
 pub data Model { crossings: List<Crossing> = [], retracted: Set<Survey> = Set() }
 
 // Carries out a request, and returns the reply that the server should give.
 pub fn Model.reply(edit self, request: Request) -> Text {
   match request {
-    :cross(survey, transect, centimetres) => @cross(survey, transect, centimetres)
+    :cross(survey, transect, centimetres) => @cross(survey, survey.date, transect, centimetres)
+    :misdate(survey, transect, centimetres) => @cross(survey, wrong_date, transect, centimetres)
     :retract(survey) => {
       @retracted.add(survey)
       withdrawn = @crossings.count(crossing => crossing.survey == survey)
@@ -51,28 +64,54 @@ pub fn Model.reply(edit self, request: Request) -> Text {
       "OK {withdrawn}"
     }
     :rates => "OK 2\n{@rate_line(:a)}\n{@rate_line(:b)}"
+    :history(transect) => @history(transect)
   }
 }
 
-fn Model.cross(edit self, survey: Survey, transect: Transect, centimetres: Int) -> Text {
+fn Model.cross(edit self, survey: Survey, date: Str, transect: Transect, centimetres: Int) -> Text {
   if centimetres < 0 { return "ERR off_end landward {-centimetres}" }
   if centimetres > 10_000 { return "ERR off_end seaward {centimetres - 10_000}" }
   if @retracted.has(survey) { return "ERR retracted" }
+  if @crossings.first_where(c => c.survey == survey and c.date != date) is some(earlier) {
+    return "ERR other_date {earlier.date}"
+  }
 
   if @crossings.first_where(c => c.survey == survey and c.transect == transect) is some(earlier) {
     if earlier.centimetres != centimetres { return "ERR already_crossed {earlier.centimetres}" }
   } else {
-    day = (time.Date.parse(survey.date) else panic("that's a date")).day_number()
-    @crossings.push(Crossing { survey, transect, day, centimetres })
+    day = (time.Date.parse(date) else panic("that's a date")).day_number()
+    @crossings.push(Crossing { survey, transect, date, day, centimetres })
   }
 
   "OK {centimetres}"
 }
 
+fn Model.in_date_order(self, transect: Transect) -> List<Crossing> {
+  @crossings
+    .filter(c => c.transect == transect)
+    .sorted_by(c => (c.day, c.survey.walker, c.survey.name))
+}
+
 pub fn Model.rate_line(self, transect: Transect) -> Text {
-  crossings = @crossings.filter(c => c.transect == transect).sorted_by(c => c.day)
+  crossings = @in_date_order(transect)
+  "RATE {transect.name} {crossings.size} {rate_words(crossings)}"
+}
+
+fn Model.history(self, transect: Transect) -> Text {
+  crossings = @in_date_order(transect)
+  var reply = "OK {crossings.size}"
+  for index, c in crossings {
+    rates = rate_words(crossings[..=index])
+    reply.add("\nSURVEY {c.survey.walker}/{c.survey.name} {c.date} {c.centimetres} {rates}")
+  }
+
+  reply
+}
+
+// The crossings are in date order.
+fn rate_words(crossings: [Crossing]) -> Text {
   dates = crossings.chunks_by(c => c.day).list()
-  if dates.size < 2 { return "RATE {transect.name} {crossings.size} - -" }
+  if dates.size < 2 { return "- -" }
 
   // A difference of two means is the mean of the differences between their items.
   var moved = 0, elapsed = 0
@@ -93,7 +132,7 @@ pub fn Model.rate_line(self, transect: Transect) -> Text {
     }
   }
 
-  "RATE {transect.name} {crossings.size} {yearly(moved, elapsed)} {yearly(weighted, weights)}"
+  "{yearly(moved, elapsed)} {yearly(weighted, weights)}"
 }
 
 // Four years are 1,461 days.
