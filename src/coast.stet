@@ -40,7 +40,8 @@ pub type Coast {
   claim every survey, _ in @survey_days {
     any _, transect in @transects { transect.points.has(survey) }
   }
-  // **Transects.** None is ever moved or removed.
+  // **Transects.** They're within the quota, and none is ever moved or removed.
+  claim @transects.size <= max_transects
   claim every method {
     every name, transect in old @transects { @line_of(name) == transect.line }
   }
@@ -49,7 +50,6 @@ pub type Coast {
   }
   // **Changes.** Each is marked with a later revision than any that a watcher could have seen.
   claim @revision >= @transects.size
-  claim @transects.size <= max_transects
   claim every _, transect in @transects { 1 <= transect.changed_at <= @revision }
   claim every method except [restore] { @follows(old self) and @revision <= old @revision + 1 }
 
@@ -275,6 +275,7 @@ pub Coast is state_machine.InRows {
     spec entries = @transects.entry_list()
     spec var done = 0
     for name, transect in @transects {
+      // The transects that are done have each had all their rows saved.
       invariant done == @transects.size - _rest.size()
       invariant save_row.calls.size == @retracted.size + transect_rows(entries[..done]).size
 

@@ -144,13 +144,6 @@ pub fn history(transect: Transect) -> List<Step> {
     every a in entries[..later] { a.key != b.key }
   }
 
-  prove every later in 0..entries.size {
-    every earlier in 0..later {
-      listing_order(entries[earlier].key, entries[earlier].value)
-        < listing_order(entries[later].key, entries[later].value)
-    }
-  }
-
   var running = Trend.new(), steps = List<Step>()
   for index, entry in entries {
     invariant running.count == index and steps.size == index

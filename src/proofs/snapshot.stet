@@ -38,6 +38,7 @@ fn collect_rows(coast: Coast) -> List<Row> {
   rows
 }
 
+// The rows of a snapshot, in the order that `each_row` saves them.
 spec fn Coast.rows(self) -> [Row] {
   @retracted.keys().map(survey => Row.retracted(survey))
     + transect_rows(@transects.entry_list())
@@ -78,6 +79,8 @@ fn restore_all(rows: [Row], saved: Coast) -> Coast {
   proof rows_are_in_order(saved)
   var loaded = Coast.new()
   for index, row in rows {
+    // What's loaded is always part of what was saved, so no row conflicts with it or exceeds a
+    // quota.
     invariant loaded.is_part_of(saved)
     invariant every earlier in rows[..index] { loaded.has_row(earlier) }
     invariant if index < rows.size {
@@ -229,27 +232,15 @@ proof fn rows_are_in_order(coast: Coast) {
   claim defines_first(rows)
 
   transects_come_first(coast.transects.entry_list())
-  spec retractions = coast.retracted.keys().map(survey => Row.retracted(survey))
-  joined_defines_first(retractions, transect_rows(coast.transects.entry_list()))
-  joined_defines_first(retractions + transect_rows(coast.transects.entry_list()), [
-    Row.revision(coast.revision),
-  ])
 }
 
+// A transect's row comes before those of its points.
 spec fn defines_first(rows: [Row]) -> Bool {
   every index, row in rows {
     if row is :point(name, _, _) {
       any earlier in 0..index { rows[earlier] is :transect(defined, _) and defined == name }
     }
   }
-}
-
-proof fn joined_defines_first(a: [Row], b: [Row]) {
-  require defines_first(a), defines_first(b)
-  claim defines_first(a + b)
-
-  prove every index, row in a { (a + b)[index] == row }
-  prove every index, row in b { (a + b)[a.size + index] == row }
 }
 
 proof fn transects_come_first(entries: [MapEntry<Name, Transect>]) {
@@ -259,8 +250,6 @@ proof fn transects_come_first(entries: [MapEntry<Name, Transect>]) {
     spec rest = entries[..entries.size - 1]
     transects_come_first(rest)
     prove rows_of(last.key, last.value)[0] == :transect(last.key, last.value.line)
-    joined_defines_first(transect_rows(rest), rows_of(last.key, last.value))
-    prove transect_rows(entries) == transect_rows(rest) + rows_of(last.key, last.value)
   }
 }
 
@@ -268,14 +257,12 @@ proof fn rows_are_complete(saved: Coast, loaded: Coast) {
   require every row in saved.rows() { loaded.has_row(row) }
   claim saved.is_part_of(loaded)
 
-  prove every survey in saved.retracted { saved.rows().has(:retracted(survey)) }
   prove every index, entry in saved.transects.entry_list() {
     loaded.line_of(entry.key) == entry.value.line
       and every survey, point in entry.value.points { loaded.point_at(entry.key, survey) == point }
   } by {
     rows_are_in_place(saved, index)
     spec own = rows_of(entry.key, entry.value)
-    prove every row in own { loaded.has_row(row) }
     prove loaded.has_row(own[0])
     prove every at, each in entry.value.points.entry_list() {
       loaded.has_row(own[at + 1]) and loaded.point_at(entry.key, each.key) == each.value
