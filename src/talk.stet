@@ -119,6 +119,17 @@ fn send_news(edit connection: listener.Connection, edit cursor: Cursor) {
 }
 
 fn respond(member: Member, request: Request, edit watched: Cursor?) -> Text {
+  // Every request is carried out, and the reply is made from its outcome.
+  claim if succeeds {
+    match request {
+      :command(command) =>
+        last execute(member, command) returned answer and result == protocol.answer_line(answer)
+      :query(query) =>
+        last engine.ask(query) returned report and result == protocol.report_lines(report)
+      :watch(_) => last engine.ask returned report and result == protocol.report_lines(report)
+    }
+  }
+
   // A watch starts from the readings in its reply. Any other request leaves the old watch alone.
   claim before engine.ask(query) {
     if request is :watch(selection) {
@@ -127,9 +138,7 @@ fn respond(member: Member, request: Request, edit watched: Cursor?) -> Text {
   }
 
   claim if request is :watch(selection) and last engine.ask returned :news(news) {
-    succeeds
-      and watched == Cursor { selection, seen: news.revision }
-      and result == protocol.report_lines(:news(news))
+    succeeds and watched == Cursor { selection, seen: news.revision }
   } else {
     watched == old watched
   }
