@@ -73,6 +73,15 @@ pub spec fn Coast.line_of(self, name: Name) -> Line? { (try @transects.get(name)
 
 pub spec fn Coast.has_retracted(self, survey: SurveyId) -> Bool { @retracted.has(survey) }
 
+pub spec fn Coast.crossing_count(self, survey: SurveyId) -> Int {
+  @transects.values().count(transect => transect.points.has(survey))
+}
+
+// A transect's name is free and there's room for it, or it already has that line.
+pub spec fn Coast.can_define(self, name: Name, line: Line) -> Bool {
+  if @line_of(name) is some(existing) { existing == line } else { @transects.size < 10_000 }
+}
+
 // Where a survey crossed a transect, if that counts toward its rates.
 pub spec fn Coast.point_at(self, name: Name, survey: SurveyId) -> Point? {
   (try @transects.get(name)).points.get(survey)
@@ -213,7 +222,7 @@ fn Coast.add_point(edit self, name: Name, survey: SurveyId, point: Point) {
 // because its walker may still be out of coverage.
 pub fn Coast.retract(edit self, survey: SurveyId) -> Int {
   claim @retracted.has(survey)
-  claim result == (old @transects).values().count(transect => transect.points.has(survey))
+  claim result == (old self).crossing_count(survey)
 
   // It neither withdraws nor bars any other survey.
   claim every other in @retracted { other == survey or (old @retracted).has(other) }

@@ -37,7 +37,8 @@ fn execute(edit coast: Coast, command: Command) -> Answer {
   // An answer means that the command took effect, and a refusal that nothing did.
   claim if fails { identical(coast, old coast) }
   claim match command {
-    :define(name, line) => fails or (result is :defined and coast.line_of(name) == line)
+    :define(name, line) => succeeds == (old coast).can_define(name, line)
+      and (fails or (result is :defined and coast.line_of(name) == line))
     :record(crossing) => if (old coast).refusal_of(crossing) is some(reason) {
       fails Refusal(refusal) and refusal == reason
     } else {
@@ -47,7 +48,14 @@ fn execute(edit coast: Coast, command: Command) -> Answer {
         and coast.point_at(crossing.transect, crossing.survey)
           == Point { day: crossing.day, distance }
     }
-    :retract(survey) => succeeds and coast.has_retracted(survey)
+    :retract(survey) => succeeds
+      and coast.has_retracted(survey)
+      and result is :retracted(count)
+      and count == (old coast).crossing_count(survey)
+  }
+
+  claim every survey: SurveyId {
+    command == :retract(survey) or coast.has_retracted(survey) == (old coast).has_retracted(survey)
   }
 
   // No command loses or changes a crossing, except a retraction of its own survey.
