@@ -44,4 +44,6 @@ SPEC.md leaves these open. Each says what the program does until the owner decid
   reconnect.
 - A client has 30 seconds to begin signing in. After that it's disconnected after 30 minutes of
   silence, unless it's watching.
+- Any client, even a watcher, is disconnected if one of its lines takes over a minute to arrive, or if
+  the server can't send it anything for a minute because it has stopped reading.
 - Tokens and coordinators are read at startup, and the server won't start without a coordinator.

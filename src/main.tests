@@ -113,6 +113,14 @@ test "a member is disconnected after 30 minutes of silence" {
   })
 }
 
+test "a line has a minute to arrive once it has begun" {
+  with_server(() => {
+    expect not write_bytes("ann", "RAT", 55s).is_closed()
+    expect ask("ann", "ES") == "OK 0"
+    expect write_bytes("ann", "RAT", 65s).is_closed()
+  })
+}
+
 test "a shutdown doesn't wait for an idle client or a watcher" {
   with_server(() => {
     expect ask("rita", "WATCH") == "OK 0"
@@ -407,20 +415,35 @@ test "a watcher who is partway through a request still gets news, and the reques
   })
 }
 
+// With a long name each push is over 70 bytes, so these fill the 64 KB that the network holds.
+fn send_many_crossings(transect: Str) {
+  crossings = List.filled_by(1_200, number => "CROSS s{number} 2020-01-01 {transect} 50 0\n")
+  expected = "OK 5000\n".repeat(1_200)
+  replies = write_bytes_until("ann", crossings.join(""), 1m, reply => reply.bytes() == expected)
+  expect replies.bytes() == expected
+}
+
 test "a watcher who stops reading doesn't hold up walkers, and catches up later" {
   with_server(() => {
-    // Each push is over 70 bytes, so these fill the 64 KB that the simulated network holds.
     name = "t".repeat(64)
     send_all("cora", ["TRANSECT {name} 0 0 100 0"])
     expect ask("rita", "WATCH").starts_with("OK 1")
-    crossings = List.filled_by(1_200, number => "CROSS s{number} 2020-01-01 {name} 50 0\n")
-    expected = "OK 5000\n".repeat(1_200)
-    replies = write_bytes_until("ann", crossings.join(""), 1m, reply => reply.bytes() == expected)
-    expect replies.bytes() == expected
+    send_many_crossings(name)
 
     backlog = pushed("rita")
     expect backlog.size >= 64 << 10 and backlog.lines().size < 1_200
     expect backlog.ends_with("RATE {name} 1200 - -\n")
+  })
+}
+
+test "a watcher whose news has been stuck for a minute is disconnected" {
+  with_server(() => {
+    name = "t".repeat(64)
+    send_all("cora", ["TRANSECT {name} 0 0 100 0"])
+    expect ask("rita", "WATCH").starts_with("OK 1")
+    send_many_crossings(name)
+    wait(65s)
+    expect write_bytes("rita", "", 1s).is_closed()
   })
 }
 
