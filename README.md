@@ -75,22 +75,60 @@ reply, send it again. Every other error means that nothing changed.
 | `unauthorized`, `unknown_command`, `too_long` | The sign-in failed, or the line isn't a command or is over 4,096 bytes. The connection closes |
 
 ## What's proved
+**Rates**
 - Two transects with the same surviving crossings have the same rates, whatever order those arrived in
   and whatever was retracted on the way.
 - Each rate is its exact value from those crossings, rounded once to a whole millimetre a year, with
   halves away from zero.
-- No transect ever holds a crossing of a retracted survey. A retraction is never undone, and leaves
-  every other survey's crossings as they were.
+- What `RATES` and `WATCH` look up is each selected transect's own rates and number of surveys.
+- What `HISTORY` looks up has each surviving survey once, in date order, with the rates of the surveys
+  so far. The last of those are the transect's current rates.
+
+**Transects and crossings**
+- Two different ends make a transect if they're within 10 km along both axes, and a crossing at either
+  end isn't off it. A new name is accepted up to the quota, with the ends that were given. A transect
+  is never moved or removed.
 - A crossing's distance is its projection onto the transect, to the nearest centimetre. One that's
-  off an end is rejected, with the difference between that distance and the end's.
+  off an end is refused with that end, and the difference between its distance and the end's.
 - A crossing between the ends is accepted, unless its survey is retracted, already has another date
-  or distance, or would exceed the transect's quota. It then counts once, and changes no other
-  crossing. A rejected one changes none.
-- A connection only submits a transect or a retraction if it's signed in as a coordinator, and only
-  submits crossings under the name that it signed in with.
+  or distance, or would exceed the transect's quota. A refusal gives the first of those that applies.
+- An accepted crossing counts once, and changes no other. A refused or repeated one changes nothing.
+- A survey has one date on all its transects, and none until one of its crossings is accepted.
+
+**Retractions**
+- No transect ever holds a crossing of a retracted survey, and a retraction is never undone.
+- A retraction counts the crossings that it withdrew, and neither withdraws nor bars any other survey.
+  No other command removes or alters a crossing.
+
+**Watchers**
+- Each time that the server looks for a watcher's news, what it finds brings them up to date on all
+  that they watch, however many changes they've missed. It only counts news as seen once that's in a
+  push or in the reply to `WATCH`. That it looks again after each change is only tested.
+
+**Snapshots**
+- Restoring a snapshot's rows never panics, and gives the same transects, crossings, rates, survey
+  dates and retractions that were saved. It hides no change from a watcher. Writing the rows to disk
+  and reading them back is only tested, and so is the order of the transects.
+
+**Permissions**
+- A connection is only served once its token has been accepted, and as that token's owner.
+- It only submits a transect or a retraction if that's a listed coordinator, and only submits crossings
+  under that name. The program has no other way to submit a command.
+
+The proofs take Stet's libraries as given, which check tokens, run commands one at a time and keep the
+log. They cover calls that return, and assume that memory doesn't run out. They begin with a request
+that has been parsed, and end where its outcome is put into words.
 
 ## What's only tested
-Signing in, reading requests and writing replies, the future-date check, `HISTORY`, and that watchers
-end up with the current rates. So are that confirmed changes survive crashes and disk faults, and that
-concurrent requests match some sequential order. The tests compare the whole server with a plain
-model, and run the built program at each quota.
+- Reading requests and writing replies, the future-date check, the timeouts and the settings.
+- That confirmed changes survive crashes and disk faults, and that concurrent requests match some
+  sequential order.
+- That a connected watcher ends up with the current rates, or else is disconnected.
+
+The tests compare the whole server's replies and pushes with a plain model, and run the built program
+at each quota. None of them runs it out of memory or connections, or sets off the limit on wrong
+tokens.
+
+## What's checked at run time
+Names, coordinates and distances are checked against their limits as they're read, from a client or
+from disk. The server stops if a snapshot's transects or crossings conflict, or exceed a quota.
