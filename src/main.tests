@@ -80,6 +80,14 @@ test "a line that isn't a command closes the connection, and the lines after it 
   })
 }
 
+test "an argument that isn't UTF-8 is a syntax error, and the rest of a backlog still counts" {
+  with_transects(() => {
+    latin_1 = concat(["CROSS caf", [0xe9], " 2020-01-01 a 50 0\n"])
+    reply = write_bytes("ann", concat([latin_1, "CROSS s 2021-01-01 a 60 0\n"]), 1s)
+    expect reply.bytes() == "ERR syntax\nOK 6000\n"
+  })
+}
+
 test "a line that's too long closes the connection" {
   with_server(() => {
     reply = write_bytes("cora", "TRANSECT {"a".repeat(5_000)}\n", 1s)
