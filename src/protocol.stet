@@ -21,7 +21,7 @@ pub fn parse_sign_in(line: [u8]) -> Text {
 
 // `member` is who sent the line, and `today` is the date in UTC.
 pub fn parse(line: [u8], member: Name, today: time.Date) -> Request {
-  text = line.utf8() else fail Refusal.unknown_command
+  text = line.utf8_lossy()  // A stray byte only spoils the word that it's in.
   words = text.words().list()
   match words {
     ["TRANSECT", name, land_easting, land_northing, sea_easting, sea_northing] => {

@@ -52,6 +52,17 @@ test "every command says `syntax` of a missing, extra or malformed argument" {
   expect parse_line(line) fails :syntax
 }
 
+test "a stray byte is a syntax error in any argument, and spoils a command's own word" {
+  line = each("TRANSECT a 0 0 1 1", "CROSS s 2027-03-01 a 1 2", "RETRACT bo/s", "WATCH a b")
+  at = each(0..=line.size)
+  spoiled = concat([line[..at], [each(u8(0x80), 0xe9, 0xff)], line[at..]])
+  if line[..at].has(' ') {
+    expect parse_line(spoiled) fails :syntax
+  } else {
+    expect parse_line(spoiled) fails :unknown_command
+  }
+}
+
 test "a name is 1 to 64 letters, digits, hyphens, underscores or dots" {
   expect parse_name("azAZ09-_.") == "azAZ09-_."
   expect parse_name("n".repeat(64)) succeeds
