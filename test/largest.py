@@ -3,37 +3,17 @@
 
 It's run in an empty folder, with the program's path in PROGRAM and a free port in PORT.
 """
-import os
 import random
-import socket
-import subprocess
 import time
-from concurrent.futures import ThreadPoolExecutor
 from contextlib import contextmanager
 from datetime import date, timedelta
 from fractions import Fraction
 
-PORT = int(os.environ["PORT"])
+from harness import Client, running_server, send_together
+
 TRANSECTS = 10_000
 SURVEYS = 20_000
-WRITERS = 50
 WATCHERS = 50
-TOKEN = "cora-has-a-long-token"
-
-
-@contextmanager
-def running_server():
-    server = subprocess.Popen(
-        [os.environ["PROGRAM"], "--listen", f"127.0.0.1:{PORT}"],
-        env={**os.environ, "TOKENS": f"cora:{TOKEN}", "COORDINATORS": "cora"},
-        stdout=subprocess.PIPE,
-    )
-    try:
-        assert server.stdout.readline().startswith(b"listening"), "the server didn't start"
-        yield server
-    finally:
-        server.kill()
-        server.wait()
 
 
 @contextmanager
@@ -41,38 +21,6 @@ def timed(what):
     start = time.monotonic()
     yield
     print(f"{what}: {time.monotonic() - start:.3f} s")
-
-
-class Client:
-    def __init__(self):
-        self.socket = socket.create_connection(("127.0.0.1", PORT), timeout=60)
-        self.lines = self.socket.makefile("r")
-        assert self.ask(f"AUTH {TOKEN}") == "OK cora"
-
-    def read(self):
-        line = self.lines.readline()
-        assert line.endswith("\n"), "the server closed the connection"
-        return line[:-1]
-
-    def ask(self, request):
-        self.socket.sendall(f"{request}\n".encode())
-        return self.read()
-
-    def listing(self, request):
-        return [self.read() for _ in range(int(self.ask(request).removeprefix("OK ")))]
-
-
-def send_together(exchanges):
-    """Shares out (request, expected reply) pairs among many connections."""
-
-    def send(share):
-        client = Client()
-        for request, expected in share:
-            reply = client.ask(request)
-            assert reply == expected, (request, reply)
-
-    with ThreadPoolExecutor(WRITERS) as pool:
-        list(pool.map(send, [exchanges[i::WRITERS] for i in range(WRITERS)]))
 
 
 def name(number):
