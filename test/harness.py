@@ -14,10 +14,10 @@ TOKEN = "cora-has-a-long-token"
 
 
 @contextmanager
-def running_server():
+def running_server(**settings):
     server = subprocess.Popen(
         [os.environ["PROGRAM"], "--listen", f"127.0.0.1:{PORT}"],
-        env={**os.environ, "TOKENS": f"cora:{TOKEN}", "COORDINATORS": "cora"},
+        env={**os.environ, "TOKENS": f"cora:{TOKEN}", "COORDINATORS": "cora", **settings},
         stdout=subprocess.PIPE,
     )
     try:
@@ -39,12 +39,17 @@ class Client:
         assert line.endswith("\n"), "the server closed the connection"
         return line[:-1]
 
-    def ask(self, request):
+    def send(self, request):
         self.socket.sendall(f"{request}\n".encode())
+
+    def ask(self, request):
+        self.send(request)
         return self.read()
 
     def listing(self, request):
-        return [self.read() for _ in range(int(self.ask(request).removeprefix("OK ")))]
+        reply = self.ask(request)
+        assert reply.startswith("OK "), (request, reply)
+        return [self.read() for _ in range(int(reply.removeprefix("OK ")))]
 
 
 def send_together(exchanges):

@@ -1,0 +1,55 @@
+#!/usr/bin/env python3
+"""Fills the built server's memory with crossings, and checks that they can still be read."""
+from concurrent.futures import ThreadPoolExecutor
+
+from harness import WRITERS, Client, running_server, send_together
+
+TRANSECTS = 1_000
+
+
+def date_of(survey):
+    return f"{1900 + survey // 12}-{survey % 12 + 1:02}-01"
+
+
+def name_of(survey):
+    return f"{survey:032}"
+
+
+def fill():
+    """Surveys every transect until there's no room. Returns how many surveys each one took."""
+
+    def walk(transects):
+        client = Client()
+        counts = dict.fromkeys(transects, 0)
+        while True:
+            client.send("\n".join(
+                f"CROSS {name_of(survey)} {date_of(survey)} t{transect} 50 0"
+                for transect, survey in counts.items()
+            ))
+            replies = [client.read() for _ in transects]
+            assert set(replies) <= {"OK 5000", "ERR full"}, replies
+            for transect, reply in zip(transects, replies):
+                counts[transect] += reply == "OK 5000"
+            if "ERR full" in replies:
+                return counts
+
+    with ThreadPoolExecutor(WRITERS) as pool:
+        shares = pool.map(walk, [range(first, TRANSECTS, WRITERS) for first in range(WRITERS)])
+        return {transect: count for share in shares for transect, count in share.items()}
+
+
+def history(surveys):
+    return [
+        f"SURVEY cora/{name_of(survey)} {date_of(survey)} 5000 {'0 0' if survey else '- -'}"
+        for survey in range(surveys)
+    ]
+
+
+def main():
+    with running_server(STET_MEMORY="128M"):
+        send_together([(f"TRANSECT t{t} 0 0 100 0", "OK") for t in range(TRANSECTS)])
+        counts = fill()
+        assert Client().listing("HISTORY t0") == history(counts[0])
+
+
+main()
