@@ -14,9 +14,9 @@ TOKEN = "cora-has-a-long-token"
 
 
 @contextmanager
-def running_server(**settings):
+def running_server(wrapper=(), **settings):
     server = subprocess.Popen(
-        [os.environ["PROGRAM"], "--listen", f"127.0.0.1:{PORT}"],
+        [*wrapper, os.environ["PROGRAM"], "--listen", f"127.0.0.1:{PORT}"],
         env={**os.environ, "TOKENS": f"cora:{TOKEN}", "COORDINATORS": "cora", **settings},
         stdout=subprocess.PIPE,
     )

@@ -1,0 +1,65 @@
+#!/usr/bin/env python3
+"""Has a crowd read long listings at once, from a built server with a slow disk and little memory.
+
+The server holds each listing until the changes before it are on disk, and all of them don't fit.
+"""
+import os
+import shutil
+import subprocess
+from concurrent.futures import ThreadPoolExecutor
+
+from harness import Client, running_server, send_together
+
+TRANSECTS = 10_000
+RESEARCHERS = 100
+
+# This makes each sync take 200 ms. With -D, the process that it starts is the server itself.
+SLOW_DISK = [
+    "strace", "-D", "-f", "--seccomp-bpf", "-o", os.devnull,
+    "-e", "trace=fsync,fdatasync", "-e", "inject=fsync,fdatasync:delay_exit=200000",
+]
+
+
+def name(number):
+    return f"{number:064}"
+
+
+def rates(surveys):
+    return [f"RATE {name(t)} {surveys} - -" for t in range(TRANSECTS)]
+
+
+def expect_all(researchers, lines):
+    """The transects were defined in no fixed order, so this compares the lines once sorted."""
+    size = sum(len(line) + 1 for line in lines)
+
+    def expect(researcher):
+        received = researcher.lines.read(size).splitlines()
+        assert sorted(received) == lines, received[:1]
+
+    with ThreadPoolExecutor(RESEARCHERS) as pool:
+        list(pool.map(expect, researchers))
+
+
+def main():
+    with running_server():
+        names = [name(t) for t in range(TRANSECTS)]
+        send_together([(f"TRANSECT {each} 0 0 100 0", "OK") for each in names])
+        send_together([(f"CROSS bad 2020-01-01 {each} 50 0", "OK 5000") for each in names])
+
+    with running_server(SLOW_DISK, STET_MEMORY="64M"):
+        coordinator = Client()
+        researchers = [Client() for _ in range(RESEARCHERS)]
+        for researcher in researchers:
+            researcher.send("WATCH")
+            expect_all([researcher], [f"OK {TRANSECTS}", *rates(1)])
+
+        coordinator.send("RETRACT cora/bad")
+        expect_all(researchers, rates(0))
+        assert coordinator.read() == f"OK {TRANSECTS}"
+
+
+if shutil.which("strace") and subprocess.run([*SLOW_DISK, "true"]).returncode == 0:
+    main()
+else:
+    with open(os.environ["SKIP_FILE"], "w") as reason:
+        reason.write("it needs strace to slow the disk down")
