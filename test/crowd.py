@@ -11,6 +11,7 @@ from concurrent.futures import ThreadPoolExecutor
 from harness import Client, running_server, send_together
 
 TRANSECTS = 10_000
+SURVEYS = 10_000
 RESEARCHERS = 100
 
 # This makes each sync take 200 ms. With -D, the process that it starts is the server itself.
@@ -25,7 +26,8 @@ def name(number):
 
 
 def rates(surveys):
-    return [f"RATE {name(t)} {surveys} - -" for t in range(TRANSECTS)]
+    """Every transect has that many surveys, and the first also has the ones for its history."""
+    return [f"RATE {name(t)} {surveys + (0 if t else SURVEYS)} - -" for t in range(TRANSECTS)]
 
 
 def expect_all(researchers, lines):
@@ -45,6 +47,10 @@ def main():
         names = [name(t) for t in range(TRANSECTS)]
         send_together([(f"TRANSECT {each} 0 0 100 0", "OK") for each in names])
         send_together([(f"CROSS bad 2020-01-01 {each} 50 0", "OK 5000") for each in names])
+        send_together([
+            (f"CROSS {name(survey)} 2020-01-01 {name(0)} 50 0", "OK 5000")
+            for survey in range(SURVEYS)
+        ])
 
     with running_server(SLOW_DISK, STET_MEMORY="64M"):
         coordinator = Client()
@@ -56,6 +62,16 @@ def main():
         coordinator.send("RETRACT cora/bad")
         expect_all(researchers, rates(0))
         assert coordinator.read() == f"OK {TRANSECTS}"
+
+        # Each kind of listing is asked for while another command is waiting for the disk.
+        history = [f"SURVEY cora/{name(survey)} 2020-01-01 5000 - -" for survey in range(SURVEYS)]
+        listings = {"RATES": rates(0), "WATCH": rates(0), f"HISTORY {name(0)}": history}
+        for request, lines in listings.items():
+            coordinator.send("RETRACT cora/unsent")
+            for researcher in researchers:
+                researcher.send(request)
+            expect_all(researchers, [f"OK {len(lines)}", *lines])
+            assert coordinator.read() == "OK 0"
 
 
 if shutil.which("strace") and subprocess.run([*SLOW_DISK, "true"]).returncode == 0:

@@ -45,11 +45,27 @@ def history(surveys):
     ]
 
 
+def rates(counts):
+    return sorted(f"RATE t{transect} {count} 0 0" for transect, count in counts.items())
+
+
 def main():
     with running_server(STET_MEMORY="128M"):
         send_together([(f"TRANSECT t{t} 0 0 100 0", "OK") for t in range(TRANSECTS)])
         counts = fill()
-        assert Client().listing("HISTORY t0") == history(counts[0])
+
+        # Every kind of listing still fits, both for one transect and for all.
+        researcher = Client()
+        for transect, count in counts.items():
+            assert researcher.listing(f"HISTORY t{transect}") == history(count)
+        for command in ["RATES", "WATCH"]:
+            assert researcher.listing(f"{command} t0") == [f"RATE t0 {counts[0]} 0 0"]
+            assert sorted(researcher.listing(command)) == rates(counts)
+
+        # So does a retraction, and the news of it.
+        assert Client().ask(f"RETRACT cora/{name_of(0)}") == f"OK {TRANSECTS}"
+        news = [researcher.read() for _ in range(TRANSECTS)]
+        assert sorted(news) == rates({transect: count - 1 for transect, count in counts.items()})
 
 
 main()
