@@ -42,8 +42,11 @@ SPEC.md leaves these open. Each says what the program does until the owner decid
   transects that are defined later.
 - If a watcher's rates can't be read, it gets an `ERR` line and is disconnected, so it knows to
   reconnect.
+- When memory is short, long listings and long batches of news take turns. A client that still has no
+  room after 30 to 90 seconds gets `ERR try_again` and is disconnected. A short one never waits.
 - A client has 30 seconds to begin signing in. After that it's disconnected after 30 minutes of
   silence, unless it's watching.
 - Any client, even a watcher, is disconnected if one of its lines takes over a minute to arrive, or if
-  the server can't send it anything for a minute because it has stopped reading.
+  the server can't send it anything for a minute because it has stopped reading. When memory is short,
+  one that stops reading a long listing only gets a few seconds.
 - Tokens and coordinators are read at startup, and the server won't start without a coordinator.

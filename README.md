@@ -15,6 +15,9 @@ coordinators. Make real tokens from 16 random bytes. There's no TLS, so on a pub
 server behind a tunnel. Stop it with SIGTERM. After a crash, start the same build again before you
 upgrade.
 
+Every crossing is kept in memory, at about 200 bytes each, or more if names are long. New ones are
+refused at 70% of the limit, which is `STET_MEMORY` or else the container's or the machine's memory.
+
 Here are two connections, such as `nc 127.0.0.1 7000` makes. `>` marks what the client sends.
 
     > AUTH cora-example-token
@@ -105,6 +108,11 @@ reply, send it again. Every other error means that nothing changed.
   that they watch, however many changes they've missed. It only counts news as seen once that's in a
   push or in the reply to `WATCH`. That it looks again after each change is only tested.
 
+**Memory**
+- A long listing or batch of news is only handed to a connection once memory has been reserved for
+  it, and a connection reserves at most 64 KB more than it was found to need. That need is an
+  estimate, which is only tested.
+
 **Snapshots**
 - Restoring a snapshot's rows never panics, and gives the same transects, crossings, rates, survey
   dates and retractions that were saved. It hides no change from a watcher. Writing the rows to disk
@@ -125,9 +133,9 @@ that has been parsed, and end where its outcome is put into words.
   sequential order.
 - That a connected watcher ends up with the current rates, or else is disconnected.
 
-The tests compare the whole server's replies and pushes with a plain model, and run the built program
-at each quota. None of them runs it out of memory or connections, or sets off the limit on wrong
-tokens.
+The tests compare the whole server's replies and pushes with a plain model. They also run the built
+program at each quota, with its memory full, and with a crowd of readers and a slow disk. None of them
+runs it out of connections, or sets off the limit on wrong tokens.
 
 ## What's checked at run time
 Names, coordinates and distances are checked against their limits as they're read, from a client or

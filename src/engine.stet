@@ -14,21 +14,28 @@ pub type Answer = defined | recorded(Distance) | retracted(crossings: Int)
 pub type Query = news(Cursor) | history(transect: Name)
 pub type Report = news(News) | history(List<Step>) | no_such_transect
 
+// The engine keeps each report until what it saw is on disk, and it may have one for every client.
+// So a client says how much memory it has room for, and is only told the size of a larger report.
+data Question { query: Query, room: Int }
+pub type Finding = fits(Report) | too_large(bytes: Int)
+
 pub Command is Bytes
 
-pub shared port Engine = state_machine.Machine<Coast, Command, Query, Answer, Refusal, Report>
+pub shared port Engine = state_machine.Machine<Coast, Command, Question, Answer, Refusal, Finding>
 
 // Loads what was saved in `folder`, and runs the engine for as long as `serve` runs.
 pub fn run(folder: Path, serve: concurrent fn()) {
   config = state_machine.Config<Command> { may_grow }
-  state_machine.run(Engine, folder, Coast.new, config, execute, look_up, serve)
+  state_machine.run(Engine, folder, Coast.new, config, execute, look_up_within, serve)
 }
 
 // Runs a command, and returns its answer once it's on disk.
 pub fn submit(command: Command) -> Answer { state_machine.execute(Engine, command) }
 
 // Runs a query. It reports nothing that isn't on disk.
-pub fn ask(query: Query) -> Report { state_machine.look_up(Engine, query) }
+pub fn ask(query: Query, room: Int) -> Finding {
+  state_machine.look_up(Engine, Question { query, room })
+}
 
 // A coordinator can still retract a survey when memory is too short to take any more.
 fn may_grow(command: Command) -> Bool { command is not :retract(_) }
@@ -80,6 +87,29 @@ fn execute(edit coast: Coast, command: Command) -> Answer {
     }
     :record(crossing) => :recorded(coast.record(crossing))
     :retract(survey) => :retracted(coast.retract(survey))
+  }
+}
+
+fn look_up_within(coast: Coast, question: Question) -> Finding {
+  // A report is handed over whole, if and only if there's room for it.
+  claim match result {
+    :fits(report) => report == look_up(coast, question.query) and report.memory() <= question.room
+    :too_large(bytes) => bytes == look_up(coast, question.query).memory() and bytes > question.room
+  }
+
+  report = look_up(coast, question.query)
+  bytes = report.memory()
+  if bytes > question.room { :too_large(bytes) } else { :fits(report) }
+}
+
+// About how many bytes it takes to hold a report and put it into words. Each name is then in three
+// places: the report, its own line and the whole reply.
+fn Report.memory(self) -> Int {
+  match self {
+    :news(news) => news.readings.sum(reading => 170 + 3 * reading.transect.size)
+    :history(steps) =>
+      steps.sum(step => 240 + 3 * (step.survey.walker.size + step.survey.name.size))
+    :no_such_transect => 0
   }
 }
 

@@ -17,6 +17,10 @@ claim never uses engine.submit except [talk.serve_member]
 claim never uses state_machine.execute except [engine.submit]
 claim never uses state_machine.call_all except [engine.submit, engine.ask]
 
+// Every query goes through `fetch`, which makes room for its report.
+claim never uses engine.ask except [talk.fetch]
+claim never uses listener.Connection.reserve_memory except [talk.fetch]
+
 data Options is cli.Cli {
   listen: net.Address,  // where clients connect
   data: cli.File?,      // the folder that holds the surveys (data by default)

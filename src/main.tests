@@ -455,6 +455,18 @@ test "a watcher whose news has been stuck for a minute is disconnected" {
   })
 }
 
+test "a long history arrives whole, and has the crossings that landed while it was looked up" {
+  with_transects(() => {
+    send_many_crossings("a")
+    set_disk_fault(:slow(2s))
+    _ = write_bytes("bo", "CROSS early 2020-01-01 a 50 0\n", 1ms)
+    _ = write_bytes("rita", "HISTORY a\n", 1ms)
+    _ = write_bytes("ann", "CROSS late 2020-01-01 a 50 0\n", 1ms)
+    history = write_bytes("rita", "", 1m).bytes().utf8_lossy()
+    expect history.lines().size == 1_203 and history.starts_with("OK 1202\n")
+  })
+}
+
 // ## Against the model
 
 type Step = request(model.Request) | restart(is_clean: Bool)

@@ -1,19 +1,21 @@
 // Handles one connection: it reads each line, carries out the request, and sends the reply.
 import error
 import net
+import tasks
 import time
 import server/listener
 import server/state_machine
 import ./access { Member, Roster }
-import ./engine { Answer, Command }
+import ./engine { Answer, Command, Query, Report }
 import ./protocol { Request }
 import ./refusal { Refusal }
 import ./reports { Cursor }
 
 const max_line_size = 4_096
 
-const history_memory = 16 << 20  // Enough to build the longest HISTORY reply.
+const small_report = 64 << 10  // The listener doesn't reserve memory for this many bytes or fewer.
 
+const memory_timeout = 30s
 const sign_in_timeout = 30s
 const member_timeout = 30m  // A walker may take a while to reach the next transect.
 
@@ -63,8 +65,7 @@ fn serve_member(edit connection: listener.Connection, member: Member) {
     today = time.date(Clock.now())
     reply = {
       request = protocol.parse(line, member.name, today)
-      if request is :query(:history(_)) { connection.reserve_memory(history_memory) }
-      respond(member, request, edit watched)
+      respond(edit connection, member, request, edit watched)
     } catch e {
       match e {
         listener.EndReason(reason) => fail reason
@@ -104,40 +105,45 @@ fn read_request(edit connection: listener.Connection, edit watched: Cursor?) -> 
 
 fn send_news(edit connection: listener.Connection, edit cursor: Cursor) {
   // The cursor only moves past news that the watcher is sent.
-  claim before engine.ask(query) { query is :news(asked) and asked == old cursor }
+  claim before fetch(_, query) { query is :news(asked) and asked == old cursor }
   claim if succeeds {
-    last engine.ask returned :news(news)
+    last fetch returned :news(news)
       and cursor == Cursor { ..old cursor, seen: news.revision }
       and (news.readings.is_empty() or any listener.Connection.send(_, sent) returned _ {
         sent == protocol.reading_lines(news.readings)
       })
   }
 
-  :news(news) = engine.ask(:news(cursor)) else panic("a transect is never removed")
+  :news(news) = fetch(edit connection, :news(cursor)) else panic("a transect is never removed")
   cursor.seen = news.revision
   if not news.readings.is_empty() { connection.send(protocol.reading_lines(news.readings)) }
 }
 
-fn respond(member: Member, request: Request, edit watched: Cursor?) -> Text {
+fn respond(
+  edit connection: listener.Connection,
+  member: Member,
+  request: Request,
+  edit watched: Cursor?,
+) -> Text {
   // Every request is carried out, and the reply is made from its outcome.
   claim if succeeds {
     match request {
       :command(command) =>
         last execute(member, command) returned answer and result == protocol.answer_line(answer)
       :query(query) =>
-        last engine.ask(query) returned report and result == protocol.report_lines(report)
-      :watch(_) => last engine.ask returned report and result == protocol.report_lines(report)
+        last fetch(_, query) returned report and result == protocol.report_lines(report)
+      :watch(_) => last fetch returned report and result == protocol.report_lines(report)
     }
   }
 
   // A watch starts from the readings in its reply. Any other request leaves the old watch alone.
-  claim before engine.ask(query) {
+  claim before fetch(_, query) {
     if request is :watch(selection) {
       query is :news(asked) and asked == Cursor { selection, seen: 0 }
     }
   }
 
-  claim if request is :watch(selection) and last engine.ask returned :news(news) {
+  claim if request is :watch(selection) and last fetch returned :news(news) {
     succeeds and watched == Cursor { selection, seen: news.revision }
   } else {
     watched == old watched
@@ -145,12 +151,58 @@ fn respond(member: Member, request: Request, edit watched: Cursor?) -> Text {
 
   match request {
     :command(command) => protocol.answer_line(execute(member, command))
-    :query(query) => protocol.report_lines(engine.ask(query))
+    :query(query) => protocol.report_lines(fetch(edit connection, query))
     :watch(selection) => {
-      report = engine.ask(:news(Cursor { selection }))
+      report = fetch(edit connection, :news(Cursor { selection }))
       if report is :news(news) { watched = Cursor { selection, seen: news.revision } }
       protocol.report_lines(report)
     }
+  }
+}
+
+// Runs a query. If its report is large, this first waits until there's memory for it, which stays
+// reserved until the next send.
+fn fetch(edit connection: listener.Connection, query: Query) -> Report {
+  claim before engine.ask(asked, _) { asked == query }
+  claim if succeeds { last engine.ask returned :fits(report) and report == result }
+
+  // **Memory.** A large report is only asked for once there's room for it, so a crowd takes turns.
+  claim before engine.ask(_, room) {
+    room <= small_report or last wait_for_memory(_, room) returned _
+  }
+
+  // And nobody waits for much more room than their own report needs.
+  claim before wait_for_memory(_, reserved) {
+    last engine.ask returned :too_large(bytes) and reserved <= bytes + small_report
+  }
+
+  var room = small_report
+  loop {
+    match engine.ask(query, room) {
+      :fits(report) => return report
+      :too_large(bytes) => {
+        room = bytes + small_report  // More crossings may land before it's asked again.
+        wait_for_memory(edit connection, room)
+      }
+    }
+  }
+}
+
+// The listener gives up after a second without progress, but it can take longer than that to get
+// back the memory of replies that have just been sent. So this tries again.
+fn wait_for_memory(edit connection: listener.Connection, bytes: Int) {
+  claim before listener.Connection.reserve_memory(_, reserved) { reserved == bytes }
+  claim if succeeds { last listener.Connection.reserve_memory returned _ }
+
+  connection.flush()
+  deadline = Clock.monotonic() + memory_timeout
+  loop {
+    connection.reserve_memory(bytes) catch :full {
+      if Clock.monotonic() < deadline and tasks.sleep(1s) is :woke { continue }
+      fail listener.EndReason.full
+    }
+
+    return
   }
 }
 

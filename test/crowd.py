@@ -5,6 +5,7 @@ The server holds each listing until the changes before it are on disk, and all o
 """
 import os
 import shutil
+import socket
 import subprocess
 from concurrent.futures import ThreadPoolExecutor
 
@@ -72,6 +73,14 @@ def main():
                 researcher.send(request)
             expect_all(researchers, [f"OK {len(lines)}", *lines])
             assert coordinator.read() == "OK 0"
+
+        # A client that has finished sending, as with `nc -N`, still gets its turn.
+        readers = [Client() for _ in range(RESEARCHERS // 5)]
+        coordinator.send("RETRACT cora/unsent")
+        for reader in readers:
+            reader.send("RATES")
+            reader.socket.shutdown(socket.SHUT_WR)
+        expect_all(readers, [f"OK {TRANSECTS}", *rates(0)])
 
 
 if shutil.which("strace") and subprocess.run([*SLOW_DISK, "true"]).returncode == 0:
