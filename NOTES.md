@@ -11,13 +11,23 @@ SPEC.md leaves these open. Each says what the program does until the owner decid
 4. **What about two surveys on one date?** Surveys have no time of day, so neither is the later one.
    Both count in the regression, and the end-point rate uses their mean.
 5. **What about a crossing that's far to one side of its transect?** No tolerance is given, so it's
-   measured at the nearest point on the transect's line, however far away that is.
+   measured at the nearest point on the transect's line, however far away that is. A crossing that
+   names the wrong transect, or has lost a digit and is 5,000 km along the coast, can get `OK` and
+   count in the rates. The alternative is to refuse one beyond some distance, such as 50 m.
 6. **What if one survey crosses a transect twice?** The first distance stands, and a different one is
    refused. To correct a survey, retract it and send it under a new name.
-7. **What about a survey that's dated in the future?** It would decide the end-point rate for years,
-   so a date after tomorrow in UTC is refused.
+7. **Which dates can a survey have?** One in the future would decide the end-point rate for years, so
+   a date after tomorrow in UTC is refused. There's no earliest date, so a handheld whose clock has
+   reset to 1970, or a year typed as 0026, skews both rates until that survey is retracted. The
+   alternative is an earliest date, which would have to allow for any old records.
 8. **Who may do what?** Everyone signs in with a token. Anyone who has one may send their own surveys
    and read the rates. Only a coordinator may define a transect or retract a survey.
+9. **Should each person have a quota?** There's none, so anyone with a token, even a researcher, can
+   use up a transect's 20,000 surveys, the memory, or all the connections. Their surveys then have to
+   be retracted one at a time, and taking their token away needs a restart.
+10. **What if a coordinator mistypes the survey to retract?** It may just not have arrived yet, so the
+    answer is `OK 0`, and that name is barred for good. The survey that was meant still counts. The
+    alternative is to refuse an unknown survey unless the request says that it's still to come.
 
 ## Rules that must always hold
 1. A transect's rates are what its surviving surveys would give if they had arrived in date order.
@@ -31,8 +41,6 @@ SPEC.md leaves these open. Each says what the program does until the owner decid
 
 ## Other rules
 - A transect can't be moved or removed, and a retraction can't be undone.
-- Retracting a survey that the server hasn't seen answers `OK 0` and bars that name, even if it was a
-  typing mistake.
 - A distance and a transect's length are both rounded to centimetres, with halves away from zero,
   before they're compared. So a miss is always at least 1 cm, and the ends themselves are accepted.
 - A coordinate is at most 100,000 km either side of the grid's origin.

@@ -11,9 +11,9 @@ the rates change. SPEC.md is the brief, and NOTES.md has the rules and the open 
       tmp/main --listen 127.0.0.1:7000 --data data
 
 `TOKENS` gives each person a name and a token, and `COORDINATORS` says which of them are
-coordinators. Make real tokens from 16 random bytes. There's no TLS, so on a public network put the
-server behind a tunnel. Stop it with SIGTERM. After a crash, start the same build again before you
-upgrade.
+coordinators. Make real tokens from 16 random bytes, written in hex. One with a space in it can't sign
+in. There's no TLS, so on a public network put the server behind a tunnel. Stop it with SIGTERM. After
+a crash, start the same build again before you upgrade.
 
 Every crossing is kept in memory, at about 200 bytes each, or more if names are long. New ones are
 refused at 70% of the limit, which is `STET_MEMORY` or else the container's or the machine's memory.
@@ -91,8 +91,9 @@ reply, send it again. Every other error means that nothing changed.
 - Two different ends make a transect if they're within 10 km along both axes, and a crossing at either
   end isn't off it. A new name is accepted up to the quota, with the ends that were given. A transect
   is never moved or removed.
-- A crossing's distance is its projection onto the transect, to the nearest centimetre. One that's
-  off an end is refused with that end, and the difference between its distance and the end's.
+- A crossing's distance is its projection onto the transect, to the nearest centimetre, however far to
+  one side it is. One that's off an end is refused with that end, and the difference between its
+  distance and the end's.
 - A crossing between the ends is accepted, unless its survey is retracted, already has another date
   or distance, or would exceed the transect's quota. A refusal gives the first of those that applies.
 - An accepted crossing counts once, and changes no other. A refused or repeated one changes nothing.
@@ -125,10 +126,12 @@ reply, send it again. Every other error means that nothing changed.
 
 The proofs take Stet's libraries as given, which check tokens, run commands one at a time and keep the
 log. They cover calls that return, and assume that memory doesn't run out. They begin with a request
-that has been parsed, and end where its outcome is put into words.
+that has been parsed, and end where its outcome is put into words. So a request that they call
+accepted can still be refused for a future date, or because the disk or memory is full or failing.
 
 ## What's only tested
-- Reading requests and writing replies, the future-date check, the timeouts and the settings.
+- Reading requests, passing them to and from the log's library, and writing and sending replies.
+- The future-date check, the timeouts and the settings.
 - That confirmed changes survive crashes and disk faults, and that concurrent requests match some
   sequential order.
 - That a connected watcher ends up with the current rates, or else is disconnected.
