@@ -1,45 +1,44 @@
 # Notes
 
 ## Open questions
-SPEC.md leaves these open. Each says what the program does until the owner decides.
-
-1. **What is the group's line protocol?** It wasn't given, so README.md defines one.
-2. **Which coordinates do the handhelds send?** Eastings and northings in metres, on one projected
-   grid such as a UTM zone. Latitude and longitude aren't converted.
-3. **Which rates are meant?** The two that are usual for shorelines: the end-point rate and the
-   linear regression rate. A year is 365.25 days.
-4. **What about two surveys on one date?** Surveys have no time of day, so neither is the later one.
-   Both count in the regression, and the end-point rate uses their mean.
-5. **What about a crossing that's far to one side of its transect?** No tolerance is given, so it's
-   measured at the nearest point on the transect's line, however far away that is. A crossing that
-   names the wrong transect, or has lost a digit and is 5,000 km along the coast, can get `OK` and
-   count in the rates. The alternative is to refuse one beyond some distance, such as 50 m.
-6. **What if one survey crosses a transect twice?** The first distance stands, and a different one is
-   refused. To correct a survey, retract it and send it under a new name.
-7. **Which dates can a survey have?** One in the future would decide the end-point rate for years, so
-   a date after tomorrow in UTC is refused. There's no earliest date, so a handheld whose clock has
-   reset to 1970, or a year typed as 0026, skews both rates until that survey is retracted. The
-   alternative is an earliest date, which would have to allow for any old records.
-8. **Who may do what?** Everyone signs in with a token. Anyone who has one may send their own surveys
-   and read the rates. Only a coordinator may define a transect or retract a survey.
-9. **Should each person have a quota?** There's none, so anyone with a token, even a researcher, can
-   use up a transect's 20,000 surveys, the memory, or all the connections. Their surveys then have to
-   be retracted one at a time, and taking their token away needs a restart.
-10. **What if a coordinator mistypes the survey to retract?** It may just not have arrived yet, so the
-    answer is `OK 0`, and that name is barred for good. The survey that was meant still counts. The
-    alternative is to refuse an unknown survey unless the request says that it's still to come.
+None.
 
 ## Rules that must always hold
 1. A transect's rates are what its surviving surveys would give if they had arrived in date order.
-2. A retracted survey leaves no trace in any rate, even if its crossings arrive after the retraction.
+2. Once a retraction in either form has been answered `OK`, that survey leaves no trace in any rate,
+   whenever its crossings arrive.
 3. A crossing is measured to the nearest centimetre along its transect. One that's off either end is
    rejected with the distance by which it missed, and changes nothing.
 4. A rate is in whole millimetres per year, with halves rounded away from zero.
 5. What the server has confirmed is never lost, and sending it again never counts it twice.
 6. A researcher who is watching a transect always ends up with its current rates.
 7. Only a coordinator can retract a survey, and nobody can add to someone else's.
+8. No new crossing counts if it's more than 20 m to one side, to the nearest centimetre, or dated
+   before 1990.
+9. A refused request changes nothing.
 
 ## Other rules
+- The line protocol is the one that README.md defines.
+- Positions are eastings and northings in metres, on one projected grid such as a UTM zone. Latitude
+  and longitude aren't converted.
+- The rates are the end-point rate and the linear regression rate. A year is 365.25 days.
+- Surveys have no time of day, so of two on one date, neither is the later. Both count in the
+  regression, and the end-point rate uses their mean.
+- A crossing's offset is its distance from the transect's line, at right angles and on either side,
+  rounded once to centimetres with halves away from zero. One over 2,000 cm gets `off_line`, which
+  comes after `off_end`, and before `retracted` and the refusals that follow it.
+- If a survey crosses a transect twice, the first distance stands, and a different one is refused. To
+  correct a survey, retract it and send it under a new name.
+- A survey's date is from 1990-01-01 to tomorrow in UTC. It's checked before the transect is looked up.
+- Everyone signs in with a token. Anyone who has one may send their own surveys and read the rates.
+  Only a coordinator may define a transect or retract a survey. Anyone else gets `forbidden`, whether
+  or not the survey is known.
+- There's no quota per person, since the group knows everyone who has a token.
+- `RETRACT` gets `no_such_survey` if the survey has never had a crossing accepted and isn't already
+  retracted, and its name stays free. With `AHEAD`, it retracts the survey whether or not it has
+  arrived. Repeating a retraction that succeeded answers `OK 0`, in either form.
+- What was saved before `off_line`, `early_date` and `no_such_survey` existed still stands. If such a
+  crossing is sent again, it gets the new refusal, but it counts until its survey is retracted.
 - A transect can't be moved or removed, and a retraction can't be undone.
 - A distance and a transect's length are both rounded to centimetres, with halves away from zero,
   before they're compared. So a miss is always at least 1 cm, and the ends themselves are accepted.
