@@ -1,0 +1,44 @@
+#!/usr/bin/env python3
+"""Opens old_data/, which the last version without `off_line` and `early_date` saved at a clean stop.
+
+It has a crossing that's 950 m to one side, one from 1980, a survey that was retracted after it
+arrived, and one that was retracted before. The expected listings are what that version gave.
+"""
+import shutil
+from pathlib import Path
+
+from harness import Client, running_server
+
+HISTORY = [
+    "SURVEY cora/reset 1980-01-06 5000 - -",
+    "SURVEY cora/spring-20 2020-04-01 5600 149 149",
+    "SURVEY cora/spring-24 2024-04-01 5000 0 61",
+    "SURVEY cora/stray 2025-04-01 1000 -884 -329",
+]
+
+
+def main():
+    shutil.copytree(Path(__file__).parent / "old_data", "data")
+
+    # The second server loads what the first one saved.
+    for _ in range(2):
+        with running_server() as server:
+            client = Client()
+            for survey in ["bad", "unsent"]:
+                request = f"CROSS {survey} 2022-04-01 north-1 431230 5612040"
+                assert client.ask(request) == "ERR retracted"
+                assert client.ask(f"RETRACT cora/{survey}") == "OK 0"
+
+            assert client.listing("RATES") == ["RATE north-1 4 -884 -329"]
+            assert client.listing("HISTORY north-1") == HISTORY
+            server.terminate()
+            assert server.wait(30) == 0
+
+    with running_server():
+        client = Client()
+        for survey in ["stray", "reset"]:
+            assert client.ask(f"RETRACT cora/{survey}") == "OK 1"
+        assert client.listing("RATES") == ["RATE north-1 2 -1500 -1500"]
+
+
+main()
