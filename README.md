@@ -62,12 +62,17 @@ Rates are in millimetres a year, and negative for a retreat. The end-point rate 
 first date to the last, and the regression rate is the least-squares slope through all the surveys.
 Both are `-` until there are surveys on two dates. A watcher who falls behind skips to the latest rates.
 
+A crossing may be up to 20 m to either side of its transect's line, measured at right angles and
+rounded to whole centimetres. That limit can't catch a mix-up between transects that are closer
+together than that.
+
 A change is on disk before its `OK`. Any request is safe to repeat, so after `ERR try_again` or no
 reply, send it again. Every other error means that nothing changed.
 
 | `ERR …` | Why |
 |-|-|
 | `off_end landward cm`, `off_end seaward cm` | The crossing is that far beyond that end |
+| `off_line cm` | The crossing is that far to one side, which is over 2,000 cm |
 | `retracted` | The survey has been retracted |
 | `other_date date`, `already_crossed cm` | The survey already has another date, or another distance on this transect |
 | `future_date` | The date is after tomorrow in UTC |

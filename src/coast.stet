@@ -14,6 +14,9 @@ import ./trend { Point }
 
 const max_transects = 10_000
 
+// How far a crossing may be to one side of its transect, in centimetres.
+const max_offset = 2_000
+
 // Where a walker crossed a transect, as their handheld reported it.
 pub data Crossing { survey: SurveyId, day: DayNumber, transect: Name, position: Position }
 
@@ -101,6 +104,9 @@ pub spec fn Coast.refusal_of(self, crossing: Crossing) -> Refusal? {
     return :off_end(Miss { end: :seaward, centimetres: distance - length })
   }
 
+  offset = target.line.offset(crossing.position)
+  if offset > 2_000 { return :off_line(offset) }
+
   @refusal_of_point(target, crossing.survey, Point { day: crossing.day, distance })
 }
 
@@ -167,6 +173,12 @@ pub fn Coast.record(edit self, crossing: Crossing) -> Distance {
     identical(self, old self)
   }
 
+  // Nothing is accepted from over 20 m to one side, beyond the half centimetre that rounding
+  // allows.
+  claim if succeeds {
+    @line_of(crossing.transect) is some(line) and line.passes_within(20_005, crossing.position)
+  }
+
   // An accepted crossing counts at the distance that its walker is told, and no other point
   // changes.
   claim if succeeds {
@@ -184,6 +196,8 @@ pub fn Coast.record(edit self, crossing: Crossing) -> Distance {
 
   transect = @transects.get(crossing.transect) else fail Refusal.no_such_transect
   distance = transect.line.locate(crossing.position) catch miss { fail Refusal.off_end(miss) }
+  offset = transect.line.offset(crossing.position)
+  if offset > max_offset { fail Refusal.off_line(offset) }
   @add_point(crossing.transect, crossing.survey, Point { day: crossing.day, distance })
   distance
 }

@@ -1,5 +1,5 @@
-// Positions on the survey grid, and how far along a transect's line they are. It's all done in
-// whole numbers, so a result never depends on how floating point rounds.
+// Positions on the survey grid, and how far along a transect's line they are, or to one side of it.
+// It's all done in whole numbers, so a result never depends on how floating point rounds.
 must not panic
 
 import bytes { Bytes }
@@ -75,7 +75,10 @@ pub fn Line.locate(self, position: Position) -> Distance fails Miss {
 // A walker who stands on either of the ends that the coordinator gave is never turned away.
 pub proof fn ends_are_on_the_line(landward: Position, seaward: Position) {
   claim if Line.between(landward, seaward) is some(line) {
-    line.locate(landward) == 0 and line.locate(seaward) == line.length()
+    line.locate(landward) == 0
+      and line.locate(seaward) == line.length()
+      and line.offset(landward) == 0
+      and line.offset(seaward) == 0
   }
 }
 
@@ -101,6 +104,30 @@ pub fn Line.along(self, position: Position) -> Int {
   product = east * @east + north * @north
   size = nearest_centimetre(product.abs(), @squared_length())
   if product < 0 { -size } else { size }
+}
+
+// How far a position is from the line, at right angles and on either side, in whole centimetres.
+pub fn Line.offset(self, position: Position) -> Int {
+  spec cross =
+    (position.easting - @start.easting) * @north - (position.northing - @start.northing) * @east
+
+  // **Offsets.** It's the projection onto a line at right angles, to the nearest centimetre.
+  claim is_nearest_centimetre(result, cross, @squared_length())
+
+  east = position.easting - @start.easting
+  north = position.northing - @start.northing
+  proof projection_stays_on_the_grid(east, north, @north, -@east)
+  nearest_centimetre((east * @north - north * @east).abs(), @squared_length())
+}
+
+// Whether a position is less than `millimetres` from the line. This goes by Pythagoras and not by
+// `offset`, with both sides multiplied by the squared length.
+pub spec fn Line.passes_within(self, millimetres: Int, position: Position) -> Bool {
+  east = position.easting - @start.easting
+  north = position.northing - @start.northing
+  dot = east * @east + north * @north
+  (east * east + north * north) * @squared_length() - dot * dot
+    < millimetres * millimetres * @squared_length()
 }
 
 fn Line.squared_length(self) -> Int {

@@ -197,6 +197,30 @@ test "a crossing is answered with its distance, or with how far it missed" {
   })
 }
 
+test "a crossing that's over 20 m to one side is refused, and changes nothing" {
+  with_transects(() => {
+    expect ask("rita", "WATCH a") == "OK 1\nRATE a 0 - -"
+    side = each("", "-")
+    expect ask("ann", "CROSS s 2020-01-01 a 50 {side}20.005") == "ERR off_line 2001"
+    expect ask("ann", "CROSS s 2020-01-01 a 50 {side}100000000") == "ERR off_line 10000000000"
+    expect pushed("rita") == ""
+    expect ask("ann", "CROSS s 2021-01-01 a 60 {side}20.004") == "OK 6000"
+  })
+}
+
+test "off_line comes after off_end, and before the refusals that depend on the survey" {
+  with_transects(() => {
+    expect ask("ann", "CROSS s 2020-01-01 a 101 30") == "ERR off_end seaward 100"
+    expect ask("ann", "CROSS s 2020-01-01 a -1 30") == "ERR off_end landward 100"
+    expect ask("ann", "CROSS s 2020-01-01 a 50 0") == "OK 5000"
+    expect ask("ann", "CROSS s 2020-01-01 a 50 30") == "ERR off_line 3000"
+    expect ask("ann", "CROSS s 2020-01-01 a 51 30") == "ERR off_line 3000"
+    expect ask("ann", "CROSS s 2020-01-02 b 50 0") == "ERR off_line 5000"
+    expect ask("cora", "RETRACT ann/s") == "OK 1"
+    expect ask("ann", "CROSS s 2020-01-01 a 50 30") == "ERR off_line 3000"
+  })
+}
+
 test "a crossing can be sent again, but can't be changed, even after a restart" {
   with_transects(() => {
     expect ask("ann", "CROSS s 2020-01-01 a 50 0") == "OK 5000"

@@ -1,7 +1,7 @@
 // A slow, plain model of the server, written from SPEC.md and README.md. It calls none of the
 // server's code, and works each rate out afresh from the surviving crossings in date order.
 //
-// It knows two transects, a and b, which run 100 m east from easting 0.
+// It knows two transects, a and b, which run 100 m east from easting 0, and are 50 m apart.
 import time
 
 // With so few surveys, random requests often name the same one. Two of them share a date.
@@ -13,12 +13,28 @@ pub table Survey | walker: Str | date: Str {
   newest         | "ann"       | "2026-02-28"
 }
 
-pub type Transect = a | b
+// Northings are in millimetres.
+pub table Transect | northing: Int {
+  a                | 0
+  b                | 50_000
+}
+
 pub type Centimetres = Int where -100 <= it <= 10_100
+
+// How far north of its transect a crossing is.
+pub table Side    | millimetres: Int {
+  on_line         | 0
+  north_edge      | 20_004
+  south_edge      | -20_004
+  too_far_north   | 20_005
+  too_far_south   | -20_005
+  along_the_coast | 950_000
+}
 
 pub type Request =
   | cross(Survey, Transect, Centimetres)
   | misdate(Survey, Transect, Centimetres)  // A crossing that's sent with `wrong_date`.
+  | stray(Survey, Transect, Centimetres, Side)
   | retract(Survey)
   | rates
   | history(Transect)
@@ -27,7 +43,7 @@ const wrong_date = "2010-06-15"
 
 pub fn Request.sender(self) -> Str {
   match self {
-    :cross(survey, _, _) | :misdate(survey, _, _) => survey.walker
+    :cross(survey, _, _) | :misdate(survey, _, _) | :stray(survey, _, _, _) => survey.walker
     :retract(_) => "cora"
     :rates | :history(_) => "rita"
   }
@@ -37,15 +53,24 @@ pub fn Request.line(self) -> Text {
   match self {
     :cross(survey, transect, centimetres) => cross_line(survey, survey.date, transect, centimetres)
     :misdate(survey, transect, centimetres) => cross_line(survey, wrong_date, transect, centimetres)
+    :stray(survey, transect, centimetres, side) =>
+      cross_line(survey, survey.date, transect, centimetres, side)
     :retract(survey) => "RETRACT {survey.walker}/{survey.name}"
     :rates => "RATES"
     :history(transect) => "HISTORY {transect.name}"
   }
 }
 
-fn cross_line(survey: Survey, date: Str, transect: Transect, centimetres: Int) -> Text {
+fn cross_line(
+  survey: Survey,
+  date: Str,
+  transect: Transect,
+  centimetres: Int,
+  side: Side = :on_line,
+) -> Text {
   easting = (F64(centimetres) / 100.0).to_fixed(2)
-  "CROSS {survey.name} {date} {transect.name} {easting} 25"
+  northing = (F64(transect.northing + side.millimetres) / 1_000.0).to_fixed(3)
+  "CROSS {survey.name} {date} {transect.name} {easting} {northing}"
 }
 
 data Crossing { survey: Survey, transect: Transect, date: Text, day: Int, centimetres: Int }
@@ -57,6 +82,8 @@ pub fn Model.reply(edit self, request: Request) -> Text {
   match request {
     :cross(survey, transect, centimetres) => @cross(survey, survey.date, transect, centimetres)
     :misdate(survey, transect, centimetres) => @cross(survey, wrong_date, transect, centimetres)
+    :stray(survey, transect, centimetres, side) =>
+      @cross(survey, survey.date, transect, centimetres, side)
     :retract(survey) => {
       @retracted.add(survey)
       withdrawn = @crossings.count(crossing => crossing.survey == survey)
@@ -68,9 +95,18 @@ pub fn Model.reply(edit self, request: Request) -> Text {
   }
 }
 
-fn Model.cross(edit self, survey: Survey, date: Str, transect: Transect, centimetres: Int) -> Text {
+fn Model.cross(
+  edit self,
+  survey: Survey,
+  date: Str,
+  transect: Transect,
+  centimetres: Int,
+  side: Side = :on_line,
+) -> Text {
   if centimetres < 0 { return "ERR off_end landward {-centimetres}" }
   if centimetres > 10_000 { return "ERR off_end seaward {centimetres - 10_000}" }
+  offset = (side.millimetres.abs() + 5) / 10
+  if offset > 2_000 { return "ERR off_line {offset}" }
   if @retracted.has(survey) { return "ERR retracted" }
   if @crossings.first_where(c => c.survey == survey and c.date != date) is some(earlier) {
     return "ERR other_date {earlier.date}"

@@ -125,6 +125,7 @@ pub fn refusal_line(refusal: Refusal) -> Text {
     :future_date => "future_date"
     :retracted => "retracted"
     :off_end(miss) => "off_end {miss.end.name} {miss.centimetres}"
+    :off_line(centimetres) => "off_line {centimetres}"
     :other_date(day) => "other_date {time.Date.from_day_number(day)}"
     :already_crossed(distance) => "already_crossed {distance}"
     :full => "full"

@@ -97,6 +97,7 @@ test refusal_line {
   :no_such_transect       => "ERR no_such_transect\n"
   :future_date            => "ERR future_date\n"
   :retracted              => "ERR retracted\n"
+  :off_line(2_001)        => "ERR off_line 2001\n"
   :other_date(-1)         => "ERR other_date 1969-12-31\n"
   :already_crossed(5_000) => "ERR already_crossed 5000\n"
   :full                   => "ERR full\n"

@@ -14,6 +14,7 @@ pub type Refusal =
   | future_date
   | retracted
   | off_end(Miss)
-  | other_date(DayNumber)      // The survey's earlier crossings have this date.
-  | already_crossed(Distance)  // The survey has crossed the transect at this distance.
-  | full                       // A quota has been reached, or the disk or memory is full.
+  | off_line(centimetres: Int)  // The crossing is this far to one side of its transect.
+  | other_date(DayNumber)       // The survey's earlier crossings have this date.
+  | already_crossed(Distance)   // The survey has crossed the transect at this distance.
+  | full                        // A quota has been reached, or the disk or memory is full.

@@ -29,6 +29,9 @@ def main():
                 assert client.ask(request) == "ERR retracted"
                 assert client.ask(f"RETRACT cora/{survey}") == "OK 0"
 
+            # What was accepted then is refused now, but it still counts.
+            assert client.ask("CROSS stray 2025-04-01 north-1 431966 5611438") == "ERR off_line 95000"
+
             assert client.listing("RATES") == ["RATE north-1 4 -884 -329"]
             assert client.listing("HISTORY north-1") == HISTORY
             server.terminate()
