@@ -75,7 +75,7 @@ reply, send it again. Every other error means that nothing changed.
 | `off_line cm` | The crossing is that far to one side, which is over 2,000 cm |
 | `retracted` | The survey has been retracted |
 | `other_date date`, `already_crossed cm` | The survey already has another date, or another distance on this transect |
-| `future_date` | The date is after tomorrow in UTC |
+| `early_date`, `future_date` | The date is before 1990-01-01, or after tomorrow in UTC |
 | `no_such_transect`, `transect_fixed` | No transect has that name, or one already does and has other ends |
 | `bad_ends` | The ends are the same, or more than 10 km apart along either axis |
 | `syntax`, `forbidden` | An argument is wrong, or the sender isn't a coordinator |

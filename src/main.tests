@@ -247,6 +247,21 @@ test "a survey may be dated tomorrow but no later, going by the clock when it's 
   })
 }
 
+test "a date before 1990 is refused where a future one is, and changes nothing" {
+  with_transects(() => {
+    expect ask("rita", "WATCH a") == "OK 1\nRATE a 0 - -"
+    (date, refusal) = each(("1989-12-31", "ERR early_date"), ("2030-01-01", "ERR future_date"))
+    expect ask("ann", "CROSS s/t {date} a 50 0") == "ERR syntax"
+    for rest in ["a 50 0", "a east 0", "z 50 0", "a 101 0", "a 50 30"] {
+      expect ask("ann", "CROSS s {date} {rest}") == refusal
+    }
+
+    expect pushed("rita") == ""
+    expect ask("ann", "CROSS s 1990-01-01 a 60 0") == "OK 6000"
+    expect ask("ann", "CROSS s {date} b 60 50") == refusal
+  })
+}
+
 test "two walkers can use the same name for their surveys" {
   with_transects(() => {
     expect ask("ann", "CROSS s 2020-01-01 a 50 0") == "OK 5000"

@@ -33,17 +33,20 @@ pub table Side    | millimetres: Int {
 
 pub type Request =
   | cross(Survey, Transect, Centimetres)
-  | misdate(Survey, Transect, Centimetres)  // A crossing that's sent with `wrong_date`.
+  | misdate(Survey, Transect, Centimetres)   // A crossing that's sent with `wrong_date`.
+  | backdate(Survey, Transect, Centimetres)  // One that's sent with `reset_date`.
   | stray(Survey, Transect, Centimetres, Side)
   | retract(Survey)
   | rates
   | history(Transect)
 
 const wrong_date = "2010-06-15"
+const reset_date = "1980-01-06"
 
 pub fn Request.sender(self) -> Str {
   match self {
-    :cross(survey, _, _) | :misdate(survey, _, _) | :stray(survey, _, _, _) => survey.walker
+    :cross(survey, _, _) | :misdate(survey, _, _) | :backdate(survey, _, _) => survey.walker
+    :stray(survey, _, _, _) => survey.walker
     :retract(_) => "cora"
     :rates | :history(_) => "rita"
   }
@@ -53,6 +56,8 @@ pub fn Request.line(self) -> Text {
   match self {
     :cross(survey, transect, centimetres) => cross_line(survey, survey.date, transect, centimetres)
     :misdate(survey, transect, centimetres) => cross_line(survey, wrong_date, transect, centimetres)
+    :backdate(survey, transect, centimetres) =>
+      cross_line(survey, reset_date, transect, centimetres)
     :stray(survey, transect, centimetres, side) =>
       cross_line(survey, survey.date, transect, centimetres, side)
     :retract(survey) => "RETRACT {survey.walker}/{survey.name}"
@@ -82,6 +87,7 @@ pub fn Model.reply(edit self, request: Request) -> Text {
   match request {
     :cross(survey, transect, centimetres) => @cross(survey, survey.date, transect, centimetres)
     :misdate(survey, transect, centimetres) => @cross(survey, wrong_date, transect, centimetres)
+    :backdate(survey, transect, centimetres) => @cross(survey, reset_date, transect, centimetres)
     :stray(survey, transect, centimetres, side) =>
       @cross(survey, survey.date, transect, centimetres, side)
     :retract(survey) => {
@@ -103,6 +109,7 @@ fn Model.cross(
   centimetres: Int,
   side: Side = :on_line,
 ) -> Text {
+  if date < "1990-01-01" { return "ERR early_date" }
   if centimetres < 0 { return "ERR off_end landward {-centimetres}" }
   if centimetres > 10_000 { return "ERR off_end seaward {centimetres - 10_000}" }
   offset = (side.millimetres.abs() + 5) / 10

@@ -60,9 +60,27 @@ fn parse_selection(words: [Str]) -> Selection {
   if words.is_empty() { :all } else { :named(words.map(word => parse_name(word))) }
 }
 
+// The group has no older GPS records, so an earlier date is a typing slip or a clock that has
+// reset.
+const earliest_date = time.Date { year: 1990, month: 1, day: 1 }
+
 // A walker's own date may be a day ahead of UTC.
 fn parse_survey_date(word: Str, today: time.Date) -> DayNumber {
+  // A date is accepted exactly when it's from 1990-01-01, which is day 7,305, to tomorrow.
+  claim if time.Date.parse(word) is some(sent) {
+    if sent.day_number() < 7_305 {
+      fails Refusal(:early_date)
+    } else if sent.day_number() > today.day_number() + 1 {
+      fails Refusal(:future_date)
+    } else {
+      succeeds and result == sent.day_number()
+    }
+  } else {
+    fails Refusal(:syntax)
+  }
+
   date = time.Date.parse(word) else fail Refusal.syntax
+  if time.days_between(earliest_date, date) < 0 { fail Refusal.early_date }
   if time.days_between(today, date) > 1 { fail Refusal.future_date }
   date.day_number()
 }
@@ -122,6 +140,7 @@ pub fn refusal_line(refusal: Refusal) -> Text {
     :bad_ends => "bad_ends"
     :transect_fixed => "transect_fixed"
     :no_such_transect => "no_such_transect"
+    :early_date => "early_date"
     :future_date => "future_date"
     :retracted => "retracted"
     :off_end(miss) => "off_end {miss.end.name} {miss.centimetres}"

@@ -22,7 +22,12 @@ expect parse_line("TRANSECT a 0 0 1") fails :syntax
 expect parse_line("") fails :unknown_command
 expect parse_line([0xff]) fails :unknown_command
 
-expect parse_line("CROSS s 1850-06-01 a 1 2") succeeds
+expect parse_line(
+  "CROSS s {each("0000-01-01", "1850-06-01", "1989-12-31")} a 1 2"
+) fails :early_date
+
+expect parse_line("CROSS s 1989-02-29 a 1 2") fails :syntax
+expect parse_line("CROSS s 1990-01-01 a 1 2") succeeds
 expect parse_line("CROSS s 2027-03-02 a 1 2") succeeds
 expect parse_line("CROSS s 2027-03-03 a 1 2") fails :future_date
 expect parse_line("CROSS s 2027-02-29 a 1 2") fails :syntax
@@ -80,10 +85,10 @@ fn metres(millimetres: Coordinate) -> Text {
 }
 
 test "a crossing is read to the millimetre, anywhere on the grid" (position: Position) {
-  line = "CROSS s 1969-12-31 a {metres(position.easting)} {metres(position.northing)}"
+  line = "CROSS s 1990-01-01 a {metres(position.easting)} {metres(position.northing)}"
   survey = SurveyId { walker: "ann", name: "s" }
   expect parse_line(line)
-    == :command(:record(Crossing { survey, day: -1, transect: "a", position }))
+    == :command(:record(Crossing { survey, day: 7_305, transect: "a", position }))
 }
 
 test refusal_line {
@@ -95,6 +100,7 @@ test refusal_line {
   :bad_ends               => "ERR bad_ends\n"
   :transect_fixed         => "ERR transect_fixed\n"
   :no_such_transect       => "ERR no_such_transect\n"
+  :early_date             => "ERR early_date\n"
   :future_date            => "ERR future_date\n"
   :retracted              => "ERR retracted\n"
   :off_line(2_001)        => "ERR off_line 2001\n"

@@ -55,6 +55,11 @@ fn serve_member(edit connection: listener.Connection, member: Member) {
     }
   }
 
+  // **Dates.** No crossing reaches the engine that's dated before 1990-01-01, which is day 7,305.
+  claim before engine.submit(command) {
+    if command is :record(crossing) { crossing.day >= 7_305 }
+  }
+
   var watched: Cursor? = none
   loop {
     line = read_request(edit connection, edit watched) catch error.Error(failure) {

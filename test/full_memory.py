@@ -1,6 +1,7 @@
 #!/usr/bin/env python3
 """Fills the built server's memory with crossings, and checks that they can still be read."""
 from concurrent.futures import ThreadPoolExecutor
+from datetime import date, timedelta
 
 from harness import WRITERS, Client, running_server, send_together
 
@@ -8,7 +9,7 @@ TRANSECTS = 1_000
 
 
 def date_of(survey):
-    return f"{1900 + survey // 12}-{survey % 12 + 1:02}-01"
+    return date(1990, 1, 1) + timedelta(days=survey)
 
 
 def name_of(survey):

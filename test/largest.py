@@ -35,7 +35,7 @@ def position(transect, centimetres):
 
 
 def crossing(survey, day, transect, centimetres):
-    when = date(1960, 1, 1) + timedelta(days=day)
+    when = date(1990, 1, 1) + timedelta(days=day)
     request = f"CROSS {survey} {when} {name(transect)} {position(transect, centimetres)}"
     return request, f"OK {centimetres}"
 
@@ -45,10 +45,15 @@ def yearly(centimetres_per_day):
     return int(exact + Fraction(1 if exact > 0 else -1, 2))
 
 
+def mean_on(wanted, points):
+    distances = [centimetres for day, centimetres in points if day == wanted]
+    return Fraction(sum(distances), len(distances))
+
+
 def rate_words(points):
-    """The points are (day, centimetres) pairs, each on a different day."""
-    first, last = min(points), max(points)
-    end_point = Fraction(last[1] - first[1], last[0] - first[0])
+    """The points are (day, centimetres) pairs."""
+    first, last = min(points)[0], max(points)[0]
+    end_point = (mean_on(last, points) - mean_on(first, points)) / (last - first)
     mean_day = Fraction(sum(day for day, _ in points), len(points))
     covariance = sum((day - mean_day) * centimetres for day, centimetres in points)
     variance = sum((day - mean_day) ** 2 for day, _ in points)
@@ -57,8 +62,11 @@ def rate_words(points):
 
 def main():
     generator = random.Random(1)
-    points = [(day, 45_000 - 2 * day + generator.randrange(3_000)) for day in range(SURVEYS)]
-    generator.shuffle(points)
+
+    # There are two surveys a day, so that they all fit between 1990 and today.
+    points = [(n // 2, 45_000 - 2 * n + generator.randrange(3_000)) for n in range(SURVEYS)]
+    surveys = [crossing(name(n), day, 0, cm) for n, (day, cm) in enumerate(points)]
+    generator.shuffle(surveys)
     expected = [f"RATE {name(0)} {SURVEYS} {rate_words(points)}"]
     expected += [f"RATE {name(transect)} 0 - -" for transect in range(1, TRANSECTS)]
 
@@ -72,7 +80,7 @@ def main():
         client = Client()
         assert client.ask("TRANSECT another 0 0 1 1") == "ERR full"
         with timed("one survey of every transect"):
-            send_together([crossing("bad", 22_000, t, 49_999) for t in range(TRANSECTS)])
+            send_together([crossing("bad", 12_000, t, 49_999) for t in range(TRANSECTS)])
 
         watchers = [Client() for _ in range(WATCHERS)]
         for watcher in watchers:
@@ -81,7 +89,7 @@ def main():
         with timed("retracting it"):
             assert client.ask("RETRACT cora/bad") == f"OK {TRANSECTS}"
         with timed(f"{SURVEYS} surveys of one transect, with {WATCHERS} watchers"):
-            send_together([crossing(name(day), day, 0, centimetres) for day, centimetres in points])
+            send_together(surveys)
         assert client.ask(crossing("another", 0, 0, 0)[0]) == "ERR full"
 
         for watcher in watchers:
@@ -96,8 +104,8 @@ def main():
                 assert sorted(client.listing("RATES")) == expected
             with timed("HISTORY"):
                 history = client.listing(f"HISTORY {name(0)}")
-            assert [int(line.split()[3]) for line in history] == [cm for _, cm in sorted(points)]
-            assert history[999].endswith(" " + rate_words(sorted(points)[:1_000]))
+            assert [int(line.split()[3]) for line in history] == [cm for _, cm in points]
+            assert history[999].endswith(" " + rate_words(points[:1_000]))
 
             server.terminate()
             assert server.wait(30) == 0

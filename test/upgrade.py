@@ -31,6 +31,7 @@ def main():
 
             # What was accepted then is refused now, but it still counts.
             assert client.ask("CROSS stray 2025-04-01 north-1 431966 5611438") == "ERR off_line 95000"
+            assert client.ask("CROSS reset 1980-01-06 north-1 431230 5612040") == "ERR early_date"
 
             assert client.listing("RATES") == ["RATE north-1 4 -884 -329"]
             assert client.listing("HISTORY north-1") == HISTORY
