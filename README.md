@@ -53,7 +53,8 @@ an easting and a northing in metres, with up to three decimals.
 | `AUTH token` | Signs in. It has to be the first line | `OK name` |
 | `TRANSECT name e n e n` | Defines a transect, from its landward end to its seaward end. Coordinators only | `OK` |
 | `CROSS survey date transect e n` | Records a crossing of the sender's survey, which counts at once | `OK centimetres`, from the landward end |
-| `RETRACT walker/survey` | Retracts a survey for good, even one that hasn't arrived. Coordinators only | `OK n`, the crossings withdrawn |
+| `RETRACT walker/survey` | Retracts a survey for good, if it has had a crossing accepted or is already retracted. Coordinators only | `OK n`, the crossings withdrawn |
+| `RETRACT walker/survey AHEAD` | The same, whether or not the survey has arrived | As for `RETRACT` |
 | `RATES [transect …]` | Lists those transects' rates, or all | `RATE transect surveys end-point regression` lines |
 | `WATCH [transect …]` | The same, and then sends a `RATE` line, between replies, whenever one changes | As for `RATES` |
 | `HISTORY transect` | Lists its surviving surveys in date order, with the running rates | `SURVEY walker/survey date centimetres end-point regression` lines |
@@ -77,6 +78,7 @@ reply, send it again. Every other error means that nothing changed.
 | `other_date date`, `already_crossed cm` | The survey already has another date, or another distance on this transect |
 | `early_date`, `future_date` | The date is before 1990-01-01, or after tomorrow in UTC |
 | `no_such_transect`, `transect_fixed` | No transect has that name, or one already does and has other ends |
+| `no_such_survey` | The survey has never had a crossing accepted, and isn't retracted. Check its name, and add `AHEAD` if it's still to come |
 | `bad_ends` | The ends are the same, or more than 10 km apart along either axis |
 | `syntax`, `forbidden` | An argument is wrong, or the sender isn't a coordinator |
 | `full` | There are 10,000 transects, the transect has 20,000 surveys, or the disk or memory is full |

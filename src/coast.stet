@@ -232,6 +232,13 @@ fn Coast.add_point(edit self, name: Name, survey: SurveyId, point: Point) {
   @survey_days[survey] = point.day
 }
 
+// Whether a survey has ever had a crossing accepted, or has been retracted.
+pub fn Coast.knows(self, survey: SurveyId) -> Bool {
+  claim result == (@has_retracted(survey) or @crossing_count(survey) > 0)
+
+  @retracted.has(survey) or @survey_days.has(survey)
+}
+
 // Returns how many crossings it withdrew. A survey that hasn't arrived yet can be retracted too,
 // because its walker may still be out of coverage.
 pub fn Coast.retract(edit self, survey: SurveyId) -> Int {

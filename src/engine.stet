@@ -9,7 +9,12 @@ import ./refusal { Refusal }
 import ./reports { Cursor, News, Step }
 import ./trend { Point }
 
-pub type Command = define(transect: Name, line: Line) | record(Crossing) | retract(SurveyId)
+pub type Command =
+  | define(transect: Name, line: Line)
+  | record(Crossing)
+  | retract(SurveyId)        // This works whether or not the survey has arrived.
+  | retract_known(SurveyId)  // This refuses an unknown survey, whose name may be mistyped.
+
 pub type Answer = defined | recorded(Distance) | retracted(crossings: Int)
 pub type Query = news(Cursor) | history(transect: Name)
 pub type Report = news(News) | history(List<Step>) | no_such_transect
@@ -38,7 +43,7 @@ pub fn ask(query: Query, room: Int) -> Finding {
 }
 
 // A coordinator can still retract a survey when memory is too short to take any more.
-fn may_grow(command: Command) -> Bool { command is not :retract(_) }
+fn may_grow(command: Command) -> Bool { command is not (:retract(_) | :retract_known(_)) }
 
 fn execute(edit coast: Coast, command: Command) -> Answer {
   // An answer means that the command took effect, and a refusal that nothing did.
@@ -55,14 +60,17 @@ fn execute(edit coast: Coast, command: Command) -> Answer {
         and coast.point_at(crossing.transect, crossing.survey)
           == Point { day: crossing.day, distance }
     }
-    :retract(survey) => succeeds
+    :retract_known(survey) if not (old coast).knows(survey) => fails Refusal(:no_such_survey)
+    :retract(survey) | :retract_known(survey) => succeeds
       and coast.has_retracted(survey)
       and result is :retracted(count)
       and count == (old coast).crossing_count(survey)
   }
 
   claim every survey: SurveyId {
-    command == :retract(survey) or coast.has_retracted(survey) == (old coast).has_retracted(survey)
+    command == :retract(survey)
+      or command == :retract_known(survey)
+      or coast.has_retracted(survey) == (old coast).has_retracted(survey)
   }
 
   // No command loses or changes a crossing, except a retraction of its own survey.
@@ -73,7 +81,7 @@ fn execute(edit coast: Coast, command: Command) -> Answer {
         :record(crossing) => crossing.survey == survey
           and crossing.transect == name
           and (old coast).point_at(name, survey) is none
-        :retract(retracted) => retracted == survey
+        :retract(retracted) | :retract_known(retracted) => retracted == survey
       }
     }
   }
@@ -86,7 +94,8 @@ fn execute(edit coast: Coast, command: Command) -> Answer {
       :defined
     }
     :record(crossing) => :recorded(coast.record(crossing))
-    :retract(survey) => :retracted(coast.retract(survey))
+    :retract_known(survey) if not coast.knows(survey) => fail Refusal.no_such_survey
+    :retract(survey) | :retract_known(survey) => :retracted(coast.retract(survey))
   }
 }
 

@@ -6,6 +6,7 @@ test "when memory is short, only a retraction is still let through" (
 ) {
   survey = SurveyId { walker: "ann", name: "s" }
   expect not may_grow(:retract(survey))
+  expect not may_grow(:retract_known(survey))
   expect may_grow(:define("a", line))
   expect may_grow(:record(Crossing { survey, day: 0, transect: "a", position }))
 }

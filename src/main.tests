@@ -344,7 +344,7 @@ test "a retracted survey stays out, even if it arrives later and after a restart
   with_transects(() => {
     expect ask("bo", "CROSS begun 2020-01-01 a 99 0") == "OK 9900"
     expect ask("cora", "RETRACT bo/begun") == "OK 1"
-    expect ask("cora", "RETRACT bo/unsent") == "OK 0"
+    expect ask("cora", "RETRACT bo/unsent AHEAD") == "OK 0"
     restart(each(true, false))
     expect ask("bo", "CROSS begun 2020-01-01 a 99 0") == "ERR retracted"
     expect ask("bo", "CROSS begun 2020-01-01 b 99 50") == "ERR retracted"
@@ -353,10 +353,39 @@ test "a retracted survey stays out, even if it arrives later and after a restart
   })
 }
 
+test "a mistyped retraction is refused, and its name stays free, even after a restart" {
+  with_transects(() => {
+    send_all("ann", ["CROSS spring-24 2024-04-01 a 50 0"])
+    expect ask("cora", "RETRACT ann/spring-25") == "ERR no_such_survey"
+    expect ask("cora", "RETRACT bo/spring-24") == "ERR no_such_survey"
+    restart(each(true, false))
+    expect ask("cora", "RETRACT ann/spring-25") == "ERR no_such_survey"
+    expect ask("ann", "CROSS spring-25 2025-04-01 a 60 0") == "OK 6000"
+    expect ask("cora", "RETRACT ann/spring-24") == "OK 1"
+  })
+}
+
+test "a retraction that succeeded can be repeated in either form, even after a restart" {
+  with_transects(() => {
+    send_all("ann", surveys_of_a)
+    expect ask("cora", "RETRACT ann/first{each("", " AHEAD")}") == "OK 1"
+    expect ask("cora", "RETRACT ann/unsent AHEAD") == "OK 0"
+    restart(each(true, false))
+    for rest in ["first", "first AHEAD", "unsent", "unsent AHEAD"] {
+      expect ask("cora", "RETRACT ann/{rest}") == "OK 0"
+    }
+  })
+}
+
 test "only a coordinator may retract a survey" {
   with_transects(() => {
     send_all("ann", surveys_of_a)
-    expect ask(each("ann", "rita"), "RETRACT ann/first") == "ERR forbidden"
+    member = each("ann", "rita")
+    for rest in ["first", "first AHEAD", "unsent", "unsent AHEAD"] {
+      expect ask(member, "RETRACT ann/{rest}") == "ERR forbidden"
+    }
+
+    expect ask("cora", "RETRACT ann/unsent") == "ERR no_such_survey"
     expect ask("rita", "RATES a") == "OK 1\nRATE a 3 -250 -161"
   })
 }
@@ -422,7 +451,7 @@ test "a full disk that makes the engine load a snapshot doesn't cost a watcher a
   with_transects(() => {
     // A repeated retraction counts as a change but adds no row, so the two counts differ.
     send_all("ann", surveys_of_a[..2])
-    send_all("cora", ["RETRACT bo/bad", "RETRACT bo/bad", "RETRACT bo/bad"])
+    send_all("cora", ["RETRACT bo/bad AHEAD", "RETRACT bo/bad", "RETRACT bo/bad"])
     restart(is_clean: true)
     expect ask("rita", "WATCH a") == "OK 1\nRATE a 2 -1500 -1500"
 
@@ -606,6 +635,14 @@ test "a retraction that races with its survey's crossings removes them all" {
   check_race([
     [:cross(:oldest, :a, 6_000), :cross(:autumn, :a, 5_000), :rates],
     [:cross(:spring, :a, 9_900), :cross(:spring, :b, 9_900), :rates],
+    [:rates, :retract_ahead(:spring), :rates],
+  ])
+}
+
+test "a plain retraction that races with its survey's first crossing removes all or nothing" {
+  check_race([
+    [:cross(:spring, :a, 9_900), :cross(:spring, :b, 9_900), :rates],
+    [:retract(:spring), :rates],
     [:rates, :retract(:spring), :rates],
   ])
 }
@@ -629,7 +666,8 @@ test "whatever fails, what's confirmed is kept, and resending counts nothing twi
     ]
     for request in earlier { expect submit(request) == expected.reply(request) }
 
-    request: model.Request = each(model.Request.cross(:oldest, :a, 6_000), :retract(:spring))
+    request: model.Request =
+      each(model.Request.cross(:oldest, :a, 6_000), :retract(:spring), :retract_ahead(:spring))
     rates_without = expected.reply(:rates)
     confirmation = expected.reply(request)
     rates_with = expected.reply(:rates)

@@ -37,6 +37,7 @@ pub type Request =
   | backdate(Survey, Transect, Centimetres)  // One that's sent with `reset_date`.
   | stray(Survey, Transect, Centimetres, Side)
   | retract(Survey)
+  | retract_ahead(Survey)
   | rates
   | history(Transect)
 
@@ -47,7 +48,7 @@ pub fn Request.sender(self) -> Str {
   match self {
     :cross(survey, _, _) | :misdate(survey, _, _) | :backdate(survey, _, _) => survey.walker
     :stray(survey, _, _, _) => survey.walker
-    :retract(_) => "cora"
+    :retract(_) | :retract_ahead(_) => "cora"
     :rates | :history(_) => "rita"
   }
 }
@@ -61,6 +62,7 @@ pub fn Request.line(self) -> Text {
     :stray(survey, transect, centimetres, side) =>
       cross_line(survey, survey.date, transect, centimetres, side)
     :retract(survey) => "RETRACT {survey.walker}/{survey.name}"
+    :retract_ahead(survey) => "RETRACT {survey.walker}/{survey.name} AHEAD"
     :rates => "RATES"
     :history(transect) => "HISTORY {transect.name}"
   }
@@ -80,7 +82,11 @@ fn cross_line(
 
 data Crossing { survey: Survey, transect: Transect, date: Text, day: Int, centimetres: Int }
 
-pub data Model { crossings: List<Crossing> = [], retracted: Set<Survey> = Set() }
+pub data Model {
+  crossings: List<Crossing> = [],
+  arrived: Set<Survey> = Set(),
+  retracted: Set<Survey> = Set(),
+}
 
 // Carries out a request, and returns the reply that the server should give.
 pub fn Model.reply(edit self, request: Request) -> Text {
@@ -90,7 +96,9 @@ pub fn Model.reply(edit self, request: Request) -> Text {
     :backdate(survey, transect, centimetres) => @cross(survey, reset_date, transect, centimetres)
     :stray(survey, transect, centimetres, side) =>
       @cross(survey, survey.date, transect, centimetres, side)
-    :retract(survey) => {
+    :retract(survey) if not @arrived.has(survey) and not @retracted.has(survey) =>
+      "ERR no_such_survey"
+    :retract(survey) | :retract_ahead(survey) => {
       @retracted.add(survey)
       withdrawn = @crossings.count(crossing => crossing.survey == survey)
       @crossings.retain(crossing => crossing.survey != survey)
@@ -124,6 +132,7 @@ fn Model.cross(
   } else {
     day = (time.Date.parse(date) else panic("that's a date")).day_number()
     @crossings.push(Crossing { survey, transect, date, day, centimetres })
+    @arrived.add(survey)
   }
 
   "OK {centimetres}"

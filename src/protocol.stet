@@ -40,7 +40,8 @@ pub fn parse(line: [u8], member: Name, today: time.Date) -> Request {
 
       :command(:record(crossing))
     }
-    ["RETRACT", survey] => :command(:retract(parse_survey_id(survey)))
+    ["RETRACT", survey] => :command(:retract_known(parse_survey_id(survey)))
+    ["RETRACT", survey, "AHEAD"] => :command(:retract(parse_survey_id(survey)))
     ["RATES", ..] => :query(:news(Cursor { selection: parse_selection(words[1..]) }))
     ["HISTORY", transect] => :query(:history(parse_name(transect)))
     ["WATCH", ..] => :watch(parse_selection(words[1..]))
@@ -140,6 +141,7 @@ pub fn refusal_line(refusal: Refusal) -> Text {
     :bad_ends => "bad_ends"
     :transect_fixed => "transect_fixed"
     :no_such_transect => "no_such_transect"
+    :no_such_survey => "no_such_survey"
     :early_date => "early_date"
     :future_date => "future_date"
     :retracted => "retracted"

@@ -34,7 +34,8 @@ expect parse_line("CROSS s 2027-02-29 a 1 2") fails :syntax
 expect parse_line("CROSS bo/s 2027-03-01 a 1 2") fails :syntax
 expect parse_line("CROSS s 2027-03-01 a 1") fails :syntax
 
-expect parse_line("RETRACT bo/s") == :command(:retract(SurveyId { walker: "bo", name: "s" }))
+expect parse_line("RETRACT bo/s") == :command(:retract_known(SurveyId { walker: "bo", name: "s" }))
+expect parse_line("RETRACT bo/s AHEAD") == :command(:retract(SurveyId { walker: "bo", name: "s" }))
 expect parse_line("RETRACT s") fails :syntax
 expect parse_line("RETRACT bo/s/t") fails :syntax
 
@@ -49,6 +50,11 @@ test "every command says `syntax` of a missing, extra or malformed argument" {
     "RETRACT bo/",
     "RETRACT /s",
     "RETRACT bo/s bo/t",
+    "RETRACT bo/s ahead",
+    "RETRACT bo/s AHEAD AHEAD",
+    "RETRACT AHEAD",
+    "RETRACT AHEAD bo/s",
+    "RETRACT s AHEAD",
     "HISTORY",
     "HISTORY a b",
     "RATES a b/c",
@@ -58,7 +64,13 @@ test "every command says `syntax` of a missing, extra or malformed argument" {
 }
 
 test "a stray byte is a syntax error in any argument, and spoils a command's own word" {
-  line = each("TRANSECT a 0 0 1 1", "CROSS s 2027-03-01 a 1 2", "RETRACT bo/s", "WATCH a b")
+  line = each(
+    "TRANSECT a 0 0 1 1",
+    "CROSS s 2027-03-01 a 1 2",
+    "RETRACT bo/s",
+    "RETRACT bo/s AHEAD",
+    "WATCH a b",
+  )
   at = each(0..=line.size)
   spoiled = concat([line[..at], [each(u8(0x80), 0xe9, 0xff)], line[at..]])
   if line[..at].has(' ') {
@@ -100,6 +112,7 @@ test refusal_line {
   :bad_ends               => "ERR bad_ends\n"
   :transect_fixed         => "ERR transect_fixed\n"
   :no_such_transect       => "ERR no_such_transect\n"
+  :no_such_survey         => "ERR no_such_survey\n"
   :early_date             => "ERR early_date\n"
   :future_date            => "ERR future_date\n"
   :retracted              => "ERR retracted\n"

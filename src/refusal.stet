@@ -11,6 +11,7 @@ pub type Refusal =
   | bad_ends        // A transect's ends are the same, or too far apart.
   | transect_fixed  // A transect already has that name, and other ends.
   | no_such_transect
+  | no_such_survey
   | early_date
   | future_date
   | retracted

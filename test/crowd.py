@@ -68,7 +68,7 @@ def main():
         history = [f"SURVEY cora/{name(survey)} 2020-01-01 5000 - -" for survey in range(SURVEYS)]
         listings = {"RATES": rates(0), "WATCH": rates(0), f"HISTORY {name(0)}": history}
         for request, lines in listings.items():
-            coordinator.send("RETRACT cora/unsent")
+            coordinator.send("RETRACT cora/unsent AHEAD")
             for researcher in researchers:
                 researcher.send(request)
             expect_all(researchers, [f"OK {len(lines)}", *lines])
@@ -76,7 +76,7 @@ def main():
 
         # A client that has finished sending, as with `nc -N`, still gets its turn.
         readers = [Client() for _ in range(RESEARCHERS // 5)]
-        coordinator.send("RETRACT cora/unsent")
+        coordinator.send("RETRACT cora/unsent AHEAD")
         for reader in readers:
             reader.send("RATES")
             reader.socket.shutdown(socket.SHUT_WR)
