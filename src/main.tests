@@ -535,6 +535,58 @@ test "a long history arrives whole, and has the crossings that landed while it w
   })
 }
 
+// ## Everyday slips
+
+// The owner's cases, which run in this order on one server.
+test "far-off crossings, reset clocks and mistyped retractions don't spoil the records" {
+  with_server(() => {
+    two_surveys = "OK 1\nRATE north-1 2 -1500 -1500"
+    expect ask("cora", "TRANSECT north-1 431200 5612000 431260 5612080") == "OK"
+
+    // These are 20 m to one side, and 20.0036 m to the other.
+    expect ask("ann", "CROSS spring-24 2024-04-01 north-1 431246 5612028") == "OK 5000"
+    expect ask("ann", "CROSS spring-20 2020-04-01 north-1 431217.597 5612056.802") == "OK 5600"
+    expect ask("ann", "RATES north-1") == two_surveys
+
+    // The first two are 20.005 m to each side.
+    stray = "CROSS stray 2025-04-01 north-1"
+    expect ask("rita", "WATCH") == two_surveys
+    expect ask("ann", "{stray} 431246.004 5612027.997") == "ERR off_line 2001"
+    expect ask("ann", "{stray} 431213.996 5612052.003") == "ERR off_line 2001"
+    expect ask("ann", "{stray} 431966 5611438") == "ERR off_line 95000"
+    expect ask("ann", "RATES north-1") == two_surveys
+    expect pushed("rita") == ""
+
+    // This is 100 m to one side as well.
+    expect ask("ann", "{stray} 431343 5612024") == "ERR off_end seaward 500"
+
+    for date in ["1989-12-31", "1980-01-06", "0026-04-01"] {
+      expect ask("ann", "CROSS old {date} north-1 431230 5612040") == "ERR early_date"
+    }
+
+    expect ask("ann", "CROSS old 1990-01-01 north-1 431230 5612040") == "OK 5000"
+    expect ask("cora", "RETRACT ann/old") == "OK 1"
+    expect ask("cora", "RETRACT ann/old") == "OK 0"
+
+    expect ask("cora", "RETRACT ann/stray") == "ERR no_such_survey"
+    expect ask("cora", "RETRACT ann/spring-16") == "ERR no_such_survey"
+    expect ask("ann", "CROSS spring-16 2016-04-01 north-1 431237.2 5612049.6") == "OK 6200"
+    expect ask("ann", "RATES north-1") == "OK 1\nRATE north-1 3 -1500 -1500"
+
+    expect ask("cora", "RETRACT ann/late AHEAD") == "OK 0"
+    restart(each(true, false))
+    expect ask("ann", "CROSS late 2025-04-01 north-1 431230 5612040") == "ERR retracted"
+    expect ask("ann", "CROSS late 2025-04-01 north-1 431966 5611438") == "ERR off_line 95000"
+    expect ask("cora", "RETRACT ann/late") == "OK 0"
+
+    expect ask("ann", "RETRACT ann/nothing") == "ERR forbidden"
+    expect ask("ann", "RETRACT ann/nothing AHEAD") == "ERR forbidden"
+    expect ask("cora", "RETRACT ann/spring-16 NOW") == "ERR syntax"
+    expect ask("cora", "RETRACT ann/spring-16 AHEAD") == "OK 1"
+    expect ask("ann", "RATES north-1") == two_surveys
+  })
+}
+
 // ## Against the model
 
 type Step = request(model.Request) | restart(is_clean: Bool)
