@@ -198,6 +198,7 @@ pub fn Coast.record(edit self, crossing: Crossing) -> Distance {
   distance = transect.line.locate(crossing.position) catch miss { fail Refusal.off_end(miss) }
   offset = transect.line.offset(crossing.position)
   if offset > max_offset { fail Refusal.off_line(offset) }
+  proof geometry.offset_bounds_the_gap(transect.line, crossing.position, max_offset)
   @add_point(crossing.transect, crossing.survey, Point { day: crossing.day, distance })
   distance
 }

@@ -130,6 +130,21 @@ pub spec fn Line.passes_within(self, millimetres: Int, position: Position) -> Bo
     < millimetres * millimetres * @squared_length()
 }
 
+// A position is less than half a centimetre beyond any limit that its offset is within.
+pub proof fn offset_bounds_the_gap(line: Line, position: Position, limit: Int) {
+  require line.offset(position) <= limit
+  claim line.passes_within(10 * limit + 5, position)
+
+  spec east = position.easting - line.start.easting
+  spec north = position.northing - line.start.northing
+  spec dot = east * line.east + north * line.north
+  spec cross = east * line.north - north * line.east
+  spec high = 10 * line.offset(position) + 5
+  prove (east * east + north * north) * line.squared_length() - dot * dot == cross * cross
+  prove cross * cross < high * high * line.squared_length()
+  prove high * high <= (10 * limit + 5) * (10 * limit + 5)
+}
+
 fn Line.squared_length(self) -> Int {
   claim result == @east * @east + @north * @north
 
