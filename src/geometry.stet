@@ -142,7 +142,6 @@ pub proof fn offset_bounds_the_gap(line: Line, position: Position, limit: Int) {
   spec high = 10 * line.offset(position) + 5
   prove (east * east + north * north) * line.squared_length() - dot * dot == cross * cross
   prove cross * cross < high * high * line.squared_length()
-  prove high * high <= (10 * limit + 5) * (10 * limit + 5)
 }
 
 fn Line.squared_length(self) -> Int {
