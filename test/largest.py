@@ -91,6 +91,11 @@ def main():
         with timed(f"{SURVEYS} surveys of one transect, with {WATCHERS} watchers"):
             send_together(surveys)
         assert client.ask(crossing("another", 0, 0, 0)[0]) == "ERR full"
+        with timed("a stray crossing, a mistyped retraction and one that's ahead"):
+            stray = f"CROSS another 1990-01-01 {name(0)} 80400000 -54000000"
+            assert client.ask(stray) == "ERR off_line 10000000000"
+            assert client.ask("RETRACT cora/another") == "ERR no_such_survey"
+            assert client.ask("RETRACT cora/another AHEAD") == "OK 0"
 
         for watcher in watchers:
             while watcher.read() != expected[0]:
