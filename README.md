@@ -2,7 +2,7 @@
 
 A TCP server that takes walkers' GPS shoreline crossings, and keeps each transect's rates of retreat
 or advance. Surveys may arrive in any order and be retracted at any time, and researchers can watch
-the rates change. SPEC.md is the brief, and NOTES.md has the rules and the open questions.
+the rates change. SPEC.md is the brief, and NOTES.md has the rules.
 
 ## Running it
 
@@ -98,16 +98,23 @@ reply, send it again. Every other error means that nothing changed.
 - Two different ends make a transect if they're within 10 km along both axes, and a crossing at either
   end isn't off it. A new name is accepted up to the quota, with the ends that were given. A transect
   is never moved or removed.
-- A crossing's distance is its projection onto the transect, to the nearest centimetre, however far to
-  one side it is. One that's off an end is refused with that end, and the difference between its
-  distance and the end's.
-- A crossing between the ends is accepted, unless its survey is retracted, already has another date
-  or distance, or would exceed the transect's quota. A refusal gives the first of those that applies.
+- A crossing's distance is its projection onto the transect, to the nearest centimetre. One that's off
+  an end is refused with that end, and the difference between its distance and the end's.
+- A crossing's offset is its distance from the transect's line, to the nearest centimetre. One between
+  the ends is refused with its offset if that's over 2,000 cm, so none is accepted from 20.005 m or
+  more to one side.
+- Any other crossing between the ends is accepted, unless its survey is retracted, already has another
+  date or distance, or would exceed the transect's quota. A refusal gives the first of those that
+  applies.
+- No crossing that's dated before 1990 is submitted. The date check passes every date from 1990-01-01
+  to tomorrow, and calls the others early or future.
 - An accepted crossing counts once, and changes no other. A refused or repeated one changes nothing.
 - A survey has one date on all its transects, and none until one of its crossings is accepted.
 
 **Retractions**
 - No transect ever holds a crossing of a retracted survey, and a retraction is never undone.
+- A retraction with `AHEAD` is always accepted. One without is refused just when the survey has no
+  crossing and isn't retracted, and then nothing changes.
 - A retraction counts the crossings that it withdrew, and neither withdraws nor bars any other survey.
   No other command removes or alters a crossing.
 
@@ -132,13 +139,16 @@ reply, send it again. Every other error means that nothing changed.
   under that name. The program has no other way to submit a command.
 
 The proofs take Stet's libraries as given, which check tokens, run commands one at a time and keep the
-log. They cover calls that return, and assume that memory doesn't run out. They begin with a request
-that has been parsed, and end where its outcome is put into words. So a request that they call
-accepted can still be refused for a future date, or because the disk or memory is full or failing.
+log. They cover calls that return, and assume that memory doesn't run out. Apart from the date check,
+they begin with a request that has been parsed, and they end where its outcome is put into words. So a
+request that they call accepted can still be refused for its date, or because the disk or memory is
+full or failing.
 
 ## What's only tested
 - Reading requests, passing them to and from the log's library, and writing and sending replies.
-- The future-date check, the timeouts and the settings.
+- That the date check is given today's date, the timeouts and the settings.
+- That data which the previous version saved at a clean stop opens unchanged, even with crossings that
+  would now be refused.
 - That confirmed changes survive crashes and disk faults, and that concurrent requests match some
   sequential order.
 - That a connected watcher ends up with the current rates, or else is disconnected.
