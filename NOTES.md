@@ -16,6 +16,10 @@ None.
 8. No new crossing counts if it's more than 20 m to one side, to the nearest centimetre, or dated
    before 1990.
 9. A refused request changes nothing.
+10. A period's `TREND` line is what a transect with only that period's surviving surveys would give,
+    however late or retracted surveys arrive. Nothing dated outside the period affects it.
+11. With no limits, a `TREND` line's count and both its rates are those of `RATES`.
+12. A follower always ends up with the lines that `TRENDS` would give now.
 
 ## Other rules
 - The line protocol is the one that README.md defines.
@@ -45,8 +49,15 @@ None.
 - A coordinate is at most 100,000 km either side of the grid's origin.
 - A survey's date is set by its first accepted crossing.
 - `HISTORY` lists surveys that share a date by walker and then by name.
-- A new `WATCH` replaces the connection's old one, unless it's refused. With no names, it also covers
-  transects that are defined later.
+- `TRENDS` and `FOLLOW` list transects in the order that `RATES` does. Their refusals, in order, are
+  `syntax`, `bad_period` and `no_such_transect`. So a malformed name is `syntax` even if the period is
+  backwards too.
+- A connection has one watch. `WATCH` and `FOLLOW` each replace it, unless they're refused. With no
+  names, they also cover transects that are defined later.
+- Every rule for watchers applies to followers. A crossing that's dated outside a follower's period
+  sends it nothing, and nor does its retraction.
+- A watcher who falls behind can be sent a line that it already has. That happens if a change to the
+  line was undone meanwhile, or if a full disk or memory made the server load its data again.
 - If a watcher's rates can't be read, it gets an `ERR` line and is disconnected, so it knows to
   reconnect.
 - When memory is short, long listings and long batches of news take turns. A client that still has no
