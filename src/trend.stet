@@ -2,6 +2,8 @@
 // which don't depend on the order of the crossings, and rounds once, when it's asked for the rates.
 must not panic
 
+part band
+
 import bytes { Bytes }
 import time { DayNumber }
 import ./geometry { Distance }
@@ -28,6 +30,7 @@ pub type Trend {
   days: Int = 0,
   distances: Int = 0,
   squared_days: Int = 0,
+  squared_distances: Int = 0,
   products: Int = 0,
   first: DateTotal = DateTotal {},
   last: DateTotal = DateTotal {},
@@ -35,6 +38,7 @@ pub type Trend {
   claim @count == @points.size
   claim @days == sum_of_days(@points) and @distances == sum_of_distances(@points)
   claim @squared_days == sum_of_squared_days(@points) and @products == sum_of_products(@points)
+  claim @squared_distances == sum_of_squared_distances(@points)
   claim every point in @points { @first.day <= point.day <= @last.day }
   claim is_total_of(@first, @points) and is_total_of(@last, @points)
 
@@ -67,6 +71,7 @@ pub fn Trend.add(edit self, point: Point) {
   @days += point.day
   @distances += point.distance
   @squared_days += point.day * point.day
+  @squared_distances += point.distance * point.distance
   @products += point.day * point.distance
   @points = proof_only(@points + [point])
 }
@@ -163,6 +168,10 @@ spec fn sum_of_days(points: [Point]) -> Int { points.sum(point => point.day) }
 spec fn sum_of_distances(points: [Point]) -> Int { points.sum(point => point.distance) }
 spec fn sum_of_squared_days(points: [Point]) -> Int { points.sum(point => point.day * point.day) }
 spec fn sum_of_products(points: [Point]) -> Int { points.sum(point => point.day * point.distance) }
+
+spec fn sum_of_squared_distances(points: [Point]) -> Int {
+  points.sum(point => point.distance * point.distance)
+}
 
 spec fn count_on(points: [Point], day: Int) -> Int { points.count(point => point.day == day) }
 
