@@ -46,5 +46,5 @@ test "a watcher who was up to date before a snapshot was loaded sees the next ch
   expect reports.news(loaded, cursor)?.readings == []
   _ = loaded.record(crossing(3))
   expect reports.news(loaded, cursor)?.readings
-    == [reports.Reading { transect: "a", surveys: 3, rates: none }]
+    == [reports.Reading { transect: "a", figures: :rates(3, none) }]
 }

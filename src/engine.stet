@@ -115,7 +115,9 @@ fn look_up_within(coast: Coast, question: Question) -> Finding {
 // places: the report, its own line and the whole reply.
 fn Report.memory(self) -> Int {
   match self {
-    :news(news) => news.readings.sum(reading => 170 + 3 * reading.transect.size)
+    :news(news) => news.readings.sum(reading => {
+      (if reading.figures is :rates(..) { 170 } else { 400 }) + 3 * reading.transect.size
+    })
     :history(steps) =>
       steps.sum(step => 240 + 3 * (step.survey.walker.size + step.survey.name.size))
     :no_such_transect => 0

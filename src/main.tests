@@ -327,6 +327,40 @@ test "a history has the running rates in date order, and breaks ties by name" {
   })
 }
 
+// ## Trends
+
+test "a trend only counts the surviving surveys in its period, even after a restart" {
+  with_transects(() => {
+    send_all("bo", ["CROSS before 2007-12-31 a 1 0", "CROSS after 2020-01-02 a 99 0"])
+    send_all("bo", ["CROSS bad {each("2008-01-01", "2015-01-01", "2020-01-01")} a 99 0"])
+    send_all("ann", surveys_of_a.reversed())
+    send_all("cora", ["RETRACT bo/bad"])
+    expected = """
+      OK 2
+      TREND a 3 2008-01-01 2020-01-01 -250 -161 5895 unclear
+      TREND b 0 - - - - - short
+      """
+    expect ask("rita", "TRENDS 2008-01-01 2020-01-01") == expected
+    restart(each(true, false))
+    expect ask("ann", "TRENDS 2008-01-01 2020-01-01") == expected
+  })
+}
+
+test "trends are listed as they're named, and a refusal leaves the connection open" {
+  with_transects(() => {
+    send_all("ann", surveys_of_a[..1])
+    expect ask("rita", "TRENDS 2020-01-02 2020-01-01 z z/z") == "ERR syntax"
+    expect ask("rita", "TRENDS 2020-01-02 2020-01-01 z") == "ERR bad_period"
+    expect ask("rita", "TRENDS - - a z") == "ERR no_such_transect"
+    expect ask("rita", "TRENDS - - b a b") == """
+      OK 3
+      TREND b 0 - - - - - short
+      TREND a 1 2008-01-01 2008-01-01 - - - short
+      TREND b 0 - - - - - short
+      """
+  })
+}
+
 // ## Retractions
 
 test "a retracted survey leaves no trace, wherever its date falls" {

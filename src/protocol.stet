@@ -4,6 +4,7 @@ import ./coast { Crossing }
 import ./engine { Answer, Command, Query, Report }
 import ./geometry { Coordinate, Line, Position }
 import ./names { Name, SurveyId }
+import ./period { Period, Summary }
 import ./refusal { Refusal }
 import ./reports { Cursor, Reading, Selection, Step }
 import ./trend { Rates }
@@ -43,9 +44,10 @@ pub fn parse(line: [u8], member: Name, today: time.Date) -> Request {
     ["RETRACT", survey] => :command(:retract_known(parse_survey_id(survey)))
     ["RETRACT", survey, "AHEAD"] => :command(:retract(parse_survey_id(survey)))
     ["RATES", ..] => :query(:news(Cursor { selection: parse_selection(words[1..]) }))
+    ["TRENDS", from, to, ..] => :query(:news(parse_trends(from, to, words[3..])))
     ["HISTORY", transect] => :query(:history(parse_name(transect)))
     ["WATCH", ..] => :watch(parse_selection(words[1..]))
-    ["TRANSECT" | "CROSS" | "RETRACT" | "HISTORY", ..] => fail Refusal.syntax
+    ["TRANSECT" | "CROSS" | "RETRACT" | "TRENDS" | "HISTORY", ..] => fail Refusal.syntax
     else => fail Refusal.unknown_command
   }
 }
@@ -59,6 +61,22 @@ fn parse_survey_id(word: Str) -> SurveyId {
 
 fn parse_selection(words: [Str]) -> Selection {
   if words.is_empty() { :all } else { :named(words.map(word => parse_name(word))) }
+}
+
+fn parse_trends(from: Str, to: Str, names: [Str]) -> Cursor {
+  period = Period { from: parse_limit(from), to: parse_limit(to) }
+  selection = parse_selection(names)
+  if period.from is some(first) and period.to is some(last) and first > last {
+    fail Refusal.bad_period
+  }
+
+  Cursor { selection, topic: :trend(period) }
+}
+
+// Unlike a survey's date, a period's may be any real one.
+fn parse_limit(word: Str) -> DayNumber? {
+  if word == "-" { return none }
+  (time.Date.parse(word) else fail Refusal.syntax).day_number()
 }
 
 // The group has no older GPS records, so an earlier date is a typing slip or a clock that has
@@ -115,10 +133,24 @@ pub fn report_lines(report: Report) -> Text {
   }
 }
 
-pub fn reading_lines(readings: [Reading]) -> Text {
-  readings
-    .map(reading => "RATE {reading.transect} {reading.surveys} {rate_words(reading.rates)}\n")
-    .join("")
+pub fn reading_lines(readings: [Reading]) -> Text { readings.map(reading_line).join("") }
+
+fn reading_line(reading: Reading) -> Text {
+  match reading.figures {
+    :rates(surveys, rates) => "RATE {reading.transect} {surveys} {rate_words(rates)}\n"
+    :trend(summary) => "TREND {reading.transect} {summary_words(summary.value)}\n"
+  }
+}
+
+fn summary_words(summary: Summary) -> Text {
+  dates = if summary.dates is some(known) {
+    "{time.Date.from_day_number(known.first)} {time.Date.from_day_number(known.last)}"
+  } else {
+    "- -"
+  }
+
+  band = if summary.band is some(known) { "{known}" } else { "-" }
+  "{summary.surveys} {dates} {rate_words(summary.rates)} {band} {summary.verdict.name}"
 }
 
 fn step_line(step: Step) -> Text {
@@ -139,6 +171,7 @@ pub fn refusal_line(refusal: Refusal) -> Text {
     :forbidden => "forbidden"
     :syntax => "syntax"
     :bad_ends => "bad_ends"
+    :bad_period => "bad_period"
     :transect_fixed => "transect_fixed"
     :no_such_transect => "no_such_transect"
     :no_such_survey => "no_such_survey"

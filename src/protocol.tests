@@ -39,6 +39,10 @@ expect parse_line("RETRACT bo/s AHEAD") == :command(:retract(SurveyId { walker: 
 expect parse_line("RETRACT s") fails :syntax
 expect parse_line("RETRACT bo/s/t") fails :syntax
 
+expect parse_line("TRENDS 0000-01-01 9999-12-31") succeeds
+expect parse_line("TRENDS 2020-01-01 2020-01-01") succeeds
+expect parse_line("TRENDS 2020-01-02 2020-01-01") fails :bad_period
+
 test "every command says `syntax` of a missing, extra or malformed argument" {
   line = each(
     "TRANSECT a 0 0 1 1 1",
@@ -59,6 +63,13 @@ test "every command says `syntax` of a missing, extra or malformed argument" {
     "HISTORY a b",
     "RATES a b/c",
     "WATCH a b/c",
+    "TRENDS",
+    "TRENDS -",
+    "TRENDS - a",
+    "TRENDS 2023-02-29 -",
+    "TRENDS - 2023-2-28",
+    "TRENDS - - a b/c",
+    "TRENDS 2020-01-02 2020-01-01 b/c",
   )
   expect parse_line(line) fails :syntax
 }
@@ -70,6 +81,7 @@ test "a stray byte is a syntax error in any argument, and spoils a command's own
     "RETRACT bo/s",
     "RETRACT bo/s AHEAD",
     "WATCH a b",
+    "TRENDS 2020-01-01 - a",
   )
   at = each(0..=line.size)
   spoiled = concat([line[..at], [each(u8(0x80), 0xe9, 0xff)], line[at..]])
@@ -110,6 +122,7 @@ test refusal_line {
   :forbidden              => "ERR forbidden\n"
   :syntax                 => "ERR syntax\n"
   :bad_ends               => "ERR bad_ends\n"
+  :bad_period             => "ERR bad_period\n"
   :transect_fixed         => "ERR transect_fixed\n"
   :no_such_transect       => "ERR no_such_transect\n"
   :no_such_survey         => "ERR no_such_survey\n"

@@ -9,6 +9,7 @@ pub type Refusal =
   | forbidden       // The client is signed in, but may not do that.
   | syntax          // An argument is missing, extra, malformed or out of range.
   | bad_ends        // A transect's ends are the same, or too far apart.
+  | bad_period      // A period ends before it begins.
   | transect_fixed  // A transect already has that name, and other ends.
   | no_such_transect
   | no_such_survey

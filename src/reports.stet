@@ -3,17 +3,23 @@ must only panic explicitly
 
 import ./coast { Coast }
 import ./names { Name, SurveyId }
+import ./period { Period, Summary, summarize }
 import ./transect { Revision, Transect }
 import ./trend { Point, Rates, Trend }
 
 pub type Selection = all | named(List<Name>)
 
-// A transect's rates, and how many surveys they come from.
-pub data Reading { transect: Name, surveys: Int, rates: Rates? }
+// What a researcher wants to know about each transect.
+pub type Topic = rates | trend(Period)
+
+// A summary is boxed, so that it doesn't make a listing of rates any larger.
+pub type Figures = rates(surveys: Int, rates: Rates?) | trend(Box<Summary>)
+
+pub data Reading { transect: Name, figures: Figures }
 
 // Asks for the selected transects that have changed after revision `seen`, or for all of them if
 // it's 0.
-pub data Cursor { selection: Selection, seen: Revision = 0 }
+pub data Cursor { selection: Selection, topic: Topic = :rates, seen: Revision = 0 }
 
 // A reader who has these is up to date as of `revision`.
 pub data News { readings: List<Reading>, revision: Revision }
@@ -35,9 +41,10 @@ pub spec fn is_news_of(found: News, coast: Coast, cursor: Cursor) -> Bool {
 }
 
 spec fn is_reading_of(found: Reading, transect: Transect) -> Bool {
-  found.surveys == transect.points.size
-    and found.rates == transect.trend.rates()
-    and trend.are_rates_of(found.rates, transect.points.values())
+  found.figures is :rates(surveys, rates)
+    and surveys == transect.points.size
+    and rates == transect.trend.rates()
+    and trend.are_rates_of(rates, transect.points.values())
 }
 
 // The readings are in the order that the transects were named, or else in the order that they were
@@ -49,21 +56,26 @@ pub fn news(coast: Coast, cursor: Cursor) -> News? {
   var readings = List<Reading>()
   match cursor.selection {
     :all => for name, transect in coast.transects {
-      if transect.changed_at > cursor.seen { readings.push(reading(name, transect)) }
+      if transect.changed_at > cursor.seen { readings.push(reading(name, transect, cursor.topic)) }
     }
     :named(names) => for name in names {
       transect = try coast.transects.get(name)
-      if transect.changed_at > cursor.seen { readings.push(reading(name, transect)) }
+      if transect.changed_at > cursor.seen { readings.push(reading(name, transect, cursor.topic)) }
     }
   }
 
   News { readings, revision: coast.revision }
 }
 
-fn reading(name: Name, transect: Transect) -> Reading {
+fn reading(name: Name, transect: Transect, topic: Topic) -> Reading {
   claim result.transect == name and is_reading_of(result, transect)
 
-  Reading { transect: name, surveys: transect.trend.count, rates: transect.trend.rates() }
+  figures: Figures = match topic {
+    :rates => :rates(transect.trend.count, transect.trend.rates())
+    :trend(period) => :trend(Box.of(summarize(transect.points, period)))
+  }
+
+  Reading { transect: name, figures }
 }
 
 // Of the readings that a watcher has heard, the latest for each selected transect is its current

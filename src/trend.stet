@@ -21,6 +21,8 @@ pub Point is Bytes
 // In millimetres per year. A positive rate is an advance to seaward, and a negative one a retreat.
 pub data Rates { end_point: i128, regression: i128 }
 
+pub data Dates { first: DayNumber, last: DayNumber }
+
 // The points on one date.
 data DateTotal { day: DayNumber = 0, count: Count = 0, distances: Int = 0 }
 
@@ -79,6 +81,10 @@ pub fn Trend.add(edit self, point: Point) {
 inline fn DateTotal.add(edit self, point: Point) {
   @count += 1
   @distances += point.distance
+}
+
+pub fn Trend.dates(self) -> Dates? {
+  if @count == 0 { none } else { Dates { first: @first.day, last: @last.day } }
 }
 
 pub fn Trend.rates(self) -> Rates? {
