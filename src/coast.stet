@@ -203,7 +203,8 @@ pub fn Coast.record(edit self, crossing: Crossing) -> Distance {
   distance
 }
 
-fn Coast.add_point(edit self, name: Name, survey: SurveyId, point: Point) {
+// A point from a snapshot takes no mark of its own, so loading needs no memory for those.
+fn Coast.add_point(edit self, name: Name, survey: SurveyId, point: Point, is_saved: Bool = false) {
   claim if (old @transects).get(name) is some(target) {
     if (old self).refusal_of_point(target, survey, point) is some(reason) {
       fails Refusal(refusal) and refusal == reason
@@ -229,7 +230,7 @@ fn Coast.add_point(edit self, name: Name, survey: SurveyId, point: Point) {
   if is_repeat { return }
 
   @revision += 1
-  transect.changed_at = @revision
+  if is_saved { transect.mark_all(@revision) } else { transect.mark(point.day, @revision) }
   @survey_days[survey] = point.day
 }
 
@@ -267,8 +268,8 @@ pub fn Coast.retract(edit self, survey: SurveyId) -> Int {
         and (each.changed_at == @revision or identical(each, was))
     }
 
-    if transect.withdraw(survey) {
-      transect.changed_at = @revision
+    if transect.withdraw(survey) is some(point) {
+      transect.mark(point.day, @revision)
       withdrawn += 1
     }
   }
@@ -356,14 +357,14 @@ pub Coast is state_machine.InRows {
     match row {
       :retracted(survey) => _ = @retract(survey)
       :transect(name, line) => @define(name, line)
-      :point(transect, survey, point) => @add_point(transect, survey, point)
+      :point(transect, survey, point) => @add_point(transect, survey, point, is_saved: true)
 
       // A full disk makes the engine load a snapshot while watchers are connected. The count has
       // to carry on from where it was, or they'd take later changes for ones that they've seen.
       :revision(revision) => {
         if revision < @transects.size { panic("defining a transect counts as a change") }
         @revision = revision
-        for _, edit transect in @transects { transect.changed_at = revision }
+        for _, edit transect in @transects { transect.mark_all(revision) }
       }
     } catch _ {
       panic("a snapshot only holds what was accepted")

@@ -1,3 +1,4 @@
+import ./period { Period }
 import ./reports
 
 fn at(easting: geometry.Coordinate) -> Position { Position { easting, northing: 0 } }
@@ -47,4 +48,18 @@ test "a watcher who was up to date before a snapshot was loaded sees the next ch
   _ = loaded.record(crossing(3))
   expect reports.news(loaded, cursor)?.readings
     == [reports.Reading { transect: "a", figures: :rates(3, none) }]
+}
+
+test "a follower who was behind when a snapshot was loaded still learns of a retraction" {
+  var coast = Coast.new()
+  coast.define("a", eastward)
+  _ = coast.record(crossing(0))
+  topic = reports.Topic.trend(Period { from: 0, to: 0 })
+  cursor = reports.Cursor { selection: :all, topic, seen: coast.revision }
+  _ = coast.retract(crossing(0).survey)
+
+  var loaded = Coast.new()
+  coast.each_row(row => loaded.restore(row))
+  expect reports.news(loaded, cursor)?.readings.size == 1
+  expect reports.news(loaded, cursor) == reports.news(coast, cursor)
 }

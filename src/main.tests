@@ -569,6 +569,88 @@ test "a long history arrives whole, and has the crossings that landed while it w
   })
 }
 
+// ## Following
+
+test "a follower hears of surveys on its period's first and last days, and of none beyond them" {
+  with_transects(() => {
+    restart(each(true, false))
+    expect ask("rita", "FOLLOW 2010-01-01 2019-12-31 a") == "OK 1\nTREND a 0 - - - - - short"
+    send_all("ann", ["CROSS before 2009-12-31 a 50 0", "CROSS after 2020-01-01 a 50 0"])
+    send_all("ann", ["CROSS elsewhere 2015-01-01 b 50 50"])
+    send_all("cora", ["RETRACT ann/before", "RETRACT ann/after", "RETRACT ann/elsewhere"])
+    expect pushed("rita") == ""
+
+    date = each("2010-01-01", "2019-12-31")
+    send_all("ann", ["CROSS s {date} a 50 0", "CROSS s {date} a 50 0"])
+    expect pushed("rita") == "TREND a 1 {date} {date} - - - short\n"
+    send_all("cora", ["RETRACT ann/s"])
+    expect pushed("rita") == "TREND a 0 - - - - - short\n"
+  })
+}
+
+test "a follower hears of a saved survey's retraction, but only if it's in the period" {
+  with_transects(() => {
+    send_all("ann", surveys_of_a)
+    restart(each(true, false))
+    send_all("rita", ["FOLLOW 2010-01-01 -"])
+    send_all("cora", ["RETRACT ann/first", "RETRACT ann/third"])
+    expect pushed("rita") == "TREND a 1 2012-01-01 2012-01-01 - - - short\n"
+  })
+}
+
+test "FOLLOW and WATCH replace each other, but a refusal or a TRENDS replaces neither" {
+  with_transects(() => {
+    send_all("ann", ["WATCH a", "TRENDS - - a"])
+    expect ask("ann", "FOLLOW 2020-01-02 2020-01-01") == "ERR bad_period"
+    expect ask("ann", "FOLLOW - - z") == "ERR no_such_transect"
+    expect ask("ann", "CROSS s 2020-01-01 a 50 0") == "OK 5000\nRATE a 1 - -"
+
+    send_all("ann", ["FOLLOW - 2020-12-31", "FOLLOW 2021-01-01 -", "TRENDS - -"])
+    expect ask("ann", "WATCH z") == "ERR no_such_transect"
+    expect ask("ann", "CROSS t 2020-01-01 a 50 0") == "OK 5000"
+    expect ask("ann", "CROSS u 2021-01-01 a 50 0")
+      == "OK 5000\nTREND a 1 2021-01-01 2021-01-01 - - - short"
+
+    send_all("ann", ["WATCH a"])
+    expect ask("ann", "CROSS v 2021-01-01 a 50 0") == "OK 5000\nRATE a 4 0 0"
+  })
+}
+
+test "a follower who stops reading skips to the latest, and still hears only of its period" {
+  with_transects(() => {
+    name = "t".repeat(64)
+    send_all("cora", ["TRANSECT {name} 0 0 100 0"])
+    send_all("rita", ["FOLLOW 2020-01-01 -"])
+    send_many_crossings(name)
+    send_all("ann", surveys_of_a[..2])
+
+    backlog = pushed("rita")
+    expect backlog.size >= 64 << 10 and backlog.lines().size < 1_200
+    expect backlog.lines().all(line => line.starts_with("TREND {name} "))
+    expect backlog.ends_with("TREND {name} 1200 2020-01-01 2020-01-01 - - - short\n")
+  })
+}
+
+test "a follower may be silent for hours, and a full disk neither costs nor sends it any news" {
+  with_transects(() => {
+    send_all("ann", surveys_of_a[..2])
+    restart(is_clean: true)
+    send_all("rita", ["FOLLOW 2010-01-01 -"])
+    wait(2h)
+    close("ann")
+    sign_in("ann")
+
+    send_all("ann", ["CROSS outside 2009-01-01 a 50 0"])
+    set_disk_fault(:full)
+    expect ask("ann", surveys_of_a[2]) == "ERR full"
+    set_disk_fault(:ok)
+    wait(1m)
+    expect pushed("rita") == ""
+    send_all("ann", surveys_of_a[2..])
+    expect pushed("rita") == "TREND a 2 2012-01-01 2020-01-01 375 375 - short\n"
+  })
+}
+
 // ## Everyday slips
 
 // The owner's cases, which run in this order on one server.

@@ -9,7 +9,7 @@ import ./refusal { Refusal }
 import ./reports { Cursor, Reading, Selection, Step }
 import ./trend { Rates }
 
-pub type Request = command(Command) | query(Query) | watch(Selection)
+pub type Request = command(Command) | query(Query) | watch(Cursor)
 
 // ## Requests
 
@@ -46,8 +46,9 @@ pub fn parse(line: [u8], member: Name, today: time.Date) -> Request {
     ["RATES", ..] => :query(:news(Cursor { selection: parse_selection(words[1..]) }))
     ["TRENDS", from, to, ..] => :query(:news(parse_trends(from, to, words[3..])))
     ["HISTORY", transect] => :query(:history(parse_name(transect)))
-    ["WATCH", ..] => :watch(parse_selection(words[1..]))
-    ["TRANSECT" | "CROSS" | "RETRACT" | "TRENDS" | "HISTORY", ..] => fail Refusal.syntax
+    ["WATCH", ..] => :watch(Cursor { selection: parse_selection(words[1..]) })
+    ["FOLLOW", from, to, ..] => :watch(parse_trends(from, to, words[3..]))
+    ["TRANSECT" | "CROSS" | "RETRACT" | "TRENDS" | "HISTORY" | "FOLLOW", ..] => fail Refusal.syntax
     else => fail Refusal.unknown_command
   }
 }

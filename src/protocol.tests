@@ -70,6 +70,10 @@ test "every command says `syntax` of a missing, extra or malformed argument" {
     "TRENDS - 2023-2-28",
     "TRENDS - - a b/c",
     "TRENDS 2020-01-02 2020-01-01 b/c",
+    "FOLLOW",
+    "FOLLOW -",
+    "FOLLOW - 2023-02-29",
+    "FOLLOW 2020-01-02 2020-01-01 b/c",
   )
   expect parse_line(line) fails :syntax
 }
@@ -82,6 +86,7 @@ test "a stray byte is a syntax error in any argument, and spoils a command's own
     "RETRACT bo/s AHEAD",
     "WATCH a b",
     "TRENDS 2020-01-01 - a",
+    "FOLLOW - 2020-01-01 a",
   )
   at = each(0..=line.size)
   spoiled = concat([line[..at], [each(u8(0x80), 0xe9, 0xff)], line[at..]])

@@ -56,15 +56,22 @@ pub fn news(coast: Coast, cursor: Cursor) -> News? {
   var readings = List<Reading>()
   match cursor.selection {
     :all => for name, transect in coast.transects {
-      if transect.changed_at > cursor.seen { readings.push(reading(name, transect, cursor.topic)) }
+      if cursor.is_behind(transect) { readings.push(reading(name, transect, cursor.topic)) }
     }
     :named(names) => for name in names {
       transect = try coast.transects.get(name)
-      if transect.changed_at > cursor.seen { readings.push(reading(name, transect, cursor.topic)) }
+      if cursor.is_behind(transect) { readings.push(reading(name, transect, cursor.topic)) }
     }
   }
 
   News { readings, revision: coast.revision }
+}
+
+fn Cursor.is_behind(self, transect: Transect) -> Bool {
+  match @topic {
+    :rates => transect.changed_at > @seen
+    :trend(period) => transect.has_changed_in(period, @seen)
+  }
 }
 
 fn reading(name: Name, transect: Transect, topic: Topic) -> Reading {

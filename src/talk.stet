@@ -87,7 +87,7 @@ fn serve_member(edit connection: listener.Connection, member: Member) {
 }
 
 // Waits for the client's next line, and meanwhile sends it any news of what it's watching. A
-// watcher who falls behind skips ahead to the latest rates, so nothing piles up for them.
+// watcher who falls behind skips ahead to the latest lines, so nothing piles up for them.
 fn read_request(edit connection: listener.Connection, edit watched: Cursor?) -> List<u8> {
   edit cursor = watched else {
     connection.mark_idle()  // A shutdown doesn't wait for a connection that is between requests.
@@ -143,13 +143,13 @@ fn respond(
 
   // A watch starts from the readings in its reply. Any other request leaves the old watch alone.
   claim before fetch(_, query) {
-    if request is :watch(selection) {
-      query is :news(asked) and asked == Cursor { selection, seen: 0 }
+    if request is :watch(cursor) {
+      query is :news(asked) and asked == Cursor { ..cursor, seen: 0 }
     }
   }
 
-  claim if request is :watch(selection) and last fetch returned :news(news) {
-    succeeds and watched == Cursor { selection, seen: news.revision }
+  claim if request is :watch(cursor) and last fetch returned :news(news) {
+    succeeds and watched == Cursor { ..cursor, seen: news.revision }
   } else {
     watched == old watched
   }
@@ -157,9 +157,9 @@ fn respond(
   match request {
     :command(command) => protocol.answer_line(execute(member, command))
     :query(query) => protocol.report_lines(fetch(edit connection, query))
-    :watch(selection) => {
-      report = fetch(edit connection, :news(Cursor { selection }))
-      if report is :news(news) { watched = Cursor { selection, seen: news.revision } }
+    :watch(cursor) => {
+      report = fetch(edit connection, :news(Cursor { ..cursor, seen: 0 }))
+      if report is :news(news) { watched = Cursor { ..cursor, seen: news.revision } }
       protocol.report_lines(report)
     }
   }

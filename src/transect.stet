@@ -1,19 +1,27 @@
 // One transect, with the point at which each surviving survey crossed it.
 must not panic
 
+import time { DayNumber }
 import ./geometry { Line }
 import ./names { SurveyId }
+import ./period { Period }
 import ./refusal { Refusal }
 import ./trend { Point, Trend }
 
 // Counts the changes to the whole coast, from 1, so that a watcher can ask what's new.
 pub type Revision = Int
 
+// The latest change to a transect's points on one date.
+data Mark { day: DayNumber, revision: Revision }
+
 pub type Transect {
   pub readonly line: Line,
   pub readonly points: Map<SurveyId, Point> = Map(),
   pub readonly trend: Trend = Trend.new(),
-  pub changed_at: Revision,
+  pub readonly changed_at: Revision,
+  // With these, a follower needn't keep a copy of its lines to tell which of them have changed.
+  pub readonly all_changed_at: Revision,
+  marks: List<Mark> = [],  // In date order. A Map would take three times the memory.
 }
   // The rates come from exactly these points, with each survey counted once.
   claim @trend.points == @points.values()
@@ -21,7 +29,7 @@ pub type Transect {
 pub fn Transect.new(line: Line, changed_at: Revision) -> Transect {
   claim result.line == line and result.points.is_empty()
 
-  Transect { line, changed_at }
+  Transect { line, changed_at, all_changed_at: changed_at }
 }
 
 // Recording the same point again does nothing, so a handheld can safely resend.
@@ -49,20 +57,44 @@ pub fn Transect.record(edit self, survey: SurveyId, point: Point) {
   @trend.add(point)
 }
 
-// Removes a survey's point, and returns whether there was one. The trend starts afresh, since it
+// Removes a survey's point, and returns it if there was one. The trend starts afresh, since it
 // can't tell which date comes next once its first or last is gone.
-pub fn Transect.withdraw(edit self, survey: SurveyId) -> Bool {
-  claim result == (old @points).has(survey) and not @points.has(survey)
+pub fn Transect.withdraw(edit self, survey: SurveyId) -> Point? {
+  claim result == (old @points).get(survey) and not @points.has(survey)
   claim every other: SurveyId {
     other == survey or @points.get(other) == (old @points).get(other)
   }
 
-  claim result or identical(self, old self)
+  claim result is not none or identical(self, old self)
   claim every other, point in @points { (old @points).get(other) == point }
 
-  if @points.swap_remove(survey) is none { return false }
+  point = try @points.swap_remove(survey)
   @trend = Trend.of(@points.values())
-  true
+  point
+}
+
+// Notes that a point with this date has been added or withdrawn.
+pub fn Transect.mark(edit self, day: DayNumber, revision: Revision) {
+  @changed_at = revision
+  at = @marks.partition_point(mark => mark.day < day)
+  if @marks.get(at)?.day == day {
+    @marks[at].revision = revision
+  } else {
+    @marks.insert(at, Mark { day, revision })
+  }
+}
+
+// Notes that any of the points may have changed.
+pub fn Transect.mark_all(edit self, revision: Revision) {
+  @changed_at = revision
+  @all_changed_at = revision
+  @marks.clear()
+}
+
+// Whether a point in the period may have changed after revision `seen`.
+pub fn Transect.has_changed_in(self, period: Period, seen: Revision) -> Bool {
+  if @changed_at <= seen { return false }
+  @all_changed_at > seen or @marks.any(mark => mark.revision > seen and period.has(mark.day))
 }
 
 // **History doesn't matter.** Two transects with the same surviving points have the same rates,
