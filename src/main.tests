@@ -798,25 +798,41 @@ fn start_watcher() -> Text {
   ask("watcher", "WATCH")
 }
 
-test "the server agrees with the model, whatever arrives in whatever order" (steps: Steps) {
+fn start_follower(period: model.Period) -> Text {
+  expect ask("follower", "AUTH {token_of("rita")}") == "OK rita"
+  ask("follower", "FOLLOW {period.from} {period.to}")
+}
+
+fn changed_lines(earlier: Str, later: Str) -> List<Str> {
+  later.lines().filter(line => not earlier.lines().has(line))
+}
+
+test "the server agrees with the model, whatever arrives in whatever order" (
+  steps: Steps,
+  period: model.Period,
+) {
   with_transects(() => {
     var expected = Model {}
     expect start_watcher() == expected.reply(:rates)
+    expect start_follower(period) == expected.reply(:trends(period))
     for step in steps {
       match step {
         :request(request) => {
-          earlier = expected.reply(:rates)
+          earlier_rates = expected.reply(:rates)
+          earlier_trends = expected.reply(:trends(period))
           expect submit(request) == expected.reply(request)
 
-          // The watcher is sent the lines that changed, and no others.
-          later = expected.reply(:rates)
-          expect pushed("watcher").lines()
-            == later.lines().filter(line => not earlier.lines().has(line))
+          // Each is sent the lines that changed, and no others.
+          expect pushed("watcher").lines() == changed_lines(earlier_rates, expected.reply(:rates))
+          expect pushed("follower").lines()
+            == changed_lines(earlier_trends, expected.reply(:trends(period)))
         }
         :restart(is_clean) => {
           restart(is_clean)
           close("watcher")
           expect start_watcher() == expected.reply(:rates)
+          close("follower")
+          expect start_follower(period) == expected.reply(:trends(period))
         }
       }
 
@@ -825,6 +841,28 @@ test "the server agrees with the model, whatever arrives in whatever order" (ste
 
     for transect in model.Transect.all {
       expect submit(:history(transect)) == expected.reply(:history(transect))
+    }
+  })
+}
+
+// The steps above seldom leave three dates on one transect, and these always do.
+test "every period's trend agrees with the model, as a transect's surveys are retracted" (
+  distances: [model.Centimetres; 5],
+  retracted: [model.Survey; 2],
+) {
+  with_transects(() => {
+    var expected = Model {}
+    for survey in reverse model.Survey.all {
+      request = model.Request.cross(survey, :a, distances[Int(survey)])
+      expect submit(request) == expected.reply(request)
+    }
+
+    for survey in retracted {
+      for period in model.Period.all {
+        expect submit(:trends(period)) == expected.reply(:trends(period))
+      }
+
+      expect submit(:retract(survey)) == expected.reply(:retract(survey))
     }
   })
 }
@@ -849,17 +887,18 @@ fn run_script(caller: Int, script: Script) -> List<concurrency_check.Call<model.
   })
 }
 
-// Runs the scripts at the same time, while a researcher watches.
-fn check_race(scripts: [Script]) {
+// Runs the scripts at the same time, while one researcher watches and another follows.
+fn check_race(scripts: [Script], period: model.Period = :since_spring) {
   with_transects(() => {
     for caller in 0..scripts.size { open_connections(caller) }
     first_news = ask("rita", "WATCH")
+    first_trends = start_follower(period)
 
     var histories = simulate(only: [], () => {
       tasks.map_index(scripts.size, caller => run_script(caller, scripts[caller]))
     })
 
-    histories.push(run_script(0, [:rates]))
+    histories.push(run_script(0, [:rates, :trends(period)]))
     calls = concurrency_check.merge(histories)
     expect calls.all(call => call.result is not none)
     violation = concurrency_check.find_violation(Model {}, calls, (expected, call) => {
@@ -868,17 +907,33 @@ fn check_race(scripts: [Script]) {
 
     expect violation is none
 
-    news = "{first_news}\n{pushed("rita")}"
-    for current in ask("cora", "RATES").lines()[1..] {
-      expect news.lines().last_where(line => line.starts_with(current.first_bytes(7))) == current
-    }
+    expect_current("{first_news}\n{pushed("rita")}", ask("cora", "RATES"))
+    trends = ask("cora", "TRENDS {period.from} {period.to}")
+    expect_current("{first_trends}\n{pushed("follower")}", trends)
   })
 }
 
-test "concurrent requests match some sequential order, and a watcher ends up current" (
+// The latest line that was heard about each transect is the one in the listing.
+fn expect_current(heard: Str, listing: Str) {
+  for current in listing.lines()[1..] {
+    transect = current.words().get(1)
+    expect heard.lines().last_where(line => line.words().get(1) == transect) == current
+  }
+}
+
+test "concurrent requests match some sequential order, and watchers end up current" (
   scripts: [Script; 3],
+  period: model.Period,
 ) {
-  check_race(scripts)
+  check_race(scripts, period)
+}
+
+test "a follower ends up current when changes inside and outside its period race" {
+  check_race([
+    [:cross(:oldest, :a, 6_000), :cross(:autumn, :a, 5_000), :retract(:oldest)],
+    [:cross(:spring, :a, 9_900), :cross(:newest, :a, 4_000), :trends(:since_spring)],
+    [:cross(:twin, :a, 5_100), :trends(:all_time), :retract(:autumn)],
+  ])
 }
 
 test "a retraction that races with its survey's crossings removes them all" {
@@ -949,9 +1004,11 @@ test "whatever fails, what's confirmed is kept, and resending counts nothing twi
   })
 }
 
-test "whatever fails, a watcher either ends up current or is disconnected" {
+test "whatever fails, a watcher or a follower either ends up current or is disconnected" {
   with_transects(() => {
-    first_news = ask("rita", "WATCH a")
+    (watch, listing) =
+      each(("WATCH a", "RATES a"), ("FOLLOW - 2010-01-01 a", "TRENDS - 2010-01-01 a"))
+    first_news = ask("rita", watch)
     simulate(() => {
       for crossing in surveys_of_a[..2] { _ = ask("ann", crossing) }
     })
@@ -960,6 +1017,6 @@ test "whatever fails, a watcher either ends up current or is disconnected" {
     if later_news.is_closed() { return }
     news = "{first_news}\n{later_news.bytes().utf8_lossy()}"
     reconnect()
-    expect news.trim_end().lines().last() == ask("rita", "RATES a").lines().last()
+    expect news.trim_end().lines().last() == ask("rita", listing).lines().last()
   })
 }

@@ -2,6 +2,7 @@
 // server's code, and works each rate out afresh from the surviving crossings in date order.
 //
 // It knows two transects, a and b, which run 100 m east from easting 0, and are 50 m apart.
+import big { Integer }
 import time
 
 // With so few surveys, random requests often name the same one. Two of them share a date.
@@ -31,6 +32,16 @@ pub table Side    | millimetres: Int {
   along_the_coast | 950_000
 }
 
+// Most of these begin or end on a survey's date, or a day from one.
+pub table Period | from: Str    | to: Str {
+  all_time       | "-"          | "-"
+  since_spring   | "2020-04-01" | "-"
+  after_spring   | "2020-04-02" | "2090-01-01"
+  until_autumn   | "-"          | "2020-10-01"
+  before_autumn  | "1900-01-01" | "2020-09-30"
+  autumn_only    | "2020-10-01" | "2020-10-01"
+}
+
 pub type Request =
   | cross(Survey, Transect, Centimetres)
   | misdate(Survey, Transect, Centimetres)   // A crossing that's sent with `wrong_date`.
@@ -39,6 +50,7 @@ pub type Request =
   | retract(Survey)
   | retract_ahead(Survey)
   | rates
+  | trends(Period)
   | history(Transect)
 
 const wrong_date = "2010-06-15"
@@ -49,7 +61,7 @@ pub fn Request.sender(self) -> Str {
     :cross(survey, _, _) | :misdate(survey, _, _) | :backdate(survey, _, _) => survey.walker
     :stray(survey, _, _, _) => survey.walker
     :retract(_) | :retract_ahead(_) => "cora"
-    :rates | :history(_) => "rita"
+    :rates | :trends(_) | :history(_) => "rita"
   }
 }
 
@@ -64,6 +76,7 @@ pub fn Request.line(self) -> Text {
     :retract(survey) => "RETRACT {survey.walker}/{survey.name}"
     :retract_ahead(survey) => "RETRACT {survey.walker}/{survey.name} AHEAD"
     :rates => "RATES"
+    :trends(period) => "TRENDS {period.from} {period.to}"
     :history(transect) => "HISTORY {transect.name}"
   }
 }
@@ -105,6 +118,7 @@ pub fn Model.reply(edit self, request: Request) -> Text {
       "OK {withdrawn}"
     }
     :rates => "OK 2\n{@rate_line(:a)}\n{@rate_line(:b)}"
+    :trends(period) => "OK 2\n{@trend_line(:a, period)}\n{@trend_line(:b, period)}"
     :history(transect) => @history(transect)
   }
 }
@@ -147,6 +161,52 @@ fn Model.in_date_order(self, transect: Transect) -> List<Crossing> {
 pub fn Model.rate_line(self, transect: Transect) -> Text {
   crossings = @in_date_order(transect)
   "RATE {transect.name} {crossings.size} {rate_words(crossings)}"
+}
+
+fn Model.trend_line(self, transect: Transect, period: Period) -> Text {
+  crossings = @in_date_order(transect).filter(c => {
+    (period.from == "-" or c.date >= period.from) and (period.to == "-" or c.date <= period.to)
+  })
+
+  first = crossings.first() else return "TREND {transect.name} 0 - - - - - short"
+  last = crossings[crossings.size - 1]
+  rates = rate_words(crossings)
+  start = "TREND {transect.name} {crossings.size} {first.date} {last.date} {rates}"
+  if crossings.chunks_by(c => c.day).size < 3 { return "{start} - short" }
+
+  band = band_of(crossings)
+  regression = rates.words().last()?.to_int() else panic("there are rates")
+  if last.day - first.day < 730 { return "{start} {band} short" }
+  if regression + band < 0 { return "{start} {band} retreat" }
+  if regression - band > 0 { "{start} {band} advance" } else { "{start} {band} unclear" }
+}
+
+// With five surveys, n - 2 is at most 3.
+fn band_of(crossings: [Crossing]) -> Int {
+  t = [12_706, 4_303, 3_182][crossings.size - 3]
+
+  // By the Cauchy-Binet formula, S is `areas` / `weights`, and T is `weights` / n. Here `areas`
+  // adds up the squares of every triangle's doubled area, and `weights` those of every pair's days.
+  var areas = 0, weights = 0
+  for last, c in crossings {
+    for middle, b in crossings[..last] {
+      weights += (c.day - b.day).pow(2)
+      for a in crossings[..middle] {
+        areas += (
+          (b.day - a.day) * (c.centimetres - a.centimetres)
+            - (c.day - a.day) * (b.centimetres - a.centimetres)
+        ).pow(2)
+      }
+    }
+  }
+
+  // The band is the root of this fraction, once it's in millimetres and years.
+  numerator = Integer.from_int(areas).mul_int(crossings.size * (t * 10 * 1_461).pow(2))
+  denominator = Integer.from_int(weights * 4 * 1_000).pow(2).mul_int(crossings.size - 2)
+  square = numerator.div_rem_floor(denominator)?.quotient.to_int() else panic("it fits")
+  below = square.isqrt()
+  rounds_up = numerator.mul_int(4).compare(denominator.mul_int((2 * below + 1).pow(2))) >= 0
+  below + if rounds_up { 1 } else { 0 }
 }
 
 fn Model.history(self, transect: Transect) -> Text {
