@@ -31,6 +31,12 @@ def rates(surveys):
     return [f"RATE {name(t)} {surveys + (0 if t else SURVEYS)} - -" for t in range(TRANSECTS)]
 
 
+def trends():
+    """These are the lines once only the first transect has surveys."""
+    empty = [f"TREND {name(t)} 0 - - - - - short" for t in range(1, TRANSECTS)]
+    return [f"TREND {name(0)} {SURVEYS} 2020-01-01 2020-01-01 - - - short", *empty]
+
+
 def expect_all(researchers, lines):
     """The transects were defined in no fixed order, so this compares the lines once sorted."""
     size = sum(len(line) + 1 for line in lines)
@@ -67,6 +73,7 @@ def main():
         # Each kind of listing is asked for while another command is waiting for the disk.
         history = [f"SURVEY cora/{name(survey)} 2020-01-01 5000 - -" for survey in range(SURVEYS)]
         listings = {"RATES": rates(0), "WATCH": rates(0), f"HISTORY {name(0)}": history}
+        listings |= {"TRENDS - -": trends(), "FOLLOW - -": trends()}
         for request, lines in listings.items():
             coordinator.send("RETRACT cora/unsent AHEAD")
             for researcher in researchers:

@@ -50,6 +50,13 @@ def rates(counts):
     return sorted(f"RATE t{transect} {count} 0 0" for transect, count in counts.items())
 
 
+def trends(counts, first):
+    return sorted(
+        f"TREND t{transect} {count - first} {date_of(first)} {date_of(count - 1)} 0 0 0 short"
+        for transect, count in counts.items()
+    )
+
+
 def main():
     with running_server(STET_MEMORY="128M"):
         send_together([(f"TRANSECT t{t} 0 0 100 0", "OK") for t in range(TRANSECTS)])
@@ -62,11 +69,15 @@ def main():
         for command in ["RATES", "WATCH"]:
             assert researcher.listing(f"{command} t0") == [f"RATE t0 {counts[0]} 0 0"]
             assert sorted(researcher.listing(command)) == rates(counts)
+        follower = Client()
+        for command in ["TRENDS", "FOLLOW"]:
+            assert sorted(follower.listing(f"{command} - -")) == trends(counts, 0)
 
         # So does a retraction, and the news of it.
         assert Client().ask(f"RETRACT cora/{name_of(0)}") == f"OK {TRANSECTS}"
         news = [researcher.read() for _ in range(TRANSECTS)]
         assert sorted(news) == rates({transect: count - 1 for transect, count in counts.items()})
+        assert sorted(follower.read() for _ in range(TRANSECTS)) == trends(counts, 1)
 
 
 main()

@@ -6,14 +6,14 @@ It's run in an empty folder, with the program's path in PROGRAM and a free port 
 import random
 import time
 from contextlib import contextmanager
-from datetime import date, timedelta
-from fractions import Fraction
 
+from exact import date_of, rate_words, trend_words
 from harness import Client, running_server, send_together
 
 TRANSECTS = 10_000
 SURVEYS = 20_000
 WATCHERS = 50
+FOLLOWERS = 10
 
 
 @contextmanager
@@ -35,29 +35,8 @@ def position(transect, centimetres):
 
 
 def crossing(survey, day, transect, centimetres):
-    when = date(1990, 1, 1) + timedelta(days=day)
-    request = f"CROSS {survey} {when} {name(transect)} {position(transect, centimetres)}"
+    request = f"CROSS {survey} {date_of(day)} {name(transect)} {position(transect, centimetres)}"
     return request, f"OK {centimetres}"
-
-
-def yearly(centimetres_per_day):
-    exact = centimetres_per_day * Fraction("3652.5")
-    return int(exact + Fraction(1 if exact > 0 else -1, 2))
-
-
-def mean_on(wanted, points):
-    distances = [centimetres for day, centimetres in points if day == wanted]
-    return Fraction(sum(distances), len(distances))
-
-
-def rate_words(points):
-    """The points are (day, centimetres) pairs."""
-    first, last = min(points)[0], max(points)[0]
-    end_point = (mean_on(last, points) - mean_on(first, points)) / (last - first)
-    mean_day = Fraction(sum(day for day, _ in points), len(points))
-    covariance = sum((day - mean_day) * centimetres for day, centimetres in points)
-    variance = sum((day - mean_day) ** 2 for day, _ in points)
-    return f"{yearly(end_point)} {yearly(covariance / variance)}"
 
 
 def main():
@@ -69,6 +48,8 @@ def main():
     generator.shuffle(surveys)
     expected = [f"RATE {name(0)} {SURVEYS} {rate_words(points)}"]
     expected += [f"RATE {name(transect)} 0 - -" for transect in range(1, TRANSECTS)]
+    trends = [f"TREND {name(0)} {trend_words(points)}"]
+    trends += [f"TREND {name(transect)} 0 - - - - - short" for transect in range(1, TRANSECTS)]
 
     with running_server():
         with timed(f"defining {TRANSECTS} transects"):
@@ -86,9 +67,13 @@ def main():
         for watcher in watchers:
             assert len(watcher.listing("WATCH")) == TRANSECTS
 
+        followers = [Client() for _ in range(FOLLOWERS)]
+        for follower in followers:
+            assert len(follower.listing("FOLLOW - -")) == TRANSECTS
+
         with timed("retracting it"):
             assert client.ask("RETRACT cora/bad") == f"OK {TRANSECTS}"
-        with timed(f"{SURVEYS} surveys of one transect, with {WATCHERS} watchers"):
+        with timed(f"{SURVEYS} surveys of one transect, with watchers and followers"):
             send_together(surveys)
         assert client.ask(crossing("another", 0, 0, 0)[0]) == "ERR full"
         with timed("a stray crossing, a mistyped retraction and one that's ahead"):
@@ -100,6 +85,9 @@ def main():
         for watcher in watchers:
             while watcher.read() != expected[0]:
                 pass
+        for follower in followers:
+            while follower.read() != trends[0]:
+                pass
 
     # That server was killed, so the next one replays its log. The one after loads a snapshot.
     for _ in range(2):
@@ -107,6 +95,8 @@ def main():
             client = Client()
             with timed("RATES"):
                 assert sorted(client.listing("RATES")) == expected
+            with timed("TRENDS"):
+                assert sorted(client.listing("TRENDS - -")) == trends
             with timed("HISTORY"):
                 history = client.listing(f"HISTORY {name(0)}")
             assert [int(line.split()[3]) for line in history] == [cm for _, cm in points]

@@ -7,6 +7,7 @@ arrived, and one that was retracted before. The expected listings are what that 
 import shutil
 from pathlib import Path
 
+from exact import trend_words
 from harness import Client, running_server
 
 HISTORY = [
@@ -15,6 +16,7 @@ HISTORY = [
     "SURVEY cora/spring-24 2024-04-01 5000 0 61",
     "SURVEY cora/stray 2025-04-01 1000 -884 -329",
 ]
+POINTS = [(-3_648, 5_000), (11_048, 5_600), (12_509, 5_000), (12_874, 1_000)]
 
 
 def main():
@@ -35,6 +37,10 @@ def main():
 
             assert client.listing("RATES") == ["RATE north-1 4 -884 -329"]
             assert client.listing("HISTORY north-1") == HISTORY
+            assert client.listing("TRENDS - -") == [f"TREND north-1 {trend_words(POINTS)}"]
+            assert client.listing("TRENDS - 1989-12-31") == [
+                "TREND north-1 1 1980-01-06 1980-01-06 - - - short"
+            ]
             server.terminate()
             assert server.wait(30) == 0
 
