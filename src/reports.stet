@@ -60,7 +60,15 @@ pub fn news(coast: Coast, cursor: Cursor) -> News? {
     }
     :named(names) => for name in names {
       transect = try coast.transects.get(name)
-      if cursor.is_behind(transect) { readings.push(reading(name, transect, cursor.topic)) }
+      if not cursor.is_behind(transect) { continue }
+
+      // A summary reads all of a transect's points, and one line can repeat a name 2,000 times.
+      if cursor.topic is :trend(_)
+          and readings.find_where(each => each.transect == name) is some(at) {
+        readings.push(readings[at])
+      } else {
+        readings.push(reading(name, transect, cursor.topic))
+      }
     }
   }
 
