@@ -9,7 +9,7 @@ import server/state_machine
 import ./geometry { Distance, Line, Miss, Position }
 import ./names { Name, SurveyId }
 import ./refusal { Refusal }
-import ./transect { Revision, Transect, only_surviving_points_count }
+import ./transect { Revision, Transect, one_change_is_marked, only_surviving_points_count }
 import ./trend { Point }
 
 const max_transects = 10_000
@@ -53,23 +53,53 @@ pub type Coast {
   }
   // **Changes.** Each is marked with a later revision than any that a watcher could have seen.
   claim @revision >= @transects.size
-  claim every _, transect in @transects { 1 <= transect.changed_at <= @revision }
+  claim every _, transect in @transects {
+    1 <= transect.all_changed_at <= transect.changed_at <= @revision
+  }
   claim every method except [restore] { @follows(old self) and @revision <= old @revision + 1 }
 
 // Every transect that's new since `earlier`, or has other points, is marked as changed since then.
+// So is the date of each point that has come or gone.
 pub spec fn Coast.follows(self, earlier: Coast) -> Bool {
-  @revision >= earlier.revision and every name, transect in @transects {
-    transect.changed_at > earlier.revision
-      or (earlier.transects.get(name) is some(was)
-        and transect.points == was.points
-        and transect.changed_at >= was.changed_at)
-  }
+  @revision >= earlier.revision
+    and (every name, transect in @transects {
+      transect.changed_at > earlier.revision
+        or (earlier.transects.get(name) is some(was)
+          and transect.points == was.points
+          and transect.changed_at >= was.changed_at)
+    })
+    and every name, transect in @transects {
+      transect.all_changed_at > earlier.revision
+        or (earlier.transects.get(name) is some(was)
+          and transect.marks_changes_since(was, earlier.revision))
+    }
 }
 
 // So it holds however many changes a watcher sleeps through.
 pub proof fn following_is_transitive(first: Coast, second: Coast, third: Coast) {
   require second.follows(first), third.follows(second)
   claim third.follows(first)
+
+  prove every name, latest in third.transects {
+    if second.transects.get(name) is some(middle)
+        and latest.marks_changes_since(middle, second.revision) {
+      latest.all_changed_at >= middle.all_changed_at
+        and if first.transects.get(name) is some(was)
+            and middle.marks_changes_since(was, first.revision) {
+              latest.marks_changes_since(was, first.revision)
+            }
+    }
+  } by {
+    if second.transects.get(name) is some(middle) {
+      transect.marks_add_up(
+        first.transects.get(name) else middle,
+        middle,
+        latest,
+        first.revision,
+        second.revision,
+      )
+    }
+  }
 }
 
 pub spec fn Coast.line_of(self, name: Name) -> Line? { (try @transects.get(name)).line }
@@ -203,7 +233,7 @@ pub fn Coast.record(edit self, crossing: Crossing) -> Distance {
   distance
 }
 
-// A point from a snapshot takes no mark of its own, so loading needs no memory for those.
+// A point from a snapshot keeps no mark of its own, so loading needs no memory for those.
 fn Coast.add_point(edit self, name: Name, survey: SurveyId, point: Point, is_saved: Bool = false) {
   claim if (old @transects).get(name) is some(target) {
     if (old self).refusal_of_point(target, survey, point) is some(reason) {
@@ -230,7 +260,13 @@ fn Coast.add_point(edit self, name: Name, survey: SurveyId, point: Point, is_sav
   if is_repeat { return }
 
   @revision += 1
-  if is_saved { transect.mark_all(@revision) } else { transect.mark(point.day, @revision) }
+  if is_saved {
+    transect.mark_all(@revision)
+  } else {
+    transect.mark(point.day, @revision)
+    proof one_change_is_marked(transect, (old @transects)[name], survey, point.day, old @revision)
+  }
+
   @survey_days[survey] = point.day
 }
 
@@ -262,14 +298,25 @@ pub fn Coast.retract(edit self, survey: SurveyId) -> Int {
       every other, point in each.points { @survey_days.get(other) == point.day }
     }
 
+    invariant every name, was in old @transects {
+      @transects.get(name) is some(each) and every other: SurveyId {
+        other == survey or each.points.get(other) == was.points.get(other)
+      }
+    }
+
+    invariant withdrawn == (old @transects).values()[..@transects.size - _rest.size()]
+      .count(was => was.points.has(survey))
     invariant every name, each in @transects { _rest.has(name) or not each.points.has(survey) }
     invariant every name, each in @transects {
       (old @transects).get(name) is some(was)
-        and (each.changed_at == @revision or identical(each, was))
+        and ((each.changed_at == @revision and each.marks_changes_since(was, old @revision))
+          or identical(each, was))
     }
 
+    spec before = transect
     if transect.withdraw(survey) is some(point) {
       transect.mark(point.day, @revision)
+      proof one_change_is_marked(transect, before, survey, point.day, old @revision)
       withdrawn += 1
     }
   }

@@ -8,7 +8,11 @@ import ./trend { Dates, Point, Rates, Trend }
 // Both dates are included, and none means no limit.
 pub data Period { from: DayNumber?, to: DayNumber? }
 
-pub fn Period.has(self, day: DayNumber) -> Bool { (@from else day) <= day <= (@to else day) }
+pub fn Period.has(self, day: DayNumber) -> Bool {
+  claim result == not ((@from is some(first) and day < first) or (@to is some(last) and day > last))
+
+  (@from else day) <= day <= (@to else day)
+}
 
 pub type Verdict = short | retreat | advance | unclear
 
@@ -19,9 +23,13 @@ const min_days = 730
 
 pub fn summarize(points: Map<SurveyId, Point>, period: Period) -> Summary {
   proved require points.size <= trend.max_points
+  claim is_summary_of(result, period.select(points))
 
   var within = Trend.new()
   for _, point in points {
+    invariant within.points
+      == points.values()[..points.size - _rest.size()].filter(each => period.has(each.day))
+
     if period.has(point.day) { within.add(point) }
   }
 
@@ -33,8 +41,102 @@ pub fn summarize(points: Map<SurveyId, Point>, period: Period) -> Summary {
 
 // It goes by the rounded numbers, so that a reader can check it.
 fn verdict(dates: Dates?, rates: Rates?, band: i128?) -> Verdict {
+  proved require (band else 0) >= 0
+  claim result == verdict_of(dates, rates, band)
+
   (some(span), some(known), some(error)) = (dates, rates, band) else return :short
   if span.last - span.first < min_days { return :short }
   if known.regression < -error { return :retreat }
   if known.regression > error { :advance } else { :unclear }
+}
+
+// ## What a summary means
+
+pub spec fn Period.select(self, points: Map<SurveyId, Point>) -> [Point] {
+  points.values().filter(point => @has(point.day))
+}
+
+// **Trends.** Every figure comes from these points alone.
+pub spec fn is_summary_of(summary: Summary, points: [Point]) -> Bool {
+  opaque
+  summary.surveys == points.size
+    and trend.are_dates_of(summary.dates, points)
+    and trend.are_rates_of(summary.rates, points)
+    and trend.is_band_of(summary.band, points)
+    and summary.verdict == verdict_of(summary.dates, summary.rates, summary.band)
+}
+
+spec fn verdict_of(dates: Dates?, rates: Rates?, band: i128?) -> Verdict {
+  span = dates else return :short
+  known = rates else return :short
+  error = band else return :short
+  if span.last < span.first + 730 { return :short }
+  if known.regression + error < 0 { return :retreat }
+  if known.regression - error > 0 { :advance } else { :unclear }
+}
+
+// Whether two transects have the same surveys in the period, whatever they have outside it.
+pub spec fn Period.sees_same(self, a: Map<SurveyId, Point>, b: Map<SurveyId, Point>) -> Bool {
+  (every survey, point in a { not @has(point.day) or b.get(survey) == point })
+    and every survey, point in b { not @has(point.day) or a.get(survey) == point }
+}
+
+// ## Proofs
+
+// **Only the period matters.** If two transects have the same surveys in it, they have the same
+// summary, whatever order those arrived in, and whatever is dated outside it.
+pub proof fn only_the_period_counts(
+  of_a: Summary,
+  a: Map<SurveyId, Point>,
+  of_b: Summary,
+  b: Map<SurveyId, Point>,
+  period: Period,
+) {
+  require is_summary_of(of_a, period.select(a)), is_summary_of(of_b, period.select(b))
+  require period.sees_same(a, b)
+  claim of_a == of_b
+
+  summary_carries_over(of_a, a, b, period)
+  trend.only_one_pair_of_rates(of_a.rates, of_b.rates, period.select(b))
+  trend.only_one_band(of_a.band, of_b.band, period.select(b))
+}
+
+pub proof fn summary_carries_over(
+  summary: Summary,
+  a: Map<SurveyId, Point>,
+  b: Map<SurveyId, Point>,
+  period: Period,
+) {
+  require period.sees_same(a, b), is_summary_of(summary, period.select(a))
+  claim is_summary_of(summary, period.select(b))
+
+  same_selection(a, b, period)
+  permutation_has_same_items(period.select(a), period.select(b))
+  trend.rates_ignore_order(summary.rates, period.select(a), period.select(b))
+  trend.band_ignores_order(summary.band, period.select(a), period.select(b))
+}
+
+proof fn same_selection(a: Map<SurveyId, Point>, b: Map<SurveyId, Point>, period: Period) {
+  require period.sees_same(a, b)
+  claim is_permutation(period.select(a), period.select(b))
+
+  spec in_a = a.entry_list().filter(entry => period.has(entry.value.day))
+  spec in_b = b.entry_list().filter(entry => period.has(entry.value.day))
+  prove every entry in in_a { in_b.has(entry) }
+  prove every entry in in_b { in_a.has(entry) }
+  prove in_a.all_distinct(entry => entry.key) and in_b.all_distinct(entry => entry.key)
+  prove every entry in in_a + in_b { in_a.count_of(entry) == 1 and in_b.count_of(entry) == 1 } by {
+    counted_once(in_a, entry)
+    counted_once(in_b, entry)
+  }
+
+  prove is_permutation(in_a, in_b)
+  permutation_map(in_a, in_b, entry => entry.value)
+  prove in_a.map(entry => entry.value) == period.select(a)
+  prove in_b.map(entry => entry.value) == period.select(b)
+}
+
+proof fn counted_once(entries: [MapEntry<SurveyId, Point>], entry: MapEntry<SurveyId, Point>) {
+  require entries.all_distinct(each => each.key)
+  claim entries.count_of(entry) == if entries.has(entry) { 1 } else { 0 }
 }

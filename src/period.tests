@@ -1,8 +1,8 @@
-fn verdict_of(days: DayNumber, regression: i128, band: Int?) -> Verdict {
+fn verdict_over(days: DayNumber, regression: i128, band: Int?) -> Verdict {
   verdict(Dates { first: 0, last: days }, Rates { end_point: -regression, regression }, band)
 }
 
-test verdict_of {
+test verdict_over {
   730, -500, none => :short
   729, -500, 100  => :short
   730, -101, 100  => :retreat

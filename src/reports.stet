@@ -1,9 +1,10 @@
 // What researchers can read about the coast.
 must only panic explicitly
 
+import time { DayNumber }
 import ./coast { Coast }
 import ./names { Name, SurveyId }
-import ./period { Period, Summary, summarize }
+import ./period { Period, Summary, is_summary_of, summarize, summary_carries_over }
 import ./transect { Revision, Transect }
 import ./trend { Point, Rates, Trend }
 
@@ -12,7 +13,7 @@ pub type Selection = all | named(List<Name>)
 // What a researcher wants to know about each transect.
 pub type Topic = rates | trend(Period)
 
-// A summary is boxed, so that it doesn't make a listing of rates any larger.
+// A summary is boxed, so that a listing of rates needn't make room for one on every line.
 pub type Figures = rates(surveys: Int, rates: Rates?) | trend(Box<Summary>)
 
 pub data Reading { transect: Name, figures: Figures }
@@ -28,23 +29,53 @@ pub spec fn has_unknown_name(selection: Selection, coast: Coast) -> Bool {
   selection is :named(names) and any name in names { not coast.transects.has(name) }
 }
 
-// **Readings.** There's one for each selected transect that has changed, and it has the rates of
+// **Readings.** There's one for each selected transect that has changed, and it has the figures of
 // that transect's surviving crossings.
 pub spec fn is_news_of(found: News, coast: Coast, cursor: Cursor) -> Bool {
   selected = if cursor.selection is :named(names) { names } else { coast.transects.keys() }
-  changed = selected.filter(name => (coast.transects.get(name)?.changed_at else 0) > cursor.seen)
+  changed = selected.filter(
+    name => coast.transects.get(name) is some(transect) and has_news_for(cursor, transect)
+  )
   found.revision == coast.revision
     and found.readings.map(each => each.transect) == changed
     and every each in found.readings {
-      coast.transects.get(each.transect) is some(transect) and is_reading_of(each, transect)
+      coast.transects.get(each.transect) is some(transect)
+        and is_reading_of(each, transect, cursor.topic)
     }
 }
 
-spec fn is_reading_of(found: Reading, transect: Transect) -> Bool {
-  found.figures is :rates(surveys, rates)
-    and surveys == transect.points.size
-    and rates == transect.trend.rates()
-    and trend.are_rates_of(rates, transect.points.values())
+// A follower only has news of changes that are dated in its period.
+spec fn has_news_for(cursor: Cursor, transect: Transect) -> Bool {
+  transect.changed_at > cursor.seen
+    and if cursor.topic is :trend(period) {
+      transect.all_changed_at > cursor.seen
+        or any day: DayNumber { period.has(day) and transect.changed_on(day) > cursor.seen }
+    }
+}
+
+spec fn is_reading_of(found: Reading, transect: Transect, topic: Topic) -> Bool {
+  match topic {
+    :rates => found.figures is :rates(surveys, rates)
+      and surveys == transect.points.size
+      and rates == transect.trend.rates()
+      and trend.are_rates_of(rates, transect.points.values())
+    :trend(period) => found.figures is :trend(summary)
+      and is_summary_of(summary.value, period.select(transect.points))
+  }
+}
+
+// **No limits.** A trend then has the count and the rates that `RATES` gives.
+pub proof fn no_limits_give_the_rates(plain: Reading, whole: Reading, transect: Transect) {
+  spec period = Period { from: none, to: none }
+
+  require is_reading_of(plain, transect, :rates), is_reading_of(whole, transect, :trend(period))
+
+  claim whole.figures is :trend(summary) and plain.figures == :rates(summary.surveys, summary.rates)
+
+  prove period.select(transect.points) == transect.points.values()
+  if whole.figures is :trend(summary) {
+    trend.only_one_pair_of_rates(summary.rates, transect.trend.rates(), transect.points.values())
+  }
 }
 
 // The readings are in the order that the transects were named, or else in the order that they were
@@ -76,6 +107,8 @@ pub fn news(coast: Coast, cursor: Cursor) -> News? {
 }
 
 fn Cursor.is_behind(self, transect: Transect) -> Bool {
+  claim result == has_news_for(self, transect)
+
   match @topic {
     :rates => transect.changed_at > @seen
     :trend(period) => transect.has_changed_in(period, @seen)
@@ -83,7 +116,7 @@ fn Cursor.is_behind(self, transect: Transect) -> Bool {
 }
 
 fn reading(name: Name, transect: Transect, topic: Topic) -> Reading {
-  claim result.transect == name and is_reading_of(result, transect)
+  claim result.transect == name and is_reading_of(result, transect, topic)
 
   figures: Figures = match topic {
     :rates => :rates(transect.trend.count, transect.trend.rates())
@@ -95,18 +128,18 @@ fn reading(name: Name, transect: Transect, topic: Topic) -> Reading {
 
 // Of the readings that a watcher has heard, the latest for each selected transect is its current
 // one.
-spec fn is_up_to_date(heard: [Reading], coast: Coast, selection: Selection) -> Bool {
+spec fn is_up_to_date(heard: [Reading], coast: Coast, selection: Selection, topic: Topic) -> Bool {
   every name, transect in coast.transects {
     (selection is :named(names) and not names.has(name))
       or (heard.last_where(each => each.transect == name) is some(latest)
-        and is_reading_of(latest, transect))
+        and is_reading_of(latest, transect, topic))
   }
 }
 
 // **Watching.** The first news brings a watcher up to date.
-pub proof fn first_news_is_complete(first: News, coast: Coast, selection: Selection) {
-  require is_news_of(first, coast, Cursor { selection })
-  claim is_up_to_date(first.readings, coast, selection)
+pub proof fn first_news_is_complete(first: News, coast: Coast, selection: Selection, topic: Topic) {
+  require is_news_of(first, coast, Cursor { selection, topic })
+  claim is_up_to_date(first.readings, coast, selection, topic)
 }
 
 // And so does each later one, whatever has happened since the one before.
@@ -116,20 +149,42 @@ pub proof fn later_news_catches_up(
   next: News,
   coast: Coast,
   selection: Selection,
+  topic: Topic,
 ) {
-  require is_up_to_date(heard, earlier, selection), coast.follows(earlier)
-  require is_news_of(next, coast, Cursor { selection, seen: earlier.revision })
-  claim is_up_to_date(heard + next.readings, coast, selection)
+  require is_up_to_date(heard, earlier, selection, topic), coast.follows(earlier)
+  require is_news_of(next, coast, Cursor { selection, topic, seen: earlier.revision })
+  claim is_up_to_date(heard + next.readings, coast, selection, topic)
 
+  spec cursor = Cursor { selection, topic, seen: earlier.revision }
   prove every name, current in coast.transects {
-    if current.changed_at <= earlier.revision {
-      earlier.transects.get(name) is some(was)
-        and was.points.size == current.points.size
-        and was.trend.rates() == current.trend.rates()
+    if not has_news_for(cursor, current) {
+      earlier.transects.get(name) is some(was) and every each in heard {
+        not is_reading_of(each, was, topic) or is_reading_of(each, current, topic)
+      }
     }
   } by {
     if earlier.transects.get(name) is some(was) {
-      transect.only_surviving_points_count(current, was)
+      prove every each in heard {
+        not is_reading_of(each, was, topic) or is_reading_of(each, current, topic)
+      } by {
+        reading_stays_true(each, was, current, cursor)
+      }
+    }
+  }
+}
+
+proof fn reading_stays_true(heard: Reading, was: Transect, current: Transect, cursor: Cursor) {
+  require not has_news_for(cursor, current)
+  require current.changed_at > cursor.seen or current.points == was.points
+  require current.marks_changes_since(was, cursor.seen)
+  claim if is_reading_of(heard, was, cursor.topic) { is_reading_of(heard, current, cursor.topic) }
+
+  if not is_reading_of(heard, was, cursor.topic) { return }
+  match cursor.topic {
+    :rates => transect.only_surviving_points_count(current, was)
+    :trend(period) => if heard.figures is :trend(summary) {
+      transect.unmarked_periods_are_the_same(current, was, period, cursor.seen)
+      summary_carries_over(summary.value, was.points, current.points, period)
     }
   }
 }

@@ -26,8 +26,42 @@ pub type Transect {
   // The rates come from exactly these points, with each survey counted once.
   claim @trend.points == @points.values()
 
+// The latest revision at which a point with this date may have been added or withdrawn.
+pub spec fn Transect.changed_on(self, day: DayNumber) -> Revision {
+  min(latest_mark(@marks, day, @all_changed_at), @changed_at)
+}
+
+spec fn latest_mark(marks: [Mark], day: DayNumber, floor: Revision) -> Revision {
+  opaque
+
+  claim result >= floor and every mark in marks { mark.day != day or mark.revision <= result }
+  claim result == floor or any mark in marks { mark.day == day and mark.revision == result }
+
+  last = marks.last() else return floor
+  earlier = latest_mark(marks[..marks.size - 1], day, floor)
+  if last.day == day { max(earlier, last.revision) } else { earlier }
+}
+
+// Each point that has come or gone since `was` has its date marked as changed after `seen`, and no
+// mark has been lost.
+pub spec fn Transect.marks_changes_since(self, was: Transect, seen: Revision) -> Bool {
+  opaque
+
+  claim if identical(self, was) { result }
+
+  @all_changed_at >= was.all_changed_at
+    and (every day: DayNumber { @changed_on(day) >= was.changed_on(day) })
+    and (every survey, point in @points {
+      was.points.get(survey) == point or @changed_on(point.day) > seen
+    })
+    and every survey, point in was.points {
+      @points.get(survey) == point or @changed_on(point.day) > seen
+    }
+}
+
 pub fn Transect.new(line: Line, changed_at: Revision) -> Transect {
   claim result.line == line and result.points.is_empty()
+  claim result.changed_at == changed_at and result.all_changed_at == changed_at
 
   Transect { line, changed_at, all_changed_at: changed_at }
 }
@@ -75,6 +109,10 @@ pub fn Transect.withdraw(edit self, survey: SurveyId) -> Point? {
 
 // Notes that a point with this date has been added or withdrawn.
 pub fn Transect.mark(edit self, day: DayNumber, revision: Revision) {
+  proved require revision >= @changed_at
+  claim @changed_at == revision and @changed_on(day) == revision
+  claim every each: DayNumber { @changed_on(each) >= (old self).changed_on(each) }
+
   @changed_at = revision
   at = @marks.partition_point(mark => mark.day < day)
   if @marks.get(at)?.day == day {
@@ -86,6 +124,8 @@ pub fn Transect.mark(edit self, day: DayNumber, revision: Revision) {
 
 // Notes that any of the points may have changed.
 pub fn Transect.mark_all(edit self, revision: Revision) {
+  claim @changed_at == revision and @all_changed_at == revision
+
   @changed_at = revision
   @all_changed_at = revision
   @marks.clear()
@@ -93,8 +133,66 @@ pub fn Transect.mark_all(edit self, revision: Revision) {
 
 // Whether a point in the period may have changed after revision `seen`.
 pub fn Transect.has_changed_in(self, period: Period, seen: Revision) -> Bool {
+  claim result
+    == (min(@all_changed_at, @changed_at) > seen
+      or any day: DayNumber { period.has(day) and @changed_on(day) > seen })
+
+  prove every mark in @marks {
+    latest_mark(@marks, mark.day, @all_changed_at) >= mark.revision
+  }
+
   if @changed_at <= seen { return false }
   @all_changed_at > seen or @marks.any(mark => mark.revision > seen and period.has(mark.day))
+}
+
+// ## Proofs
+
+// When one survey's point comes or goes, it's enough to mark its date.
+pub proof fn one_change_is_marked(
+  now: Transect,
+  was: Transect,
+  survey: SurveyId,
+  day: DayNumber,
+  seen: Revision,
+) {
+  require every other: SurveyId {
+    other == survey or now.points.get(other) == was.points.get(other)
+  }
+
+  require (now.points.get(survey)?.day else day) == day
+    and (was.points.get(survey)?.day else day) == day
+  require now.all_changed_at >= was.all_changed_at, now.changed_on(day) > seen
+  require every each: DayNumber { now.changed_on(each) >= was.changed_on(each) }
+  claim now.marks_changes_since(was, seen)
+}
+
+pub proof fn marks_add_up(
+  first: Transect,
+  second: Transect,
+  third: Transect,
+  seen: Revision,
+  later: Revision,
+) {
+  require later >= seen, third.marks_changes_since(second, later)
+  claim third.all_changed_at >= second.all_changed_at
+  claim if second.marks_changes_since(first, seen) { third.marks_changes_since(first, seen) }
+}
+
+// A transect that has been loaded from a snapshot has all its dates marked as of then.
+pub proof fn loading_keeps_marks(loaded: Transect, saved: Transect, seen: Revision) {
+  require loaded.points == saved.points
+  require loaded.changed_at >= loaded.all_changed_at >= saved.changed_at >= saved.all_changed_at
+  claim loaded.marks_changes_since(saved, seen)
+}
+
+pub proof fn unmarked_periods_are_the_same(
+  now: Transect,
+  was: Transect,
+  period: Period,
+  seen: Revision,
+) {
+  require now.marks_changes_since(was, seen), not now.has_changed_in(period, seen)
+  claim period.sees_same(was.points, now.points)
 }
 
 // **History doesn't matter.** Two transects with the same surviving points have the same rates,

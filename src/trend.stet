@@ -84,6 +84,8 @@ inline fn DateTotal.add(edit self, point: Point) {
 }
 
 pub fn Trend.dates(self) -> Dates? {
+  claim are_dates_of(result, @points)
+
   if @count == 0 { none } else { Dates { first: @first.day, last: @last.day } }
 }
 
@@ -126,6 +128,14 @@ fn millimetres_per_year(centimetres: i128, days: i128) -> i128 {
 
 // ## What the rates mean
 
+// Whether these are the earliest and the latest of the points' dates.
+pub spec fn are_dates_of(dates: Dates?, points: [Point]) -> Bool {
+  known = dates else return points.size == 0
+  (every point in points { known.first <= point.day <= known.last })
+    and (any point in points { point.day == known.first })
+    and any point in points { point.day == known.last }
+}
+
 // Whether these are the points' rates. It needs no Trend, so a claim about a report can use it.
 pub spec fn are_rates_of(rates: Rates?, points: [Point]) -> Bool {
   opaque
@@ -149,11 +159,7 @@ spec fn is_end_point_rate(rate: Int, points: [Point], first: Int, last: Int) -> 
 
 // The slope of the least-squares line through all the points.
 spec fn is_regression_rate(rate: Int, points: [Point]) -> Bool {
-  is_yearly_rate(
-    rate,
-    points.size * sum_of_products(points) - sum_of_days(points) * sum_of_distances(points),
-    spread(points),
-  )
+  is_yearly_rate(rate, covariation(points), spread(points))
 }
 
 // **Rounding.** The rate is within half a millimetre a year of the exact value, and if it's just
@@ -168,6 +174,11 @@ spec fn is_yearly_rate(rate: Int, centimetres: Int, days: Int) -> Bool {
 // The variance of the dates, times the square of their number.
 spec fn spread(points: [Point]) -> Int {
   points.size * sum_of_squared_days(points) - sum_of_days(points) * sum_of_days(points)
+}
+
+// The covariance of the dates and the distances, times the square of their number.
+spec fn covariation(points: [Point]) -> Int {
+  points.size * sum_of_products(points) - sum_of_days(points) * sum_of_distances(points)
 }
 
 spec fn sum_of_days(points: [Point]) -> Int { points.sum(point => point.day) }
@@ -198,7 +209,7 @@ pub proof fn order_is_ignored(a: Trend, b: Trend) {
   require is_permutation(a.points, b.points)
   claim a.rates() == b.rates()
 
-  permutation_sum(a.points, b.points, point => point.day * point.day)
+  same_totals(a.points, b.points)
   if a.count > 0 {
     dates_are_within(a, b)
     dates_are_within(b, a)
@@ -207,6 +218,38 @@ pub proof fn order_is_ignored(a: Trend, b: Trend) {
     // The sums don't depend on the order, and nor do the totals on the first and last dates.
     prove a.first == b.first and a.last == b.last
   }
+}
+
+// The same goes for any list of points, whether or not there's a Trend of them.
+pub proof fn rates_ignore_order(rates: Rates?, a: [Point], b: [Point]) {
+  require is_permutation(a, b), are_rates_of(rates, a)
+  claim are_rates_of(rates, b)
+
+  same_totals(a, b)
+  permutation_has_same_items(a, b)
+  if a.min_by(point => point.day) is some(first) and a.max_by(point => point.day) is some(last) {
+    prove b.min_by(point => point.day)?.day == first.day
+    prove b.max_by(point => point.day)?.day == last.day
+    same_date_totals(a, b, first.day)
+    same_date_totals(a, b, last.day)
+  }
+}
+
+pub proof fn only_one_pair_of_rates(a: Rates?, b: Rates?, points: [Point]) {
+  require are_rates_of(a, points), are_rates_of(b, points)
+  claim a == b
+}
+
+proof fn same_totals(a: [Point], b: [Point]) {
+  require is_permutation(a, b)
+  claim a.size == b.size and sum_of_products(a) == sum_of_products(b)
+  claim sum_of_days(a) == sum_of_days(b) and sum_of_squared_days(a) == sum_of_squared_days(b)
+  claim sum_of_distances(a) == sum_of_distances(b)
+  claim sum_of_squared_distances(a) == sum_of_squared_distances(b)
+
+  permutation_sum(a, b, point => point.day * point.day)
+  permutation_sum(a, b, point => point.day * point.distance)
+  permutation_sum(a, b, point => point.distance * point.distance)
 }
 
 proof fn dates_are_within(a: Trend, b: Trend) {

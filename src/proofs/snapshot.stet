@@ -31,11 +31,18 @@ fn collect_rows(coast: Coast) -> List<Row> {
   coast.each_row(row => {
     invariant count == rows.size and count <= coast.rows().size and rows == coast.rows()[..count]
 
+    // Each row is the next of the coast's own, by the claim of `each_row`.
+    proof one_more(coast.rows(), rows, row)
     rows.push(row)
     spec count += 1
   })
 
   rows
+}
+
+proof fn one_more(all: [Row], some_rows: [Row], row: Row) {
+  require all.get(some_rows.size) == row, some_rows == all[..some_rows.size]
+  claim some_rows + [row] == all[..some_rows.size + 1]
 }
 
 // The rows of a snapshot, in the order that `each_row` saves them.
@@ -94,6 +101,13 @@ fn restore_all(rows: [Row], saved: Coast) -> Coast {
 
   proof rows_are_complete(saved, loaded)
   proof parts_are_equal(saved, loaded)
+  prove every name, restored in loaded.transects {
+    saved.transects.get(name) is some(original)
+      and restored.marks_changes_since(original, saved.revision)
+  } by {
+    transect.loading_keeps_marks(restored, saved.transects[name], saved.revision)
+  }
+
   loaded
 }
 
@@ -114,7 +128,9 @@ fn restore_one(edit loaded: Coast, row: Row, saved: Coast) {
 }
 
 spec fn Coast.is_marked_as(self, revision: Int) -> Bool {
-  @revision == revision and every _, transect in @transects { transect.changed_at == revision }
+  @revision == revision and every _, transect in @transects {
+    transect.changed_at == revision and transect.all_changed_at == revision
+  }
 }
 
 spec fn Coast.has_row(self, row: Row) -> Bool {
