@@ -43,8 +43,6 @@ fn band_from(dates: i128, distances: i128, joint: i128, freedom: Int) -> i128 {
 
   // The quotient fits, since it's at most distances * scale * scale / 1,000,000.
   prove scatter.value() <= (1 << 70) * (dates * dates)
-  prove numerator.value() <= (1 << 70) * (dates * dates) * (1 << 53)
-  prove denominator.value() >= 1_000_000 * (dates * dates)
   half_of_root(numerator, denominator)
 }
 
@@ -155,13 +153,6 @@ proof fn a_third_date_is_between(points: [Point], first: Int, last: Int) {
   require points.size == 0 or (count_on(points, first) > 0 and count_on(points, last) > 0)
   claim has_three_dates(points) == (count_on(points, first) + count_on(points, last) < points.size)
   claim if has_three_dates(points) { first < last }
-
-  if first < last {
-    prove count_on(points, first)
-        + count_on(points, last)
-        + points.count(point => first < point.day < last)
-      == points.size
-  }
 }
 
 spec fn scatter(points: [Point]) -> Int {
@@ -225,7 +216,6 @@ pub proof fn band_ignores_order(band: i128?, a: [Point], b: [Point]) {
   claim is_band_of(band, b)
 
   same_totals(a, b)
-  permutation_has_same_items(a, b)
   residuals_from_totals(a)
   residuals_from_totals(b)
   prove has_three_dates(a) == has_three_dates(b)
@@ -250,7 +240,4 @@ proof fn roots_are_ordered(a: Int, b: Int, numerator: Int, denominator: Int) {
   require numerator >= 0
   require is_half_of_root(a, numerator, denominator), is_half_of_root(b, numerator, denominator)
   claim a <= b
-
-  prove denominator > 0
-  prove if a > b { squared(2 * a - 1) >= squared(2 * b + 1) }
 }

@@ -91,6 +91,7 @@ pub proof fn following_is_transitive(first: Coast, second: Coast, third: Coast) 
     }
   } by {
     if second.transects.get(name) is some(middle) {
+      // A date that was marked in either step is still marked after both.
       transect.marks_add_up(
         first.transects.get(name) else middle,
         middle,

@@ -122,15 +122,16 @@ proof fn same_selection(a: Map<SurveyId, Point>, b: Map<SurveyId, Point>, period
 
   spec in_a = a.entry_list().filter(entry => period.has(entry.value.day))
   spec in_b = b.entry_list().filter(entry => period.has(entry.value.day))
+
+  // They have the same entries, and neither has one twice.
   prove every entry in in_a { in_b.has(entry) }
-  prove every entry in in_b { in_a.has(entry) }
+  prove every entry in in_b { in_a.has(entry) }  // And the other way round.
   prove in_a.all_distinct(entry => entry.key) and in_b.all_distinct(entry => entry.key)
   prove every entry in in_a + in_b { in_a.count_of(entry) == 1 and in_b.count_of(entry) == 1 } by {
     counted_once(in_a, entry)
-    counted_once(in_b, entry)
+    counted_once(in_b, entry)  // The same goes for both.
   }
 
-  prove is_permutation(in_a, in_b)
   permutation_map(in_a, in_b, entry => entry.value)
   prove in_a.map(entry => entry.value) == period.select(a)
   prove in_b.map(entry => entry.value) == period.select(b)

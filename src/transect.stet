@@ -137,10 +137,6 @@ pub fn Transect.has_changed_in(self, period: Period, seen: Revision) -> Bool {
     == (min(@all_changed_at, @changed_at) > seen
       or any day: DayNumber { period.has(day) and @changed_on(day) > seen })
 
-  prove every mark in @marks {
-    latest_mark(@marks, mark.day, @all_changed_at) >= mark.revision
-  }
-
   if @changed_at <= seen { return false }
   @all_changed_at > seen or @marks.any(mark => mark.revision > seen and period.has(mark.day))
 }

@@ -224,9 +224,6 @@ proof fn has_room_for(part: Coast, whole: Coast, row: Row) {
     prove whole.transects[name].points.size <= 20_000
     prove whole.transects[name].points.keys().has(survey)
     prove target.points.has(survey) or target.points.size < 20_000
-    prove not part.retracted.has(survey)
-    prove (part.survey_days.get(survey) else point.day) == point.day
-    prove (target.points.get(survey) else point) == point
   }
 }
 
