@@ -2,7 +2,7 @@
 
 A TCP server that takes walkers' GPS shoreline crossings, and keeps each transect's rates of retreat
 or advance. Surveys may arrive in any order and be retracted at any time, and researchers can watch
-the rates change. SPEC.md is the brief, and NOTES.md has the rules.
+the rates change, or follow the trend over a period. SPEC.md is the brief, and NOTES.md has the rules.
 
 ## Running it
 
@@ -57,11 +57,14 @@ an easting and a northing in metres, with up to three decimals.
 | `RETRACT walker/survey AHEAD` | The same, whether or not the survey has arrived | As for `RETRACT` |
 | `RATES [transect …]` | Lists those transects' rates, or all | `RATE transect surveys end-point regression` lines |
 | `WATCH [transect …]` | The same, and then sends a `RATE` line, between replies, whenever one changes | As for `RATES` |
+| `TRENDS from to [transect …]` | Lists those transects' trends over a period, or all. Both dates are included, and either may be `-`, for no limit | `TREND transect surveys first last end-point regression band verdict` lines |
+| `FOLLOW from to [transect …]` | The same, and then sends a `TREND` line, between replies, whenever one changes | As for `TRENDS` |
 | `HISTORY transect` | Lists its surviving surveys in date order, with the running rates | `SURVEY walker/survey date centimetres end-point regression` lines |
 
 Rates are in millimetres a year, and negative for a retreat. The end-point rate is the slope from the
 first date to the last, and the regression rate is the least-squares slope through all the surveys.
 Both are `-` until there are surveys on two dates. A watcher who falls behind skips to the latest rates.
+A connection has one watch, which `WATCH` and `FOLLOW` each replace.
 
 A crossing may be up to 20 m to either side of its transect's line, measured at right angles and
 rounded to whole centimetres. That limit can't catch a mix-up between transects that are closer
@@ -80,9 +83,44 @@ reply, send it again. Every other error means that nothing changed.
 | `no_such_transect`, `transect_fixed` | No transect has that name, or one already does and has other ends |
 | `no_such_survey` | The survey has never had a crossing accepted, and isn't retracted. Check its name, and add `AHEAD` if it's still to come |
 | `bad_ends` | The ends are the same, or more than 10 km apart along either axis |
+| `bad_period` | `from` is after `to` |
 | `syntax`, `forbidden` | An argument is wrong, or the sender isn't a coordinator |
 | `full` | There are 10,000 transects, the transect has 20,000 surveys, or the disk or memory is full |
 | `unauthorized`, `unknown_command`, `too_long` | The sign-in failed, or the line isn't a command or is over 4,096 bytes. The connection closes |
+
+## Trends and their bands
+A bare rate doesn't say whether the shore is moving, since seasons and GPS noise give a rate too.
+
+    > TRENDS 2008-01-01 - bay
+    OK 1
+    TREND bay 5 2008-04-01 2024-04-01 -1188 -1175 328 retreat
+
+Here bay has five surviving surveys in the period, from `first` to `last`, and the rates come from
+those alone. The regression rate is -1,175 mm a year, give or take 328. A period's dates may be any
+real ones, even in the future or before 1990. With no surveys, `first` and `last` are `-`.
+
+The **band** is half the width of the regression rate's 95% confidence interval, in millimetres a
+year. It's `-` until there are surveys on three dates. Then it's t × √(S / ((n − 2) × T)), rounded
+once, with halves away from zero. Here n is the number of surveys, S is the sum of their squared
+residuals in millimetres from the exact least-squares line, and T is the sum of their squared
+distances in years from their mean date. t goes by the largest key that isn't above n − 2:
+
+    1: 12.706   2: 4.303   3: 3.182   4: 2.776   5: 2.571   6: 2.447   7: 2.365   8: 2.306
+    9: 2.262   10: 2.228  12: 2.179  15: 2.131  20: 2.086  30: 2.042  60: 2.000  120: 1.980
+
+**The band treats surveys as independent, so it's too narrow when many fall in one season.** Ten
+surveys of one winter's beach count as ten pieces of evidence, though they mostly repeat one.
+
+| Verdict | When, going by the printed numbers |
+|-|-|
+| `short` | There's no band, or `last` is under 730 days after `first`, so a season could look like a trend |
+| `retreat` | Otherwise, if regression + band is below zero |
+| `advance` | Otherwise, if regression − band is above zero |
+| `unclear` | Otherwise |
+
+A trend is worked out afresh from all of a transect's surveys, for each follower, and walkers wait
+meanwhile. With 200 transects of 500 surveys, a retraction from all of them holds walkers up for about
+0.1 s if there are 50 followers. With 20,000 surveys on each, that's about 5 s.
 
 ## What's proved
 **Rates**
@@ -93,6 +131,14 @@ reply, send it again. Every other error means that nothing changed.
 - What `RATES` and `WATCH` look up is each selected transect's own rates and number of surveys.
 - What `HISTORY` looks up has each surviving survey once, in date order, with the rates of the surveys
   so far. The last of those are the transect's current rates.
+
+**Trends**
+- What `TRENDS` and `FOLLOW` look up is the count, dates, rates, band and verdict of just the surviving
+  surveys in the period. Two transects with the same surveys in a period have the same trend for it,
+  whatever order those arrived in, and whatever is dated outside it.
+- There's a band just when there are three dates, and it's the exact value of its formula, rounded
+  once. That t is the table's value is only tested.
+- With no limits, a trend's count and both its rates are those that `RATES` looks up.
 
 **Transects and crossings**
 - Two different ends make a transect if they're within 10 km along both axes, and a crossing at either
@@ -119,9 +165,10 @@ reply, send it again. Every other error means that nothing changed.
   No other command removes or alters a crossing.
 
 **Watchers**
-- Each time that the server looks for a watcher's news, what it finds brings them up to date on all
-  that they watch, however many changes they've missed. It only counts news as seen once that's in a
-  push or in the reply to `WATCH`. That it looks again after each change is only tested.
+- Each time that the server looks for a watcher's or a follower's news, what it finds brings them up
+  to date on all that they watch, however many changes they've missed. It only counts news as seen
+  once that's in a push or in the reply to `WATCH` or `FOLLOW`. That it looks again after each change
+  is only tested.
 
 **Memory**
 - A long listing or batch of news is only handed to a connection once memory has been reserved for
@@ -130,8 +177,8 @@ reply, send it again. Every other error means that nothing changed.
 
 **Snapshots**
 - Restoring a snapshot's rows never panics, and gives the same transects, crossings, rates, survey
-  dates and retractions that were saved. It hides no change from a watcher. Writing the rows to disk
-  and reading them back is only tested, and so is the order of the transects.
+  dates and retractions that were saved. It hides no change from a watcher or a follower. Writing the
+  rows to disk and reading them back is only tested, and so is the order of the transects.
 
 **Permissions**
 - A connection is only served once its token has been accepted, and as that token's owner.
@@ -151,7 +198,10 @@ full or failing.
   would now be refused.
 - That confirmed changes survive crashes and disk faults, and that concurrent requests match some
   sequential order.
-- That a connected watcher ends up with the current rates, or else is disconnected.
+- That a connected watcher or follower ends up with the current lines, or else is disconnected.
+- That a follower is sent nothing for a change that's dated outside its period.
+- That with 200 transects of 500 surveys, `TRENDS` takes under a second, and 50 followers don't hold up
+  a walker for that long.
 
 The tests compare the whole server's replies and pushes with a plain model. They also run the built
 program at each quota, with its memory full, and with a crowd of readers and a slow disk. None of them
