@@ -12,7 +12,7 @@ None.
 4. A rate is in whole millimetres per year, with halves rounded away from zero.
 5. What the server has confirmed is never lost, and sending it again never counts it twice.
 6. A researcher who is watching a transect always ends up with its current rates.
-7. Only a coordinator can retract a survey, and nobody can add to someone else's.
+7. Only a coordinator can retract a survey or correct its date, and nobody can add to someone else's.
 8. No new crossing counts if it's more than 20 m to one side, to the nearest centimetre, or dated
    before 1990.
 9. A refused request changes nothing.
@@ -20,6 +20,8 @@ None.
     however late or retracted surveys arrive. Nothing dated outside the period affects it.
 11. With no limits, a `TREND` line's count and both its rates are those of `RATES`.
 12. A follower always ends up with the lines that `TRENDS` would give now.
+13. A corrected survey counts in every rate just as if it had been sent with the right date.
+14. A correction changes no distance, and no other survey.
 
 ## Other rules
 - The line protocol is the one that README.md defines.
@@ -32,11 +34,11 @@ None.
   rounded once to centimetres with halves away from zero. One over 2,000 cm gets `off_line`, which
   comes after `off_end`, and before `retracted` and the refusals that follow it.
 - If a survey crosses a transect twice, the first distance stands, and a different one is refused. To
-  correct a survey, retract it and send it under a new name.
+  correct a distance, retract the survey and send it under a new name.
 - A survey's date is from 1990-01-01 to tomorrow in UTC. It's checked before the transect is looked up.
 - Everyone signs in with a token. Anyone who has one may send their own surveys and read the rates.
-  Only a coordinator may define a transect or retract a survey. Anyone else gets `forbidden`, whether
-  or not the survey is known.
+  Only a coordinator may define a transect, retract a survey or correct its date. Anyone else gets
+  `forbidden`, whether or not the survey is known.
 - There's no quota per person, since the group knows everyone who has a token.
 - `RETRACT` gets `no_such_survey` if the survey has never had a crossing accepted and isn't already
   retracted, and its name stays free. With `AHEAD`, it retracts the survey whether or not it has
@@ -47,7 +49,10 @@ None.
 - A distance and a transect's length are both rounded to centimetres, with halves away from zero,
   before they're compared. So a miss is always at least 1 cm, and the ends themselves are accepted.
 - A coordinate is at most 100,000 km either side of the grid's origin.
-- A survey's date is set by its first accepted crossing.
+- A survey's date is set by its first accepted crossing, and only `REDATE` changes it. After that, a
+  crossing with the old date gets `other_date`, even one that was accepted before and still counts.
+- A saved survey from before 1990 can be corrected, but not to its old date, which gets `early_date`.
+- A correction adds no crossing, so like a retraction it's accepted when a transect or memory is full.
 - `HISTORY` lists surveys that share a date by walker and then by name.
 - `TRENDS` and `FOLLOW` list transects in the order that `RATES` does. Their refusals, in order, are
   `syntax`, `bad_period` and `no_such_transect`. So a malformed name is `syntax` even if the period is
@@ -56,8 +61,10 @@ None.
   names, they also cover transects that are defined later.
 - Every rule for watchers applies to followers. A crossing that's dated outside a follower's period
   sends it nothing, and nor does its retraction.
+- A correction only sends a watcher or a follower the lines that it changes.
 - A watcher who falls behind can be sent a line that it already has. That happens if a change to the
-  line was undone meanwhile, or if a full disk or memory made the server load its data again.
+  line was undone meanwhile, if it missed both a correction and another change to that transect, or if
+  a full disk or memory made the server load its data again.
 - If a watcher's rates can't be read, it gets an `ERR` line and is disconnected, so it knows to
   reconnect.
 - When memory is short, long listings and long batches of news take turns. A client that still has no
