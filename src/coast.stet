@@ -327,6 +327,22 @@ pub fn Coast.retract(edit self, survey: SurveyId) -> Int {
   withdrawn
 }
 
+// Gives a survey a date, on all its transects. Returns how many crossings had another one.
+pub fn Coast.redate(edit self, survey: SurveyId, day: DayNumber) -> Int {
+  if @retracted.has(survey) { fail Refusal.retracted }
+  was_on = @survey_days.get(survey) else fail Refusal.no_such_survey
+  if was_on == day { return 0 }
+
+  @revision += 1
+  var moved = 0
+  for _, edit transect in @transects {
+    if transect.redate(survey, day, @revision) { moved += 1 }
+  }
+
+  @survey_days[survey] = day
+  moved
+}
+
 // ## Snapshots
 // A snapshot has no totals or rates. They're worked out again as its points are restored.
 

@@ -35,6 +35,52 @@ test "a full transect takes no new survey, but still accepts a repeat" {
   expect coast.record(crossing(trend.max_points)) == 5_000
 }
 
+test "a survey on a full transect can be corrected" {
+  var coast = Coast.new()
+  coast.define("a", eastward)
+  for survey in 0..trend.max_points { _ = coast.record(crossing(survey)) }
+  expect coast.redate(crossing(0).survey, 1) == 1
+  expect coast.transects["a"].trend.dates() == trend.Dates { first: 0, last: 1 }
+}
+
+// With so few dates, surveys often share one. Some of them don't cross b.
+type FewDays = Int where 0 <= it <= 5
+type Along = Int where 0 <= it <= 100_000
+data Walk { day: FewDays, on_a: Along, on_b: Along? }
+
+fn coast_of(walks: [Walk]) -> Coast {
+  var coast = Coast.new()
+  for name in ["a", "b"] { coast.define(name, eastward) }
+  for survey, walk in walks {
+    sent = Crossing { ..crossing(survey), day: walk.day }
+    _ = coast.record(Crossing { ..sent, position: at(walk.on_a) })
+    if walk.on_b is some(easting) {
+      _ = coast.record(Crossing { ..sent, transect: "b", position: at(easting) })
+    }
+  }
+
+  coast
+}
+
+test "a corrected survey is just as if it had been sent with the right date" (
+  walks: [Walk; 4],
+  day: FewDays,
+) {
+  wrong = each(0..4)
+  var corrected = coast_of(walks), right_walks = walks
+  right_walks[wrong].day = day
+  right = coast_of(right_walks)
+
+  crossings = if walks[wrong].on_b is none { 1 } else { 2 }
+  expect corrected.redate(crossing(wrong).survey, day)
+    == if walks[wrong].day == day { 0 } else { crossings }
+  expect corrected.survey_days == right.survey_days
+  for name, transect in corrected.transects {
+    expect transect.trend.rates() == right.transects[name].trend.rates()
+    expect reports.history(transect) == reports.history(right.transects[name])
+  }
+}
+
 test "a watcher who was up to date before a snapshot was loaded sees the next change" {
   var coast = Coast.new()
   coast.define("a", eastward)

@@ -107,6 +107,20 @@ pub fn Transect.withdraw(edit self, survey: SurveyId) -> Point? {
   point
 }
 
+// Moves a survey's point to another date, and notes that both dates have changed. Returns whether
+// the survey has a point here. The trend starts afresh, as it does in `withdraw`.
+pub fn Transect.redate(edit self, survey: SurveyId, day: DayNumber, revision: Revision) -> Bool {
+  proved require revision >= @changed_at
+
+  at = @points.position(survey) else return false
+  was_on = @points.value_at(at).day
+  @points.value_at(at).day = day
+  @trend = Trend.of(@points.values())
+  @mark(was_on, revision)
+  @mark(day, revision)
+  true
+}
+
 // Notes that a point with this date has been added or withdrawn.
 pub fn Transect.mark(edit self, day: DayNumber, revision: Revision) {
   proved require revision >= @changed_at
