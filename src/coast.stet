@@ -111,6 +111,18 @@ pub spec fn Coast.crossing_count(self, survey: SurveyId) -> Int {
   @transects.values().count(transect => transect.points.has(survey))
 }
 
+pub spec fn Coast.misdated_count(self, survey: SurveyId, day: DayNumber) -> Int {
+  @transects.values()
+    .count(transect => transect.points.get(survey) is some(point) and point.day != day)
+}
+
+// The survey has the crossings that it had in `earlier`, with the same distances and this date.
+pub spec fn Coast.has_redated(self, earlier: Coast, survey: SurveyId, day: DayNumber) -> Bool {
+  every name: Name {
+    @point_at(name, survey) == earlier.point_at(name, survey).map(point => Point { ..point, day })
+  }
+}
+
 // A transect's name is free and there's room for it, or it already has that line.
 pub spec fn Coast.can_define(self, name: Name, line: Line) -> Bool {
   if @line_of(name) is some(existing) { existing == line } else { @transects.size < 10_000 }

@@ -1,6 +1,7 @@
 // The commands and queries that reach the Coast. They run one at a time, and a command is in the
 // log on disk before it's answered.
 import bytes { Bytes }
+import time { DayNumber }
 import server/state_machine
 import ./coast { Coast, Crossing }
 import ./geometry { Distance, Line }
@@ -14,8 +15,9 @@ pub type Command =
   | record(Crossing)
   | retract(SurveyId)        // This works whether or not the survey has arrived.
   | retract_known(SurveyId)  // This refuses an unknown survey, whose name may be mistyped.
+  | redate(survey: SurveyId, day: DayNumber)
 
-pub type Answer = defined | recorded(Distance) | retracted(crossings: Int)
+pub type Answer = defined | recorded(Distance) | retracted(crossings: Int) | redated(crossings: Int)
 pub type Query = news(Cursor) | history(transect: Name)
 pub type Report = news(News) | history(List<Step>) | no_such_transect
 
@@ -42,8 +44,8 @@ pub fn ask(query: Query, room: Int) -> Finding {
   state_machine.look_up(Engine, Question { query, room })
 }
 
-// A coordinator can still retract a survey when memory is too short to take any more.
-fn may_grow(command: Command) -> Bool { command is not (:retract(_) | :retract_known(_)) }
+// A coordinator can still retract or correct a survey when memory is too short to take any more.
+fn may_grow(command: Command) -> Bool { command is :define(..) | :record(_) }
 
 fn execute(edit coast: Coast, command: Command) -> Answer {
   // An answer means that the command took effect, and a refusal that nothing did.
@@ -65,6 +67,12 @@ fn execute(edit coast: Coast, command: Command) -> Answer {
       and coast.has_retracted(survey)
       and result is :retracted(count)
       and count == (old coast).crossing_count(survey)
+    :redate(survey, _) if (old coast).has_retracted(survey) => fails Refusal(:retracted)
+    :redate(survey, _) if (old coast).crossing_count(survey) == 0 => fails Refusal(:no_such_survey)
+    :redate(survey, day) => succeeds
+      and result is :redated(count)
+      and count == (old coast).misdated_count(survey, day)
+      and coast.has_redated(old coast, survey, day)
   }
 
   claim every survey: SurveyId {
@@ -73,7 +81,7 @@ fn execute(edit coast: Coast, command: Command) -> Answer {
       or coast.has_retracted(survey) == (old coast).has_retracted(survey)
   }
 
-  // No command loses or changes a crossing, except a retraction of its own survey.
+  // No command loses or changes a crossing, except a retraction or a correction of its own survey.
   claim every name: Name {
     every survey: SurveyId {
       coast.point_at(name, survey) == (old coast).point_at(name, survey) or match command {
@@ -82,6 +90,7 @@ fn execute(edit coast: Coast, command: Command) -> Answer {
           and crossing.transect == name
           and (old coast).point_at(name, survey) is none
         :retract(retracted) | :retract_known(retracted) => retracted == survey
+        :redate(corrected, _) => corrected == survey
       }
     }
   }
@@ -96,6 +105,7 @@ fn execute(edit coast: Coast, command: Command) -> Answer {
     :record(crossing) => :recorded(coast.record(crossing))
     :retract_known(survey) if not coast.knows(survey) => fail Refusal.no_such_survey
     :retract(survey) | :retract_known(survey) => :retracted(coast.retract(survey))
+    :redate(survey, day) => :redated(coast.redate(survey, day))
   }
 }
 

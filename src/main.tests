@@ -424,6 +424,73 @@ test "only a coordinator may retract a survey" {
   })
 }
 
+// ## Corrections
+
+test "a corrected survey counts under its new date, even after a restart, and can go back" {
+  with_transects(() => {
+    send_all("ann", surveys_of_a[1..])
+    send_all("ann", ["CROSS first 2026-01-01 a 60 0", "CROSS first 2026-01-01 b 60 50"])
+    send_all("bo", ["CROSS first 2026-01-01 b 70 50"])
+    as_sent = ask("rita", "RATES")
+    restart(each(true, false))
+    expect ask("cora", "REDATE ann/first 2008-01-01") == "OK 2"
+    restart(each(true, false))
+    expect ask("rita", "RATES") == "OK 2\nRATE a 3 -250 -161\nRATE b 2 556 556"
+    expect ask("cora", "REDATE ann/first 2008-01-01") == "OK 0"
+    expect ask("cora", "REDATE ann/first 2026-01-01") == "OK 2"
+    expect ask("rita", "RATES") == as_sent
+  })
+}
+
+test "a crossing that's sent again after a correction needs the new date, and counts once" {
+  with_transects(() => {
+    send_all("ann", ["CROSS s 2020-01-01 a 50 0"])
+    expect ask("cora", "REDATE ann/s 2021-01-01") == "OK 1"
+    expect ask("ann", "CROSS s 2020-01-01 a 50 0") == "ERR other_date 2021-01-01"
+    expect ask("ann", "CROSS s 2021-01-01 a 51 0") == "ERR already_crossed 5000"
+    expect ask("ann", "CROSS s 2021-01-01 a 50 0") == "OK 5000"
+    expect ask("rita", "HISTORY a") == "OK 1\nSURVEY ann/s 2021-01-01 5000 - -"
+  })
+}
+
+test "a correction's refusals come in order, and change nothing" {
+  with_transects(() => {
+    send_all("ann", ["CROSS s 2020-01-01 a 50 0", "CROSS bad 2020-01-01 a 50 0"])
+    send_all("cora", ["RETRACT ann/bad", "RETRACT ann/unsent AHEAD"])
+    expect ask("ann", "CROSS missed 2020-01-01 a 101 0") == "ERR off_end seaward 100"
+
+    // The simulated clock starts on 2027-03-01.
+    member = each("ann", "rita")
+    for survey in ["ann/s", "ann/bad", "ann/unsent", "ann/missed"] {
+      expect ask(member, "REDATE {survey} 2023-02-29") == "ERR syntax"
+      for date in ["0000-01-01", "2020-01-01", "2021-01-01", "9999-12-31"] {
+        expect ask(member, "REDATE {survey} {date}") == "ERR forbidden"
+      }
+
+      expect ask("cora", "REDATE {survey} 1989-12-31") == "ERR early_date"
+      expect ask("cora", "REDATE {survey} 2027-03-03") == "ERR future_date"
+    }
+
+    expect ask("cora", "REDATE ann/bad 2020-01-01") == "ERR retracted"
+    expect ask("cora", "REDATE ann/unsent 2020-01-01") == "ERR retracted"
+    expect ask("cora", "REDATE ann/missed 2020-01-01") == "ERR no_such_survey"
+    expect ask("cora", "REDATE bo/s 2020-01-01") == "ERR no_such_survey"
+    expect ask("rita", "HISTORY a") == "OK 1\nSURVEY ann/s 2020-01-01 5000 - -"
+    expect ask("ann", "CROSS missed 2022-01-01 a 50 0") == "OK 5000"
+  })
+}
+
+test "a survey may be corrected to 1990-01-01 or tomorrow, which stands if the clock is put back" {
+  with_transects(() => {
+    send_all("ann", ["CROSS s 2020-01-01 a 50 0"])
+    expect ask("cora", "REDATE ann/s 1990-01-01") == "OK 1"
+    expect ask("cora", "REDATE ann/s 2027-03-02") == "OK 1"
+    move_clock(-48h)
+    restart(each(true, false))
+    expect ask("rita", "HISTORY a") == "OK 1\nSURVEY ann/s 2027-03-02 5000 - -"
+  })
+}
+
 // ## Watching
 
 // Returns what has been pushed to a connection.

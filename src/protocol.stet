@@ -43,12 +43,14 @@ pub fn parse(line: [u8], member: Name, today: time.Date) -> Request {
     }
     ["RETRACT", survey] => :command(:retract_known(parse_survey_id(survey)))
     ["RETRACT", survey, "AHEAD"] => :command(:retract(parse_survey_id(survey)))
+    ["REDATE", survey, date] => :command(:redate(parse_survey_id(survey), parse_date(date)))
     ["RATES", ..] => :query(:news(Cursor { selection: parse_selection(words[1..]) }))
     ["TRENDS", from, to, ..] => :query(:news(parse_trends(from, to, words[3..])))
     ["HISTORY", transect] => :query(:history(parse_name(transect)))
     ["WATCH", ..] => :watch(Cursor { selection: parse_selection(words[1..]) })
     ["FOLLOW", from, to, ..] => :watch(parse_trends(from, to, words[3..]))
-    ["TRANSECT" | "CROSS" | "RETRACT" | "TRENDS" | "HISTORY" | "FOLLOW", ..] => fail Refusal.syntax
+    ["TRANSECT" | "CROSS" | "RETRACT" | "REDATE" | "TRENDS" | "HISTORY" | "FOLLOW", ..] =>
+      fail Refusal.syntax
     else => fail Refusal.unknown_command
   }
 }
@@ -76,7 +78,10 @@ fn parse_trends(from: Str, to: Str, names: [Str]) -> Cursor {
 
 // Unlike a survey's date, a period's may be any real one.
 fn parse_limit(word: Str) -> DayNumber? {
-  if word == "-" { return none }
+  if word == "-" { none } else { parse_date(word) }
+}
+
+fn parse_date(word: Str) -> DayNumber {
   (time.Date.parse(word) else fail Refusal.syntax).day_number()
 }
 
@@ -84,7 +89,6 @@ fn parse_limit(word: Str) -> DayNumber? {
 // reset.
 const earliest_date = time.Date { year: 1990, month: 1, day: 1 }
 
-// A walker's own date may be a day ahead of UTC.
 fn parse_survey_date(word: Str, today: time.Date) -> DayNumber {
   // A date is accepted exactly when it's from 1990-01-01, which is day 7,305, to tomorrow.
   claim if time.Date.parse(word) is some(sent) {
@@ -99,10 +103,16 @@ fn parse_survey_date(word: Str, today: time.Date) -> DayNumber {
     fails Refusal(:syntax)
   }
 
-  date = time.Date.parse(word) else fail Refusal.syntax
-  if time.days_between(earliest_date, date) < 0 { fail Refusal.early_date }
-  if time.days_between(today, date) > 1 { fail Refusal.future_date }
-  date.day_number()
+  day = parse_date(word)
+  check_survey_date(day, today)
+  day
+}
+
+// A walker's own date may be a day ahead of UTC. `parse` leaves a correction's date unchecked,
+// because `forbidden` comes before these refusals.
+pub fn check_survey_date(day: DayNumber, today: time.Date) {
+  if day < earliest_date.day_number() { fail Refusal.early_date }
+  if day > today.day_number() + 1 { fail Refusal.future_date }
 }
 
 fn parse_position(easting: Str, northing: Str) -> Position {
@@ -122,7 +132,7 @@ pub fn answer_line(answer: Answer) -> Text {
   match answer {
     :defined => "OK\n"
     :recorded(distance) => "OK {distance}\n"
-    :retracted(crossings) => "OK {crossings}\n"
+    :retracted(crossings) | :redated(crossings) => "OK {crossings}\n"
   }
 }
 

@@ -39,6 +39,9 @@ expect parse_line("RETRACT bo/s AHEAD") == :command(:retract(SurveyId { walker: 
 expect parse_line("RETRACT s") fails :syntax
 expect parse_line("RETRACT bo/s/t") fails :syntax
 
+expect parse_line("REDATE bo/s 1990-01-01")
+  == :command(:redate(SurveyId { walker: "bo", name: "s" }, 7_305))
+
 expect parse_line("TRENDS 0000-01-01 9999-12-31") succeeds
 expect parse_line("TRENDS 2020-01-01 2020-01-01") succeeds
 expect parse_line("TRENDS 2020-01-02 2020-01-01") fails :bad_period
@@ -59,6 +62,13 @@ test "every command says `syntax` of a missing, extra or malformed argument" {
     "RETRACT AHEAD",
     "RETRACT AHEAD bo/s",
     "RETRACT s AHEAD",
+    "REDATE",
+    "REDATE bo/s",
+    "REDATE bo/s -",
+    "REDATE bo/s 2023-02-29",
+    "REDATE bo/s 2023-02-28 AHEAD",
+    "REDATE s 1989-12-31",
+    "REDATE 2023-02-28 bo/s",
     "HISTORY",
     "HISTORY a b",
     "RATES a b/c",
@@ -84,6 +94,7 @@ test "a stray byte is a syntax error in any argument, and spoils a command's own
     "CROSS s 2027-03-01 a 1 2",
     "RETRACT bo/s",
     "RETRACT bo/s AHEAD",
+    "REDATE bo/s 2027-03-01",
     "WATCH a b",
     "TRENDS 2020-01-01 - a",
     "FOLLOW - 2020-01-01 a",

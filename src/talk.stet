@@ -45,8 +45,8 @@ pub fn handle_connection(edit connection: listener.Connection, roster: Roster) {
 }
 
 fn serve_member(edit connection: listener.Connection, member: Member) {
-  // **Permissions.** A retraction or a transect only reaches the engine from a coordinator, and a
-  // crossing only from its survey's own walker.
+  // **Permissions.** A retraction, a correction or a transect only reaches the engine from a
+  // coordinator, and a crossing only from its survey's own walker.
   claim before engine.submit(command) {
     if command is :record(crossing) {
       crossing.survey.walker == member.name
@@ -55,9 +55,14 @@ fn serve_member(edit connection: listener.Connection, member: Member) {
     }
   }
 
-  // **Dates.** No crossing reaches the engine that's dated before 1990-01-01, which is day 7,305.
+  // **Dates.** No crossing or correction reaches the engine that's dated before 1990-01-01, which
+  // is day 7,305.
   claim before engine.submit(command) {
     if command is :record(crossing) { crossing.day >= 7_305 }
+  }
+
+  claim before engine.submit(command) {
+    if command is :redate(_, day) { day >= 7_305 }
   }
 
   var watched: Cursor? = none
@@ -70,7 +75,7 @@ fn serve_member(edit connection: listener.Connection, member: Member) {
     today = time.date(Clock.now())
     reply = {
       request = protocol.parse(line, member.name, today)
-      respond(edit connection, member, request, edit watched)
+      respond(edit connection, member, request, today, edit watched)
     } catch e {
       match e {
         listener.EndReason(reason) => fail reason
@@ -128,13 +133,14 @@ fn respond(
   edit connection: listener.Connection,
   member: Member,
   request: Request,
+  today: time.Date,
   edit watched: Cursor?,
 ) -> Text {
   // Every request is carried out, and the reply is made from its outcome.
   claim if succeeds {
     match request {
-      :command(command) =>
-        last execute(member, command) returned answer and result == protocol.answer_line(answer)
+      :command(command) => last execute(member, command, today) returned answer
+        and result == protocol.answer_line(answer)
       :query(query) =>
         last fetch(_, query) returned report and result == protocol.report_lines(report)
       :watch(_) => last fetch returned report and result == protocol.report_lines(report)
@@ -155,7 +161,7 @@ fn respond(
   }
 
   match request {
-    :command(command) => protocol.answer_line(execute(member, command))
+    :command(command) => protocol.answer_line(execute(member, command, today))
     :query(query) => protocol.report_lines(fetch(edit connection, query))
     :watch(cursor) => {
       report = fetch(edit connection, :news(Cursor { ..cursor, seen: 0 }))
@@ -211,9 +217,9 @@ fn wait_for_memory(edit connection: listener.Connection, bytes: Int) {
   }
 }
 
-fn execute(member: Member, command: Command) -> Answer {
+fn execute(member: Member, command: Command, today: time.Date) -> Answer {
   // Nothing is confirmed unless the engine answered it, and a coordinator or a survey's own walker
-  // is never turned away.
+  // is never turned away, except for a correction's date.
   claim if succeeds {
     last engine.submit(command) returned answer and answer == result
   }
@@ -222,11 +228,24 @@ fn execute(member: Member, command: Command) -> Answer {
     crossing.survey.walker == member.name
   } else {
     member.is_coordinator
+      and if command is :redate(_, day) { 7_305 <= day <= today.day_number() + 1 }
   }) {
     engine.submit(command) called
   }
 
+  // A correction is refused for its sender before its date, and then the engine never sees it.
+  claim if command is :redate(_, day) {
+    if not member.is_coordinator {
+      fails Refusal(:forbidden) and engine.submit never called
+    } else if day < 7_305 {
+      fails Refusal(:early_date) and engine.submit never called
+    } else if day > today.day_number() + 1 {
+      fails Refusal(:future_date) and engine.submit never called
+    }
+  }
+
   if not member.may_run(command) { fail Refusal.forbidden }
+  if command is :redate(_, day) { protocol.check_survey_date(day, today) }
   engine.submit(command)
 }
 
