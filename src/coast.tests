@@ -109,3 +109,23 @@ test "a follower who was behind when a snapshot was loaded still learns of a ret
   expect reports.news(loaded, cursor)?.readings.size == 1
   expect reports.news(loaded, cursor) == reports.news(coast, cursor)
 }
+
+test "a reader who missed another change too still gets news, if a correction alters no line" {
+  var coast = Coast.new()
+  coast.define("a", eastward)
+  for survey in 0..4 {
+    _ = coast.record(Crossing { ..crossing(survey), day: 10 * survey })
+  }
+
+  topic = each(reports.Topic.rates, :trend(Period { from: none, to: none }))
+  behind = reports.Cursor { selection: :all, topic, seen: coast.revision }
+  is_retraction_first = each(true, false)
+  if is_retraction_first { _ = coast.retract(crossing(0).survey) }
+  current = reports.Cursor { ..behind, seen: coast.revision }
+  expect coast.redate(crossing(2).survey, 21) == 1
+  expect reports.news(coast, current)?.readings == []
+
+  if not is_retraction_first { _ = coast.retract(crossing(0).survey) }
+  expect reports.news(coast, behind)?.readings.size == 1
+  expect reports.news(coast, behind) == reports.news(coast, reports.Cursor { ..behind, seen: 0 })
+}

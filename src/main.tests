@@ -718,6 +718,41 @@ test "a follower may be silent for hours, and a full disk neither costs nor send
   })
 }
 
+test "a follower hears of a correction into, within or out of its period, and of no other" {
+  with_transects(() => {
+    send_all("ann", ["CROSS s 2000-01-01 a 50 0"])
+    restart(each(true, false))
+    send_all("rita", ["FOLLOW 2010-01-01 2019-12-31"])
+    send_all("cora", ["REDATE ann/s 2020-01-01", "REDATE ann/s 2009-12-31"])
+    expect pushed("rita") == ""
+
+    for date in ["2010-01-01", "2019-12-31"] {
+      send_all("cora", ["REDATE ann/s {date}", "REDATE ann/s {date}"])
+      expect pushed("rita") == "TREND a 1 {date} {date} - - - short\n"
+    }
+
+    send_all("cora", ["REDATE ann/s 2020-01-01"])
+    expect pushed("rita") == "TREND a 0 - - - - - short\n"
+  })
+}
+
+test "a correction only sends a watcher or a follower the lines that it changes" {
+  with_transects(() => {
+    send_all("ann", surveys_of_a)
+    send_all("ann", surveys_of_a.map(line => "{line.cut_text(" a ").0} b 50 50"))
+    restart(each(true, false))
+    (names, repeats) = each(("", 1), ("b a b a", 2))
+    send_all("rita", ["WATCH {names}"])
+    send_all("bo", ["FOLLOW - - {names}"])
+
+    // The shore hasn't moved on b, so its middle survey's date makes no difference there.
+    expect ask("cora", "REDATE ann/second 2016-01-01") == "OK 2"
+    expect pushed("rita") == "RATE a 3 -250 -321\n".repeat(repeats)
+    expect pushed("bo")
+      == "TREND a 3 2008-01-01 2020-01-01 -250 -321 4716 unclear\n".repeat(repeats)
+  })
+}
+
 // Has ann cross a transect that runs north, on 1 April of a year from 2000.
 fn cross_in(year: Int, transect: Str, easting: Int, metres: Int) {
   yy = (year - 2000).zero_pad(2)

@@ -33,6 +33,17 @@ pub fn summarize(points: Map<SurveyId, Point>, period: Period) -> Summary {
     if period.has(point.day) { within.add(point) }
   }
 
+  summary_of(within)
+}
+
+// The same, for points that aren't a transect's own.
+pub fn summarize_list(points: [Point], period: Period) -> Summary {
+  proved require points.size <= trend.max_points
+
+  summary_of(Trend.of(points.filter(point => period.has(point.day))))
+}
+
+fn summary_of(within: Trend) -> Summary {
   dates = within.dates()
   rates = within.rates()
   band = within.band()

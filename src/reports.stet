@@ -4,7 +4,7 @@ must only panic explicitly
 import time { DayNumber }
 import ./coast { Coast }
 import ./names { Name, SurveyId }
-import ./period { Period, Summary, is_summary_of, summarize, summary_carries_over }
+import ./period { Period, Summary, is_summary_of, summarize, summarize_list, summary_carries_over }
 import ./transect { Revision, Transect }
 import ./trend { Point, Rates, Trend }
 
@@ -87,18 +87,22 @@ pub fn news(coast: Coast, cursor: Cursor) -> News? {
   var readings = List<Reading>()
   match cursor.selection {
     :all => for name, transect in coast.transects {
-      if cursor.is_behind(transect) { readings.push(reading(name, transect, cursor.topic)) }
+      if not cursor.is_behind(transect) { continue }
+      current = reading(name, transect, cursor.topic)
+      if not cursor.already_has(current, transect) { readings.push(current) }
     }
-    :named(names) => for name in names {
+    :named(names) => for index, name in names {
       transect = try coast.transects.get(name)
       if not cursor.is_behind(transect) { continue }
 
       // A summary reads all of a transect's points, and one line can repeat a name 2,000 times.
-      if cursor.topic is :trend(_)
-          and readings.find_where(each => each.transect == name) is some(at) {
-        readings.push(readings[at])
+      if cursor.topic is :trend(_) and names[..index].has(name) {
+        if readings.find_where(each => each.transect == name) is some(at) {
+          readings.push(readings[at])
+        }
       } else {
-        readings.push(reading(name, transect, cursor.topic))
+        current = reading(name, transect, cursor.topic)
+        if not cursor.already_has(current, transect) { readings.push(current) }
       }
     }
   }
@@ -112,6 +116,15 @@ fn Cursor.is_behind(self, transect: Transect) -> Bool {
   match @topic {
     :rates => transect.changed_at > @seen
     :trend(period) => transect.has_changed_in(period, @seen)
+  }
+}
+
+// Whether all that the reader has missed is a correction that left this reading as it was.
+fn Cursor.already_has(self, current: Reading, transect: Transect) -> Bool {
+  former = transect.former_at(@seen) else return false
+  current.figures == match @topic {
+    :rates => :rates(transect.trend.count, former.rates)
+    :trend(period) => :trend(Box.of(summarize_list(transect.former_points(former), period)))
   }
 }
 

@@ -6,13 +6,17 @@ import ./geometry { Line }
 import ./names { SurveyId }
 import ./period { Period }
 import ./refusal { Refusal }
-import ./trend { Point, Trend }
+import ./trend { Point, Rates, Trend }
 
 // Counts the changes to the whole coast, from 1, so that a watcher can ask what's new.
 pub type Revision = Int
 
 // The latest change to a transect's points on one date.
 data Mark { day: DayNumber, revision: Revision }
+
+// From revision `since` until a correction, the point at position `at` had this date, and the
+// transect had these rates.
+pub data Former { since: Revision, at: Size, day: DayNumber, rates: Rates? }
 
 pub type Transect {
   pub readonly line: Line,
@@ -22,6 +26,8 @@ pub type Transect {
   // With these, a follower needn't keep a copy of its lines to tell which of them have changed.
   pub readonly all_changed_at: Revision,
   marks: List<Mark> = [],  // In date order. A Map would take three times the memory.
+  // A correction is the one change that can leave a line as it was. This is kept until the next.
+  former: Former? = none,
 }
   // The rates come from exactly these points, with each survey counted once.
   claim @trend.points == @points.values()
@@ -87,6 +93,7 @@ pub fn Transect.record(edit self, survey: SurveyId, point: Point) {
   }
 
   if @points.size >= trend.max_points { fail Refusal.full }
+  @former = none
   @points[survey] = point
   @trend.add(point)
 }
@@ -103,6 +110,7 @@ pub fn Transect.withdraw(edit self, survey: SurveyId) -> Point? {
   claim every other, point in @points { (old @points).get(other) == point }
 
   point = try @points.swap_remove(survey)
+  @former = none
   @trend = Trend.of(@points.values())
   point
 }
@@ -114,11 +122,27 @@ pub fn Transect.redate(edit self, survey: SurveyId, day: DayNumber, revision: Re
 
   at = @points.position(survey) else return false
   was_on = @points.value_at(at).day
+  former = Former { since: @changed_at, at, day: was_on, rates: @trend.rates() }
   @points.value_at(at).day = day
   @trend = Trend.of(@points.values())
   @mark(was_on, revision)
   @mark(day, revision)
+  @former = former
   true
+}
+
+// What a correction replaced, if that's the only change after revision `seen`.
+pub fn Transect.former_at(self, seen: Revision) -> Former? {
+  former = try @former
+  if former.since <= seen < @changed_at { former } else { none }
+}
+
+pub fn Transect.former_points(self, former: Former) -> List<Point> {
+  proved require former.at < @points.size
+
+  var points = @points.values()
+  points[former.at].day = former.day
+  points
 }
 
 // Notes that a point with this date has been added or withdrawn.
@@ -143,6 +167,7 @@ pub fn Transect.mark_all(edit self, revision: Revision) {
   @changed_at = revision
   @all_changed_at = revision
   @marks.clear()
+  @former = none
 }
 
 // Whether a point in the period may have changed after revision `seen`.
