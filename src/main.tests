@@ -762,76 +762,128 @@ fn cross_in(year: Int, transect: Str, easting: Int, metres: Int) {
 fn trend_of(arguments: Str) -> Text { ask("rita", "TRENDS {arguments}").trim_prefix("OK 1\n") }
 
 // The owner's cases, which run in this order on one server. The walker that they call bob is bo.
+fn run_trend_cases() {
+  send_all("cora", ["TRANSECT north-1 431200 5612000 431260 5612080", "TRANSECT bay 0 0 0 100"])
+  send_all("cora", ["TRANSECT cove 100 0 100 100", "TRANSECT spit 200 0 200 100"])
+  send_all("ann", ["CROSS spring-24 2024-04-01 north-1 431246 5612028"])
+  send_all("ann", ["CROSS spring-20 2020-04-01 north-1 431217.597 5612056.802"])
+
+  for (year, metres) in [(2024, 51), (2008, 70), (2016, 63), (2020, 56), (2012, 65)] {
+    cross_in(year, "bay", 0, metres)
+  }
+
+  whole_bay = "TREND bay 5 2008-04-01 2024-04-01 -1188 -1175 328 retreat"
+  expect ask("rita", "TRENDS - -") == """
+    OK 4
+    TREND north-1 2 2020-04-01 2024-04-01 -1500 -1500 - short
+    {whole_bay}
+    TREND cove 0 - - - - - short
+    TREND spit 0 - - - - - short
+    """
+
+  expect trend_of("2016-04-01 2024-04-01 bay")
+    == "TREND bay 3 2016-04-01 2024-04-01 -1500 -1500 1834 unclear"
+  expect trend_of("2016-04-02 - bay") == "TREND bay 2 2020-04-01 2024-04-01 -1250 -1250 - short"
+  expect trend_of("2016-04-01 2016-04-01 bay") == "TREND bay 1 2016-04-01 2016-04-01 - - - short"
+  expect trend_of("1900-01-01 2008-03-31 bay") == "TREND bay 0 - - - - - short"
+  expect trend_of("2090-01-01 - bay") == "TREND bay 0 - - - - - short"
+
+  cross_in(2016, "cove", 100, 40)
+  cross_in(2020, "cove", 100, 48)
+  send_all("bo", ["CROSS y20 2020-04-01 cove 100 48"])
+  expect trend_of("- - cove") == "TREND cove 3 2016-04-01 2020-04-01 2000 2000 - short"
+  cross_in(2024, "cove", 100, 64)
+  expect trend_of("- - cove") == "TREND cove 4 2016-04-01 2024-04-01 3000 3000 2152 advance"
+
+  for survey in ["a 2022-04-01", "b 2023-04-01", "c 2024-03-30", "d 2024-03-31"] {
+    send_all("ann", ["CROSS {survey} spit 200 50"])
+  }
+
+  expect trend_of("- 2024-03-30 spit") == "TREND spit 3 2022-04-01 2024-03-30 0 0 0 short"
+  expect trend_of("- - spit") == "TREND spit 4 2022-04-01 2024-03-31 0 0 0 unclear"
+
+  followed = "TREND bay 3 2012-04-01 2020-04-01 -1125 -1125 4585 unclear"
+  send_all("rita", ["WATCH bay"])
+  expect ask("rita", "FOLLOW 2012-01-01 2020-12-31 bay") == "OK 1\n{followed}"
+  cross_in(2025, "bay", 0, 90)
+  expect pushed("rita") == ""
+  send_all("cora", ["RETRACT ann/y25"])
+  expect pushed("rita") == ""
+  send_all("bo", ["CROSS late 2014-04-01 bay 0 64"])
+  expect pushed("rita") == "TREND bay 4 2012-04-01 2020-04-01 -1125 -1143 1065 retreat\n"
+
+  expect ask("rita", "FOLLOW 2020-01-02 2020-01-01 nowhere") == "ERR bad_period"
+  expect ask("rita", "FOLLOW - - bay nowhere") == "ERR no_such_transect"
+  expect ask("rita", "TRENDS 2023-02-29 -") == "ERR syntax"
+  expect ask("rita", "TRENDS -") == "ERR syntax"
+  send_all("cora", ["RETRACT bo/late"])
+  expect pushed("rita") == "{followed}\n"
+  restart(each(true, false))
+  expect trend_of("- - bay") == whole_bay
+
+  send_all("rita", ["FOLLOW 2012-01-01 -"])
+  send_all("cora", ["TRANSECT flat 300 0 300 100"])
+  expect pushed("rita") == "TREND flat 0 - - - - - short\n"
+  for year in 2000..=2013 {
+    send_all("ann", ["CROSS f{year} {year}-04-01 flat 300 {if year % 2 == 0 { 60 } else { 58 }}"])
+  }
+
+  expect pushed("rita").lines().size == 2
+  expect trend_of("- 2012-12-31 flat") == "TREND flat 13 2000-04-01 2012-04-01 0 0 179 unclear"
+  expect trend_of("- - flat") == "TREND flat 14 2000-04-01 2013-04-01 -154 -31 155 unclear"
+}
+
 test "trends and their bands can be asked for or followed, over any period" {
+  with_server(run_trend_cases)
+}
+
+// The owner's cases, which go on from those above.
+test "a coordinator can correct a survey's date, correct it again, and still retract it" {
   with_server(() => {
-    send_all("cora", ["TRANSECT north-1 431200 5612000 431260 5612080", "TRANSECT bay 0 0 0 100"])
-    send_all("cora", ["TRANSECT cove 100 0 100 100", "TRANSECT spit 200 0 200 100"])
-    send_all("ann", ["CROSS spring-24 2024-04-01 north-1 431246 5612028"])
-    send_all("ann", ["CROSS spring-20 2020-04-01 north-1 431217.597 5612056.802"])
+    run_trend_cases()
+    reconnect()
 
-    for (year, metres) in [(2024, 51), (2008, 70), (2016, 63), (2020, 56), (2012, 65)] {
-      cross_in(year, "bay", 0, metres)
-    }
+    first_rates = "OK 2\nRATE bay 5 -1188 -1127\nRATE cove 4 3999 3999"
+    expect ask("cora", "REDATE ann/y16 2018-04-01") == "OK 2"
+    expect ask("rita", "RATES bay cove") == first_rates
+    expect ask("cora", "REDATE ann/y16 2018-04-01") == "OK 0"
 
-    whole_bay = "TREND bay 5 2008-04-01 2024-04-01 -1188 -1175 328 retreat"
-    expect ask("rita", "TRENDS - -") == """
+    send_all("rita", ["WATCH cove"])
+    expect ask("cora", "REDATE ann/y20 2025-04-01") == "OK 2"
+    expect pushed("rita") == "RATE cove 4 1143 2015\n"
+    expect trend_of("- - bay") == "TREND bay 5 2008-04-01 2025-04-01 -824 -954 641 retreat"
+    history = """
       OK 4
-      TREND north-1 2 2020-04-01 2024-04-01 -1500 -1500 - short
-      {whole_bay}
-      TREND cove 0 - - - - - short
-      TREND spit 0 - - - - - short
+      SURVEY ann/y16 2018-04-01 4000 - -
+      SURVEY bo/y20 2020-04-01 4800 3997 3997
+      SURVEY ann/y24 2024-04-01 6400 3999 3999
+      SURVEY ann/y20 2025-04-01 4800 1143 2015
       """
+    expect ask("rita", "HISTORY cove") == history
 
-    expect trend_of("2016-04-01 2024-04-01 bay")
-      == "TREND bay 3 2016-04-01 2024-04-01 -1500 -1500 1834 unclear"
-    expect trend_of("2016-04-02 - bay") == "TREND bay 2 2020-04-01 2024-04-01 -1250 -1250 - short"
-    expect trend_of("2016-04-01 2016-04-01 bay") == "TREND bay 1 2016-04-01 2016-04-01 - - - short"
-    expect trend_of("1900-01-01 2008-03-31 bay") == "TREND bay 0 - - - - - short"
-    expect trend_of("2090-01-01 - bay") == "TREND bay 0 - - - - - short"
+    expect ask("ann", "REDATE ann/y12 2013-04-01") == "ERR forbidden"
+    expect ask("ann", "REDATE ann/y12 1989-12-31") == "ERR forbidden"
+    expect ask("cora", "REDATE y12 2013-04-01") == "ERR syntax"
+    expect ask("cora", "REDATE ann/y12 2023-02-29") == "ERR syntax"
+    expect ask("cora", "REDATE ann/y12 2013-04-01 AHEAD") == "ERR syntax"
 
-    cross_in(2016, "cove", 100, 40)
-    cross_in(2020, "cove", 100, 48)
-    send_all("bo", ["CROSS y20 2020-04-01 cove 100 48"])
-    expect trend_of("- - cove") == "TREND cove 3 2016-04-01 2020-04-01 2000 2000 - short"
-    cross_in(2024, "cove", 100, 64)
-    expect trend_of("- - cove") == "TREND cove 4 2016-04-01 2024-04-01 3000 3000 2152 advance"
+    expect ask("cora", "REDATE ann/y12 1989-12-31") == "ERR early_date"
+    expect ask("cora", "REDATE ann/nobody 2090-01-01") == "ERR future_date"
+    expect ask("cora", "REDATE bo/late 2015-04-01") == "ERR retracted"
+    expect ask("cora", "REDATE ann/y13 2013-04-01") == "ERR no_such_survey"
+    expect ask("rita", "RATES bay") == "OK 1\nRATE bay 5 -824 -954"
 
-    for survey in ["a 2022-04-01", "b 2023-04-01", "c 2024-03-30", "d 2024-03-31"] {
-      send_all("ann", ["CROSS {survey} spit 200 50"])
-    }
+    expect ask("ann", "CROSS y16 2019-04-01 spit 200 55") == "ERR other_date 2018-04-01"
+    expect ask("ann", "CROSS y16 2018-04-01 spit 200 55") == "OK 5500"
 
-    expect trend_of("- 2024-03-30 spit") == "TREND spit 3 2022-04-01 2024-03-30 0 0 0 short"
-    expect trend_of("- - spit") == "TREND spit 4 2022-04-01 2024-03-31 0 0 0 unclear"
-
-    followed = "TREND bay 3 2012-04-01 2020-04-01 -1125 -1125 4585 unclear"
-    send_all("rita", ["WATCH bay"])
-    expect ask("rita", "FOLLOW 2012-01-01 2020-12-31 bay") == "OK 1\n{followed}"
-    cross_in(2025, "bay", 0, 90)
-    expect pushed("rita") == ""
-    send_all("cora", ["RETRACT ann/y25"])
-    expect pushed("rita") == ""
-    send_all("bo", ["CROSS late 2014-04-01 bay 0 64"])
-    expect pushed("rita") == "TREND bay 4 2012-04-01 2020-04-01 -1125 -1143 1065 retreat\n"
-
-    expect ask("rita", "FOLLOW 2020-01-02 2020-01-01 nowhere") == "ERR bad_period"
-    expect ask("rita", "FOLLOW - - bay nowhere") == "ERR no_such_transect"
-    expect ask("rita", "TRENDS 2023-02-29 -") == "ERR syntax"
-    expect ask("rita", "TRENDS -") == "ERR syntax"
-    send_all("cora", ["RETRACT bo/late"])
-    expect pushed("rita") == "{followed}\n"
     restart(each(true, false))
-    expect trend_of("- - bay") == whole_bay
+    expect ask("rita", "HISTORY cove") == history
+    expect ask("cora", "REDATE ann/y20 2020-04-01") == "OK 2"
+    expect ask("rita", "RATES bay cove") == first_rates
 
-    send_all("rita", ["FOLLOW 2012-01-01 -"])
-    send_all("cora", ["TRANSECT flat 300 0 300 100"])
-    expect pushed("rita") == "TREND flat 0 - - - - - short\n"
-    for year in 2000..=2013 {
-      send_all("ann", ["CROSS f{year} {year}-04-01 flat 300 {if year % 2 == 0 { 60 } else { 58 }}"])
-    }
-
-    expect pushed("rita").lines().size == 2
-    expect trend_of("- 2012-12-31 flat") == "TREND flat 13 2000-04-01 2012-04-01 0 0 179 unclear"
-    expect trend_of("- - flat") == "TREND flat 14 2000-04-01 2013-04-01 -154 -31 155 unclear"
+    expect ask("cora", "RETRACT ann/y16") == "OK 3"
+    expect ask("rita", "RATES bay cove spit")
+      == "OK 3\nRATE bay 4 -1188 -1175\nRATE cove 3 4000 4000\nRATE spit 4 0 0"
   })
 }
 
