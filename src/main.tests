@@ -961,6 +961,18 @@ fn changed_lines(earlier: Str, later: Str) -> List<Str> {
   later.lines().filter(line => not earlier.lines().has(line))
 }
 
+// Checks a request's reply, and what the watcher and the follower of `period` are sent for it.
+fn check_request(edit expected: Model, request: model.Request, period: model.Period) {
+  earlier_rates = expected.reply(:rates)
+  earlier_trends = expected.reply(:trends(period))
+  expect submit(request) == expected.reply(request)
+
+  // Each is sent the lines that changed, and no others.
+  expect pushed("watcher").lines() == changed_lines(earlier_rates, expected.reply(:rates))
+  expect pushed("follower").lines()
+    == changed_lines(earlier_trends, expected.reply(:trends(period)))
+}
+
 test "the server agrees with the model, whatever arrives in whatever order" (
   steps: Steps,
   period: model.Period,
@@ -971,16 +983,7 @@ test "the server agrees with the model, whatever arrives in whatever order" (
     expect start_follower(period) == expected.reply(:trends(period))
     for step in steps {
       match step {
-        :request(request) => {
-          earlier_rates = expected.reply(:rates)
-          earlier_trends = expected.reply(:trends(period))
-          expect submit(request) == expected.reply(request)
-
-          // Each is sent the lines that changed, and no others.
-          expect pushed("watcher").lines() == changed_lines(earlier_rates, expected.reply(:rates))
-          expect pushed("follower").lines()
-            == changed_lines(earlier_trends, expected.reply(:trends(period)))
-        }
+        :request(request) => check_request(edit expected, request, period)
         :restart(is_clean) => {
           restart(is_clean)
           close("watcher")
@@ -1017,6 +1020,32 @@ test "every period's trend agrees with the model, as a transect's surveys are re
       }
 
       expect submit(:retract(survey)) == expected.reply(:retract(survey))
+    }
+  })
+}
+
+// Nor do they often correct a survey that has arrived. On b the shore never moves, so a correction
+// often leaves its lines as they were.
+test "replies and news agree with the model, as surveys are corrected" (
+  distances: [model.Centimetres; 5],
+  corrections: [(model.Survey, model.NewDate); 6],
+  period: model.Period,
+) {
+  with_transects(() => {
+    var expected = Model {}
+    for survey in model.Survey.all {
+      crossings: List<model.Request> = [
+        :cross(survey, :a, distances[Int(survey)]),
+        :cross(survey, :b, 5_000),
+      ]
+      for request in crossings { expect submit(request) == expected.reply(request) }
+    }
+
+    expect start_watcher() == expected.reply(:rates)
+    expect start_follower(period) == expected.reply(:trends(period))
+    for (survey, date) in corrections {
+      check_request(edit expected, :redate(survey, date), period)
+      check_request(edit expected, :history(:a), period)
     }
   })
 }
@@ -1114,19 +1143,40 @@ test "when crossings of one survey race with different dates, only one date gets
   ])
 }
 
+test "a correction that races with its survey's crossings leaves them all on one date" {
+  check_race([
+    [:cross(:spring, :a, 9_900), :cross(:spring, :b, 9_900), :misdate(:spring, :b, 9_900)],
+    [:redate(:spring, :as_misdated), :trends(:all_time), :redate(:spring, :as_misdated)],
+    [:cross(:newest, :a, 4_000), :trends(:all_time), :history(:b)],
+  ])
+}
+
+test "corrections that race with each other and with a retraction leave watchers current" {
+  check_race([
+    [:cross(:spring, :a, 9_900), :redate(:spring, :a_day_later), :redate(:autumn, :tomorrow)],
+    [:cross(:autumn, :a, 5_000), :redate(:spring, :in_autumn), :redate(:spring, :in_spring)],
+    [:cross(:newest, :a, 4_000), :redate(:autumn, :as_misdated), :retract(:autumn)],
+  ])
+}
+
 // This runs many times, with a crash, a power failure, a full disk or a failed sync at each write.
 test "whatever fails, what's confirmed is kept, and resending counts nothing twice" {
   with_transects(() => {
     var expected = Model {}
     earlier: List<model.Request> = [
       :cross(:newest, :a, 5_000),
+      :cross(:newest, :b, 5_000),
       :cross(:spring, :a, 9_900),
       :cross(:spring, :b, 9_900),
     ]
     for request in earlier { expect submit(request) == expected.reply(request) }
 
-    request: model.Request =
-      each(model.Request.cross(:oldest, :a, 6_000), :retract(:spring), :retract_ahead(:spring))
+    request: model.Request = each(
+      model.Request.cross(:oldest, :a, 6_000),
+      :retract(:spring),
+      :retract_ahead(:spring),
+      :redate(:spring, :as_misdated),
+    )
     rates_without = expected.reply(:rates)
     confirmation = expected.reply(request)
     rates_with = expected.reply(:rates)

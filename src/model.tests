@@ -42,6 +42,17 @@ pub table Period | from: Str    | to: Str {
   autumn_only    | "2020-10-01" | "2020-10-01"
 }
 
+// What a survey's date may be corrected to. The simulated clock starts on 2027-03-01.
+pub table NewDate | text: Str {
+  too_early       | "1989-12-31"
+  as_misdated     | "2010-06-15"
+  in_spring       | "2020-04-01"
+  a_day_later     | "2020-04-02"
+  in_autumn       | "2020-10-01"
+  tomorrow        | "2027-03-02"
+  too_late        | "2027-03-03"
+}
+
 pub type Request =
   | cross(Survey, Transect, Centimetres)
   | misdate(Survey, Transect, Centimetres)   // A crossing that's sent with `wrong_date`.
@@ -49,6 +60,8 @@ pub type Request =
   | stray(Survey, Transect, Centimetres, Side)
   | retract(Survey)
   | retract_ahead(Survey)
+  | redate(Survey, NewDate)
+  | redate_own(Survey, NewDate)  // A correction that the survey's walker sends.
   | rates
   | trends(Period)
   | history(Transect)
@@ -59,8 +72,8 @@ const reset_date = "1980-01-06"
 pub fn Request.sender(self) -> Str {
   match self {
     :cross(survey, _, _) | :misdate(survey, _, _) | :backdate(survey, _, _) => survey.walker
-    :stray(survey, _, _, _) => survey.walker
-    :retract(_) | :retract_ahead(_) => "cora"
+    :stray(survey, _, _, _) | :redate_own(survey, _) => survey.walker
+    :retract(_) | :retract_ahead(_) | :redate(..) => "cora"
     :rates | :trends(_) | :history(_) => "rita"
   }
 }
@@ -75,6 +88,8 @@ pub fn Request.line(self) -> Text {
       cross_line(survey, survey.date, transect, centimetres, side)
     :retract(survey) => "RETRACT {survey.walker}/{survey.name}"
     :retract_ahead(survey) => "RETRACT {survey.walker}/{survey.name} AHEAD"
+    :redate(survey, date) | :redate_own(survey, date) =>
+      "REDATE {survey.walker}/{survey.name} {date.text}"
     :rates => "RATES"
     :trends(period) => "TRENDS {period.from} {period.to}"
     :history(transect) => "HISTORY {transect.name}"
@@ -117,6 +132,8 @@ pub fn Model.reply(edit self, request: Request) -> Text {
       @crossings.retain(crossing => crossing.survey != survey)
       "OK {withdrawn}"
     }
+    :redate(survey, date) => @redate(survey, date.text)
+    :redate_own(..) => "ERR forbidden"
     :rates => "OK 2\n{@rate_line(:a)}\n{@rate_line(:b)}"
     :trends(period) => "OK 2\n{@trend_line(:a, period)}\n{@trend_line(:b, period)}"
     :history(transect) => @history(transect)
@@ -144,12 +161,31 @@ fn Model.cross(
   if @crossings.first_where(c => c.survey == survey and c.transect == transect) is some(earlier) {
     if earlier.centimetres != centimetres { return "ERR already_crossed {earlier.centimetres}" }
   } else {
-    day = (time.Date.parse(date) else panic("that's a date")).day_number()
-    @crossings.push(Crossing { survey, transect, date, day, centimetres })
+    @crossings.push(Crossing { survey, transect, date, day: day_of(date), centimetres })
     @arrived.add(survey)
   }
 
   "OK {centimetres}"
+}
+
+fn Model.redate(edit self, survey: Survey, date: Str) -> Text {
+  if date < "1990-01-01" { return "ERR early_date" }
+  if date > "2027-03-02" { return "ERR future_date" }
+  if @retracted.has(survey) { return "ERR retracted" }
+  if not @arrived.has(survey) { return "ERR no_such_survey" }
+
+  changed = @crossings.count(c => c.survey == survey and c.date != date)
+  @crossings = @crossings.map(c => if c.survey == survey {
+    Crossing { ..c, date, day: day_of(date) }
+  } else {
+    c
+  })
+
+  "OK {changed}"
+}
+
+fn day_of(date: Str) -> Int {
+  (time.Date.parse(date) else panic("that's a date")).day_number()
 }
 
 fn Model.in_date_order(self, transect: Transect) -> List<Crossing> {
