@@ -85,11 +85,17 @@ def main():
             with within_a_second("a crossing, after a retraction from every transect"):
                 assert walker.ask(request) == reply
 
+        # Some periods have both of these dates, and the others only one.
+        assert walker.ask(f"REDATE cora/s5000 {date_of(510)}") == f"OK {TRANSECTS}"
+        with within_a_second("a crossing, after a correction on every transect"):
+            assert walker.ask("CROSS outside 2025-01-01 t1 50 0") == "OK 5000"
+
         current = [walker.listing(f"TRENDS {arguments(number)}") for number in range(FOLLOWERS)]
         with ThreadPoolExecutor(FOLLOWERS) as pool:
             list(pool.map(catch_up, followers, heard, current))
 
         surviving = [point for point in points[0] if point[0] != 6_000] + [(6_000, 5_000)]
+        surviving = [(510 if day == 5_000 else day, centimetres) for day, centimetres in surviving]
         for number, lines in enumerate(current):
             first, last = period(number)
             within = [(day, centimetres) for day, centimetres in surviving if first <= day <= last]

@@ -79,5 +79,11 @@ def main():
         assert sorted(news) == rates({transect: count - 1 for transect, count in counts.items()})
         assert sorted(follower.read() for _ in range(TRANSECTS)) == trends(counts, 1)
 
+        # And so does a correction, which moves the first date that's left on to the next.
+        assert Client().ask(f"REDATE cora/{name_of(1)} {date_of(2)}") == f"OK {TRANSECTS}"
+        assert sorted(follower.read() for _ in range(TRANSECTS)) == sorted(
+            line.replace(str(date_of(1)), str(date_of(2))) for line in trends(counts, 1)
+        )
+
 
 main()

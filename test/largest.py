@@ -45,6 +45,7 @@ def main():
     # There are two surveys a day, so that they all fit between 1990 and today.
     points = [(n // 2, 45_000 - 2 * n + generator.randrange(3_000)) for n in range(SURVEYS)]
     surveys = [crossing(name(n), day, 0, cm) for n, (day, cm) in enumerate(points)]
+    surveys[0] = crossing(name(0), 12_000, 0, points[0][1])  # This date is corrected later.
     generator.shuffle(surveys)
     expected = [f"RATE {name(0)} {SURVEYS} {rate_words(points)}"]
     expected += [f"RATE {name(transect)} 0 - -" for transect in range(1, TRANSECTS)]
@@ -71,11 +72,19 @@ def main():
         for follower in followers:
             assert len(follower.listing("FOLLOW - -")) == TRANSECTS
 
+        with timed("correcting its date"):
+            assert client.ask("REDATE cora/bad 2020-01-01") == f"OK {TRANSECTS}"
+        for follower in followers:
+            for _ in range(TRANSECTS):
+                assert follower.read().endswith(" 1 2020-01-01 2020-01-01 - - - short")
+
         with timed("retracting it"):
             assert client.ask("RETRACT cora/bad") == f"OK {TRANSECTS}"
         with timed(f"{SURVEYS} surveys of one transect, with watchers and followers"):
             send_together(surveys)
         assert client.ask(crossing("another", 0, 0, 0)[0]) == "ERR full"
+        with timed("correcting a survey of the full transect"):
+            assert client.ask(f"REDATE cora/{name(0)} {date_of(0)}") == "OK 1"
         with timed("a stray crossing, a mistyped retraction and one that's ahead"):
             stray = f"CROSS another 1990-01-01 {name(0)} 80400000 -54000000"
             assert client.ask(stray) == "ERR off_line 10000000000"

@@ -46,6 +46,13 @@ def main():
 
     with running_server():
         client = Client()
+
+        # The survey from 1980 can be corrected, but can't go back.
+        assert client.ask("REDATE cora/reset 1990-01-01") == "OK 1"
+        assert client.ask("REDATE cora/reset 1980-01-06") == "ERR early_date"
+        corrected = [(0, 5_000), *POINTS[1:]]
+        assert client.listing("TRENDS - -") == [f"TREND north-1 {trend_words(corrected)}"]
+
         for survey in ["stray", "reset"]:
             assert client.ask(f"RETRACT cora/{survey}") == "OK 1"
         assert client.listing("RATES") == ["RATE north-1 2 -1500 -1500"]
