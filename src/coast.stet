@@ -59,7 +59,8 @@ pub type Coast {
   claim every method except [restore] { @follows(old self) and @revision <= old @revision + 1 }
 
 // Every transect that's new since `earlier`, or has other points, is marked as changed since then.
-// So is the date of each point that has come or gone.
+// So is the date of each point that has come or gone. If its one change is a correction, it knows
+// what that replaced.
 pub spec fn Coast.follows(self, earlier: Coast) -> Bool {
   @revision >= earlier.revision
     and (every name, transect in @transects {
@@ -68,10 +69,15 @@ pub spec fn Coast.follows(self, earlier: Coast) -> Bool {
           and transect.points == was.points
           and transect.changed_at >= was.changed_at)
     })
-    and every name, transect in @transects {
+    and (every name, transect in @transects {
       transect.all_changed_at > earlier.revision
         or (earlier.transects.get(name) is some(was)
           and transect.marks_changes_since(was, earlier.revision))
+    })
+    and every name, transect in @transects {
+      if transect.former is some(former) and former.since <= earlier.revision {
+        earlier.transects.get(name) is some(was) and transect.recalls(former, was, earlier.revision)
+      }
     }
 }
 
@@ -94,6 +100,26 @@ pub proof fn following_is_transitive(first: Coast, second: Coast, third: Coast) 
       // A date that was marked in either step is still marked after both.
       transect.marks_add_up(
         first.transects.get(name) else middle,
+        middle,
+        latest,
+        first.revision,
+        second.revision,
+      )
+    }
+  }
+
+  prove every name, latest in third.transects {
+    if latest.former is some(former) and former.since <= first.revision {
+      first.transects.get(name) is some(was) and latest.recalls(former, was, first.revision)
+    }
+  } by {
+    if latest.former is some(former) and former.since <= first.revision {
+      spec middle = second.transects[name]
+      prove latest.recalls(former, middle, second.revision)
+      prove middle.changed_at <= first.revision or middle.former == former
+      transect.recall_adds_up(
+        former,
+        first.transects[name],
         middle,
         latest,
         first.revision,
@@ -322,7 +348,9 @@ pub fn Coast.retract(edit self, survey: SurveyId) -> Int {
     invariant every name, each in @transects { _rest.has(name) or not each.points.has(survey) }
     invariant every name, each in @transects {
       (old @transects).get(name) is some(was)
-        and ((each.changed_at == @revision and each.marks_changes_since(was, old @revision))
+        and ((each.changed_at == @revision
+            and each.former is none
+            and each.marks_changes_since(was, old @revision))
           or identical(each, was))
     }
 
@@ -341,17 +369,61 @@ pub fn Coast.retract(edit self, survey: SurveyId) -> Int {
 
 // Gives a survey a date, on all its transects. Returns how many crossings had another one.
 pub fn Coast.redate(edit self, survey: SurveyId, day: DayNumber) -> Int {
+  // **Corrections.** A survey that has a crossing gets the date, and keeps its distances.
+  claim if (old self).has_retracted(survey) {
+    fails Refusal(:retracted)
+  } else if (old self).crossing_count(survey) == 0 {
+    fails Refusal(:no_such_survey)
+  } else {
+    succeeds
+      and result == (old self).misdated_count(survey, day)
+      and @has_redated(old self, survey, day)
+  }
+
+  claim if fails or (old self).misdated_count(survey, day) == 0 { identical(self, old self) }
+
+  // No other survey changes.
+  claim every name: Name {
+    every other: SurveyId {
+      other == survey or @point_at(name, other) == (old self).point_at(name, other)
+    }
+  }
+
   if @retracted.has(survey) { fail Refusal.retracted }
   was_on = @survey_days.get(survey) else fail Refusal.no_such_survey
+  prove (old self).crossing_count(survey) > 0
+  prove (old self).misdated_count(survey, day)
+    == if was_on == day { 0 } else { (old self).crossing_count(survey) }
   if was_on == day { return 0 }
 
   @revision += 1
   var moved = 0
   for _, edit transect in @transects {
+    invariant moved == (old @transects).values()[..@transects.size - _rest.size()]
+      .count(was => was.points.has(survey))
+    invariant every name, each in @transects {
+      (old @transects).get(name) is some(was)
+        and if _rest.has(name) or not was.points.has(survey) {
+          identical(each, was)
+        } else {
+          each.is_correction_of(was, survey, day, @revision)
+        }
+    }
+
     if transect.redate(survey, day, @revision) { moved += 1 }
   }
 
   @survey_days[survey] = day
+  prove every name, each in @transects {
+    every other, point in each.points {
+      if other == survey {
+        point.day == day
+      } else {
+        (old @transects)[name].points.get(other) == point and @survey_days.get(other) == point.day
+      }
+    }
+  }
+
   moved
 }
 

@@ -39,11 +39,14 @@ pub fn summarize(points: Map<SurveyId, Point>, period: Period) -> Summary {
 // The same, for points that aren't a transect's own.
 pub fn summarize_list(points: [Point], period: Period) -> Summary {
   proved require points.size <= trend.max_points
+  claim is_summary_of(result, points.filter(point => period.has(point.day)))
 
   summary_of(Trend.of(points.filter(point => period.has(point.day))))
 }
 
 fn summary_of(within: Trend) -> Summary {
+  claim is_summary_of(result, within.points)
+
   dates = within.dates()
   rates = within.rates()
   band = within.band()
@@ -92,6 +95,14 @@ pub spec fn Period.sees_same(self, a: Map<SurveyId, Point>, b: Map<SurveyId, Poi
     and every survey, point in b { not @has(point.day) or a.get(survey) == point }
 }
 
+pub spec fn Period.has_same_summary(self, a: [Point], b: [Point]) -> Bool {
+  opaque
+  any summary: Summary {
+    is_summary_of(summary, a.filter(point => @has(point.day)))
+      and is_summary_of(summary, b.filter(point => @has(point.day)))
+  }
+}
+
 // ## Proofs
 
 // **Only the period matters.** If two transects have the same surveys in it, they have the same
@@ -108,8 +119,74 @@ pub proof fn only_the_period_counts(
   claim of_a == of_b
 
   summary_carries_over(of_a, a, b, period)
-  trend.only_one_pair_of_rates(of_a.rates, of_b.rates, period.select(b))
-  trend.only_one_band(of_a.band, of_b.band, period.select(b))
+  only_one_summary(of_a, of_b, period.select(b))
+}
+
+proof fn only_one_summary(a: Summary, b: Summary, points: [Point]) {
+  require is_summary_of(a, points), is_summary_of(b, points)
+  claim a == b
+
+  trend.only_one_pair_of_rates(a.rates, b.rates, points)
+  trend.only_one_band(a.band, b.band, points)
+}
+
+pub proof fn compare_summaries(
+  of_a: Summary,
+  a: [Point],
+  of_b: Summary,
+  b: [Point],
+  period: Period,
+) {
+  spec in_a = a.filter(point => period.has(point.day))
+  spec in_b = b.filter(point => period.has(point.day))
+
+  require is_summary_of(of_a, in_a), is_summary_of(of_b, in_b)
+
+  claim period.has_same_summary(a, b) == (of_a == of_b)
+
+  prove every other: Summary {
+    if is_summary_of(other, in_a) and is_summary_of(other, in_b) { of_a == of_b }
+  } by {
+    if is_summary_of(other, in_a) and is_summary_of(other, in_b) {
+      only_one_summary(other, of_a, in_a)
+      only_one_summary(other, of_b, in_b)
+    }
+  }
+}
+
+// If `a` has the summary of `b`, so does `shuffled`.
+pub proof fn same_summary_carries_over(
+  summary: Summary,
+  shuffled: [Point],
+  a: [Point],
+  b: [Point],
+  period: Period,
+) {
+  spec in_shuffled = shuffled.filter(point => period.has(point.day))
+  spec in_a = a.filter(point => period.has(point.day))
+
+  require is_summary_of(summary, in_shuffled),
+    is_permutation(shuffled, a),
+    period.has_same_summary(a, b)
+
+  claim is_summary_of(summary, b.filter(point => period.has(point.day)))
+
+  permutation_filter(shuffled, a, point => period.has(point.day))
+  summary_ignores_order(summary, in_shuffled, in_a)
+  prove every other: Summary {
+    if is_summary_of(other, in_a) { other == summary }
+  } by {
+    if is_summary_of(other, in_a) { only_one_summary(other, summary, in_a) }
+  }
+}
+
+proof fn summary_ignores_order(summary: Summary, a: [Point], b: [Point]) {
+  require is_permutation(a, b), is_summary_of(summary, a)
+  claim is_summary_of(summary, b)
+
+  permutation_has_same_items(a, b)
+  trend.rates_ignore_order(summary.rates, a, b)
+  trend.band_ignores_order(summary.band, a, b)
 }
 
 pub proof fn summary_carries_over(
@@ -122,9 +199,7 @@ pub proof fn summary_carries_over(
   claim is_summary_of(summary, period.select(b))
 
   same_selection(a, b, period)
-  permutation_has_same_items(period.select(a), period.select(b))
-  trend.rates_ignore_order(summary.rates, period.select(a), period.select(b))
-  trend.band_ignores_order(summary.band, period.select(a), period.select(b))
+  summary_ignores_order(summary, period.select(a), period.select(b))
 }
 
 proof fn same_selection(a: Map<SurveyId, Point>, b: Map<SurveyId, Point>, period: Period) {

@@ -4,7 +4,10 @@ must only panic explicitly
 import time { DayNumber }
 import ./coast { Coast }
 import ./names { Name, SurveyId }
-import ./period { Period, Summary, is_summary_of, summarize, summarize_list, summary_carries_over }
+import ./period {
+  Period, Summary, compare_summaries, is_summary_of, same_summary_carries_over, summarize,
+  summarize_list, summary_carries_over,
+}
 import ./transect { Revision, Transect }
 import ./trend { Point, Rates, Trend }
 
@@ -33,15 +36,19 @@ pub spec fn has_unknown_name(selection: Selection, coast: Coast) -> Bool {
 // that transect's surviving crossings.
 pub spec fn is_news_of(found: News, coast: Coast, cursor: Cursor) -> Bool {
   selected = if cursor.selection is :named(names) { names } else { coast.transects.keys() }
-  changed = selected.filter(
-    name => coast.transects.get(name) is some(transect) and has_news_for(cursor, transect)
-  )
+  changed = selected.filter(name => is_listed(name, coast, cursor))
   found.revision == coast.revision
     and found.readings.map(each => each.transect) == changed
     and every each in found.readings {
       coast.transects.get(each.transect) is some(transect)
         and is_reading_of(each, transect, cursor.topic)
     }
+}
+
+spec fn is_listed(name: Name, coast: Coast, cursor: Cursor) -> Bool {
+  coast.transects.get(name) is some(transect)
+    and has_news_for(cursor, transect)
+    and not is_spared(cursor, transect)
 }
 
 // A follower only has news of changes that are dated in its period.
@@ -51,6 +58,17 @@ spec fn has_news_for(cursor: Cursor, transect: Transect) -> Bool {
       transect.all_changed_at > cursor.seen
         or any day: DayNumber { period.has(day) and transect.changed_on(day) > cursor.seen }
     }
+}
+
+// Nor is it news if the one change is a correction, and the figures are the same without it.
+spec fn is_spared(cursor: Cursor, transect: Transect) -> Bool {
+  opaque
+  former = transect.former_at(cursor.seen) else return false
+  match cursor.topic {
+    :rates => former.rates == transect.trend.rates()
+    :trend(period) =>
+      period.has_same_summary(former.undo(transect.points.values()), transect.points.values())
+  }
 }
 
 spec fn is_reading_of(found: Reading, transect: Transect, topic: Topic) -> Bool {
@@ -87,11 +105,22 @@ pub fn news(coast: Coast, cursor: Cursor) -> News? {
   var readings = List<Reading>()
   match cursor.selection {
     :all => for name, transect in coast.transects {
+      invariant readings.map(each => each.transect)
+        == coast.transects.keys()[..coast.transects.size - _rest.size()]
+          .filter(earlier => is_listed(earlier, coast, cursor))
+
       if not cursor.is_behind(transect) { continue }
       current = reading(name, transect, cursor.topic)
       if not cursor.already_has(current, transect) { readings.push(current) }
     }
     :named(names) => for index, name in names {
+      invariant every earlier in names[..index] { coast.transects.has(earlier) }
+      invariant readings.map(each => each.transect)
+        == names[..index].filter(earlier => is_listed(earlier, coast, cursor))
+      invariant every each in readings {
+        coast.transects.get(each.transect) is some(own) and is_reading_of(each, own, cursor.topic)
+      }
+
       transect = try coast.transects.get(name)
       if not cursor.is_behind(transect) { continue }
 
@@ -121,10 +150,19 @@ fn Cursor.is_behind(self, transect: Transect) -> Bool {
 
 // Whether all that the reader has missed is a correction that left this reading as it was.
 fn Cursor.already_has(self, current: Reading, transect: Transect) -> Bool {
+  proved require is_reading_of(current, transect, @topic)
+  claim result == is_spared(self, transect)
+
   former = transect.former_at(@seen) else return false
-  current.figures == match @topic {
-    :rates => :rates(transect.trend.count, former.rates)
-    :trend(period) => :trend(Box.of(summarize_list(transect.former_points(former), period)))
+  match @topic {
+    :rates => former.rates == transect.trend.rates()
+    :trend(period) => {
+      :trend(summary) = current.figures else never
+      points = transect.former_points(former)
+      before = summarize_list(points, period)
+      proof compare_summaries(before, points, summary.value, transect.points.values(), period)
+      before == summary.value
+    }
   }
 }
 
@@ -169,8 +207,14 @@ pub proof fn later_news_catches_up(
   claim is_up_to_date(heard + next.readings, coast, selection, topic)
 
   spec cursor = Cursor { selection, topic, seen: earlier.revision }
+  prove every name, _ in coast.transects {
+    (selection is :named(names) and not names.has(name))
+      or not is_listed(name, coast, cursor)
+      or next.readings.map(each => each.transect).has(name)
+  }
+
   prove every name, current in coast.transects {
-    if not has_news_for(cursor, current) {
+    if not has_news_for(cursor, current) or is_spared(cursor, current) {
       earlier.transects.get(name) is some(was) and every each in heard {
         not is_reading_of(each, was, topic) or is_reading_of(each, current, topic)
       }
@@ -180,7 +224,11 @@ pub proof fn later_news_catches_up(
       prove every each in heard {
         not is_reading_of(each, was, topic) or is_reading_of(each, current, topic)
       } by {
-        reading_stays_true(each, was, current, cursor)
+        if is_spared(cursor, current) {
+          reading_survives_correction(each, was, current, cursor)
+        } else {
+          reading_stays_true(each, was, current, cursor)
+        }
       }
     }
   }
@@ -198,6 +246,38 @@ proof fn reading_stays_true(heard: Reading, was: Transect, current: Transect, cu
     :trend(period) => if heard.figures is :trend(summary) {
       transect.unmarked_periods_are_the_same(current, was, period, cursor.seen)
       summary_carries_over(summary.value, was.points, current.points, period)
+    }
+  }
+}
+
+proof fn reading_survives_correction(
+  heard: Reading,
+  was: Transect,
+  current: Transect,
+  cursor: Cursor,
+) {
+  require is_spared(cursor, current)
+  require current.former is some(former) and current.recalls(former, was, cursor.seen)
+  claim if is_reading_of(heard, was, cursor.topic) { is_reading_of(heard, current, cursor.topic) }
+
+  if not is_reading_of(heard, was, cursor.topic) { return }
+  if current.former is some(former) {
+    spec before = former.undo(current.points.values())
+    prove is_permutation(was.points.values(), before)
+    match cursor.topic {
+      :rates => {
+        trend.rates_ignore_order(was.trend.rates(), was.points.values(), before)
+        trend.only_one_pair_of_rates(was.trend.rates(), former.rates, before)
+      }
+      :trend(period) => if heard.figures is :trend(summary) {
+        same_summary_carries_over(
+          summary.value,
+          was.points.values(),
+          before,
+          current.points.values(),
+          period,
+        )
+      }
     }
   }
 }

@@ -27,10 +27,38 @@ pub type Transect {
   pub readonly all_changed_at: Revision,
   marks: List<Mark> = [],  // In date order. A Map would take three times the memory.
   // A correction is the one change that can leave a line as it was. This is kept until the next.
-  former: Former? = none,
+  pub readonly former: Former? = none,
 }
   // The rates come from exactly these points, with each survey counted once.
   claim @trend.points == @points.values()
+  claim if @former is some(former) {
+    former.since >= 1
+      and former.at < @points.size
+      and trend.are_rates_of(former.rates, former.undo(@points.values()))
+  }
+
+// The points as they were before a correction.
+pub spec fn Former.undo(self, points: [Point]) -> [Point] {
+  opaque
+
+  point = points.get(@at) else return points
+  points[..@at] + [Point { ..point, day: @day }] + points[@at + 1..]
+}
+
+// Either a correction is the one change since `was`, which is how the transect stood at revision
+// `seen`, or there has been none.
+pub spec fn Transect.recalls(self, former: Former, was: Transect, seen: Revision) -> Bool {
+  opaque
+
+  claim if @changed_at <= seen { result == identical(self, was) }
+
+  if @changed_at > seen {
+    was.changed_at <= former.since
+      and is_permutation(was.points.values(), former.undo(@points.values()))
+  } else {
+    identical(self, was)
+  }
+}
 
 // The latest revision at which a point with this date may have been added or withdrawn.
 pub spec fn Transect.changed_on(self, day: DayNumber) -> Revision {
@@ -118,17 +146,46 @@ pub fn Transect.withdraw(edit self, survey: SurveyId) -> Point? {
 // Moves a survey's point to another date, and notes that both dates have changed. Returns whether
 // the survey has a point here. The trend starts afresh, as it does in `withdraw`.
 pub fn Transect.redate(edit self, survey: SurveyId, day: DayNumber, revision: Revision) -> Bool {
-  proved require revision >= @changed_at
+  proved require revision > @changed_at >= 1
+  claim result == (old @points).has(survey)
+  claim if result {
+    @is_correction_of(old self, survey, day, revision)
+  } else {
+    identical(self, old self)
+  }
 
   at = @points.position(survey) else return false
   was_on = @points.value_at(at).day
   former = Former { since: @changed_at, at, day: was_on, rates: @trend.rates() }
+  @former = none
   @points.value_at(at).day = day
   @trend = Trend.of(@points.values())
   @mark(was_on, revision)
   @mark(day, revision)
+  prove former.undo(@points.values()) == (old @points).values()
   @former = former
   true
+}
+
+// Only that survey's date differs from `was`, and watchers can tell what changed at `revision`.
+pub spec fn Transect.is_correction_of(
+  self,
+  was: Transect,
+  survey: SurveyId,
+  day: DayNumber,
+  revision: Revision,
+) -> Bool {
+  was.points.get(survey) is some(point)
+    and @points.get(survey) == Point { ..point, day }
+    and (every other: SurveyId {
+      other == survey or @points.get(other) == was.points.get(other)
+    })
+    and @line == was.line
+    and @changed_at == revision
+    and @all_changed_at == was.all_changed_at
+    and @marks_changes_since(was, revision - 1)
+    and @former is some(former)
+    and @recalls(former, was, revision - 1)
 }
 
 // What a correction replaced, if that's the only change after revision `seen`.
@@ -139,6 +196,7 @@ pub fn Transect.former_at(self, seen: Revision) -> Former? {
 
 pub fn Transect.former_points(self, former: Former) -> List<Point> {
   proved require former.at < @points.size
+  claim result == former.undo(@points.values())
 
   var points = @points.values()
   points[former.at].day = former.day
@@ -211,6 +269,33 @@ pub proof fn marks_add_up(
   require later >= seen, third.marks_changes_since(second, later)
   claim third.all_changed_at >= second.all_changed_at
   claim if second.marks_changes_since(first, seen) { third.marks_changes_since(first, seen) }
+}
+
+// `second` either stood as `first` did, or had the correction already.
+pub proof fn recall_adds_up(
+  former: Former,
+  first: Transect,
+  second: Transect,
+  third: Transect,
+  seen: Revision,
+  later: Revision,
+) {
+  require former.since <= seen <= later,
+    third.former == former,
+    third.recalls(former, second, later)
+  require second.changed_at > seen
+    or (second.points == first.points and second.changed_at >= first.changed_at)
+  require second.former != former or second.recalls(former, first, seen)
+  claim third.recalls(former, first, seen)
+
+  if third.changed_at > later {
+    permutation_of_equal_maps(first.points, second.points)
+    permutation_transitive(
+      first.points.values(),
+      second.points.values(),
+      former.undo(third.points.values()),
+    )
+  }
 }
 
 // A transect that has been loaded from a snapshot has all its dates marked as of then.

@@ -129,7 +129,9 @@ fn restore_one(edit loaded: Coast, row: Row, saved: Coast) {
 
 spec fn Coast.is_marked_as(self, revision: Int) -> Bool {
   @revision == revision and every _, transect in @transects {
-    transect.changed_at == revision and transect.all_changed_at == revision
+    transect.changed_at == revision
+      and transect.all_changed_at == revision
+      and transect.former is none
   }
 }
 
