@@ -115,8 +115,6 @@ pub proof fn following_is_transitive(first: Coast, second: Coast, third: Coast) 
   } by {
     if latest.former is some(former) and former.since <= first.revision {
       spec middle = second.transects[name]
-      prove latest.recalls(former, middle, second.revision)
-      prove middle.changed_at <= first.revision or middle.former == former
       transect.recall_adds_up(
         former,
         first.transects[name],
@@ -410,20 +408,21 @@ pub fn Coast.redate(edit self, survey: SurveyId, day: DayNumber) -> Int {
         }
     }
 
+    // So the survey has one date again once the loop has ended.
+    invariant every name, each in @transects {
+      every other, point in each.points {
+        if other == survey and not _rest.has(name) {
+          point.day == day
+        } else {
+          @survey_days.get(other) == point.day
+        }
+      }
+    }
+
     if transect.redate(survey, day, @revision) { moved += 1 }
   }
 
   @survey_days[survey] = day
-  prove every name, each in @transects {
-    every other, point in each.points {
-      if other == survey {
-        point.day == day
-      } else {
-        (old @transects)[name].points.get(other) == point and @survey_days.get(other) == point.day
-      }
-    }
-  }
-
   moved
 }
 

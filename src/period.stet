@@ -171,7 +171,6 @@ pub proof fn same_summary_carries_over(
 
   claim is_summary_of(summary, b.filter(point => period.has(point.day)))
 
-  permutation_filter(shuffled, a, point => period.has(point.day))
   summary_ignores_order(summary, in_shuffled, in_a)
   prove every other: Summary {
     if is_summary_of(other, in_a) { other == summary }

@@ -114,12 +114,8 @@ pub fn news(coast: Coast, cursor: Cursor) -> News? {
       if not cursor.already_has(current, transect) { readings.push(current) }
     }
     :named(names) => for index, name in names {
-      invariant every earlier in names[..index] { coast.transects.has(earlier) }
       invariant readings.map(each => each.transect)
         == names[..index].filter(earlier => is_listed(earlier, coast, cursor))
-      invariant every each in readings {
-        coast.transects.get(each.transect) is some(own) and is_reading_of(each, own, cursor.topic)
-      }
 
       transect = try coast.transects.get(name)
       if not cursor.is_behind(transect) { continue }

@@ -26,7 +26,7 @@ pub type Transect {
   // With these, a follower needn't keep a copy of its lines to tell which of them have changed.
   pub readonly all_changed_at: Revision,
   marks: List<Mark> = [],  // In date order. A Map would take three times the memory.
-  // A correction is the one change that can leave a line as it was. This is kept until the next.
+  // A correction is the one change that can leave a line as it was. Any later change ends this.
   pub readonly former: Former? = none,
 }
   // The rates come from exactly these points, with each survey counted once.
@@ -157,7 +157,7 @@ pub fn Transect.redate(edit self, survey: SurveyId, day: DayNumber, revision: Re
   at = @points.position(survey) else return false
   was_on = @points.value_at(at).day
   former = Former { since: @changed_at, at, day: was_on, rates: @trend.rates() }
-  @former = none
+  @former = none  // The last one is about to be untrue, and `mark` needs a sound transect.
   @points.value_at(at).day = day
   @trend = Trend.of(@points.values())
   @mark(was_on, revision)
