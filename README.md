@@ -1,8 +1,9 @@
 # Live Shoreline Rate Feed
 
 A TCP server that takes walkers' GPS shoreline crossings, and keeps each transect's rates of retreat
-or advance. Surveys may arrive in any order and be retracted at any time, and researchers can watch
-the rates change, or follow the trend over a period. SPEC.md is the brief, and NOTES.md has the rules.
+or advance. Surveys may arrive in any order, and be retracted or have their dates corrected at any
+time. Researchers can watch the rates change, or follow the trend over a period. SPEC.md is the brief,
+and NOTES.md has the rules.
 
 ## Running it
 
@@ -55,6 +56,7 @@ an easting and a northing in metres, with up to three decimals.
 | `CROSS survey date transect e n` | Records a crossing of the sender's survey, which counts at once | `OK centimetres`, from the landward end |
 | `RETRACT walker/survey` | Retracts a survey for good, if it has had a crossing accepted or is already retracted. Coordinators only | `OK n`, the crossings withdrawn |
 | `RETRACT walker/survey AHEAD` | The same, whether or not the survey has arrived | As for `RETRACT` |
+| `REDATE walker/survey date` | Gives a survey that date, on all its transects at once. Coordinators only | `OK n`, the crossings whose date changed |
 | `RATES [transect …]` | Lists those transects' rates, or all | `RATE transect surveys end-point regression` lines |
 | `WATCH [transect …]` | The same, and then sends a `RATE` line, between replies, whenever one changes | As for `RATES` |
 | `TRENDS from to [transect …]` | Lists those transects' trends over a period, or all. Both dates are included, and either may be `-`, for no limit | `TREND transect surveys first last end-point regression band verdict` lines |
@@ -71,7 +73,8 @@ rounded to whole centimetres. That limit can't catch a mix-up between transects 
 together than that.
 
 A change is on disk before its `OK`. Any request is safe to repeat, so after `ERR try_again` or no
-reply, send it again. Every other error means that nothing changed.
+reply, send it again. But a repeated `REDATE` replaces any correction that was made in between. Every
+other error means that nothing changed.
 
 | `ERR …` | Why |
 |-|-|
@@ -81,12 +84,27 @@ reply, send it again. Every other error means that nothing changed.
 | `other_date date`, `already_crossed cm` | The survey already has another date, or another distance on this transect |
 | `early_date`, `future_date` | The date is before 1990-01-01, or after tomorrow in UTC |
 | `no_such_transect`, `transect_fixed` | No transect has that name, or one already does and has other ends |
-| `no_such_survey` | The survey has never had a crossing accepted, and isn't retracted. Check its name, and add `AHEAD` if it's still to come |
+| `no_such_survey` | The survey has never had a crossing accepted, and isn't retracted. Check its name, and add `AHEAD` to a `RETRACT` if it's still to come |
 | `bad_ends` | The ends are the same, or more than 10 km apart along either axis |
 | `bad_period` | `from` is after `to` |
 | `syntax`, `forbidden` | An argument is wrong, or the sender isn't a coordinator |
 | `full` | There are 10,000 transects, the transect has 20,000 surveys, or the disk or memory is full |
 | `unauthorized`, `unknown_command`, `too_long` | The sign-in failed, or the line isn't a command or is over 4,096 bytes. The connection closes |
+
+## Correcting a date
+A handheld with a wrong clock gives good positions under a wrong date. A coordinator can mend that for
+anyone's survey, however long ago it was saved.
+
+    > REDATE ann/y16 2018-04-01
+    OK 2
+
+The survey keeps its name and its distances, and counts just as if it had been sent with that date.
+The reply is `OK 0` if it already has it. It can be corrected again, or retracted. From then on its
+walker has to use the corrected date, and a crossing with any other gets `other_date`, even one that's
+being sent again. Watchers and followers are sent the lines that change.
+
+The refusals, in order, are `syntax`, `forbidden`, `early_date` or `future_date`, `retracted` and
+`no_such_survey`. There's no `AHEAD` form.
 
 ## Trends and their bands
 A bare rate doesn't say whether the shore is moving, since seasons and GPS noise give a rate too.
@@ -120,7 +138,8 @@ surveys of one winter's beach count as ten pieces of evidence, though they mostl
 
 A trend is worked out afresh from all of a transect's surveys, for each follower, and walkers wait
 meanwhile. With 200 transects of 500 surveys, a retraction from all of them holds walkers up for about
-0.1 s if there are 50 followers. With 20,000 surveys on each, that's about 5 s.
+0.1 s if there are 50 followers. With 20,000 surveys on each, that's about 5 s. A correction
+can take about twice as long, since each trend is also worked out as it was before.
 
 ## What's proved
 **Rates**
@@ -162,7 +181,15 @@ meanwhile. With 200 transects of 500 surveys, a retraction from all of them hold
 - A retraction with `AHEAD` is always accepted. One without is refused just when the survey has no
   crossing and isn't retracted, and then nothing changes.
 - A retraction counts the crossings that it withdrew, and neither withdraws nor bars any other survey.
-  No other command removes or alters a crossing.
+  No other command removes a crossing, and only a correction alters one.
+
+**Corrections**
+- A correction gives each of its survey's crossings the new date, and counts those that had another.
+  It changes no distance and no other survey, and adds or removes no crossing. Rates and trends come
+  from the crossings alone, so they're just as if the survey had been sent with that date.
+- It's refused just when its sender isn't a coordinator, its date isn't from 1990-01-01 to tomorrow,
+  or its survey is retracted or has no crossing. A refusal gives the first of those that applies.
+- A correction that's refused, or that gives a survey the date that it has, changes nothing.
 
 **Watchers**
 - Each time that the server looks for a watcher's or a follower's news, what it finds brings them up
@@ -182,8 +209,8 @@ meanwhile. With 200 transects of 500 surveys, a retraction from all of them hold
 
 **Permissions**
 - A connection is only served once its token has been accepted, and as that token's owner.
-- It only submits a transect or a retraction if that's a listed coordinator, and only submits crossings
-  under that name. The program has no other way to submit a command.
+- It only submits a transect, a retraction or a correction if that's a listed coordinator, and only
+  submits crossings under that name. The program has no other way to submit a command.
 
 The proofs take Stet's libraries as given, which check tokens, run commands one at a time and keep the
 log. They cover calls that return, and assume that memory doesn't run out. Apart from the date check,
@@ -199,7 +226,8 @@ full or failing.
 - That confirmed changes survive crashes and disk faults, and that concurrent requests match some
   sequential order.
 - That a connected watcher or follower ends up with the current lines, or else is disconnected.
-- That a follower is sent nothing for a change that's dated outside its period.
+- That a follower is sent nothing for a change that's dated outside its period, and that a watcher
+  or a follower who is up to date is sent nothing for a correction that leaves its line as it was.
 - That with 200 transects of 500 surveys, `TRENDS` takes under a second, and 50 followers don't hold up
   a walker for that long.
 
