@@ -142,37 +142,45 @@ meanwhile. With 200 transects of 500 surveys, a retraction from all of them hold
 can take about twice as long, since each trend is also worked out as it was before.
 
 ## What's proved
+These rules are proved of the code that decides each request. **Getting a request to that code, and its
+answer or refusal back to the client, is only tested.** So where a rule says "accepted", the request
+still has to be read correctly, come from someone who may send it, and pass any check of its date. It
+can also be refused because the disk or memory is full or failing.
+
+The proofs trust Stet's libraries to check tokens, run commands one at a time and keep the log. They
+assume that memory doesn't run out, and don't show that every request finishes.
+
 **Rates**
 - Two transects with the same surviving crossings have the same rates, whatever order those arrived in
   and whatever was retracted on the way.
 - Each rate is its exact value from those crossings, rounded once to a whole millimetre a year, with
   halves away from zero.
-- What `RATES` and `WATCH` look up is each selected transect's own rates and number of surveys.
-- What `HISTORY` looks up has each surviving survey once, in date order, with the rates of the surveys
-  so far. The last of those are the transect's current rates.
+- `RATES` and `WATCH` give each selected transect's own rates and number of surveys.
+- `HISTORY` lists each surviving survey once, in date order, with the rates of the surveys so far. The
+  last of those are the transect's current rates.
 
 **Trends**
-- What `TRENDS` and `FOLLOW` look up is the count, dates, rates, band and verdict of just the surviving
-  surveys in the period. Two transects with the same surveys in a period have the same trend for it,
-  whatever order those arrived in, and whatever is dated outside it.
-- There's a band just when there are three dates, and it's the exact value of its formula, rounded
-  once. That t is the table's value is only tested.
-- With no limits, a trend's count and both its rates are those that `RATES` looks up.
+- `TRENDS` and `FOLLOW` give the count, dates, rates, band and verdict of just the surviving surveys in
+  the period. Two transects with the same surveys in a period have the same trend for it, whatever
+  order those arrived in, and whatever is dated outside it.
+- A trend has a band just when its surveys are on three or more dates. The band is the exact value of
+  its formula, rounded once. The table of t values is only tested.
+- If a period has no limits, its trend's count and both its rates are those of `RATES`.
 
 **Transects and crossings**
 - Two different ends make a transect if they're within 10 km along both axes, and a crossing at either
   end isn't off it. A new name is accepted up to the quota, with the ends that were given. A transect
   is never moved or removed.
 - A crossing's distance is its projection onto the transect, to the nearest centimetre. One that's off
-  an end is refused with that end, and the difference between its distance and the end's.
+  an end is refused, with which end it missed and by how much.
 - A crossing's offset is its distance from the transect's line, to the nearest centimetre. One between
   the ends is refused with its offset if that's over 2,000 cm, so none is accepted from 20.005 m or
   more to one side.
 - Any other crossing between the ends is accepted, unless its survey is retracted, already has another
   date or distance, or would exceed the transect's quota. A refusal gives the first of those that
   applies.
-- No crossing that's dated before 1990 is submitted. The date check passes every date from 1990-01-01
-  to tomorrow, and calls the others early or future.
+- No new crossing is accepted with a date before 1990. The date check passes just the dates from
+  1990-01-01 to tomorrow. That a crossing with a later date is always refused is only tested.
 - An accepted crossing counts once, and changes no other. A refused or repeated one changes nothing.
 - A survey has one date on all its transects, and none until one of its crossings is accepted.
 
@@ -180,8 +188,8 @@ can take about twice as long, since each trend is also worked out as it was befo
 - No transect ever holds a crossing of a retracted survey, and a retraction is never undone.
 - A retraction with `AHEAD` is always accepted. One without is refused just when the survey has no
   crossing and isn't retracted, and then nothing changes.
-- A retraction counts the crossings that it withdrew, and neither withdraws nor bars any other survey.
-  No other command removes a crossing, and only a correction alters one.
+- A retraction says how many crossings it withdrew, and neither withdraws nor bars any other survey.
+  No other request removes a crossing, and only a correction alters one.
 
 **Corrections**
 - A correction gives each of its survey's crossings the new date, and counts those that had another.
@@ -192,35 +200,28 @@ can take about twice as long, since each trend is also worked out as it was befo
 - A correction that's refused, or that gives a survey the date that it has, changes nothing.
 
 **Watchers**
-- Each time that the server looks for a watcher's or a follower's news, what it finds brings them up
-  to date on all that they watch, however many changes they've missed. It only counts news as seen
-  once that's in a push or in the reply to `WATCH` or `FOLLOW`. That it looks again after each change
-  is only tested.
+- One batch of news brings a watcher or a follower up to date on all that they watch, however many
+  changes they've missed since the last batch. It's only tested that the server keeps their place
+  between batches, and looks for news after each change.
 
 **Memory**
-- A long listing or batch of news is only handed to a connection once memory has been reserved for
-  it, and a connection reserves at most 64 KB more than it was found to need. That need is an
-  estimate, which is only tested.
+- A long listing or batch of news is only sent once memory has been reserved for it. What counts as
+  long, and whether the amount reserved is about right, are only tested.
 
 **Snapshots**
-- Restoring a snapshot's rows never panics, and gives the same transects, crossings, rates, survey
-  dates and retractions that were saved. It hides no change from a watcher or a follower. Writing the
-  rows to disk and reading them back is only tested, and so is the order of the transects.
+- A snapshot is the copy of all the data that a restart begins from. Restoring one never crashes the
+  server, and gives the same transects, crossings, rates, survey dates and retractions that were saved.
+  It hides no change from a watcher or a follower. Writing it to disk and reading it back is only
+  tested, and so is the order of the transects.
 
 **Permissions**
 - A connection is only served once its token has been accepted, and as that token's owner.
-- It only submits a transect, a retraction or a correction if that's a listed coordinator, and only
-  submits crossings under that name. The program has no other way to submit a command.
-
-The proofs take Stet's libraries as given, which check tokens, run commands one at a time and keep the
-log. They cover calls that return, and assume that memory doesn't run out. Apart from the date check,
-they begin with a request that has been parsed, and they end where its outcome is put into words. So a
-request that they call accepted can still be refused for its date, or because the disk or memory is
-full or failing.
+- Only a listed coordinator can define a transect, retract a survey or correct its date.
+- Nobody can add a crossing to someone else's survey.
 
 ## What's only tested
-- Reading requests, passing them to and from the log's library, and writing and sending replies.
-- That the date check is given today's date, the timeouts and the settings.
+- Reading requests, passing them and their answers or refusals along, and writing and sending replies.
+- The timeouts, the settings, and that the date check is given today's date.
 - That data which the previous version saved at a clean stop opens unchanged, even with crossings that
   would now be refused.
 - That confirmed changes survive crashes and disk faults, and that concurrent requests match some
