@@ -46,3 +46,52 @@ Each of these was seen. They look deliberate, or come from Stet's libraries, but
    short, as by an incomplete copy, the server starts without the tail and only logs that. In one try,
    151 surveys were left of 299, and a retracted one counted again. And when the folder was replaced
    while the server ran, one more crossing got `OK` before it noticed. The new folder didn't have it.
+
+## 2027-01-07, of d82933c
+A second review of the same code, which looked where the first didn't. It found one bug, in which the
+server stops answering until it's restarted. No confirmed change was lost, and no wrong rate was seen.
+
+### What was tried
+All of it was on the built server.
+- Crowds of watchers, followers, idle members and strangers, with memory partly or wholly full.
+- Five rounds of filling memory, correcting a date and restarting, by SIGKILL and SIGTERM in turn,
+  with short names, the longest names, and a survey for each crossing. Also full memory together with
+  a disk that refused writes and then recovered.
+- Upgrades from the builds of 5a50cc6 and f7727ca, and going back to them, after a stop and a crash.
+- Running out of connections, which the tests don't do. Signed-in clients carried on, strangers made
+  way for a walker, and surplus members got `ERR try_again`. The limit on wrong tokens wasn't reached,
+  since it doesn't apply to local addresses.
+- Backlogs of up to 200,000 crossings, sent with and without reading the replies, and through SIGTERM.
+- A backlog beside 500 idle watchers of 10,000 transects. A crossing took 36 ms, against 0.1 ms alone.
+- The sign-in and slow-line timeouts on the real clock, a time zone 14 hours ahead, tokens that look
+  like HTTP, coordinates with exponents or thousands of digits, and odd `--data` paths.
+
+### Bugs
+**1. With memory short and many watchers, one retraction stops the server answering until a restart.**
+- Input: start with `STET_MEMORY=64M`, and define t0 to t339, each as `0 0 100 0`. For i = 0, 1, …,
+  have ann send `CROSS s<i> <1990-01-01 + i days> t<k> 50 0` for every k, until `ERR full`. That took
+  about 174,500 crossings. Connect 480 researchers one at a time, each of whom sends `WATCH` and reads
+  the whole reply. Then have a coordinator send `RETRACT ann/s1`.
+- Right answer: `OK 340`, and 340 `RATE` lines for each watcher. NOTES.md says that a retraction is
+  accepted when memory is full, and that a watcher whose rates can't be read gets an `ERR` line. At
+  worst some watchers are turned away like that, and the server carries on.
+- What it did: nearly every watcher's connection was reset with no `ERR` line, and in five runs of six
+  so was the coordinator's. In all six, the server then answered nobody, even after every client had
+  gone. A new client could connect, but its `AUTH` got no reply. The run that was watched longest was
+  still stuck after four minutes, and was logging `task stopped: Memory`. The process stays up, so
+  nothing that waits for it to exit would restart it. SIGTERM worked, and after a restart the data was
+  whole and included the retraction.
+- Other sizes: at 64 MB it happened with 440 watchers, but not with 400. It happened with 980 at
+  128 MB, and with 2,030 at 256 MB. It also happened once before memory was full, at 64 MB with
+  102,000 crossings and 1,024 watchers. The server's own limit at 64 MB is 1,638 connections.
+
+### For the owner to decide
+These were seen too. They're allowed by NOTES.md, or come from Stet's libraries, but could hurt a user.
+1. **Should the server admit fewer connections when memory is short?** At 64 MB with memory full,
+   1,200 connections that never signed in were enough for a coordinator's `RETRACT` and all 20 watchers
+   to be reset with no `ERR` line. With only 7,000 crossings, 750 watchers who each named 700 transects
+   were admitted, and a retraction then reset half of them. Both times it recovered once they had gone.
+2. **Should README.md say that a client has to read replies while it sends?** One that sent 200,000
+   crossings before reading anything was cut off after a minute, with about 52,000 counted. Its send
+   reported no error, and sending the backlog again in the same way added none. A backlog of 20,000
+   was fine, and so was 200,000 from a client that read as it went.
