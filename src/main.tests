@@ -838,52 +838,89 @@ test "trends and their bands can be asked for or followed, over any period" {
 }
 
 // The owner's cases, which go on from those above.
+fn run_correction_cases() {
+  run_trend_cases()
+  reconnect()
+
+  first_rates = "OK 2\nRATE bay 5 -1188 -1127\nRATE cove 4 3999 3999"
+  expect ask("cora", "REDATE ann/y16 2018-04-01") == "OK 2"
+  expect ask("rita", "RATES bay cove") == first_rates
+  expect ask("cora", "REDATE ann/y16 2018-04-01") == "OK 0"
+
+  send_all("rita", ["WATCH cove"])
+  expect ask("cora", "REDATE ann/y20 2025-04-01") == "OK 2"
+  expect pushed("rita") == "RATE cove 4 1143 2015\n"
+  expect trend_of("- - bay") == "TREND bay 5 2008-04-01 2025-04-01 -824 -954 641 retreat"
+  history = """
+    OK 4
+    SURVEY ann/y16 2018-04-01 4000 - -
+    SURVEY bo/y20 2020-04-01 4800 3997 3997
+    SURVEY ann/y24 2024-04-01 6400 3999 3999
+    SURVEY ann/y20 2025-04-01 4800 1143 2015
+    """
+  expect ask("rita", "HISTORY cove") == history
+
+  expect ask("ann", "REDATE ann/y12 2013-04-01") == "ERR forbidden"
+  expect ask("ann", "REDATE ann/y12 1989-12-31") == "ERR forbidden"
+  expect ask("cora", "REDATE y12 2013-04-01") == "ERR syntax"
+  expect ask("cora", "REDATE ann/y12 2023-02-29") == "ERR syntax"
+  expect ask("cora", "REDATE ann/y12 2013-04-01 AHEAD") == "ERR syntax"
+
+  expect ask("cora", "REDATE ann/y12 1989-12-31") == "ERR early_date"
+  expect ask("cora", "REDATE ann/nobody 2090-01-01") == "ERR future_date"
+  expect ask("cora", "REDATE bo/late 2015-04-01") == "ERR retracted"
+  expect ask("cora", "REDATE ann/y13 2013-04-01") == "ERR no_such_survey"
+  expect ask("rita", "RATES bay") == "OK 1\nRATE bay 5 -824 -954"
+
+  expect ask("ann", "CROSS y16 2019-04-01 spit 200 55") == "ERR other_date 2018-04-01"
+  expect ask("ann", "CROSS y16 2018-04-01 spit 200 55") == "OK 5500"
+
+  restart(each(true, false))
+  expect ask("rita", "HISTORY cove") == history
+  expect ask("cora", "REDATE ann/y20 2020-04-01") == "OK 2"
+  expect ask("rita", "RATES bay cove") == first_rates
+
+  expect ask("cora", "RETRACT ann/y16") == "OK 3"
+  expect ask("rita", "RATES bay cove spit")
+    == "OK 3\nRATE bay 4 -1188 -1175\nRATE cove 3 4000 4000\nRATE spit 4 0 0"
+}
+
 test "a coordinator can correct a survey's date, correct it again, and still retract it" {
+  with_server(run_correction_cases)
+}
+
+// The owner's cases, which go on from those above.
+test "the rest of a corrected survey counts, under any date that the survey has had" {
   with_server(() => {
-    run_trend_cases()
-    reconnect()
+    run_correction_cases()
+    first_rates = ask("rita", "RATES bay cove spit")
 
-    first_rates = "OK 2\nRATE bay 5 -1188 -1127\nRATE cove 4 3999 3999"
-    expect ask("cora", "REDATE ann/y16 2018-04-01") == "OK 2"
-    expect ask("rita", "RATES bay cove") == first_rates
-    expect ask("cora", "REDATE ann/y16 2018-04-01") == "OK 0"
-
+    expect ask("ann", "CROSS slow 2006-04-01 bay 0 48") == "OK 4800"
+    expect ask("cora", "REDATE ann/slow 2026-04-01") == "OK 1"
     send_all("rita", ["WATCH cove"])
-    expect ask("cora", "REDATE ann/y20 2025-04-01") == "OK 2"
-    expect pushed("rita") == "RATE cove 4 1143 2015\n"
-    expect trend_of("- - bay") == "TREND bay 5 2008-04-01 2025-04-01 -824 -954 641 retreat"
-    history = """
-      OK 4
-      SURVEY ann/y16 2018-04-01 4000 - -
-      SURVEY bo/y20 2020-04-01 4800 3997 3997
-      SURVEY ann/y24 2024-04-01 6400 3999 3999
-      SURVEY ann/y20 2025-04-01 4800 1143 2015
-      """
-    expect ask("rita", "HISTORY cove") == history
+    expect ask("ann", "CROSS slow 2006-04-01 cove 100 70") == "OK 7000"
+    expect pushed("rita") == "RATE cove 4 3668 3741\n"
+    expect ask("rita", "RATES bay") == "OK 1\nRATE bay 5 -1222 -1200"
+    expect trend_of("- 2007-01-01 cove") == "TREND cove 0 - - - - - short"
 
-    expect ask("ann", "REDATE ann/y12 2013-04-01") == "ERR forbidden"
-    expect ask("ann", "REDATE ann/y12 1989-12-31") == "ERR forbidden"
-    expect ask("cora", "REDATE y12 2013-04-01") == "ERR syntax"
-    expect ask("cora", "REDATE ann/y12 2023-02-29") == "ERR syntax"
-    expect ask("cora", "REDATE ann/y12 2013-04-01 AHEAD") == "ERR syntax"
+    corrected_rates = ask("rita", "RATES")
+    expect ask("ann", "CROSS slow 2006-04-01 bay 0 48") == "OK 4800"
+    expect ask("ann", "CROSS slow 2006-04-01 bay 0 49") == "ERR already_crossed 4800"
+    expect ask("ann", "CROSS slow 2007-04-01 spit 200 47") == "ERR other_date 2026-04-01"
+    expect ask("bo", "CROSS y20 2006-04-01 spit 200 47") == "ERR other_date 2020-04-01"
+    expect ask("rita", "RATES") == corrected_rates
 
-    expect ask("cora", "REDATE ann/y12 1989-12-31") == "ERR early_date"
-    expect ask("cora", "REDATE ann/nobody 2090-01-01") == "ERR future_date"
-    expect ask("cora", "REDATE bo/late 2015-04-01") == "ERR retracted"
-    expect ask("cora", "REDATE ann/y13 2013-04-01") == "ERR no_such_survey"
-    expect ask("rita", "RATES bay") == "OK 1\nRATE bay 5 -824 -954"
-
-    expect ask("ann", "CROSS y16 2019-04-01 spit 200 55") == "ERR other_date 2018-04-01"
-    expect ask("ann", "CROSS y16 2018-04-01 spit 200 55") == "OK 5500"
-
+    expect ask("cora", "REDATE ann/slow 2025-04-01") == "OK 2"
     restart(each(true, false))
-    expect ask("rita", "HISTORY cove") == history
-    expect ask("cora", "REDATE ann/y20 2020-04-01") == "OK 2"
-    expect ask("rita", "RATES bay cove") == first_rates
-
-    expect ask("cora", "RETRACT ann/y16") == "OK 3"
+    expect ask("ann", "CROSS slow 2026-04-01 spit 200 47") == "OK 4700"
+    expect ask("ann", "CROSS slow 2006-04-01 spit 200 47") == "OK 4700"
     expect ask("rita", "RATES bay cove spit")
-      == "OK 3\nRATE bay 4 -1188 -1175\nRATE cove 3 4000 4000\nRATE spit 4 0 0"
+      == "OK 3\nRATE bay 5 -1294 -1237\nRATE cove 4 4401 4265\nRATE spit 5 -1000 -809"
+    expect ask("rita", "HISTORY spit").ends_with("\nSURVEY ann/slow 2025-04-01 4700 -1000 -809")
+
+    expect ask("cora", "RETRACT ann/slow") == "OK 3"
+    expect ask("ann", "CROSS slow 2006-04-01 bay 0 48") == "ERR retracted"
+    expect ask("rita", "RATES bay cove spit") == first_rates
   })
 }
 
