@@ -81,6 +81,38 @@ test "a corrected survey is just as if it had been sent with the right date" (
   }
 }
 
+fn reloaded(coast: Coast) -> Coast {
+  var loaded = Coast.new()
+  coast.each_row(row => loaded.restore(row))
+  loaded
+}
+
+test "a crossing counts the same whether it arrives before, between or after corrections" (
+  walks: [Walk; 3],
+  corrections: [FewDays; 3],
+  easting: Along,
+) {
+  late = Crossing { ..crossing(0), day: walks[0].day, transect: "c", position: at(easting) }
+  var prompt = coast_of(walks)
+  prompt.define("c", eastward)
+  var delayed = copy prompt
+  distance = prompt.record(late)
+
+  // It's sent after this many corrections, and again after each later one.
+  missed = each(1..=3)
+  is_reloaded = each(true, false)
+  for index, day in corrections {
+    _ = prompt.redate(late.survey, day)
+    _ = delayed.redate(late.survey, day)
+    if is_reloaded { delayed = reloaded(delayed) }
+    if index + 1 >= missed { expect delayed.record(late) == distance }
+  }
+
+  for name, transect in delayed.transects {
+    expect reports.history(transect) == reports.history(prompt.transects[name])
+  }
+}
+
 test "a watcher who was up to date before a snapshot was loaded sees the next change" {
   var coast = Coast.new()
   coast.define("a", eastward)
@@ -88,8 +120,7 @@ test "a watcher who was up to date before a snapshot was loaded sees the next ch
   _ = coast.retract(crossing(0).survey)
   cursor = reports.Cursor { selection: :all, seen: coast.revision }
 
-  var loaded = Coast.new()
-  coast.each_row(row => loaded.restore(row))
+  var loaded = reloaded(coast)
   expect reports.news(loaded, cursor)?.readings == []
   _ = loaded.record(crossing(3))
   expect reports.news(loaded, cursor)?.readings
@@ -104,8 +135,7 @@ test "a follower who was behind when a snapshot was loaded still learns of a ret
   cursor = reports.Cursor { selection: :all, topic, seen: coast.revision }
   _ = coast.retract(crossing(0).survey)
 
-  var loaded = Coast.new()
-  coast.each_row(row => loaded.restore(row))
+  loaded = reloaded(coast)
   expect reports.news(loaded, cursor)?.readings.size == 1
   expect reports.news(loaded, cursor) == reports.news(coast, cursor)
 }

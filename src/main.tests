@@ -442,11 +442,12 @@ test "a corrected survey counts under its new date, even after a restart, and ca
   })
 }
 
-test "a crossing that's sent again after a correction needs the new date, and counts once" {
+test "a crossing that's sent again after a correction may have either date, and counts once" {
   with_transects(() => {
     send_all("ann", ["CROSS s 2020-01-01 a 50 0"])
     expect ask("cora", "REDATE ann/s 2021-01-01") == "OK 1"
-    expect ask("ann", "CROSS s 2020-01-01 a 50 0") == "ERR other_date 2021-01-01"
+    expect ask("ann", "CROSS s 2020-01-01 a 50 0") == "OK 5000"
+    expect ask("ann", "CROSS s 2019-01-01 a 50 0") == "ERR other_date 2021-01-01"
     expect ask("ann", "CROSS s 2021-01-01 a 51 0") == "ERR already_crossed 5000"
     expect ask("ann", "CROSS s 2021-01-01 a 50 0") == "OK 5000"
     expect ask("rita", "HISTORY a") == "OK 1\nSURVEY ann/s 2021-01-01 5000 - -"
@@ -488,6 +489,17 @@ test "a survey may be corrected to 1990-01-01 or tomorrow, which stands if the c
     move_clock(-48h)
     restart(each(true, false))
     expect ask("rita", "HISTORY a") == "OK 1\nSURVEY ann/s 2027-03-02 5000 - -"
+  })
+}
+
+test "future_date goes by the date that was sent, and not by the survey's corrected one" {
+  with_transects(() => {
+    send_all("ann", ["CROSS s 2027-03-02 a 50 0", "CROSS t 2020-01-01 a 50 0"])
+    send_all("cora", ["REDATE ann/s 2020-01-01", "REDATE ann/t 2027-03-02"])
+    move_clock(-48h)
+    expect ask("ann", "CROSS s 2027-03-02 b 50 50") == "ERR future_date"
+    expect ask("ann", "CROSS t 2020-01-01 b 50 50") == "OK 5000"
+    expect ask("rita", "HISTORY b") == "OK 1\nSURVEY ann/t 2027-03-02 5000 - -"
   })
 }
 
@@ -1082,6 +1094,8 @@ test "replies and news agree with the model, as surveys are corrected" (
     expect start_follower(period) == expected.reply(:trends(period))
     for (survey, date) in corrections {
       check_request(edit expected, :redate(survey, date), period)
+      check_request(edit expected, :cross(survey, :b, 5_000), period)
+      check_request(edit expected, :misdate(survey, :b, 5_000), period)
       check_request(edit expected, :history(:a), period)
     }
   })

@@ -113,6 +113,7 @@ data Crossing { survey: Survey, transect: Transect, date: Text, day: Int, centim
 pub data Model {
   crossings: List<Crossing> = [],
   arrived: Set<Survey> = Set(),
+  dates_had: List<(Survey, Text)> = [],
   retracted: Set<Survey> = Set(),
 }
 
@@ -154,15 +155,17 @@ fn Model.cross(
   offset = (side.millimetres.abs() + 5) / 10
   if offset > 2_000 { return "ERR off_line {offset}" }
   if @retracted.has(survey) { return "ERR retracted" }
-  if @crossings.first_where(c => c.survey == survey and c.date != date) is some(earlier) {
-    return "ERR other_date {earlier.date}"
+  current: Text = @crossings.first_where(c => c.survey == survey)?.date else date
+  if @arrived.has(survey) and not @dates_had.has((survey, date)) {
+    return "ERR other_date {current}"
   }
 
   if @crossings.first_where(c => c.survey == survey and c.transect == transect) is some(earlier) {
     if earlier.centimetres != centimetres { return "ERR already_crossed {earlier.centimetres}" }
   } else {
-    @crossings.push(Crossing { survey, transect, date, day: day_of(date), centimetres })
+    @crossings.push(Crossing { survey, transect, date: current, day: day_of(current), centimetres })
     @arrived.add(survey)
+    @dates_had.push((survey, current))
   }
 
   "OK {centimetres}"
@@ -174,6 +177,7 @@ fn Model.redate(edit self, survey: Survey, date: Str) -> Text {
   if @retracted.has(survey) { return "ERR retracted" }
   if not @arrived.has(survey) { return "ERR no_such_survey" }
 
+  @dates_had.push((survey, date))
   changed = @crossings.count(c => c.survey == survey and c.date != date)
   @crossings = @crossings.map(c => if c.survey == survey {
     Crossing { ..c, date, day: day_of(date) }

@@ -50,6 +50,7 @@ def main():
         # The survey from 1980 can be corrected, but can't go back.
         assert client.ask("REDATE cora/reset 1990-01-01") == "OK 1"
         assert client.ask("REDATE cora/reset 1980-01-06") == "ERR early_date"
+        assert client.ask("CROSS reset 1980-01-06 north-1 431230 5612040") == "ERR early_date"
         corrected = [(0, 5_000), *POINTS[1:]]
         assert client.listing("TRENDS - -") == [f"TREND north-1 {trend_words(corrected)}"]
 
