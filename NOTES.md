@@ -22,6 +22,7 @@ None.
 12. A follower always ends up with the lines that `TRENDS` would give now.
 13. A corrected survey counts in every rate just as if it had been sent with the right date.
 14. A correction changes no distance, and no other survey.
+15. The rates are the same whether a crossing arrives before or after its survey's correction.
 
 ## Other rules
 - The line protocol is the one that README.md defines.
@@ -49,8 +50,8 @@ None.
 - A distance and a transect's length are both rounded to centimetres, with halves away from zero,
   before they're compared. So a miss is always at least 1 cm, and the ends themselves are accepted.
 - A coordinate is at most 100,000 km either side of the grid's origin.
-- A survey's date is set by its first accepted crossing, and only `REDATE` changes it. After that, a
-  crossing with the old date gets `other_date`, even one that was accepted before and still counts.
+- A survey's date is set by its first accepted crossing, and only `REDATE` changes it. A crossing with
+  any date that its survey has had is treated as if it had the current one.
 - A saved survey from before 1990 can be corrected, but not to its old date, which gets `early_date`.
 - A correction adds no crossing, so like a retraction it's accepted when a transect or memory is full.
 - `HISTORY` lists surveys that share a date by walker and then by name.

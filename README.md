@@ -81,7 +81,7 @@ other error means that nothing changed.
 | `off_end landward cm`, `off_end seaward cm` | The crossing is that far beyond that end |
 | `off_line cm` | The crossing is that far to one side, which is over 2,000 cm |
 | `retracted` | The survey has been retracted |
-| `other_date date`, `already_crossed cm` | The survey already has another date, or another distance on this transect |
+| `other_date date`, `already_crossed cm` | The survey has another date and has never had this one, or it has another distance on this transect |
 | `early_date`, `future_date` | The date is before 1990-01-01, or after tomorrow in UTC |
 | `no_such_transect`, `transect_fixed` | No transect has that name, or one already does and has other ends |
 | `no_such_survey` | The survey has never had a crossing accepted, and isn't retracted. Check its name, and add `AHEAD` to a `RETRACT` if it's still to come |
@@ -99,12 +99,16 @@ anyone's survey, however long ago it was saved.
     OK 2
 
 The survey keeps its name and its distances, and counts just as if it had been sent with that date.
-The reply is `OK 0` if it already has it. It can be corrected again, or retracted. From then on its
-walker has to use the corrected date, and a crossing with any other gets `other_date`, even one that's
-being sent again. Watchers and followers are sent the lines that change.
+The reply is `OK 0` if it already has it. It can be corrected again, or retracted. Watchers and
+followers are sent the lines that change.
 
 The refusals, in order, are `syntax`, `forbidden`, `early_date` or `future_date`, `retracted` and
 `no_such_survey`. There's no `AHEAD` form.
+
+The rest of the walker's backlog still counts. A crossing with any date that its survey has had is
+treated as if it had the current one, and any other date gets `other_date`. But `early_date` and
+`future_date` go by the date that was sent. Earlier versions didn't save the date that a correction
+replaced, so for a correction that one of them made, that date still gets `other_date`.
 
 ## Trends and their bands
 A bare rate doesn't say whether the shore is moving, since seasons and GPS noise give a rate too.
@@ -176,9 +180,9 @@ assume that memory doesn't run out, and don't show that every request finishes.
 - A crossing's offset is its distance from the transect's line, to the nearest centimetre. One between
   the ends is refused with its offset if that's over 2,000 cm, so none is accepted from 20.005 m or
   more to one side.
-- Any other crossing between the ends is accepted, unless its survey is retracted, already has another
-  date or distance, or would exceed the transect's quota. A refusal gives the first of those that
-  applies.
+- Any other crossing between the ends is accepted, unless its survey is retracted, has a date and has
+  never had this one, already has another distance, or would exceed the transect's quota. A refusal
+  gives the first of those that applies.
 - No new crossing is accepted with a date before 1990. The date check passes just the dates from
   1990-01-01 to tomorrow. That a crossing with a later date is always refused is only tested.
 - An accepted crossing counts once, and changes no other. A refused or repeated one changes nothing.
@@ -195,8 +199,11 @@ assume that memory doesn't run out, and don't show that every request finishes.
 - A correction gives each of its survey's crossings the new date, and counts those that had another.
   It changes no distance and no other survey, and adds or removes no crossing. Rates and trends come
   from the crossings alone, so they're just as if the survey had been sent with that date.
-- It's refused just when its sender isn't a coordinator, its date isn't from 1990-01-01 to tomorrow,
-  or its survey is retracted or has no crossing. A refusal gives the first of those that applies.
+- A crossing with any date that its survey has had counts under the current one. A correction adds its
+  own date to those, and forgets none.
+- A correction is refused just when its sender isn't a coordinator, its date isn't from 1990-01-01 to
+  tomorrow, or its survey is retracted or has no crossing. A refusal gives the first of those that
+  applies.
 - A correction that's refused, or that gives a survey the date that it has, changes nothing.
 
 **Watchers**
@@ -210,9 +217,9 @@ assume that memory doesn't run out, and don't show that every request finishes.
 
 **Snapshots**
 - A snapshot is the copy of all the data that a restart begins from. Restoring one never crashes the
-  server, and gives the same transects, crossings, rates, survey dates and retractions that were saved.
-  It hides no change from a watcher or a follower. Writing it to disk and reading it back is only
-  tested, and so is the order of the transects.
+  server, and gives the same transects, crossings, rates, retractions, and current and earlier survey
+  dates that were saved. It hides no change from a watcher or a follower. Writing it to disk and
+  reading it back is only tested, and so is the order of the transects.
 
 **Permissions**
 - A connection is only served once its token has been accepted, and as that token's owner.

@@ -22,10 +22,14 @@ pub data Crossing { survey: SurveyId, day: DayNumber, transect: Name, position: 
 
 pub Crossing is Bytes
 
+// A date that a survey had until it was corrected.
+pub data FormerDate { survey: SurveyId, day: DayNumber }
+
 pub type Coast {
   pub readonly transects: Map<Name, Transect> = Map(),
   pub readonly revision: Revision = 0,
   survey_days: Map<SurveyId, DayNumber> = Map(),
+  former_dates: Set<FormerDate> = Set(),
   retracted: Set<SurveyId> = Set(),
 }
   // **Retraction.** No transect ever has a point from a retracted survey.
@@ -43,6 +47,11 @@ pub type Coast {
   claim every survey, _ in @survey_days {
     any _, transect in @transects { transect.points.has(survey) }
   }
+  // Only a correction adds a former date, and none is ever forgotten.
+  claim every method {
+    every former in old @former_dates { @former_dates.has(former) }
+  }
+  claim every method except [redate, restore] { identical(@former_dates, old @former_dates) }
   // **Transects.** They're within the quota, and none is ever moved or removed.
   claim @transects.size <= max_transects
   claim every method {
@@ -131,6 +140,28 @@ pub spec fn Coast.line_of(self, name: Name) -> Line? { (try @transects.get(name)
 
 pub spec fn Coast.has_retracted(self, survey: SurveyId) -> Bool { @retracted.has(survey) }
 
+// Whether a survey has this date, or had it before a correction.
+pub spec fn Coast.has_had_date(self, survey: SurveyId, day: DayNumber) -> Bool {
+  @survey_days.get(survey) == day or @former_dates.has(FormerDate { survey, day })
+}
+
+// The date that a crossing counts under. That's its survey's, if the survey has ever had the one
+// that was sent.
+pub fn Coast.day_of(self, crossing: Crossing) -> DayNumber {
+  claim result
+    == if @has_had_date(crossing.survey, crossing.day) {
+      @survey_days.get(crossing.survey) else crossing.day
+    } else {
+      crossing.day
+    }
+
+  if @former_dates.has(FormerDate { survey: crossing.survey, day: crossing.day }) {
+    @survey_days.get(crossing.survey) else crossing.day  // A retracted survey has no date.
+  } else {
+    crossing.day
+  }
+}
+
 pub spec fn Coast.crossing_count(self, survey: SurveyId) -> Int {
   @transects.values().count(transect => transect.points.has(survey))
 }
@@ -174,7 +205,7 @@ pub spec fn Coast.refusal_of(self, crossing: Crossing) -> Refusal? {
   offset = target.line.offset(crossing.position)
   if offset > 2_000 { return :off_line(offset) }
 
-  @refusal_of_point(target, crossing.survey, Point { day: crossing.day, distance })
+  @refusal_of_point(target, crossing.survey, Point { day: @day_of(crossing), distance })
 }
 
 spec fn Coast.refusal_of_point(self, target: Transect, survey: SurveyId, point: Point) -> Refusal? {
@@ -250,7 +281,7 @@ pub fn Coast.record(edit self, crossing: Crossing) -> Distance {
   // changes.
   claim if succeeds {
     @point_at(crossing.transect, crossing.survey) is some(point)
-      and point.day == crossing.day
+      and point.day == (old self).day_of(crossing)
       and point.distance == result
   }
 
@@ -266,7 +297,7 @@ pub fn Coast.record(edit self, crossing: Crossing) -> Distance {
   offset = transect.line.offset(crossing.position)
   if offset > max_offset { fail Refusal.off_line(offset) }
   proof geometry.offset_bounds_the_gap(transect.line, crossing.position, max_offset)
-  @add_point(crossing.transect, crossing.survey, Point { day: crossing.day, distance })
+  @add_point(crossing.transect, crossing.survey, Point { day: @day_of(crossing), distance })
   distance
 }
 
@@ -380,6 +411,14 @@ pub fn Coast.redate(edit self, survey: SurveyId, day: DayNumber) -> Int {
 
   claim if fails or (old self).misdated_count(survey, day) == 0 { identical(self, old self) }
 
+  // It has then had this date and all its earlier ones, and no other.
+  claim every each: SurveyId {
+    every date: DayNumber {
+      @has_had_date(each, date)
+        == ((old self).has_had_date(each, date) or (succeeds and each == survey and date == day))
+    }
+  }
+
   // No other survey changes.
   claim every name: Name {
     every other: SurveyId {
@@ -423,6 +462,7 @@ pub fn Coast.redate(edit self, survey: SurveyId, day: DayNumber) -> Int {
   }
 
   @survey_days[survey] = day
+  @former_dates.add(FormerDate { survey, day: was_on })
   moved
 }
 
@@ -434,6 +474,7 @@ pub type Row =
   | transect(name: Name, line: Line)
   | point(transect: Name, survey: SurveyId, point: Point)
   | revision(Revision)
+  | former_date(FormerDate)
 
 pub Row is Bytes
 
@@ -470,6 +511,13 @@ pub Coast is state_machine.InRows {
       spec done += 1
     }
 
+    spec dates_start = save_row.calls.size
+    for former in @former_dates {
+      invariant save_row.calls.size == dates_start + @former_dates.size - _rest.size()
+
+      save_row(:former_date(former), save)
+    }
+
     save_row(:revision(@revision), save)
   }
 
@@ -483,6 +531,10 @@ pub Coast is state_machine.InRows {
     }
 
     claim every survey in @retracted { (old @retracted).has(survey) or row == :retracted(survey) }
+    claim every former in @former_dates {
+      (old @former_dates).has(former) or row == :former_date(former)
+    }
+
     claim every name: Name {
       @line_of(name) == (old self).line_of(name)
         or (row is :transect(defined, _) and defined == name)
@@ -505,6 +557,7 @@ pub Coast is state_machine.InRows {
       :retracted(survey) => _ = @retract(survey)
       :transect(name, line) => @define(name, line)
       :point(transect, survey, point) => @add_point(transect, survey, point, is_saved: true)
+      :former_date(former) => _ = @former_dates.add(former)
 
       // A full disk makes the engine load a snapshot while watchers are connected. The count has
       // to carry on from where it was, or they'd take later changes for ones that they've seen.

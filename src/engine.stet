@@ -60,7 +60,7 @@ fn execute(edit coast: Coast, command: Command) -> Answer {
         and result is :recorded(distance)
         and distance == coast.line_of(crossing.transect)?.along(crossing.position)
         and coast.point_at(crossing.transect, crossing.survey)
-          == Point { day: crossing.day, distance }
+          == Point { day: (old coast).day_of(crossing), distance }
     }
     :retract_known(survey) if not (old coast).knows(survey) => fails Refusal(:no_such_survey)
     :retract(survey) | :retract_known(survey) => succeeds

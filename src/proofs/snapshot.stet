@@ -11,6 +11,7 @@ pub fn save_and_restore(saved: Coast) -> Coast {
 spec fn Coast.is_copy_of(self, saved: Coast) -> Bool {
   @retracted == saved.retracted
     and @survey_days == saved.survey_days
+    and @former_dates == saved.former_dates
     and (every name: Name { @line_of(name) == saved.line_of(name) })
     and (every name, restored in @transects {
       saved.transects.get(name) is some(original)
@@ -49,6 +50,7 @@ proof fn one_more(all: [Row], some_rows: [Row], row: Row) {
 spec fn Coast.rows(self) -> [Row] {
   @retracted.keys().map(survey => Row.retracted(survey))
     + transect_rows(@transects.entry_list())
+    + @former_dates.keys().map(former => Row.former_date(former))
     + [Row.revision(@revision)]
 }
 
@@ -141,11 +143,13 @@ spec fn Coast.has_row(self, row: Row) -> Bool {
     :transect(name, line) => @line_of(name) == line
     :point(name, survey, point) => @point_at(name, survey) == point
     :revision(revision) => @revision == revision
+    :former_date(former) => @former_dates.has(former)
   }
 }
 
 spec fn Coast.is_part_of(self, whole: Coast) -> Bool {
   (every survey in @retracted { whole.retracted.has(survey) })
+    and (every former in @former_dates { whole.former_dates.has(former) })
     and (every name: Name {
       @line_of(name) is none or whole.line_of(name) == @line_of(name)
     })
@@ -207,12 +211,17 @@ proof fn has_room_for(part: Coast, whole: Coast, row: Row) {
     part.retracted.has(survey) or part.retracted.size < whole.retracted.size
   }
 
+  claim if row is :former_date(former) {
+    part.former_dates.has(former) or part.former_dates.size < whole.former_dates.size
+  }
+
   prove every name, _ in part.transects {
     part.line_of(name) is not none and whole.transects.has(name)
   }
 
   subset_is_smaller(part.transects.keys(), whole.transects.keys())
   subset_is_smaller(part.retracted.keys(), whole.retracted.keys())
+  subset_is_smaller(part.former_dates.keys(), whole.former_dates.keys())
   dates_are_part(part, whole)
   prove if row is :point(_, survey, point) {
     whole.survey_days.get(survey) == point.day and whole.survey_days.keys().has(survey)
@@ -288,6 +297,7 @@ proof fn rows_are_complete(saved: Coast, loaded: Coast) {
 proof fn parts_are_equal(a: Coast, b: Coast) {
   require a.is_part_of(b), b.is_part_of(a)
   claim a.retracted == b.retracted and a.survey_days == b.survey_days
+  claim a.former_dates == b.former_dates
   claim every name, transect in b.transects {
     a.transects.get(name) is some(other)
       and transect.points == other.points
