@@ -28,11 +28,19 @@ def running_server(wrapper=(), **settings):
         server.wait()
 
 
-class Client:
+class Stranger:
+    """A connection that hasn't signed in."""
+
     def __init__(self):
         self.socket = socket.create_connection(("127.0.0.1", PORT), timeout=60)
         self.lines = self.socket.makefile("r")
-        assert self.ask(f"AUTH {TOKEN}") == "OK cora"
+
+    def __enter__(self):
+        return self
+
+    def __exit__(self, *_):
+        self.lines.close()
+        self.socket.close()
 
     def read(self):
         line = self.lines.readline()
@@ -50,6 +58,12 @@ class Client:
         reply = self.ask(request)
         assert reply.startswith("OK "), (request, reply)
         return [self.read() for _ in range(int(reply.removeprefix("OK ")))]
+
+
+class Client(Stranger):
+    def __init__(self):
+        super().__init__()
+        assert self.ask(f"AUTH {TOKEN}") == "OK cora"
 
 
 def send_together(exchanges):
