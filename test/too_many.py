@@ -1,14 +1,34 @@
 #!/usr/bin/env python3
 """Sends more clients to the built server than its memory can serve, and then retracts a survey."""
+import random
 import resource
 import shutil
 import time
+from concurrent.futures import ThreadPoolExecutor
 from contextlib import ExitStack, contextmanager
 
 from harness import TOKEN, Client, Stranger, running_server
-from memory import define, fill, numbered
+from memory import crossing, define, fill, numbered
 
 TRANSECTS = numbered("t", 340)
+
+# These take the most memory: the longest lines, and the longest listings that don't wait for it.
+WATCHES = [
+    "WATCH",
+    "FOLLOW - -",
+    "WATCH " + " ".join(TRANSECTS * 2),
+    "WATCH" + " t0" * 1_363,
+    "FOLLOW - - " + " ".join(TRANSECTS[:160]),
+    "FOLLOW - -" + " t0" * 1_362,
+]
+
+# A client sends one of these, and never reads a reply.
+BACKLOGS = [
+    "RATES\n" * 200,
+    ("RATES" + " t0" * 1_363 + "\n") * 20,
+    (crossing("s0", 0, "t0") + "\n") * 2_000,
+    "RATES" + " t0" * 1_000,
+]
 
 
 @contextmanager
@@ -60,6 +80,38 @@ def check_retraction(researchers, strangers=0):
     expect_an_answer()
 
 
+def catch_up(watcher, heard, current):
+    """Reads pushes until the latest line for each transect is the current one."""
+    latest = {line.split()[1]: line for line in heard}
+    wanted = {line.split()[1]: line for line in current}
+    while latest != wanted:
+        line = watcher.read()
+        latest[line.split()[1]] = line
+
+
+def check_crowd(requests, survey):
+    """Clients come until they're turned away, and each sends the next of `requests`."""
+    with ExitStack() as stack:
+        coordinator = stack.enter_context(Client())
+        watchers = []
+        for client, request in zip(arrive(stack, len(requests)), requests):
+            if request in WATCHES:
+                watchers.append((client, request, client.listing(request)))
+            else:
+                client.socket.sendall(request.encode())
+
+        assert coordinator.ask(f"REDATE cora/{survey} 2020-01-01") == f"OK {len(TRANSECTS)}"
+        assert coordinator.ask(f"RETRACT cora/{survey}") == f"OK {len(TRANSECTS)}"
+        current = {
+            watch: coordinator.listing(watch.replace("WATCH", "RATES").replace("FOLLOW", "TRENDS"))
+            for watch in set(requests) & set(WATCHES)
+        }
+        with ThreadPoolExecutor(50) as pool:
+            list(pool.map(lambda each: catch_up(each[0], each[2], current[each[1]]), watchers))
+
+    expect_an_answer()
+
+
 def main():
     _, most_files = resource.getrlimit(resource.RLIMIT_NOFILE)
     resource.setrlimit(resource.RLIMIT_NOFILE, (most_files, most_files))
@@ -70,6 +122,14 @@ def main():
         check_retraction(1_024)
     with filled_server():
         check_retraction(20, strangers=1_200)
+
+        # A crowd of each kind of client comes in turn, and then some mixed ones.
+        kinds = WATCHES + BACKLOGS
+        generator = random.Random(1)
+        crowds = [[kind] * 1_000 for kind in kinds]
+        crowds += [generator.choices(kinds, k=1_000) for _ in range(3)]
+        for number, crowd in enumerate(crowds):
+            check_crowd(crowd, f"s{number + 2}")
 
 
 main()
