@@ -23,6 +23,7 @@ None.
 13. A corrected survey counts in every rate just as if it had been sent with the right date.
 14. A correction changes no distance, and no other survey.
 15. The rates are the same whether a crossing arrives before or after its survey's correction.
+16. No crowd of clients leaves the server unable to answer once they've gone.
 
 ## Other rules
 - The line protocol is the one that README.md defines.

@@ -19,6 +19,11 @@ a crash, start the same build again before you upgrade.
 Every crossing is kept in memory, at about 200 bytes each, or more if names are long. New ones are
 refused at 70% of the limit, which is `STET_MEMORY` or else the container's or the machine's memory.
 
+The server takes one connection for each 512 KB of the limit, so 128 at 64 MB and 2,048 at 1 GB, and
+at most about half of its limit on open files. Watchers count too. Beyond that, a new client takes the
+place of one that hasn't begun to sign in, or else gets `ERR try_again` and is disconnected. Once three
+quarters of the places are taken, one Internet address may only have half of them.
+
 Here are two connections, such as `nc 127.0.0.1 7000` makes. `>` marks what the client sends.
 
     > AUTH cora-example-token

@@ -6,7 +6,7 @@ import ./geometry { Coordinate, Line, Position }
 import ./names { Name, SurveyId }
 import ./period { Period, Summary }
 import ./refusal { Refusal }
-import ./reports { Cursor, Reading, Selection, Step }
+import ./reports { Cursor, Names, Reading, Selection, Step }
 import ./trend { Rates }
 
 pub type Request = command(Command) | query(Query) | watch(Cursor)
@@ -63,7 +63,7 @@ fn parse_survey_id(word: Str) -> SurveyId {
 }
 
 fn parse_selection(words: [Str]) -> Selection {
-  if words.is_empty() { :all } else { :named(words.map(word => parse_name(word))) }
+  if words.is_empty() { :all } else { :named(Names.of(words.map(word => parse_name(word)))) }
 }
 
 fn parse_trends(from: Str, to: Str, names: [Str]) -> Cursor {

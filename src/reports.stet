@@ -11,7 +11,17 @@ import ./period {
 import ./transect { Revision, Transect }
 import ./trend { Point, Rates, Trend }
 
-pub type Selection = all | named(List<Name>)
+pub type Selection = all | named(Names)
+
+// The names in a request. They're kept as one text, since a line can have 2,000 of them, and a list
+// of those would take over 20 times the memory for as long as its client watched or waited.
+pub type Names { words: Text }
+
+pub fn Names.of(names: [Name]) -> Names { Names { words: names.join(" ") } }
+
+fn Names.list(self) -> List<Name> {
+  @words.words().map(word => Name.of(word) else panic("each word was a name"))
+}
 
 // What a researcher wants to know about each transect.
 pub type Topic = rates | trend(Period)
@@ -29,13 +39,13 @@ pub data Cursor { selection: Selection, topic: Topic = :rates, seen: Revision = 
 pub data News { readings: List<Reading>, revision: Revision }
 
 pub spec fn has_unknown_name(selection: Selection, coast: Coast) -> Bool {
-  selection is :named(names) and any name in names { not coast.transects.has(name) }
+  selection is :named(names) and any name in names.list() { not coast.transects.has(name) }
 }
 
 // **Readings.** There's one for each selected transect that has changed, and it has the figures of
 // that transect's surviving crossings.
 pub spec fn is_news_of(found: News, coast: Coast, cursor: Cursor) -> Bool {
-  selected = if cursor.selection is :named(names) { names } else { coast.transects.keys() }
+  selected = if cursor.selection is :named(names) { names.list() } else { coast.transects.keys() }
   changed = selected.filter(name => is_listed(name, coast, cursor))
   found.revision == coast.revision
     and found.readings.map(each => each.transect) == changed
@@ -113,21 +123,24 @@ pub fn news(coast: Coast, cursor: Cursor) -> News? {
       current = reading(name, transect, cursor.topic)
       if not cursor.already_has(current, transect) { readings.push(current) }
     }
-    :named(names) => for index, name in names {
-      invariant readings.map(each => each.transect)
-        == names[..index].filter(earlier => is_listed(earlier, coast, cursor))
+    :named(selected) => {
+      names = selected.list()
+      for index, name in names {
+        invariant readings.map(each => each.transect)
+          == names[..index].filter(earlier => is_listed(earlier, coast, cursor))
 
-      transect = try coast.transects.get(name)
-      if not cursor.is_behind(transect) { continue }
+        transect = try coast.transects.get(name)
+        if not cursor.is_behind(transect) { continue }
 
-      // A summary reads all of a transect's points, and one line can repeat a name 2,000 times.
-      if cursor.topic is :trend(_) and names[..index].has(name) {
-        if readings.find_where(each => each.transect == name) is some(at) {
-          readings.push(readings[at])
+        // A summary reads all of a transect's points, and one line can repeat a name 2,000 times.
+        if cursor.topic is :trend(_) and names[..index].has(name) {
+          if readings.find_where(each => each.transect == name) is some(at) {
+            readings.push(readings[at])
+          }
+        } else {
+          current = reading(name, transect, cursor.topic)
+          if not cursor.already_has(current, transect) { readings.push(current) }
         }
-      } else {
-        current = reading(name, transect, cursor.topic)
-        if not cursor.already_has(current, transect) { readings.push(current) }
       }
     }
   }
@@ -177,7 +190,7 @@ fn reading(name: Name, transect: Transect, topic: Topic) -> Reading {
 // one.
 spec fn is_up_to_date(heard: [Reading], coast: Coast, selection: Selection, topic: Topic) -> Bool {
   every name, transect in coast.transects {
-    (selection is :named(names) and not names.has(name))
+    (selection is :named(names) and not names.list().has(name))
       or (heard.last_where(each => each.transect == name) is some(latest)
         and is_reading_of(latest, transect, topic))
   }
@@ -204,7 +217,7 @@ pub proof fn later_news_catches_up(
 
   spec cursor = Cursor { selection, topic, seen: earlier.revision }
   prove every name, _ in coast.transects {
-    (selection is :named(names) and not names.has(name))
+    (selection is :named(names) and not names.list().has(name))
       or not is_listed(name, coast, cursor)
       or next.readings.map(each => each.transect).has(name)
   }

@@ -23,6 +23,9 @@ pub const options: listener.Options = listener.Options {
   idle_timeout: sign_in_timeout,
   request_read_timeout: 1m,
   shutdown_timeout: 4s,
+  // The listener lets in as many clients as fit in half of the memory limit, but they can't count
+  // on more than a quarter. So this is twice what a busy one holds without reserving it.
+  memory_per_connection: 256 << 10,
 }
 
 pub fn handle_connection(edit connection: listener.Connection, roster: Roster) {
