@@ -1,20 +1,37 @@
 #!/usr/bin/env python3
 """Fills the built server's memory, and sends it what it already has."""
 from harness import Client, running_server
-from memory import define, fill, numbered
+from memory import WALKERS, crossing, define, fill, numbered, send_all
 
 TRANSECTS = numbered("t", 340)
 
 
 def main():
-    with running_server(STET_MEMORY="64M"):
+    with running_server(STET_MEMORY="64M") as server:
         define(TRANSECTS)
-        fill(TRANSECTS)
+        surveys = fill(TRANSECTS)
 
         client = Client()
         assert client.ask("CROSS s0 1990-01-01 t0 50 0") == "OK 5000"
         assert client.ask("TRANSECT t0 0 0 100 0") == "OK"
         assert client.ask("CROSS new 2020-01-01 t0 50 0") == "ERR full"
+
+        rates = client.listing("RATES")
+        server.terminate()
+        assert server.wait(30) == 0
+
+    # With a lower limit, it's well past full. Many walkers resend every tenth survey at once.
+    with running_server(STET_MEMORY="48M"):
+        repeats = [
+            crossing(survey, number, transect)
+            for number, survey in enumerate(surveys)
+            if number % 10 == 0 and surveys[survey] == len(TRANSECTS)
+            for transect in TRANSECTS
+        ]
+        walkers = [Client() for _ in range(WALKERS)]
+        assert set(send_all(walkers, repeats)) == {"OK 5000"}
+        assert walkers[0].ask("CROSS new 2020-01-01 t0 50 0") == "ERR full"
+        assert walkers[0].listing("RATES") == rates
 
 
 main()
