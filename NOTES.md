@@ -10,7 +10,8 @@ None.
 3. A crossing is measured to the nearest centimetre along its transect. One that's off either end is
    rejected with the distance by which it missed, and changes nothing.
 4. A rate is in whole millimetres per year, with halves rounded away from zero.
-5. What the server has confirmed is never lost, and sending it again never counts it twice.
+5. What the server has confirmed is never lost, and sending it again never counts it twice. A crossing
+   that already counts never gets `full`.
 6. A researcher who is watching a transect always ends up with its current rates.
 7. Only a coordinator can retract a survey or correct its date, and nobody can add to someone else's.
 8. No new crossing counts if it's more than 20 m to one side, to the nearest centimetre, or dated

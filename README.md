@@ -79,7 +79,8 @@ together than that.
 
 A change is on disk before its `OK`. Any request is safe to repeat, so after `ERR try_again` or no
 reply, send it again. But a repeated `REDATE` replaces any correction that was made in between. Every
-other error means that nothing changed.
+other error means that nothing changed. A crossing that already counts, or a transect that's already
+defined, gets its usual `OK` even when the disk or memory is full.
 
 | `ERR …` | Why |
 |-|-|
@@ -191,6 +192,8 @@ assume that memory doesn't run out, and don't show that every request finishes.
 - No new crossing is accepted with a date before 1990. The date check passes just the dates from
   1990-01-01 to tomorrow. That a crossing with a later date is always refused is only tested.
 - An accepted crossing counts once, and changes no other. A refused or repeated one changes nothing.
+- A crossing or a definition is taken for a repeat just when it would be accepted and add nothing, and
+  it then has the same answer. That a full server looks for a repeat is only tested.
 - A survey has one date on all its transects, and none until one of its crossings is accepted.
 
 **Retractions**

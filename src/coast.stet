@@ -292,13 +292,34 @@ pub fn Coast.record(edit self, crossing: Crossing) -> Distance {
     }
   }
 
+  point = @measure(crossing)
+  @add_point(crossing.transect, crossing.survey, point)
+  point.distance
+}
+
+// Returns a crossing's distance if it already counts, so that `record` would only confirm it.
+pub fn Coast.find_repeat(self, crossing: Crossing) -> Distance? {
+  claim if @refusal_of(crossing) is none
+      and @point_at(crossing.transect, crossing.survey) is some(point) {
+    succeeds and result == point.distance
+  } else if succeeds {
+    result is none
+  } else {
+    fails Refusal(refusal) and refusal == @refusal_of(crossing)
+  }
+
+  point = @measure(crossing)
+  saved = try @transects.get(crossing.transect)?.points.get(crossing.survey)
+  if saved == point { point.distance } else { none }
+}
+
+fn Coast.measure(self, crossing: Crossing) -> Point {
   transect = @transects.get(crossing.transect) else fail Refusal.no_such_transect
   distance = transect.line.locate(crossing.position) catch miss { fail Refusal.off_end(miss) }
   offset = transect.line.offset(crossing.position)
   if offset > max_offset { fail Refusal.off_line(offset) }
   proof geometry.offset_bounds_the_gap(transect.line, crossing.position, max_offset)
-  @add_point(crossing.transect, crossing.survey, Point { day: @day_of(crossing), distance })
-  distance
+  Point { day: @day_of(crossing), distance }
 }
 
 // A point from a snapshot keeps no mark of its own, so loading needs no memory for those.

@@ -1,6 +1,7 @@
 // The commands and queries that reach the Coast. They run one at a time, and a command is in the
 // log on disk before it's answered.
 import bytes { Bytes }
+import error
 import time { DayNumber }
 import server/state_machine
 import ./coast { Coast, Crossing }
@@ -26,22 +27,45 @@ pub type Report = news(News) | history(List<Step>) | no_such_transect
 data Question { query: Query, room: Int }
 pub type Finding = fits(Report) | too_large(bytes: Int)
 
+// What's known of a command without running it.
+type Preview = repeat(Answer) | refused(Refusal) | needs_running
+
+type Lookup = report(Question) | preview(Command)
+type Found = report(Finding) | preview(Preview)
+
 pub Command is Bytes
 
-pub shared port Engine = state_machine.Machine<Coast, Command, Question, Answer, Refusal, Finding>
+pub shared port Engine = state_machine.Machine<Coast, Command, Lookup, Answer, Refusal, Found>
 
 // Loads what was saved in `folder`, and runs the engine for as long as `serve` runs.
 pub fn run(folder: Path, serve: concurrent fn()) {
   config = state_machine.Config<Command> { may_grow }
-  state_machine.run(Engine, folder, Coast.new, config, execute, look_up_within, serve)
+  state_machine.run(Engine, folder, Coast.new, config, execute, find, serve)
 }
 
 // Runs a command, and returns its answer once it's on disk.
-pub fn submit(command: Command) -> Answer { state_machine.execute(Engine, command) }
+pub fn submit(command: Command) -> Answer {
+  state_machine.execute(Engine, command) catch error.Error(failure) {
+    // With no room on the disk or in memory, a command isn't run at all. But a repeat needs none.
+    if failure.status != 507 { fail failure }
+    match ask_about(command) {
+      :repeat(answer) => answer
+      :refused(refusal) => fail refusal
+      :needs_running => fail failure
+    }
+  }
+}
+
+fn ask_about(command: Command) -> Preview {
+  :preview(found) = state_machine.look_up(Engine, :preview(command)) else panic("it's a preview")
+  found
+}
 
 // Runs a query. It reports nothing that isn't on disk.
 pub fn ask(query: Query, room: Int) -> Finding {
-  state_machine.look_up(Engine, Question { query, room })
+  found = state_machine.look_up(Engine, :report(Question { query, room }))
+  :report(finding) = found else panic("it's a report")
+  finding
 }
 
 // A coordinator can still retract or correct a survey when memory is too short to take any more.
@@ -106,6 +130,40 @@ fn execute(edit coast: Coast, command: Command) -> Answer {
     :retract_known(survey) if not coast.knows(survey) => fail Refusal.no_such_survey
     :retract(survey) | :retract_known(survey) => :retracted(coast.retract(survey))
     :redate(survey, day) => :redated(coast.redate(survey, day))
+  }
+}
+
+fn find(coast: Coast, lookup: Lookup) -> Found {
+  match lookup {
+    :report(question) => :report(look_up_within(coast, question))
+    :preview(command) => :preview(preview(coast, command))
+  }
+}
+
+fn preview(coast: Coast, command: Command) -> Preview {
+  // **Repeats.** A command is one just when `execute` would accept it and add nothing, and it then
+  // has the same answer.
+  claim match command {
+    :define(name, line) => result
+      == if coast.line_of(name) == line { :repeat(:defined) } else { :needs_running }
+    :record(crossing) => if coast.refusal_of(crossing) is some(reason) {
+      result == :refused(reason) or result is :needs_running
+    } else if coast.point_at(crossing.transect, crossing.survey) is not none {
+      result is :repeat(:recorded(distance))
+        and distance == coast.line_of(crossing.transect)?.along(crossing.position)
+    } else {
+      result is :needs_running
+    }
+    :retract(_) | :retract_known(_) | :redate(..) => result is :needs_running
+  }
+
+  match command {
+    :define(name, line) if coast.transects.get(name)?.line == line => :repeat(:defined)
+    :record(crossing) => {
+      distance = coast.find_repeat(crossing) catch refusal { return :refused(refusal) }
+      :repeat(:recorded(distance else return :needs_running))
+    }
+    else => :needs_running
   }
 }
 
