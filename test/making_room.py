@@ -1,0 +1,25 @@
+#!/usr/bin/env python3
+"""Fills the built server's memory, retracts surveys, and sees how much room that has made."""
+from harness import Client, running_server
+from memory import define, fill, numbered, send_all
+
+
+def retract(surveys):
+    with Client() as coordinator:
+        replies = send_all([coordinator], [f"RETRACT cora/{survey}" for survey in surveys])
+    assert replies == [f"OK {crossings}" for crossings in surveys.values()]
+
+
+def check_clearing_a_flood():
+    with running_server(STET_MEMORY="128M"):
+        define(numbered("t", 1_000) + numbered("u", 1_000))
+        flood = fill(numbered("t", 1_000))
+        retract(flood)
+        again = fill(numbered("u", 1_000), "r{}".format)
+
+    first, second = sum(flood.values()), sum(again.values())
+    print(f"{first} crossings, and then {second}")
+    assert first >= 400_000 and second >= 0.9 * first, (first, second)
+
+
+check_clearing_a_flood()
