@@ -1,16 +1,10 @@
 #!/usr/bin/env python3
 """Fills the built server's memory, retracts surveys, and sees how much room that has made."""
-from harness import Client, running_server
-from memory import define, fill, numbered, send_all
+from harness import running_server
+from memory import define, fill, numbered, retract
 
 
-def retract(surveys):
-    with Client() as coordinator:
-        replies = send_all([coordinator], [f"RETRACT cora/{survey}" for survey in surveys])
-    assert replies == [f"OK {crossings}" for crossings in surveys.values()]
-
-
-def check_clearing_a_flood():
+def main():
     with running_server(STET_MEMORY="128M"):
         define(numbered("t", 1_000) + numbered("u", 1_000))
         flood = fill(numbered("t", 1_000))
@@ -22,4 +16,4 @@ def check_clearing_a_flood():
     assert first >= 400_000 and second >= 0.9 * first, (first, second)
 
 
-check_clearing_a_flood()
+main()

@@ -3,9 +3,9 @@ from contextlib import ExitStack
 from itertools import count
 
 from exact import date_of
-from harness import Client, send_together
+from harness import Client
 
-WALKERS = 20
+WALKERS = 50
 
 
 def numbered(prefix, how_many):
@@ -13,7 +13,9 @@ def numbered(prefix, how_many):
 
 
 def define(transects):
-    send_together([(f"TRANSECT {transect} 0 0 100 0", "OK") for transect in transects])
+    with Client() as coordinator:
+        replies = send_all([coordinator], [f"TRANSECT {name} 0 0 100 0" for name in transects])
+    assert set(replies) == {"OK"}, set(replies)
 
 
 def crossing(survey, number, transect):
@@ -52,3 +54,10 @@ def fill(transects, name_of="s{}".format, surveys=None):
             if not numbers or "ERR full" in replies:
                 assert surveys is None or not numbers, "there wasn't room for that many"
                 return {survey: crossings for survey, crossings in accepted.items() if crossings}
+
+
+def retract(surveys):
+    """Takes each survey's number of crossings, as `fill` returns them."""
+    with Client() as coordinator:
+        replies = send_all([coordinator], [f"RETRACT cora/{survey}" for survey in surveys])
+    assert replies == [f"OK {crossings}" for crossings in surveys.values()]
