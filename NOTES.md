@@ -67,7 +67,8 @@ None.
 - A correction only sends a watcher or a follower the lines that it changes.
 - A watcher who falls behind can be sent a line that it already has. That happens if a change to the
   line was undone meanwhile, if it missed both a correction and another change to that transect, or if
-  a full disk or memory made the server load its data again.
+  a full disk or memory made the server load its data again. It can also happen to a follower who
+  misses more than four changes to a transect, whatever their dates, while it's having surveys retracted.
 - If a watcher's rates can't be read, it gets an `ERR` line and is disconnected, so it knows to
   reconnect.
 - When memory is short, long listings and long batches of news take turns. A client that still has no

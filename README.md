@@ -242,8 +242,8 @@ assume that memory doesn't run out, and don't show that every request finishes.
 - That confirmed changes survive crashes and disk faults, and that concurrent requests match some
   sequential order.
 - That a connected watcher or follower ends up with the current lines, or else is disconnected.
-- That a follower is sent nothing for a change that's dated outside its period, and that a watcher
-  or a follower who is up to date is sent nothing for a correction that leaves its line as it was.
+- That a follower who keeps up is sent nothing for a change that's dated outside its period, and that a
+  watcher or a follower who is up to date is sent nothing for a correction that leaves its line as it was.
 - That with 200 transects of 500 surveys, `TRENDS` takes under a second, and 50 followers don't hold up
   a walker for that long.
 

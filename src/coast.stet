@@ -9,7 +9,9 @@ import server/state_machine
 import ./geometry { Distance, Line, Miss, Position }
 import ./names { Name, SurveyId }
 import ./refusal { Refusal }
-import ./transect { Revision, Transect, one_change_is_marked, only_surviving_points_count }
+import ./transect {
+  Revision, Transect, is_time_to_shrink, one_change_is_marked, only_surviving_points_count,
+}
 import ./trend { Point }
 
 const max_transects = 10_000
@@ -404,15 +406,13 @@ pub fn Coast.retract(edit self, survey: SurveyId) -> Int {
           or identical(each, was))
     }
 
-    spec before = transect
-    if transect.withdraw(survey) is some(point) {
-      transect.mark(point.day, @revision)
-      proof one_change_is_marked(transect, before, survey, point.day, old @revision)
-      withdrawn += 1
-    }
+    if transect.withdraw(survey, @revision) { withdrawn += 1 }
   }
 
-  @survey_days.swap_remove(survey)
+  if @survey_days.swap_remove(survey) is not none and is_time_to_shrink(@survey_days.size) {
+    @survey_days.shrink_to_fit()
+  }
+
   @retracted.add(survey)
   withdrawn
 }

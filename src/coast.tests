@@ -140,6 +140,30 @@ test "a follower who was behind when a snapshot was loaded still learns of a ret
   expect reports.news(loaded, cursor) == reports.news(coast, cursor)
 }
 
+test "as a flood is retracted, a follower misses nothing, and one who keeps up gets nothing extra" {
+  var coast = Coast.new()
+  coast.define("a", eastward)
+  for survey in 0..100 {
+    _ = coast.record(Crossing { ..crossing(survey), day: survey })
+  }
+
+  // Each retraction is the next revision.
+  start = coast.revision
+  day = each(0, 50, 99, 100)
+  topic = reports.Topic.trend(Period { from: day, to: day })
+  for latest in 0..100 {
+    _ = coast.retract(crossing(latest).survey)
+    for first_missed in 0..=latest {
+      cursor = reports.Cursor { selection: :all, topic, seen: start + first_missed }
+      if first_missed <= day <= latest {
+        expect reports.news(coast, cursor)?.readings.size == 1
+      } else if latest - first_missed < 4 + coast.transects["a"].points.size {
+        expect reports.news(coast, cursor)?.readings == []
+      }
+    }
+  }
+}
+
 test "a reader who missed another change too still gets news, if a correction alters no line" {
   var coast = Coast.new()
   coast.define("a", eastward)

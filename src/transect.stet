@@ -14,6 +14,9 @@ pub type Revision = Int
 // The latest change to a transect's points on one date.
 data Mark { day: DayNumber, revision: Revision }
 
+// Even an emptied transect keeps this many marks, for followers who are a little behind.
+const recent_marks = 4
+
 // From revision `since` until a correction, the point at position `at` had this date, and the
 // transect had these rates.
 pub data Former { since: Revision, at: Size, day: DayNumber, rates: Rates? }
@@ -126,22 +129,39 @@ pub fn Transect.record(edit self, survey: SurveyId, point: Point) {
   @trend.add(point)
 }
 
-// Removes a survey's point, and returns it if there was one. The trend starts afresh, since it
-// can't tell which date comes next once its first or last is gone.
-pub fn Transect.withdraw(edit self, survey: SurveyId) -> Point? {
-  claim result == (old @points).get(survey) and not @points.has(survey)
+// Removes a survey's point, and notes that its date has changed. Returns whether there was one. The
+// trend starts afresh, since it can't tell which date comes next once its first or last is gone.
+pub fn Transect.withdraw(edit self, survey: SurveyId, revision: Revision) -> Bool {
+  proved require revision > @changed_at >= @all_changed_at
+  claim result == (old @points).has(survey) and not @points.has(survey)
   claim every other: SurveyId {
     other == survey or @points.get(other) == (old @points).get(other)
   }
 
-  claim result is not none or identical(self, old self)
+  claim if result {
+    old @all_changed_at <= @all_changed_at <= @changed_at
+      and @changed_at == revision
+      and @former is none
+      and @marks_changes_since(old self, revision - 1)
+  } else {
+    identical(self, old self)
+  }
+
   claim every other, point in @points { (old @points).get(other) == point }
 
-  point = try @points.swap_remove(survey)
+  point = @points.swap_remove(survey) else return false
+  if is_time_to_shrink(@points.size) { @points.shrink_to_fit() }
   @former = none
   @trend = Trend.of(@points.values())
-  point
+  @mark(point.day, revision)
+  @trim_marks()
+  proof one_change_is_marked(self, old self, survey, point.day, revision - 1)
+  true
 }
+
+// A Map keeps its room as it empties, and doubles it as it fills. Shrinking it at these sizes
+// leaves it with the room that it would have if it had only ever grown.
+pub fn is_time_to_shrink(size: Size) -> Bool { size == 0 or size.is_power_of_two() }
 
 // Moves a survey's point to another date, and notes that both dates have changed. Returns whether
 // the survey has a point here. The trend starts afresh, as it does in `withdraw`.
@@ -216,6 +236,23 @@ pub fn Transect.mark(edit self, day: DayNumber, revision: Revision) {
   } else {
     @marks.insert(at, Mark { day, revision })
   }
+}
+
+// Frees the older marks once most are for points that have gone. A follower who has missed one of
+// those is then sent this transect's line, whatever its period.
+fn Transect.trim_marks(edit self) {
+  proved require @all_changed_at <= @changed_at
+  claim old @all_changed_at <= @all_changed_at <= @changed_at
+  claim every day: DayNumber { @changed_on(day) >= (old self).changed_on(day) }
+
+  kept = @points.size + recent_marks
+  if @marks.size <= 2 * kept { return }
+
+  revisions = @marks.map(mark => mark.revision).sorted()
+  last_freed = revisions[revisions.size - kept - 1]
+  @all_changed_at = max(@all_changed_at, min(last_freed, @changed_at))
+  @marks.retain(mark => mark.revision > last_freed)
+  @marks.shrink_to_fit()
 }
 
 // Notes that any of the points may have changed.
