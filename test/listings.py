@@ -1,10 +1,11 @@
 #!/usr/bin/env python3
 """Fills the built server's memory, and asks for its longest listings."""
 import shutil
-from contextlib import contextmanager
+from contextlib import ExitStack, contextmanager
+from itertools import count
 
-from harness import Client, running_server
-from memory import define, fill, numbered
+from harness import TOKEN, Client, Stranger, running_server
+from memory import WALKERS, crossing, define, fill, numbered, send_all
 
 
 @contextmanager
@@ -33,9 +34,53 @@ def check_trends():
             assert len(client.listing("TRENDS - -")) == 10_000
 
 
+def long_name(number):
+    return f"{number:064}"
+
+
+def fill_with_lone_crossings(transects):
+    """Each crossing is a survey of its own."""
+    with ExitStack() as stack:
+        walkers = [stack.enter_context(Client()) for _ in range(WALKERS)]
+        for first in count(0, 1_000):
+            numbers = range(first, first + 1_000)
+            requests = [crossing(f"s{n}", n, transects[n % len(transects)]) for n in numbers]
+            if "ERR full" in send_all(walkers, requests):
+                return
+
+
+def fill_around_a_full_transect(transects):
+    fill(transects[:1], long_name, surveys=20_000)
+    fill(transects[1:])
+
+
+def check_every_listing(transects, fill_up):
+    """Every other connection that the server will take is following, but asks for nothing."""
+    with server_with(transects, "64M"), ExitStack() as stack:
+        fill_up(transects)
+        client = stack.enter_context(Client())
+        while (follower := stack.enter_context(Stranger())).ask(f"AUTH {TOKEN}") == "OK cora":
+            follower.listing("FOLLOW - - " + " ".join(transects[:50]))
+
+        surveys = int(client.listing(f"RATES {transects[0]}")[0].split()[2])
+        repeats = 4_080 // (len(transects[0]) + 1)
+        listings = {f"HISTORY {transects[0]}": surveys}
+        for command in ["RATES", "TRENDS - -", "WATCH", "FOLLOW - -"]:
+            listings[command] = len(transects)
+            listings[command + f" {transects[0]}" * repeats] = repeats
+        for request, lines in listings.items():
+            assert len(client.listing(request)) == lines
+
+
 def main():
     check_history()
     check_trends()
+
+    # These have the longest listings that the quotas allow, and the largest jumps as tables grow.
+    check_every_listing([long_name(t) for t in range(10_000)], fill_around_a_full_transect)
+    check_every_listing(numbered("t", 8), lambda transects: fill(transects, long_name))
+    check_every_listing(numbered("t", 3_000), lambda transects: fill(transects, "{:049}".format))
+    check_every_listing(numbered("t", 10), fill_with_lone_crossings)
 
 
 main()
