@@ -71,6 +71,8 @@ None.
   misses more than four changes to a transect, whatever their dates, while it's having surveys retracted.
 - If a watcher's rates can't be read, it gets an `ERR` line and is disconnected, so it knows to
   reconnect.
+- A full server may answer `full` where it would otherwise give another refusal. When it's the disk
+  that's full, even a repeated retraction or correction gets `full`.
 - When memory is short, long listings and long batches of news take turns. A client that still has no
   room after 30 to 90 seconds gets `ERR try_again` and is disconnected. A short one never waits.
 - A client has 30 seconds to begin signing in. After that it's disconnected after 30 minutes of
@@ -78,4 +80,6 @@ None.
 - Any client, even a watcher, is disconnected if one of its lines takes over a minute to arrive, or if
   the server can't send it anything for a minute because it has stopped reading. When memory is short,
   one that stops reading a long listing only gets a few seconds.
+- When memory is short, a client that stops partway through a line may get `ERR try_again` and be
+  disconnected.
 - Tokens and coordinators are read at startup, and the server won't start without a coordinator.

@@ -16,8 +16,21 @@ coordinators. Make real tokens from 16 random bytes, written in hex. One with a 
 in. There's no TLS, so on a public network put the server behind a tunnel. Stop it with SIGTERM. After
 a crash, start the same build again before you upgrade.
 
-Every crossing is kept in memory, at about 200 bytes each, or more if names are long. New ones are
-refused at 70% of the limit, which is `STET_MEMORY` or else the container's or the machine's memory.
+Every crossing is kept in memory, at 160 to 280 bytes each, or more if names are long. The limit is
+`STET_MEMORY`, or else the container's or the machine's memory. New crossings and transects get
+`ERR full` once the data, the next growth of its tables and the longest listing would need more than
+five eighths of that, less 2 MB. The listing counts as 624 bytes for each transect, or for each survey
+of the busiest one if that's more, and at least 1.3 MB. So 128 MB holds about 460,000 crossings of
+1,000 transects, with room for any listing if nobody else is asking for one.
+
+A retraction makes about as much room as it would after a restart, for any transect. There are two
+cases in which memory can be fuller than the server reckons, so that a long listing gets
+`ERR try_again`:
+- The data was filled under a higher limit, or by an earlier version, which went up to 70%. Raise the
+  limit, or retract some surveys.
+- Memory was full of thousands of transects with under about 130 surveys each, and only some surveys
+  were retracted. What that frees can be too scattered for a transect with thousands of surveys to use,
+  so `ERR full` may come early too. A restart puts that right.
 
 The server takes one connection for each 512 KB of the limit, so 128 at 64 MB and 2,048 at 1 GB, and
 at most about half of its limit on open files. Watchers count too. Beyond that, a new client takes the
@@ -71,7 +84,8 @@ an easting and a northing in metres, with up to three decimals.
 Rates are in millimetres a year, and negative for a retreat. The end-point rate is the slope from the
 first date to the last, and the regression rate is the least-squares slope through all the surveys.
 Both are `-` until there are surveys on two dates. A watcher who falls behind skips to the latest rates.
-A connection has one watch, which `WATCH` and `FOLLOW` each replace.
+A connection has one watch, which `WATCH` and `FOLLOW` each replace. A client that sends a long backlog
+has to read the replies as it goes.
 
 A crossing may be up to 20 m to either side of its transect's line, measured at right angles and
 rounded to whole centimetres. That limit can't catch a mix-up between transects that are closer
@@ -222,6 +236,8 @@ assume that memory doesn't run out, and don't show that every request finishes.
 **Memory**
 - A long listing or batch of news is only sent once memory has been reserved for it. What counts as
   long, and whether the amount reserved is about right, are only tested.
+- The check that keeps room for listings never refuses a retraction, a correction or a repeat. That it
+  refuses everything else in time is only tested.
 
 **Snapshots**
 - A snapshot is the copy of all the data that a restart begins from. Restoring one never crashes the
@@ -244,12 +260,14 @@ assume that memory doesn't run out, and don't show that every request finishes.
 - That a connected watcher or follower ends up with the current lines, or else is disconnected.
 - That a follower who keeps up is sent nothing for a change that's dated outside its period, and that a
   watcher or a follower who is up to date is sent nothing for a correction that leaves its line as it was.
+- That no crowd leaves the server unable to answer, that a lone listing comes when memory is full, and
+  that retractions make room.
 - That with 200 transects of 500 surveys, `TRENDS` takes under a second, and 50 followers don't hold up
   a walker for that long.
 
 The tests compare the whole server's replies and pushes with a plain model. They also run the built
-program at each quota, with its memory full, and with a crowd of readers and a slow disk. None of them
-runs it out of connections, or sets off the limit on wrong tokens.
+program at each quota, with its memory full, with more clients than it takes, and with a crowd of
+readers and a slow disk. None of them sets off the limit on wrong tokens.
 
 ## What's checked at run time
 Names, coordinates and distances are checked against their limits as they're read, from a client or

@@ -30,9 +30,9 @@ pub data FormerDate { survey: SurveyId, day: DayNumber }
 pub type Coast {
   pub readonly transects: Map<Name, Transect> = Map(),
   pub readonly revision: Revision = 0,
-  survey_days: Map<SurveyId, DayNumber> = Map(),
-  former_dates: Set<FormerDate> = Set(),
-  retracted: Set<SurveyId> = Set(),
+  pub readonly survey_days: Map<SurveyId, DayNumber> = Map(),
+  pub readonly former_dates: Set<FormerDate> = Set(),
+  pub readonly retracted: Set<SurveyId> = Set(),
 }
   // **Retraction.** No transect ever has a point from a retracted survey.
   claim every _, transect in @transects {

@@ -2,9 +2,11 @@
 // log on disk before it's answered.
 import bytes { Bytes }
 import error
+import runtime
 import time { DayNumber }
 import server/state_machine
-import ./coast { Coast, Crossing }
+import ./coast { Coast, Crossing, Row }
+import ./footprint { Footprint }
 import ./geometry { Distance, Line }
 import ./names { Name, SurveyId }
 import ./refusal { Refusal }
@@ -35,12 +37,38 @@ type Found = report(Finding) | preview(Preview)
 
 pub Command is Bytes
 
-pub shared port Engine = state_machine.Machine<Coast, Command, Lookup, Answer, Refusal, Found>
+// The coast, and how much memory it needs. Only the coast is saved.
+type State { coast: Coast = Coast.new(), footprint: Footprint = Footprint {} }
+
+fn State.new() -> State { State {} }
+
+State is state_machine.InRows {
+  Row = Row
+
+  fn each_row(self, save: fn(take Row)) { @coast.each_row(save) }
+
+  fn restore(edit self, row: Row) {
+    @coast.restore(row)
+    if row is :revision(_) { @footprint = Footprint.of(@coast) }  // That's the last row.
+  }
+}
+
+pub shared port Engine = state_machine.Machine<State, Command, Lookup, Answer, Refusal, Found>
 
 // Loads what was saved in `folder`, and runs the engine for as long as `serve` runs.
 pub fn run(folder: Path, serve: concurrent fn()) {
   config = state_machine.Config<Command> { may_grow }
-  state_machine.run(Engine, folder, Coast.new, config, execute, find, serve)
+  budget = runtime.read(:memory_limit).map(limit => budget_within(limit))
+  state_machine.run(
+    Engine,
+    folder,
+    State.new,
+    config,
+    execute_and_count,
+    find,
+    serve,
+    precheck: (state, command) => check_room(state, command, budget),
+  )
 }
 
 // Runs a command, and returns its answer once it's on disk.
@@ -70,6 +98,47 @@ pub fn ask(query: Query, room: Int) -> Finding {
 
 // A coordinator can still retract or correct a survey when memory is too short to take any more.
 fn may_grow(command: Command) -> Bool { command is :define(..) | :record(_) }
+
+// The runtime only lets a connection hold a long listing while under three quarters of the limit is
+// in use. The connections themselves need an eighth, and the log and other buffers about 2 MB.
+fn budget_within(memory_limit: Int) -> Int { memory_limit / 8 * 5 - (2 << 20) }
+
+// Nothing more is added once that might leave no room for the longest listing.
+fn check_room(state: State, command: Command, budget: Int?) {
+  // **Room.** A retraction, a correction or a repeat is never refused for the lack of it.
+  claim if fails {
+    match command {
+      :define(name, line) => state.coast.line_of(name) != line
+      :record(crossing) => state.coast.refusal_of(crossing) is not none
+        or state.coast.point_at(crossing.transect, crossing.survey) is none
+      :retract(_) | :retract_known(_) | :redate(..) => false
+    }
+  }
+
+  if budget is some(bytes)
+      and state.memory_needed() > bytes
+      and may_grow(command)
+      and preview(state.coast, command) is :needs_running {
+    fail Refusal.memory_full
+  }
+}
+
+fn State.memory_needed(self) -> Int {
+  lines = max(max(@footprint.busiest, @coast.transects.size), max_named)
+  @footprint.bytes + @footprint.next_growth(@coast) + lines * max_line_memory
+}
+
+fn execute_and_count(edit state: State, command: Command) -> Answer {
+  claim execute.calls.size == 1
+  claim if succeeds {
+    last execute(_, command) returned answer and answer == result
+  }
+
+  footprint = state.footprint.after(state.coast, command)
+  answer = execute(edit state.coast, command)
+  state.footprint = footprint
+  answer
+}
 
 fn execute(edit coast: Coast, command: Command) -> Answer {
   // An answer means that the command took effect, and a refusal that nothing did.
@@ -133,10 +202,10 @@ fn execute(edit coast: Coast, command: Command) -> Answer {
   }
 }
 
-fn find(coast: Coast, lookup: Lookup) -> Found {
+fn find(state: State, lookup: Lookup) -> Found {
   match lookup {
-    :report(question) => :report(look_up_within(coast, question))
-    :preview(command) => :preview(preview(coast, command))
+    :report(question) => :report(look_up_within(state.coast, question))
+    :preview(command) => :preview(preview(state.coast, command))
   }
 }
 
@@ -179,9 +248,19 @@ fn look_up_within(coast: Coast, question: Question) -> Finding {
   if bytes > question.room { :too_large(bytes) } else { :fits(report) }
 }
 
+const max_named = 2_048      // A request has no room for more names than this.
+const max_line_memory = 624  // No line of a report counts for more.
+
 // About how many bytes it takes to hold a report and put it into words. Each name is then in three
 // places: the report, its own line and the whole reply.
 fn Report.memory(self) -> Int {
+  claim result
+    <= max_line_memory * match self {
+      :news(news) => news.readings.size
+      :history(steps) => steps.size
+      :no_such_transect => 0
+    }
+
   match self {
     :news(news) => news.readings.sum(reading => {
       (if reading.figures is :rates(..) { 170 } else { 400 }) + 3 * reading.transect.size

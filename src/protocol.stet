@@ -193,7 +193,7 @@ pub fn refusal_line(refusal: Refusal) -> Text {
     :off_line(centimetres) => "off_line {centimetres}"
     :other_date(day) => "other_date {time.Date.from_day_number(day)}"
     :already_crossed(distance) => "already_crossed {distance}"
-    :full => "full"
+    :full | :memory_full => "full"
   }
 
   "ERR {reason}\n"

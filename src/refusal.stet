@@ -21,3 +21,4 @@ pub type Refusal =
   | other_date(DayNumber)       // The survey's earlier crossings have this date.
   | already_crossed(Distance)   // The survey has crossed the transect at this distance.
   | full                        // A quota has been reached, or the disk or memory is full.
+  | memory_full                 // What's left of memory is kept for connections and listings.

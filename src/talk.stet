@@ -85,7 +85,10 @@ fn serve_member(edit connection: listener.Connection, member: Member) {
 
         // The client may be speaking another protocol, so its later lines mustn't run as commands.
         Refusal(:unknown_command) => return connection.send(protocol.refusal_line(:unknown_command))
-        Refusal(refusal) => protocol.refusal_line(refusal)
+        Refusal(refusal) => {
+          if refusal is :memory_full { Log.line("can't carry out a request: memory is full") }
+          protocol.refusal_line(refusal)
+        }
         error.Error(failure) => failure_line(failure)
       }
     }

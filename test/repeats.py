@@ -7,7 +7,7 @@ TRANSECTS = numbered("t", 340)
 
 
 def main():
-    with running_server(STET_MEMORY="64M") as server:
+    with running_server(STET_MEMORY="64M"):
         define(TRANSECTS)
         surveys = fill(TRANSECTS)
 
@@ -17,21 +17,24 @@ def main():
         assert client.ask("CROSS new 2020-01-01 t0 50 0") == "ERR full"
 
         rates = client.listing("RATES")
-        server.terminate()
-        assert server.wait(30) == 0
 
-    # With a lower limit, it's well past full. Many walkers resend every tenth survey at once.
-    with running_server(STET_MEMORY="48M"):
-        repeats = [
-            crossing(survey, number, transect)
-            for number, survey in enumerate(surveys)
-            if number % 10 == 0 and surveys[survey] == len(TRANSECTS)
-            for transect in TRANSECTS
-        ]
-        walkers = [Client() for _ in range(WALKERS)]
-        assert set(send_all(walkers, repeats)) == {"OK 5000"}
-        assert walkers[0].ask("CROSS new 2020-01-01 t0 50 0") == "ERR full"
-        assert walkers[0].listing("RATES") == rates
+    repeats = [
+        crossing(survey, number, transect)
+        for number, survey in enumerate(surveys)
+        if number % 10 == 0 and surveys[survey] == len(TRANSECTS)
+        for transect in TRANSECTS
+    ]
+
+    # With a lower limit, it's well past full. Many walkers resend every tenth survey at once. That
+    # server was killed, so the next one replays its log, and the one after loads a snapshot.
+    for _ in range(2):
+        with running_server(STET_MEMORY="48M") as server:
+            walkers = [Client() for _ in range(WALKERS)]
+            assert set(send_all(walkers, repeats)) == {"OK 5000"}
+            assert walkers[0].ask("CROSS new 2020-01-01 t0 50 0") == "ERR full"
+            assert walkers[0].listing("RATES") == rates
+            server.terminate()
+            assert server.wait(30) == 0
 
 
 main()

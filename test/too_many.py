@@ -40,7 +40,7 @@ def filled_server(surveys=None):
         yield
 
 
-def arrive(stack, how_many):
+def arrive(stack, how_many, stop_when_full=False):
     """One at a time, they sign in or are turned away. Yields those who got in."""
     for _ in range(how_many):
         client = stack.enter_context(Stranger())
@@ -48,6 +48,8 @@ def arrive(stack, how_many):
         assert reply in ["OK cora", "ERR try_again"], reply
         if reply == "OK cora":
             yield client
+        elif stop_when_full:
+            return
 
 
 def expect_an_answer():
@@ -94,7 +96,7 @@ def check_crowd(requests, survey):
     with ExitStack() as stack:
         coordinator = stack.enter_context(Client())
         watchers = []
-        for client, request in zip(arrive(stack, len(requests)), requests):
+        for client, request in zip(arrive(stack, len(requests), stop_when_full=True), requests):
             if request in WATCHES:
                 watchers.append((client, request, client.listing(request)))
             else:
