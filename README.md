@@ -242,8 +242,8 @@ assume that memory doesn't run out, and don't show that every request finishes.
 **Snapshots**
 - A snapshot is the copy of all the data that a restart begins from. Restoring one never crashes the
   server, and gives the same transects, crossings, rates, retractions, and current and earlier survey
-  dates that were saved. It hides no change from a watcher or a follower. Writing it to disk and
-  reading it back is only tested, and so is the order of the transects.
+  dates that were saved. It hides no change from a watcher or a follower. Writing it to disk,
+  reading it back and counting its memory are only tested, and so is the order of the transects.
 
 **Permissions**
 - A connection is only served once its token has been accepted, and as that token's owner.
@@ -251,7 +251,8 @@ assume that memory doesn't run out, and don't show that every request finishes.
 - Nobody can add a crossing to someone else's survey.
 
 ## What's only tested
-- Reading requests, passing them and their answers or refusals along, and writing and sending replies.
+- Reading requests and keeping the names in them, passing them and their answers or refusals along,
+  and writing and sending replies.
 - The timeouts, the settings, and that the date check is given today's date.
 - That data which the previous version saved at a clean stop opens unchanged, even with crossings that
   would now be refused.
