@@ -49,10 +49,11 @@ pub spec fn is_news_of(found: News, coast: Coast, cursor: Cursor) -> Bool {
   changed = selected.filter(name => is_listed(name, coast, cursor))
   found.revision == coast.revision
     and found.readings.map(each => each.transect) == changed
-    and every each in found.readings {
-      coast.transects.get(each.transect) is some(transect)
-        and is_reading_of(each, transect, cursor.topic)
-    }
+    and every each in found.readings { is_current(each, coast, cursor.topic) }
+}
+
+spec fn is_current(found: Reading, coast: Coast, topic: Topic) -> Bool {
+  coast.transects.get(found.transect) is some(transect) and is_reading_of(found, transect, topic)
 }
 
 spec fn is_listed(name: Name, coast: Coast, cursor: Cursor) -> Bool {
@@ -118,6 +119,7 @@ pub fn news(coast: Coast, cursor: Cursor) -> News? {
       invariant readings.map(each => each.transect)
         == coast.transects.keys()[..coast.transects.size - _rest.size()]
           .filter(earlier => is_listed(earlier, coast, cursor))
+      invariant every each in readings { is_current(each, coast, cursor.topic) }
 
       if not cursor.is_behind(transect) { continue }
       current = reading(name, transect, cursor.topic)
@@ -128,6 +130,7 @@ pub fn news(coast: Coast, cursor: Cursor) -> News? {
       for index, name in names {
         invariant readings.map(each => each.transect)
           == names[..index].filter(earlier => is_listed(earlier, coast, cursor))
+        invariant every each in readings { is_current(each, coast, cursor.topic) }
 
         transect = try coast.transects.get(name)
         if not cursor.is_behind(transect) { continue }
