@@ -2,6 +2,7 @@
 import concurrency_check
 import runtime
 import tasks
+import time
 import server/scenarios {
   checkpoint, close, move_clock, power_loss, send_sigterm, set_disk_fault, start, wait, write_bytes,
   write_bytes_until,
@@ -903,37 +904,91 @@ test "a coordinator can correct a survey's date, correct it again, and still ret
 }
 
 // The owner's cases, which go on from those above.
+fn run_backlog_cases() {
+  run_correction_cases()
+  first_rates = ask("rita", "RATES bay cove spit")
+
+  expect ask("ann", "CROSS slow 2006-04-01 bay 0 48") == "OK 4800"
+  expect ask("cora", "REDATE ann/slow 2026-04-01") == "OK 1"
+  send_all("rita", ["WATCH cove"])
+  expect ask("ann", "CROSS slow 2006-04-01 cove 100 70") == "OK 7000"
+  expect pushed("rita") == "RATE cove 4 3668 3741\n"
+  expect ask("rita", "RATES bay") == "OK 1\nRATE bay 5 -1222 -1200"
+  expect trend_of("- 2007-01-01 cove") == "TREND cove 0 - - - - - short"
+
+  corrected_rates = ask("rita", "RATES")
+  expect ask("ann", "CROSS slow 2006-04-01 bay 0 48") == "OK 4800"
+  expect ask("ann", "CROSS slow 2006-04-01 bay 0 49") == "ERR already_crossed 4800"
+  expect ask("ann", "CROSS slow 2007-04-01 spit 200 47") == "ERR other_date 2026-04-01"
+  expect ask("bo", "CROSS y20 2006-04-01 spit 200 47") == "ERR other_date 2020-04-01"
+  expect ask("rita", "RATES") == corrected_rates
+
+  expect ask("cora", "REDATE ann/slow 2025-04-01") == "OK 2"
+  restart(each(true, false))
+  expect ask("ann", "CROSS slow 2026-04-01 spit 200 47") == "OK 4700"
+  expect ask("ann", "CROSS slow 2006-04-01 spit 200 47") == "OK 4700"
+  expect ask("rita", "RATES bay cove spit")
+    == "OK 3\nRATE bay 5 -1294 -1237\nRATE cove 4 4401 4265\nRATE spit 5 -1000 -809"
+  expect ask("rita", "HISTORY spit").ends_with("\nSURVEY ann/slow 2025-04-01 4700 -1000 -809")
+
+  expect ask("cora", "RETRACT ann/slow") == "OK 3"
+  expect ask("ann", "CROSS slow 2006-04-01 bay 0 48") == "ERR retracted"
+  expect ask("rita", "RATES bay cove spit") == first_rates
+}
+
 test "the rest of a corrected survey counts, under any date that the survey has had" {
+  with_server(run_backlog_cases)
+}
+
+// Has ann cross dune on each of the first 60 days of 1990.
+fn flood_dune(prefix: Str) {
+  for number in 0..60 {
+    date = time.Date.from_day_number(7_305 + number)
+    expect ask("ann", "CROSS {prefix}{number} {date} dune 400 50") == "OK 5000"
+  }
+}
+
+// Retracts the surveys while rita has replies waiting. Returns the lines that she's then pushed.
+fn retract_while_behind(surveys: [Text]) -> List<Text> {
+  // A write also reads whatever comes, so a slow sync holds her replies back until it's over.
+  set_disk_fault(:slow(2s))
+  _ = write_bytes("cora", "TRANSECT dune 400 0 400 100\n", 1ms)
+  expect write_bytes("rita", "HISTORY dune\n".repeat(5_000), 1ms).bytes().is_empty()
+  set_disk_fault(:ok)
+  wait(5s)
+  expect pushed("cora") == "OK\n"
+
+  for survey in surveys { expect ask("cora", "RETRACT ann/{survey}") == "OK 1" }
+  heard = pushed("rita")
+  replies = heard.lines().filter(line => line.starts_with("OK "))
+  expect replies.size == 5_000 and replies.first() != replies.last()
+  heard.lines().filter(line => line.starts_with("TREND ")).map(line => "{line}")
+}
+
+fn flood_surveys(prefix: Str) -> List<Text> { List.filled_by(60, number => "{prefix}{number}") }
+
+// The owner's cases, which go on from those above.
+test "a follower who is far behind is only sent a line if it has missed a change in its period" {
   with_server(() => {
-    run_correction_cases()
-    first_rates = ask("rita", "RATES bay cove spit")
+    run_backlog_cases()
+    expect ask("cora", "TRANSECT dune 400 0 400 100") == "OK"
+    expect ask("ann", "CROSS k12 2012-04-01 dune 400 60") == "OK 6000"
+    expect ask("ann", "CROSS k16 2016-04-01 dune 400 56") == "OK 5600"
+    expect ask("ann", "CROSS k20 2020-04-01 dune 400 52") == "OK 5200"
+    flood_dune("s")
+    expect ask("rita", "FOLLOW 2010-01-01 - dune")
+      == "OK 1\nTREND dune 3 2012-04-01 2020-04-01 -1000 -1000 0 retreat"
+    expect retract_while_behind(flood_surveys("s")) == []
 
-    expect ask("ann", "CROSS slow 2006-04-01 bay 0 48") == "OK 4800"
-    expect ask("cora", "REDATE ann/slow 2026-04-01") == "OK 1"
-    send_all("rita", ["WATCH cove"])
-    expect ask("ann", "CROSS slow 2006-04-01 cove 100 70") == "OK 7000"
-    expect pushed("rita") == "RATE cove 4 3668 3741\n"
-    expect ask("rita", "RATES bay") == "OK 1\nRATE bay 5 -1222 -1200"
-    expect trend_of("- 2007-01-01 cove") == "TREND cove 0 - - - - - short"
+    without_k16 = "TREND dune 2 2012-04-01 2020-04-01 -1000 -1000 - short"
+    flood_dune("r")
+    expect retract_while_behind(["k16"] + flood_surveys("r")) == [without_k16]
 
-    corrected_rates = ask("rita", "RATES")
-    expect ask("ann", "CROSS slow 2006-04-01 bay 0 48") == "OK 4800"
-    expect ask("ann", "CROSS slow 2006-04-01 bay 0 49") == "ERR already_crossed 4800"
-    expect ask("ann", "CROSS slow 2007-04-01 spit 200 47") == "ERR other_date 2026-04-01"
-    expect ask("bo", "CROSS y20 2006-04-01 spit 200 47") == "ERR other_date 2020-04-01"
-    expect ask("rita", "RATES") == corrected_rates
-
-    expect ask("cora", "REDATE ann/slow 2025-04-01") == "OK 2"
+    flood_dune("q")
     restart(each(true, false))
-    expect ask("ann", "CROSS slow 2026-04-01 spit 200 47") == "OK 4700"
-    expect ask("ann", "CROSS slow 2006-04-01 spit 200 47") == "OK 4700"
-    expect ask("rita", "RATES bay cove spit")
-      == "OK 3\nRATE bay 5 -1294 -1237\nRATE cove 4 4401 4265\nRATE spit 5 -1000 -809"
-    expect ask("rita", "HISTORY spit").ends_with("\nSURVEY ann/slow 2025-04-01 4700 -1000 -809")
-
-    expect ask("cora", "RETRACT ann/slow") == "OK 3"
-    expect ask("ann", "CROSS slow 2006-04-01 bay 0 48") == "ERR retracted"
-    expect ask("rita", "RATES bay cove spit") == first_rates
+    expect ask("rita", "FOLLOW 2010-01-01 - dune") == "OK 1\n{without_k16}"
+    expect retract_while_behind(flood_surveys("q")) == []
+    expect ask("rita", "RATES dune") == "OK 1\nRATE dune 2 -1000 -1000"
   })
 }
 
