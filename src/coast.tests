@@ -183,3 +183,90 @@ test "a reader who missed another change too still gets news, if a correction al
   expect reports.news(coast, behind)?.readings.size == 1
   expect reports.news(coast, behind) == reports.news(coast, reports.Cursor { ..behind, seen: 0 })
 }
+
+// ## Followers who are behind
+
+type SomeDays = Int where 0 <= it <= 40
+type Run = Int where 1 <= it <= 20
+
+// The long runs are what make a transect free its marks.
+type Event =
+  | walk(first_day: SomeDays, surveys: Run, on_b: Bool)  // One survey a day.
+  | retract(first_day: SomeDays, days: Run)
+  | redate(from: SomeDays, to: SomeDays)
+  | define
+  | reload
+
+// A follower who stopped reading at revision `seen`, when it had these lines.
+data Sleeper { seen: Revision, heard: List<reports.Reading>, may_get_repeats: Bool = false }
+
+// A coast, with a follower for each of its revisions.
+type Followed { period: Period, coast: Coast = Coast.new(), sleepers: List<Sleeper> = [] }
+
+fn Followed.news_since(self, seen: Revision) -> List<reports.Reading> {
+  cursor = reports.Cursor { selection: :all, topic: :trend(@period), seen }
+  reports.news(@coast, cursor)?.readings else panic("it names no transect")
+}
+
+fn Followed.note_change(edit self, days: [DayNumber]) {
+  if days.any(day => @period.has(day)) {
+    for edit sleeper in @sleepers { sleeper.may_get_repeats = true }
+  }
+
+  @sleepers.push(Sleeper { seen: @coast.revision, heard: @news_since(0) })
+}
+
+fn Followed.run(edit self, event: Event) {
+  match event {
+    :walk(first_day, surveys, on_b) => for day in first_day..first_day + surveys {
+      sent = Crossing { ..crossing(@coast.revision), day }
+      _ = @coast.record(sent)
+      if on_b { _ = @coast.record(Crossing { ..sent, transect: "b" }) }
+      @note_change([day])
+    }
+    :retract(first_day, days) => for survey, day in copy @coast.survey_days {
+      if not (first_day <= day < first_day + days) { continue }
+      _ = @coast.retract(survey)
+      @note_change([day])
+    }
+    :redate(from, to) => for survey, day in copy @coast.survey_days {
+      if day != from { continue }
+      _ = @coast.redate(survey, to)
+      @note_change([from, to])
+    }
+    :define => {
+      @coast.define(numbered(@coast.revision), eastward)
+      @note_change([])
+    }
+    :reload => {
+      @coast = reloaded(@coast)
+      for edit sleeper in @sleepers {
+        if sleeper.seen < @coast.revision { sleeper.may_get_repeats = true }
+      }
+    }
+  }
+}
+
+test "however far behind, a follower catches up, and gets nothing for what's outside its period" (
+  events: [Event; 10],
+  first_day: SomeDays,
+  days: FewDays,
+) {
+  var followed = Followed { period: Period { from: first_day, to: first_day + days } }
+  for name in ["a", "b"] { followed.coast.define(name, eastward) }
+  followed.note_change([])
+
+  for event in events {
+    followed.run(event)
+    current = followed.news_since(0)
+    for sleeper in followed.sleepers {
+      news = followed.news_since(sleeper.seen)
+      changed = current.filter(line => not sleeper.heard.has(line))
+      if sleeper.may_get_repeats {
+        expect changed.all(line => news.has(line)) and news.all(line => current.has(line))
+      } else {
+        expect news == changed
+      }
+    }
+  }
+}
