@@ -7,11 +7,10 @@ import bytes { Bytes }
 import time { DayNumber }
 import server/state_machine
 import ./geometry { Distance, Line, Miss, Position }
+import ./marks { Revision }
 import ./names { Name, SurveyId }
 import ./refusal { Refusal }
-import ./transect {
-  Revision, Transect, is_time_to_shrink, one_change_is_marked, only_surviving_points_count,
-}
+import ./transect { Transect, is_time_to_shrink, one_change_is_marked, only_surviving_points_count }
 import ./trend { Point }
 
 const max_transects = 10_000

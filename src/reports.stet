@@ -1,14 +1,14 @@
 // What researchers can read about the coast.
 must only panic explicitly
 
-import time { DayNumber }
 import ./coast { Coast }
+import ./marks { Revision }
 import ./names { Name, SurveyId }
 import ./period {
   Period, Summary, compare_summaries, is_summary_of, same_summary_carries_over, summarize,
   summarize_list, summary_carries_over,
 }
-import ./transect { Revision, Transect }
+import ./transect { Transect }
 import ./trend { Point, Rates, Trend }
 
 pub type Selection = all | named(Names)
@@ -66,8 +66,7 @@ spec fn is_listed(name: Name, coast: Coast, cursor: Cursor) -> Bool {
 spec fn has_news_for(cursor: Cursor, transect: Transect) -> Bool {
   transect.changed_at > cursor.seen
     and if cursor.topic is :trend(period) {
-      transect.all_changed_at > cursor.seen
-        or any day: DayNumber { period.has(day) and transect.changed_on(day) > cursor.seen }
+      transect.all_changed_at > cursor.seen or transect.marks.touch(period, cursor.seen)
     }
 }
 

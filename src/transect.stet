@@ -3,16 +3,11 @@ must not panic
 
 import time { DayNumber }
 import ./geometry { Line }
+import ./marks { Marks, Revision }
 import ./names { SurveyId }
 import ./period { Period }
 import ./refusal { Refusal }
 import ./trend { Point, Rates, Trend }
-
-// Counts the changes to the whole coast, from 1, so that a watcher can ask what's new.
-pub type Revision = Int
-
-// The latest change to a transect's points on one date.
-data Mark { day: DayNumber, revision: Revision }
 
 // Even an emptied transect keeps this many marks, for followers who are a little behind.
 const recent_marks = 4
@@ -26,9 +21,8 @@ pub type Transect {
   pub readonly points: Map<SurveyId, Point> = Map(),
   pub readonly trend: Trend = Trend.new(),
   pub readonly changed_at: Revision,
-  // With these, a follower needn't keep a copy of its lines to tell which of them have changed.
-  pub readonly all_changed_at: Revision,
-  marks: List<Mark> = [],  // In date order. A Map would take three times the memory.
+  pub readonly all_changed_at: Revision,  // When it was defined, or loaded from a snapshot.
+  pub readonly marks: Marks = Marks.since(0),
   // A correction is the one change that can leave a line as it was. Any later change ends this.
   pub readonly former: Former? = none,
 }
@@ -65,18 +59,7 @@ pub spec fn Transect.recalls(self, former: Former, was: Transect, seen: Revision
 
 // The latest revision at which a point with this date may have been added or withdrawn.
 pub spec fn Transect.changed_on(self, day: DayNumber) -> Revision {
-  min(latest_mark(@marks, day, @all_changed_at), @changed_at)
-}
-
-spec fn latest_mark(marks: [Mark], day: DayNumber, floor: Revision) -> Revision {
-  opaque
-
-  claim result >= floor and every mark in marks { mark.day != day or mark.revision <= result }
-  claim result == floor or any mark in marks { mark.day == day and mark.revision == result }
-
-  last = marks.last() else return floor
-  earlier = latest_mark(marks[..marks.size - 1], day, floor)
-  if last.day == day { max(earlier, last.revision) } else { earlier }
+  min(max(@marks.changed_on(day), @all_changed_at), @changed_at)
 }
 
 // Each point that has come or gone since `was` has its date marked as changed after `seen`, and no
@@ -132,14 +115,14 @@ pub fn Transect.record(edit self, survey: SurveyId, point: Point) {
 // Removes a survey's point, and notes that its date has changed. Returns whether there was one. The
 // trend starts afresh, since it can't tell which date comes next once its first or last is gone.
 pub fn Transect.withdraw(edit self, survey: SurveyId, revision: Revision) -> Bool {
-  proved require revision > @changed_at >= @all_changed_at
+  proved require revision > @changed_at
   claim result == (old @points).has(survey) and not @points.has(survey)
   claim every other: SurveyId {
     other == survey or @points.get(other) == (old @points).get(other)
   }
 
   claim if result {
-    old @all_changed_at <= @all_changed_at <= @changed_at
+    @all_changed_at == old @all_changed_at
       and @changed_at == revision
       and @former is none
       and @marks_changes_since(old self, revision - 1)
@@ -154,7 +137,7 @@ pub fn Transect.withdraw(edit self, survey: SurveyId, revision: Revision) -> Boo
   @former = none
   @trend = Trend.of(@points.values())
   @mark(point.day, revision)
-  @trim_marks()
+  @marks.trim(kept: @points.size + recent_marks)
   proof one_change_is_marked(self, old self, survey, point.day, revision - 1)
   true
 }
@@ -230,29 +213,7 @@ pub fn Transect.mark(edit self, day: DayNumber, revision: Revision) {
   claim every each: DayNumber { @changed_on(each) >= (old self).changed_on(each) }
 
   @changed_at = revision
-  at = @marks.partition_point(mark => mark.day < day)
-  if @marks.get(at)?.day == day {
-    @marks[at].revision = revision
-  } else {
-    @marks.insert(at, Mark { day, revision })
-  }
-}
-
-// Frees the older marks once most are for points that have gone. A follower who has missed one of
-// those is then sent this transect's line, whatever its period.
-fn Transect.trim_marks(edit self) {
-  proved require @all_changed_at <= @changed_at
-  claim old @all_changed_at <= @all_changed_at <= @changed_at
-  claim every day: DayNumber { @changed_on(day) >= (old self).changed_on(day) }
-
-  kept = @points.size + recent_marks
-  if @marks.size <= 2 * kept { return }
-
-  revisions = @marks.map(mark => mark.revision).sorted()
-  last_freed = revisions[revisions.size - kept - 1]
-  @all_changed_at = max(@all_changed_at, min(last_freed, @changed_at))
-  @marks.retain(mark => mark.revision > last_freed)
-  @marks.shrink_to_fit()
+  @marks.add(day, revision)
 }
 
 // Notes that any of the points may have changed.
@@ -261,18 +222,15 @@ pub fn Transect.mark_all(edit self, revision: Revision) {
 
   @changed_at = revision
   @all_changed_at = revision
-  @marks.clear()
+  @marks = Marks.since(revision)
   @former = none
 }
 
 // Whether a point in the period may have changed after revision `seen`.
 pub fn Transect.has_changed_in(self, period: Period, seen: Revision) -> Bool {
-  claim result
-    == (min(@all_changed_at, @changed_at) > seen
-      or any day: DayNumber { period.has(day) and @changed_on(day) > seen })
+  claim result == (@changed_at > seen and (@all_changed_at > seen or @marks.touch(period, seen)))
 
-  if @changed_at <= seen { return false }
-  @all_changed_at > seen or @marks.any(mark => mark.revision > seen and period.has(mark.day))
+  @changed_at > seen and (@all_changed_at > seen or @marks.has_changed_in(period, seen))
 }
 
 // ## Proofs

@@ -1,0 +1,80 @@
+// When each date last had a point added or withdrawn. With these, a follower needn't keep a copy of
+// its lines to tell which of them have changed.
+must not panic
+
+import time { DayNumber }
+import ./period { Period }
+
+// Counts the changes to the whole coast, from 1, so that a watcher can ask what's new.
+pub type Revision = Int
+
+// The latest change on one date.
+data Mark { day: DayNumber, revision: Revision }
+
+pub type Marks {
+  by_day: List<Mark> = [],  // In date order. A Map would take three times the memory.
+  // The marks up to this revision are gone, so any date may have changed until then.
+  pub readonly freed_at: Revision,
+}
+
+// The latest revision at which a point with this date may have been added or withdrawn.
+pub spec fn Marks.changed_on(self, day: DayNumber) -> Revision {
+  latest_mark(@by_day, day, @freed_at)
+}
+
+pub spec fn Marks.touch(self, period: Period, seen: Revision) -> Bool {
+  @freed_at > seen or any day: DayNumber { period.has(day) and @changed_on(day) > seen }
+}
+
+spec fn latest_mark(marks: [Mark], day: DayNumber, floor: Revision) -> Revision {
+  opaque
+
+  claim result >= floor and every mark in marks { mark.day != day or mark.revision <= result }
+  claim result == floor or any mark in marks { mark.day == day and mark.revision == result }
+
+  last = marks.last() else return floor
+  earlier = latest_mark(marks[..marks.size - 1], day, floor)
+  if last.day == day { max(earlier, last.revision) } else { earlier }
+}
+
+// These know nothing of what changed up to `revision`.
+pub fn Marks.since(revision: Revision) -> Marks {
+  claim every day: DayNumber { result.changed_on(day) == revision }
+
+  Marks { freed_at: revision }
+}
+
+// Notes that a point with this date has been added or withdrawn.
+pub fn Marks.add(edit self, day: DayNumber, revision: Revision) {
+  claim @changed_on(day) == max(revision, (old self).changed_on(day))
+  claim every other: DayNumber {
+    other == day or @changed_on(other) == (old self).changed_on(other)
+  }
+
+  at = @by_day.partition_point(mark => mark.day < day)
+  if @by_day.get(at)?.day == day {
+    @by_day[at].revision = max(revision, @by_day[at].revision)
+  } else {
+    @by_day.insert(at, Mark { day, revision })
+  }
+}
+
+// Frees all but the latest `kept` marks, once there are over twice that many.
+pub fn Marks.trim(edit self, kept: Size) {
+  claim every day: DayNumber { @changed_on(day) >= (old self).changed_on(day) }
+
+  if @by_day.size <= 2 * kept { return }
+
+  revisions = @by_day.map(mark => mark.revision).sorted()
+  last_freed = revisions[revisions.size - kept - 1]
+  @freed_at = max(@freed_at, last_freed)
+  @by_day.retain(mark => mark.revision > last_freed)
+  @by_day.shrink_to_fit()
+}
+
+// Whether a point in the period may have changed after revision `seen`.
+pub fn Marks.has_changed_in(self, period: Period, seen: Revision) -> Bool {
+  claim result == @touch(period, seen)
+
+  @freed_at > seen or @by_day.any(mark => mark.revision > seen and period.has(mark.day))
+}
