@@ -25,6 +25,9 @@ None.
 14. A correction changes no distance, and no other survey.
 15. The rates are the same whether a crossing arrives before or after its survey's correction.
 16. No crowd of clients leaves the server unable to answer once they've gone.
+17. However far behind a follower is, it's sent nothing if all that it has missed are crossings,
+    retractions and corrections dated outside its period. A correction is outside if both its dates
+    are. The one exception is for a follower who was behind when the server loaded its data again.
 
 ## Other rules
 - The line protocol is the one that README.md defines.
@@ -62,13 +65,12 @@ None.
   backwards too.
 - A connection has one watch. `WATCH` and `FOLLOW` each replace it, unless they're refused. With no
   names, they also cover transects that are defined later.
-- Every rule for watchers applies to followers. A crossing that's dated outside a follower's period
-  sends it nothing, and nor does its retraction.
+- Every rule for watchers applies to followers.
 - A correction only sends a watcher or a follower the lines that it changes.
 - A watcher who falls behind can be sent a line that it already has. That happens if a change to the
   line was undone meanwhile, if it missed both a correction and another change to that transect, or if
-  a full disk or memory made the server load its data again. It can also happen to a follower who
-  misses more than four changes to a transect, whatever their dates, while it's having surveys retracted.
+  it was behind when a full disk or memory made the server load its data again. It can also happen to a
+  follower who has missed a change inside its period, on any transect.
 - If a watcher's rates can't be read, it gets an `ERR` line and is disconnected, so it knows to
   reconnect.
 - A full server may answer `full` where it would otherwise give another refusal. When it's the disk

@@ -87,6 +87,11 @@ Both are `-` until there are surveys on two dates. A watcher who falls behind sk
 A connection has one watch, which `WATCH` and `FOLLOW` each replace. A client that sends a long backlog
 has to read the replies as it goes.
 
+However far behind a follower is, it's sent nothing if all that it has missed are crossings,
+retractions and corrections dated outside its period. A correction is outside if both its dates are.
+A follower who has also missed a change inside its period, on any transect, may be sent a line that it
+already has. So may one who was behind when a full disk or memory made the server load its data again.
+
 A crossing may be up to 20 m to either side of its transect's line, measured at right angles and
 rounded to whole centimetres. That limit can't catch a mix-up between transects that are closer
 together than that.
@@ -259,8 +264,8 @@ assume that memory doesn't run out, and don't show that every request finishes.
 - That confirmed changes survive crashes and disk faults, and that concurrent requests match some
   sequential order.
 - That a connected watcher or follower ends up with the current lines, or else is disconnected.
-- That a follower who keeps up is sent nothing for a change that's dated outside its period, and that a
-  watcher or a follower who is up to date is sent nothing for a correction that leaves its line as it was.
+- That a follower is sent nothing for a change that's dated outside its period, and that a watcher
+  or a follower who is up to date is sent nothing for a correction that leaves its line as it was.
 - That no crowd leaves the server unable to answer, that a lone listing comes when memory is full, and
   that retractions make room.
 - That with 200 transects of 500 surveys, `TRENDS` takes under a second, and 50 followers don't hold up

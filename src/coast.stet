@@ -7,7 +7,7 @@ import bytes { Bytes }
 import time { DayNumber }
 import server/state_machine
 import ./geometry { Distance, Line, Miss, Position }
-import ./marks { Revision }
+import ./marks { Marks, Revision }
 import ./names { Name, SurveyId }
 import ./refusal { Refusal }
 import ./transect { Transect, is_time_to_shrink, one_change_is_marked, only_surviving_points_count }
@@ -29,6 +29,9 @@ pub data FormerDate { survey: SurveyId, day: DayNumber }
 pub type Coast {
   pub readonly transects: Map<Name, Transect> = Map(),
   pub readonly revision: Revision = 0,
+  // The marks of all the transects together. A transect frees its own to make room, but these can
+  // all be kept, since there's only one for each date.
+  pub readonly marks: Marks = Marks.since(0),
   pub readonly survey_days: Map<SurveyId, DayNumber> = Map(),
   pub readonly former_dates: Set<FormerDate> = Set(),
   pub readonly retracted: Set<SurveyId> = Set(),
@@ -323,7 +326,7 @@ fn Coast.measure(self, crossing: Crossing) -> Point {
   Point { day: @day_of(crossing), distance }
 }
 
-// A point from a snapshot keeps no mark of its own, so loading needs no memory for those.
+// A point from a snapshot keeps no mark on its transect, so loading needs no memory for those.
 fn Coast.add_point(edit self, name: Name, survey: SurveyId, point: Point, is_saved: Bool = false) {
   claim if (old @transects).get(name) is some(target) {
     if (old self).refusal_of_point(target, survey, point) is some(reason) {
@@ -350,6 +353,7 @@ fn Coast.add_point(edit self, name: Name, survey: SurveyId, point: Point, is_sav
   if is_repeat { return }
 
   @revision += 1
+  @marks.add(point.day, @revision)
   if is_saved {
     transect.mark_all(@revision)
   } else {
@@ -408,8 +412,9 @@ pub fn Coast.retract(edit self, survey: SurveyId) -> Int {
     if transect.withdraw(survey, @revision) { withdrawn += 1 }
   }
 
-  if @survey_days.swap_remove(survey) is not none and is_time_to_shrink(@survey_days.size) {
-    @survey_days.shrink_to_fit()
+  if @survey_days.swap_remove(survey) is some(day) {
+    @marks.add(day, @revision)
+    if is_time_to_shrink(@survey_days.size) { @survey_days.shrink_to_fit() }
   }
 
   @retracted.add(survey)
@@ -481,6 +486,8 @@ pub fn Coast.redate(edit self, survey: SurveyId, day: DayNumber) -> Int {
     if transect.redate(survey, day, @revision) { moved += 1 }
   }
 
+  @marks.add(was_on, @revision)
+  @marks.add(day, @revision)
   @survey_days[survey] = day
   @former_dates.add(FormerDate { survey, day: was_on })
   moved
@@ -584,6 +591,7 @@ pub Coast is state_machine.InRows {
       :revision(revision) => {
         if revision < @transects.size { panic("defining a transect counts as a change") }
         @revision = revision
+        @marks = Marks.since(revision)
         for _, edit transect in @transects { transect.mark_all(revision) }
       }
     } catch _ {

@@ -140,7 +140,7 @@ test "a follower who was behind when a snapshot was loaded still learns of a ret
   expect reports.news(loaded, cursor) == reports.news(coast, cursor)
 }
 
-test "as a flood is retracted, a follower misses nothing, and one who keeps up gets nothing extra" {
+test "as a flood is retracted, a follower misses nothing, and gets nothing extra" {
   var coast = Coast.new()
   coast.define("a", eastward)
   for survey in 0..100 {
@@ -157,7 +157,7 @@ test "as a flood is retracted, a follower misses nothing, and one who keeps up g
       cursor = reports.Cursor { selection: :all, topic, seen: start + first_missed }
       if first_missed <= day <= latest {
         expect reports.news(coast, cursor)?.readings.size == 1
-      } else if latest - first_missed < 4 + coast.transects["a"].points.size {
+      } else {
         expect reports.news(coast, cursor)?.readings == []
       }
     }

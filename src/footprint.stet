@@ -4,7 +4,7 @@ import ./coast { Coast, Crossing, FormerDate }
 import ./engine { Command }
 import ./names { Name, SurveyId }
 
-// These were measured. A point's place has its mark too.
+// These were measured. A place has room for its date's mark too, on a transect or on the coast.
 const bytes_per_place = 120
 const bytes_per_transect = 400
 

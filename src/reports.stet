@@ -112,7 +112,7 @@ pub fn news(coast: Coast, cursor: Cursor) -> News? {
   claim (result is none) == has_unknown_name(cursor.selection, coast)
   claim if result is some(found) { is_news_of(found, coast, cursor) }
 
-  var readings = List<Reading>()
+  var readings = List<Reading>(), has_period_changed: Bool? = none
   match cursor.selection {
     :all => for name, transect in coast.transects {
       invariant readings.map(each => each.transect)
@@ -120,7 +120,7 @@ pub fn news(coast: Coast, cursor: Cursor) -> News? {
           .filter(earlier => is_listed(earlier, coast, cursor))
       invariant every each in readings { is_current(each, coast, cursor.topic) }
 
-      if not cursor.is_behind(transect) { continue }
+      if not cursor.is_behind(transect, coast, edit has_period_changed) { continue }
       current = reading(name, transect, cursor.topic)
       if not cursor.already_has(current, transect) { readings.push(current) }
     }
@@ -132,7 +132,7 @@ pub fn news(coast: Coast, cursor: Cursor) -> News? {
         invariant every each in readings { is_current(each, coast, cursor.topic) }
 
         transect = try coast.transects.get(name)
-        if not cursor.is_behind(transect) { continue }
+        if not cursor.is_behind(transect, coast, edit has_period_changed) { continue }
 
         // A summary reads all of a transect's points, and one line can repeat a name 2,000 times.
         if cursor.topic is :trend(_) and names[..index].has(name) {
@@ -150,13 +150,23 @@ pub fn news(coast: Coast, cursor: Cursor) -> News? {
   News { readings, revision: coast.revision }
 }
 
-fn Cursor.is_behind(self, transect: Transect) -> Bool {
+// `has_period_changed` keeps what the coast's marks say, so that one report only reads them once.
+fn Cursor.is_behind(
+  self,
+  transect: Transect,
+  coast: Coast,
+  edit has_period_changed: Bool?,
+) -> Bool {
   claim result == has_news_for(self, transect)
 
-  match @topic {
-    :rates => transect.changed_at > @seen
-    :trend(period) => transect.has_changed_in(period, @seen)
-  }
+  :trend(period) = @topic else return transect.changed_at > @seen
+  if not transect.has_changed_in(period, @seen) { return false }
+  if transect.all_changed_at > @seen or transect.marks.freed_at <= @seen { return true }
+
+  // The transect has freed marks that this follower missed, and no longer knows their dates.
+  has_changed = has_period_changed else coast.marks.has_changed_in(period, @seen)
+  has_period_changed = has_changed
+  has_changed
 }
 
 // Whether all that the reader has missed is a correction that left this reading as it was.

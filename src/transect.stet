@@ -9,7 +9,8 @@ import ./period { Period }
 import ./refusal { Refusal }
 import ./trend { Point, Rates, Trend }
 
-// Even an emptied transect keeps this many marks, for followers who are a little behind.
+// Even an emptied transect keeps this many marks, so that a follower who is a little behind can
+// tell its changes from those of other transects.
 const recent_marks = 4
 
 // From revision `since` until a correction, the point at position `at` had this date, and the
