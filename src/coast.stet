@@ -9,6 +9,7 @@ import server/state_machine
 import ./geometry { Distance, Line, Miss, Position }
 import ./marks { Marks, Revision }
 import ./names { Name, SurveyId }
+import ./period { Period }
 import ./refusal { Refusal }
 import ./transect { Transect, is_time_to_shrink, one_change_is_marked, only_surviving_points_count }
 import ./trend { Point }
@@ -69,13 +70,16 @@ pub type Coast {
   claim every _, transect in @transects {
     1 <= transect.all_changed_at <= transect.changed_at <= @revision
   }
+  claim every day: DayNumber { @marks.changed_on(day) <= @revision }
+  claim every _, transect in @transects { transect.marks.are_within(@marks) }
   claim every method except [restore] { @follows(old self) and @revision <= old @revision + 1 }
 
 // Every transect that's new since `earlier`, or has other points, is marked as changed since then.
-// So is the date of each point that has come or gone. If its one change is a correction, it knows
-// what that replaced.
+// So is the date of each point that has come or gone, on the transect and on the coast. If its one
+// change is a correction, it knows what that replaced.
 pub spec fn Coast.follows(self, earlier: Coast) -> Bool {
   @revision >= earlier.revision
+    and @marks_dates_since(earlier)
     and (every name, transect in @transects {
       transect.changed_at > earlier.revision
         or (earlier.transects.get(name) is some(was)
@@ -92,6 +96,25 @@ pub spec fn Coast.follows(self, earlier: Coast) -> Bool {
         earlier.transects.get(name) is some(was) and transect.recalls(former, was, earlier.revision)
       }
     }
+}
+
+pub spec fn Coast.marks_dates_since(self, earlier: Coast) -> Bool {
+  opaque
+
+  claim if identical(self, earlier) { result }
+
+  (every day: DayNumber { @marks.changed_on(day) >= earlier.marks.changed_on(day) })
+    and every name: Name {
+      every survey: SurveyId {
+        @point_at(name, survey) == earlier.point_at(name, survey)
+          or (@has_marked(@point_at(name, survey), earlier.revision)
+            and @has_marked(earlier.point_at(name, survey), earlier.revision))
+      }
+    }
+}
+
+spec fn Coast.has_marked(self, point: Point?, seen: Revision) -> Bool {
+  if point is some(known) { @marks.changed_on(known.day) > seen } else { true }
 }
 
 // So it holds however many changes a watcher sleeps through.
@@ -138,6 +161,12 @@ pub proof fn following_is_transitive(first: Coast, second: Coast, third: Coast) 
       )
     }
   }
+}
+
+pub proof fn Coast.unmarked_period_is_the_same(self, earlier: Coast, name: Name, period: Period) {
+  require @marks_dates_since(earlier), @transects.has(name), earlier.transects.has(name)
+  claim @marks.touch(period, earlier.revision)
+    or period.sees_same(earlier.transects[name].points, @transects[name].points)
 }
 
 pub spec fn Coast.line_of(self, name: Name) -> Line? { (try @transects.get(name)).line }
@@ -386,6 +415,13 @@ pub fn Coast.retract(edit self, survey: SurveyId) -> Int {
   }
 
   @revision += 1
+  if @survey_days.get(survey) is some(day) { @marks.add(day, @revision) }
+  prove every name: Name {
+    if (old self).point_at(name, survey) is some(point) {
+      @marks.changed_on(point.day) == @revision
+    }
+  }
+
   var withdrawn = 0
   for _, edit transect in @transects {
     invariant every _, each in @transects {
@@ -409,12 +445,13 @@ pub fn Coast.retract(edit self, survey: SurveyId) -> Int {
           or identical(each, was))
     }
 
+    invariant every _, each in @transects { each.marks.are_within(@marks) }
+
     if transect.withdraw(survey, @revision) { withdrawn += 1 }
   }
 
-  if @survey_days.swap_remove(survey) is some(day) {
-    @marks.add(day, @revision)
-    if is_time_to_shrink(@survey_days.size) { @survey_days.shrink_to_fit() }
+  if @survey_days.swap_remove(survey) is not none and is_time_to_shrink(@survey_days.size) {
+    @survey_days.shrink_to_fit()
   }
 
   @retracted.add(survey)

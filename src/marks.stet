@@ -26,6 +26,23 @@ pub spec fn Marks.touch(self, period: Period, seen: Revision) -> Bool {
   @freed_at > seen or any day: DayNumber { period.has(day) and @changed_on(day) > seen }
 }
 
+// Each mark that hasn't been freed is in `whole` too, or a later one for its date is.
+pub spec fn Marks.are_within(self, whole: Marks) -> Bool {
+  every day: DayNumber { @changed_on(day) <= max(@freed_at, whole.changed_on(day)) }
+}
+
+pub spec fn Marks.are_all_freed(self) -> Bool {
+  every day: DayNumber { @changed_on(day) == @freed_at }
+}
+
+// Each mark that hasn't been freed was in `earlier`, or is for one of these dates at `revision`.
+pub spec fn Marks.only_add(self, earlier: Marks, days: [DayNumber], revision: Revision) -> Bool {
+  @freed_at >= earlier.freed_at and every day: DayNumber {
+    @changed_on(day) <= max(@freed_at, earlier.changed_on(day))
+      or (days.has(day) and @changed_on(day) <= revision)
+  }
+}
+
 spec fn latest_mark(marks: [Mark], day: DayNumber, floor: Revision) -> Revision {
   opaque
 
@@ -39,7 +56,7 @@ spec fn latest_mark(marks: [Mark], day: DayNumber, floor: Revision) -> Revision 
 
 // These know nothing of what changed up to `revision`.
 pub fn Marks.since(revision: Revision) -> Marks {
-  claim every day: DayNumber { result.changed_on(day) == revision }
+  claim result.freed_at == revision and every day: DayNumber { result.changed_on(day) == revision }
 
   Marks { freed_at: revision }
 }
@@ -61,6 +78,7 @@ pub fn Marks.add(edit self, day: DayNumber, revision: Revision) {
 
 // Frees all but the latest `kept` marks, once there are over twice that many.
 pub fn Marks.trim(edit self, kept: Size) {
+  claim @freed_at >= old @freed_at and @are_within(old self)
   claim every day: DayNumber { @changed_on(day) >= (old self).changed_on(day) }
 
   if @by_day.size <= 2 * kept { return }

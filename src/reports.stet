@@ -58,15 +58,17 @@ spec fn is_current(found: Reading, coast: Coast, topic: Topic) -> Bool {
 
 spec fn is_listed(name: Name, coast: Coast, cursor: Cursor) -> Bool {
   coast.transects.get(name) is some(transect)
-    and has_news_for(cursor, transect)
+    and has_news_for(cursor, transect, coast)
     and not is_spared(cursor, transect)
 }
 
-// A follower only has news of changes that are dated in its period.
-spec fn has_news_for(cursor: Cursor, transect: Transect) -> Bool {
+// A follower only has news of a transect that's new or reloaded, or if its marks and the coast's
+// both allow for a change in the period.
+spec fn has_news_for(cursor: Cursor, transect: Transect, coast: Coast) -> Bool {
   transect.changed_at > cursor.seen
     and if cursor.topic is :trend(period) {
-      transect.all_changed_at > cursor.seen or transect.marks.touch(period, cursor.seen)
+      transect.all_changed_at > cursor.seen
+        or (transect.marks.touch(period, cursor.seen) and coast.marks.touch(period, cursor.seen))
     }
 }
 
@@ -119,6 +121,7 @@ pub fn news(coast: Coast, cursor: Cursor) -> News? {
         == coast.transects.keys()[..coast.transects.size - _rest.size()]
           .filter(earlier => is_listed(earlier, coast, cursor))
       invariant every each in readings { is_current(each, coast, cursor.topic) }
+      invariant cursor.agrees_with(has_period_changed, coast)
 
       if not cursor.is_behind(transect, coast, edit has_period_changed) { continue }
       current = reading(name, transect, cursor.topic)
@@ -130,6 +133,7 @@ pub fn news(coast: Coast, cursor: Cursor) -> News? {
         invariant readings.map(each => each.transect)
           == names[..index].filter(earlier => is_listed(earlier, coast, cursor))
         invariant every each in readings { is_current(each, coast, cursor.topic) }
+        invariant cursor.agrees_with(has_period_changed, coast)
 
         transect = try coast.transects.get(name)
         if not cursor.is_behind(transect, coast, edit has_period_changed) { continue }
@@ -157,7 +161,8 @@ fn Cursor.is_behind(
   coast: Coast,
   edit has_period_changed: Bool?,
 ) -> Bool {
-  claim result == has_news_for(self, transect)
+  proved require transect.marks.are_within(coast.marks), @agrees_with(has_period_changed, coast)
+  claim result == has_news_for(self, transect, coast) and @agrees_with(has_period_changed, coast)
 
   :trend(period) = @topic else return transect.changed_at > @seen
   if not transect.has_changed_in(period, @seen) { return false }
@@ -167,6 +172,14 @@ fn Cursor.is_behind(
   has_changed = has_period_changed else coast.marks.has_changed_in(period, @seen)
   has_period_changed = has_changed
   has_changed
+}
+
+spec fn Cursor.agrees_with(self, has_period_changed: Bool?, coast: Coast) -> Bool {
+  if has_period_changed is some(known) and @topic is :trend(period) {
+    known == coast.marks.touch(period, @seen)
+  } else {
+    true
+  }
 }
 
 // Whether all that the reader has missed is a correction that left this reading as it was.
@@ -235,7 +248,7 @@ pub proof fn later_news_catches_up(
   }
 
   prove every name, current in coast.transects {
-    if not has_news_for(cursor, current) or is_spared(cursor, current) {
+    if not has_news_for(cursor, current, coast) or is_spared(cursor, current) {
       earlier.transects.get(name) is some(was) and every each in heard {
         not is_reading_of(each, was, topic) or is_reading_of(each, current, topic)
       }
@@ -248,15 +261,26 @@ pub proof fn later_news_catches_up(
         if is_spared(cursor, current) {
           reading_survives_correction(each, was, current, cursor)
         } else {
-          reading_stays_true(each, was, current, cursor)
+          if topic is :trend(period) { coast.unmarked_period_is_the_same(earlier, name, period) }
+          reading_stays_true(each, was, current, coast, cursor)
         }
       }
     }
   }
 }
 
-proof fn reading_stays_true(heard: Reading, was: Transect, current: Transect, cursor: Cursor) {
-  require not has_news_for(cursor, current)
+proof fn reading_stays_true(
+  heard: Reading,
+  was: Transect,
+  current: Transect,
+  coast: Coast,
+  cursor: Cursor,
+) {
+  require not has_news_for(cursor, current, coast)
+  require if cursor.topic is :trend(period) {
+    coast.marks.touch(period, cursor.seen) or period.sees_same(was.points, current.points)
+  }
+
   require current.changed_at > cursor.seen or current.points == was.points
   require current.marks_changes_since(was, cursor.seen)
   claim if is_reading_of(heard, was, cursor.topic) { is_reading_of(heard, current, cursor.topic) }
@@ -265,7 +289,10 @@ proof fn reading_stays_true(heard: Reading, was: Transect, current: Transect, cu
   match cursor.topic {
     :rates => transect.only_surviving_points_count(current, was)
     :trend(period) => if heard.figures is :trend(summary) {
-      transect.unmarked_periods_are_the_same(current, was, period, cursor.seen)
+      if not current.has_changed_in(period, cursor.seen) {
+        transect.unmarked_periods_are_the_same(current, was, period, cursor.seen)
+      }
+
       summary_carries_over(summary.value, was.points, current.points, period)
     }
   }

@@ -83,6 +83,7 @@ pub spec fn Transect.marks_changes_since(self, was: Transect, seen: Revision) ->
 pub fn Transect.new(line: Line, changed_at: Revision) -> Transect {
   claim result.line == line and result.points.is_empty()
   claim result.changed_at == changed_at and result.all_changed_at == changed_at
+  claim result.marks.are_all_freed()
 
   Transect { line, changed_at, all_changed_at: changed_at }
 }
@@ -127,6 +128,7 @@ pub fn Transect.withdraw(edit self, survey: SurveyId, revision: Revision) -> Boo
       and @changed_at == revision
       and @former is none
       and @marks_changes_since(old self, revision - 1)
+      and @marks.only_add(old @marks, [(old @points)[survey].day], revision)
   } else {
     identical(self, old self)
   }
@@ -188,6 +190,7 @@ pub spec fn Transect.is_correction_of(
     and @changed_at == revision
     and @all_changed_at == was.all_changed_at
     and @marks_changes_since(was, revision - 1)
+    and @marks.only_add(was.marks, [point.day, day], revision)
     and @former is some(former)
     and @recalls(former, was, revision - 1)
 }
@@ -212,6 +215,7 @@ pub fn Transect.mark(edit self, day: DayNumber, revision: Revision) {
   proved require revision >= @changed_at
   claim @changed_at == revision and @changed_on(day) == revision
   claim every each: DayNumber { @changed_on(each) >= (old self).changed_on(each) }
+  claim @marks.only_add(old @marks, [day], revision)
 
   @changed_at = revision
   @marks.add(day, revision)
@@ -219,7 +223,7 @@ pub fn Transect.mark(edit self, day: DayNumber, revision: Revision) {
 
 // Notes that any of the points may have changed.
 pub fn Transect.mark_all(edit self, revision: Revision) {
-  claim @changed_at == revision and @all_changed_at == revision
+  claim @changed_at == revision and @all_changed_at == revision and @marks.are_all_freed()
 
   @changed_at = revision
   @all_changed_at = revision
