@@ -237,6 +237,8 @@ assume that memory doesn't run out, and don't show that every request finishes.
 - One batch of news brings a watcher or a follower up to date on all that they watch, however many
   changes they've missed since the last batch. It's only tested that the server keeps their place
   between batches, and looks for news after each change.
+- A follower's batch is empty if all that has happened since the last one is crossings, retractions and
+  corrections dated outside its period, however many. A crossing goes by the date that it counts under.
 
 **Memory**
 - A long listing or batch of news is only sent once memory has been reserved for it. What counts as
@@ -264,8 +266,10 @@ assume that memory doesn't run out, and don't show that every request finishes.
 - That confirmed changes survive crashes and disk faults, and that concurrent requests match some
   sequential order.
 - That a connected watcher or follower ends up with the current lines, or else is disconnected.
-- That a follower is sent nothing for a change that's dated outside its period, and that a watcher
-  or a follower who is up to date is sent nothing for a correction that leaves its line as it was.
+- That changes outside a follower's period still send it nothing if it has also missed a new transect,
+  or if the server loaded its data again while it was up to date.
+- That a watcher or a follower who is up to date is sent nothing for a correction that leaves its line
+  as it was.
 - That no crowd leaves the server unable to answer, that a lone listing comes when memory is full, and
   that retractions make room.
 - That with 200 transects of 500 surveys, `TRENDS` takes under a second, and 50 followers don't hold up

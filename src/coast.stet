@@ -169,6 +169,37 @@ pub proof fn Coast.unmarked_period_is_the_same(self, earlier: Coast, name: Name,
     or period.sees_same(earlier.transects[name].points, @transects[name].points)
 }
 
+// Since `earlier`, no transect has been defined or loaded, nor any date in the period marked.
+pub spec fn Coast.leaves_alone(self, earlier: Coast, period: Period) -> Bool {
+  opaque
+
+  claim if identical(self, earlier) { result }
+
+  @marks.freed_at == earlier.marks.freed_at
+    and (every day: DayNumber {
+      not period.has(day) or @marks.changed_on(day) == earlier.marks.changed_on(day)
+    })
+    and every name, transect in @transects {
+      earlier.transects.get(name)?.all_changed_at == transect.all_changed_at
+    }
+}
+
+// That too holds however many changes a follower sleeps through.
+pub proof fn leaving_alone_is_transitive(
+  first: Coast,
+  second: Coast,
+  third: Coast,
+  period: Period,
+) {
+  require second.leaves_alone(first, period), third.leaves_alone(second, period)
+  claim third.leaves_alone(first, period)
+}
+
+// Whether a survey is dated outside the period, or has no crossing.
+pub spec fn Coast.is_outside(self, survey: SurveyId, period: Period) -> Bool {
+  if @survey_days.get(survey) is some(day) { not period.has(day) } else { true }
+}
+
 pub spec fn Coast.line_of(self, name: Name) -> Line? { (try @transects.get(name)).line }
 
 pub spec fn Coast.has_retracted(self, survey: SurveyId) -> Bool { @retracted.has(survey) }
@@ -325,6 +356,10 @@ pub fn Coast.record(edit self, crossing: Crossing) -> Distance {
     }
   }
 
+  claim every period: Period {
+    period.has((old self).day_of(crossing)) or @leaves_alone(old self, period)
+  }
+
   point = @measure(crossing)
   @add_point(crossing.transect, crossing.survey, point)
   point.distance
@@ -374,6 +409,10 @@ fn Coast.add_point(edit self, name: Name, survey: SurveyId, point: Point, is_sav
     }
   }
 
+  claim every period: Period {
+    is_saved or period.has(point.day) or @leaves_alone(old self, period)
+  }
+
   if @retracted.has(survey) { fail Refusal.retracted }
   if @survey_days.get(survey) is some(day) and day != point.day { fail Refusal.other_date(day) }
   edit transect = @transects.get(name) else fail Refusal.no_such_transect
@@ -414,6 +453,10 @@ pub fn Coast.retract(edit self, survey: SurveyId) -> Int {
     }
   }
 
+  claim every period: Period {
+    if (old self).is_outside(survey, period) { @leaves_alone(old self, period) }
+  }
+
   @revision += 1
   if @survey_days.get(survey) is some(day) { @marks.add(day, @revision) }
   prove every name: Name {
@@ -440,6 +483,7 @@ pub fn Coast.retract(edit self, survey: SurveyId) -> Int {
     invariant every name, each in @transects {
       (old @transects).get(name) is some(was)
         and ((each.changed_at == @revision
+            and each.all_changed_at == was.all_changed_at
             and each.former is none
             and each.marks_changes_since(was, old @revision))
           or identical(each, was))
@@ -485,6 +529,12 @@ pub fn Coast.redate(edit self, survey: SurveyId, day: DayNumber) -> Int {
   claim every name: Name {
     every other: SurveyId {
       other == survey or @point_at(name, other) == (old self).point_at(name, other)
+    }
+  }
+
+  claim every period: Period {
+    if (old self).is_outside(survey, period) and not period.has(day) {
+      @leaves_alone(old self, period)
     }
   }
 

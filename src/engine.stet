@@ -9,6 +9,7 @@ import ./coast { Coast, Crossing, Row }
 import ./footprint { Footprint }
 import ./geometry { Distance, Line }
 import ./names { Name, SurveyId }
+import ./period { Period }
 import ./refusal { Refusal }
 import ./reports { Cursor, News, Step }
 import ./trend { Point }
@@ -189,6 +190,9 @@ fn execute(edit coast: Coast, command: Command) -> Answer {
   }
 
   claim coast.follows(old coast)
+  claim every period: Period {
+    if is_dated_outside(command, period, old coast) { coast.leaves_alone(old coast, period) }
+  }
 
   match command {
     :define(transect, line) => {
@@ -199,6 +203,16 @@ fn execute(edit coast: Coast, command: Command) -> Answer {
     :retract_known(survey) if not coast.knows(survey) => fail Refusal.no_such_survey
     :retract(survey) | :retract_known(survey) => :retracted(coast.retract(survey))
     :redate(survey, day) => :redated(coast.redate(survey, day))
+  }
+}
+
+// A crossing goes by the date that it counts under, and a correction by both of its dates.
+spec fn is_dated_outside(command: Command, period: Period, coast: Coast) -> Bool {
+  match command {
+    :define(..) => false
+    :record(crossing) => not period.has(coast.day_of(crossing))
+    :retract(survey) | :retract_known(survey) => coast.is_outside(survey, period)
+    :redate(survey, day) => coast.is_outside(survey, period) and not period.has(day)
   }
 }
 

@@ -269,6 +269,24 @@ pub proof fn later_news_catches_up(
   }
 }
 
+// **Following.** A follower who has only missed changes outside its period has no news.
+pub proof fn changes_outside_send_nothing(
+  earlier: Coast,
+  next: News,
+  coast: Coast,
+  selection: Selection,
+  period: Period,
+) {
+  require coast.leaves_alone(earlier, period)
+  require is_news_of(next, coast, Cursor {
+    selection,
+    topic: :trend(period),
+    seen: earlier.revision,
+  })
+
+  claim next.readings.is_empty()
+}
+
 proof fn reading_stays_true(
   heard: Reading,
   was: Transect,
