@@ -98,6 +98,8 @@ pub spec fn Coast.follows(self, earlier: Coast) -> Bool {
     }
 }
 
+// Each point that has come or gone since `earlier` has its date marked on the coast, and none of
+// the coast's marks has been lost.
 pub spec fn Coast.marks_dates_since(self, earlier: Coast) -> Bool {
   opaque
 
@@ -163,6 +165,7 @@ pub proof fn following_is_transitive(first: Coast, second: Coast, third: Coast) 
   }
 }
 
+// So the coast's marks can answer for a transect that has freed its own.
 pub proof fn Coast.unmarked_period_is_the_same(self, earlier: Coast, name: Name, period: Period) {
   require @marks_dates_since(earlier), @transects.has(name), earlier.transects.has(name)
   claim @marks.touch(period, earlier.revision)
