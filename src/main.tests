@@ -948,8 +948,12 @@ fn flood_dune(prefix: Str) {
   }
 }
 
-// Retracts the surveys while rita has replies waiting. Returns the lines that she's then pushed.
-fn retract_while_behind(surveys: [Text]) -> List<Text> {
+fn retract_each(surveys: [Text]) {
+  for survey in surveys { expect ask("cora", "RETRACT ann/{survey}") == "OK 1" }
+}
+
+// Makes the changes while rita has replies waiting. Returns the lines that she's then pushed.
+fn change_while_behind(changes: fn()) -> List<Text> {
   // A write also reads whatever comes, so a slow sync holds her replies back until it's over.
   set_disk_fault(:slow(2s))
   _ = write_bytes("cora", "TRANSECT dune 400 0 400 100\n", 1ms)
@@ -958,7 +962,7 @@ fn retract_while_behind(surveys: [Text]) -> List<Text> {
   wait(5s)
   expect pushed("cora") == "OK\n"
 
-  for survey in surveys { expect ask("cora", "RETRACT ann/{survey}") == "OK 1" }
+  changes()
   heard = pushed("rita")
   replies = heard.lines().filter(line => line.starts_with("OK "))
   expect replies.size == 5_000 and replies.first() != replies.last()
@@ -968,28 +972,69 @@ fn retract_while_behind(surveys: [Text]) -> List<Text> {
 fn flood_surveys(prefix: Str) -> List<Text> { List.filled_by(60, number => "{prefix}{number}") }
 
 // The owner's cases, which go on from those above.
+fn run_far_behind_cases() {
+  run_backlog_cases()
+  expect ask("cora", "TRANSECT dune 400 0 400 100") == "OK"
+  expect ask("ann", "CROSS k12 2012-04-01 dune 400 60") == "OK 6000"
+  expect ask("ann", "CROSS k16 2016-04-01 dune 400 56") == "OK 5600"
+  expect ask("ann", "CROSS k20 2020-04-01 dune 400 52") == "OK 5200"
+  flood_dune("s")
+  expect ask("rita", "FOLLOW 2010-01-01 - dune")
+    == "OK 1\nTREND dune 3 2012-04-01 2020-04-01 -1000 -1000 0 retreat"
+  expect change_while_behind(() => retract_each(flood_surveys("s"))) == []
+
+  without_k16 = "TREND dune 2 2012-04-01 2020-04-01 -1000 -1000 - short"
+  flood_dune("r")
+  expect change_while_behind(() => retract_each(["k16"] + flood_surveys("r"))) == [without_k16]
+
+  flood_dune("q")
+  restart(each(true, false))
+  expect ask("rita", "FOLLOW 2010-01-01 - dune") == "OK 1\n{without_k16}"
+  expect change_while_behind(() => retract_each(flood_surveys("q"))) == []
+  expect ask("rita", "RATES dune") == "OK 1\nRATE dune 2 -1000 -1000"
+}
+
 test "a follower who is far behind is only sent a line if it has missed a change in its period" {
-  with_server(() => {
-    run_backlog_cases()
-    expect ask("cora", "TRANSECT dune 400 0 400 100") == "OK"
-    expect ask("ann", "CROSS k12 2012-04-01 dune 400 60") == "OK 6000"
-    expect ask("ann", "CROSS k16 2016-04-01 dune 400 56") == "OK 5600"
-    expect ask("ann", "CROSS k20 2020-04-01 dune 400 52") == "OK 5200"
-    flood_dune("s")
-    expect ask("rita", "FOLLOW 2010-01-01 - dune")
-      == "OK 1\nTREND dune 3 2012-04-01 2020-04-01 -1000 -1000 0 retreat"
-    expect retract_while_behind(flood_surveys("s")) == []
+  with_server(run_far_behind_cases)
+}
 
-    without_k16 = "TREND dune 2 2012-04-01 2020-04-01 -1000 -1000 - short"
-    flood_dune("r")
-    expect retract_while_behind(["k16"] + flood_surveys("r")) == [without_k16]
+// The owner's cases, which go on from those above.
+fn run_odd_request_cases() {
+  run_far_behind_cases()
+  for line in ["", "rates", "AUTH {token_of("ann")}"] {
+    reply = write_bytes("ann", "{line}\n", 1s)
+    expect reply.bytes() == "ERR unknown_command\n"
+    expect reply.is_closed()
+    reconnect()
+  }
 
-    flood_dune("q")
-    restart(each(true, false))
-    expect ask("rita", "FOLLOW 2010-01-01 - dune") == "OK 1\n{without_k16}"
-    expect retract_while_behind(flood_surveys("q")) == []
-    expect ask("rita", "RATES dune") == "OK 1\nRATE dune 2 -1000 -1000"
+  expect ask("ann", "CROSS k24 2024-04-01 dune 4e2 4.8e1") == "OK 4800"
+  expect ask("ann", "CROSS k24 2024-04-01 dune 400. 48.") == "OK 4800"
+  expect ask("rita", "  RATES\tdune  ") == "OK 1\nRATE dune 3 -1000 -1000"
+
+  expect ask("ann", "TRANSECT pier 5 5 5 5") == "ERR bad_ends"
+  expect ask("ann", "TRANSECT dune 0 0 1 1") == "ERR forbidden"
+  expect ask("ann", "CROSS old 1989-12-31 a/b 400 50") == "ERR early_date"
+  expect ask("ann", "REDATE ann/k24/x 1989-12-31") == "ERR syntax"
+
+  expect ask("cora", "TRANSECT - 500 0 500 100") == "OK"
+  expect ask("ann", "CROSS AHEAD 2020-04-01 - 500 50") == "OK 5000"
+  expect ask("rita", "TRENDS - - -") == "OK 1\nTREND - 1 2020-04-01 2020-04-01 - - - short"
+  expect ask("cora", "RETRACT ann/AHEAD") == "OK 1"
+  expect ask("cora", "RETRACT bob/AHEAD") == "ERR no_such_survey"
+
+  flood_dune("p")
+  send_all("rita", ["FOLLOW 2010-01-01 -"])
+  heard = change_while_behind(() => {
+    expect ask("cora", "TRANSECT pier 600 0 600 100") == "OK"
+    retract_each(flood_surveys("p"))
   })
+
+  expect heard == ["TREND pier 0 - - - - - short"]
+}
+
+test "odd requests get their usual answers, and a follower who is behind hears of a new transect" {
+  with_server(run_odd_request_cases)
 }
 
 // ## Everyday slips
