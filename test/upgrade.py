@@ -1,8 +1,7 @@
 #!/usr/bin/env python3
-"""Opens old_data/, which the last version without `off_line` and `early_date` saved at a clean stop.
+"""Opens the folders in old_data/, which earlier versions saved at a clean stop.
 
-It has a crossing that's 950 m to one side, one from 1980, a survey that was retracted after it
-arrived, and one that was retracted before. The expected listings are what that version gave.
+The expected answers are what those versions gave.
 """
 import shutil
 from pathlib import Path
@@ -19,8 +18,18 @@ HISTORY = [
 POINTS = [(-3_648, 5_000), (11_048, 5_600), (12_509, 5_000), (12_874, 1_000)]
 
 
-def main():
-    shutil.copytree(Path(__file__).parent / "old_data", "data")
+def use_old_data(folder):
+    shutil.rmtree("data", ignore_errors=True)
+    shutil.copytree(Path(__file__).parent / "old_data" / folder, "data")
+
+
+def check_before_off_line():
+    """This is from the last version without `off_line` and `early_date`.
+
+    It has a crossing that's 950 m to one side, one from 1980, a survey that was retracted after it
+    arrived, and one that was retracted before.
+    """
+    use_old_data("before_off_line")
 
     # The second server loads what the first one saved.
     for _ in range(2):
@@ -59,4 +68,16 @@ def main():
         assert client.listing("RATES") == ["RATE north-1 2 -1500 -1500"]
 
 
-main()
+def check_with_a_correction():
+    """The owner's case. Survey s was corrected from 2006 to 2016, and u was retracted ahead."""
+    use_old_data("with_a_correction")
+    with running_server():
+        client = Client()
+        assert client.listing("RATES a") == ["RATE a 2 -1000 -1000"]
+        assert client.ask("CROSS s 2006-04-01 b 50 50") == "OK 5000"
+        assert client.listing("HISTORY b") == ["SURVEY cora/s 2016-04-01 5000 - -"]
+        assert client.ask("CROSS u 2020-04-01 a 50 0") == "ERR retracted"
+
+
+check_before_off_line()
+check_with_a_correction()
