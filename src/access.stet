@@ -2,7 +2,7 @@
 import net
 import server/auth_throttle
 import server/config
-import ./engine { Command }
+import ./commands { Command }
 import ./names { Name }
 import ./refusal { Refusal }
 

@@ -1,27 +1,15 @@
 // The commands and queries that reach the Coast. They run one at a time, and a command is in the
 // log on disk before it's answered.
-import bytes { Bytes }
 import error
 import runtime
-import time { DayNumber }
 import server/state_machine
-import ./coast { Coast, Crossing, Row }
+import ./coast { Coast, Row }
+import ./commands { Answer, Command, Preview }
 import ./footprint { Footprint }
-import ./geometry { Distance, Line }
-import ./names { Name, SurveyId }
-import ./period { Period }
+import ./names { Name }
 import ./refusal { Refusal }
 import ./reports { Cursor, News, Step }
-import ./trend { Point }
 
-pub type Command =
-  | define(transect: Name, line: Line)
-  | record(Crossing)
-  | retract(SurveyId)        // This works whether or not the survey has arrived.
-  | retract_known(SurveyId)  // This refuses an unknown survey, whose name may be mistyped.
-  | redate(survey: SurveyId, day: DayNumber)
-
-pub type Answer = defined | recorded(Distance) | retracted(crossings: Int) | redated(crossings: Int)
 pub type Query = news(Cursor) | history(transect: Name)
 pub type Report = news(News) | history(List<Step>) | no_such_transect
 
@@ -30,13 +18,8 @@ pub type Report = news(News) | history(List<Step>) | no_such_transect
 data Question { query: Query, room: Int }
 pub type Finding = fits(Report) | too_large(bytes: Int)
 
-// What's known of a command without running it.
-type Preview = repeat(Answer) | refused(Refusal) | needs_running
-
 type Lookup = report(Question) | preview(Command)
 type Found = report(Finding) | preview(Preview)
-
-pub Command is Bytes
 
 // The coast, and how much memory it needs. Only the coast is saved.
 type State { coast: Coast = Coast.new(), footprint: Footprint = Footprint {} }
@@ -65,7 +48,7 @@ pub fn run(folder: Path, serve: concurrent fn()) {
     folder,
     State.new,
     config,
-    execute_and_count,
+    apply_and_count,
     find,
     serve,
     precheck: (state, command) => check_room(state, command, budget),
@@ -119,7 +102,7 @@ fn check_room(state: State, command: Command, budget: Int?) {
   if budget is some(bytes)
       and state.memory_needed() > bytes
       and may_grow(command)
-      and preview(state.coast, command) is :needs_running {
+      and commands.preview(state.coast, command) is :needs_running {
     fail Refusal.memory_full
   }
 }
@@ -129,124 +112,22 @@ fn State.memory_needed(self) -> Int {
   @footprint.bytes + @footprint.next_growth(@coast) + lines * max_line_memory
 }
 
-fn execute_and_count(edit state: State, command: Command) -> Answer {
-  claim execute.calls.size == 1
+fn apply_and_count(edit state: State, command: Command) -> Answer {
+  claim commands.apply.calls.size == 1
   claim if succeeds {
-    last execute(_, command) returned answer and answer == result
+    last commands.apply(_, command) returned answer and answer == result
   }
 
   footprint = state.footprint.after(state.coast, command)
-  answer = execute(edit state.coast, command)
+  answer = commands.apply(edit state.coast, command)
   state.footprint = footprint
   answer
-}
-
-fn execute(edit coast: Coast, command: Command) -> Answer {
-  // An answer means that the command took effect, and a refusal that nothing did.
-  claim if fails { identical(coast, old coast) }
-  claim match command {
-    :define(name, line) => succeeds == (old coast).can_define(name, line)
-      and (fails or (result is :defined and coast.line_of(name) == line))
-    :record(crossing) => if (old coast).refusal_of(crossing) is some(reason) {
-      fails Refusal(refusal) and refusal == reason
-    } else {
-      succeeds
-        and result is :recorded(distance)
-        and distance == coast.line_of(crossing.transect)?.along(crossing.position)
-        and coast.point_at(crossing.transect, crossing.survey)
-          == Point { day: (old coast).day_of(crossing), distance }
-    }
-    :retract_known(survey) if not (old coast).knows(survey) => fails Refusal(:no_such_survey)
-    :retract(survey) | :retract_known(survey) => succeeds
-      and coast.has_retracted(survey)
-      and result is :retracted(count)
-      and count == (old coast).crossing_count(survey)
-    :redate(survey, _) if (old coast).has_retracted(survey) => fails Refusal(:retracted)
-    :redate(survey, _) if (old coast).crossing_count(survey) == 0 => fails Refusal(:no_such_survey)
-    :redate(survey, day) => succeeds
-      and result is :redated(count)
-      and count == (old coast).misdated_count(survey, day)
-      and coast.has_redated(old coast, survey, day)
-  }
-
-  claim every survey: SurveyId {
-    command == :retract(survey)
-      or command == :retract_known(survey)
-      or coast.has_retracted(survey) == (old coast).has_retracted(survey)
-  }
-
-  // No command loses or changes a crossing, except a retraction or a correction of its own survey.
-  claim every name: Name {
-    every survey: SurveyId {
-      coast.point_at(name, survey) == (old coast).point_at(name, survey) or match command {
-        :define(..) => false
-        :record(crossing) => crossing.survey == survey
-          and crossing.transect == name
-          and (old coast).point_at(name, survey) is none
-        :retract(retracted) | :retract_known(retracted) => retracted == survey
-        :redate(corrected, _) => corrected == survey
-      }
-    }
-  }
-
-  claim coast.follows(old coast)
-  claim every period: Period {
-    if is_dated_outside(command, period, old coast) { coast.leaves_alone(old coast, period) }
-  }
-
-  match command {
-    :define(transect, line) => {
-      coast.define(transect, line)
-      :defined
-    }
-    :record(crossing) => :recorded(coast.record(crossing))
-    :retract_known(survey) if not coast.knows(survey) => fail Refusal.no_such_survey
-    :retract(survey) | :retract_known(survey) => :retracted(coast.retract(survey))
-    :redate(survey, day) => :redated(coast.redate(survey, day))
-  }
-}
-
-// A crossing goes by the date that it counts under, and a correction by both of its dates.
-spec fn is_dated_outside(command: Command, period: Period, coast: Coast) -> Bool {
-  match command {
-    :define(..) => false
-    :record(crossing) => not period.has(coast.day_of(crossing))
-    :retract(survey) | :retract_known(survey) => coast.is_outside(survey, period)
-    :redate(survey, day) => coast.is_outside(survey, period) and not period.has(day)
-  }
 }
 
 fn find(state: State, lookup: Lookup) -> Found {
   match lookup {
     :report(question) => :report(look_up_within(state.coast, question))
-    :preview(command) => :preview(preview(state.coast, command))
-  }
-}
-
-fn preview(coast: Coast, command: Command) -> Preview {
-  // **Repeats.** A command is one just when `execute` would accept it and add nothing, and it then
-  // has the same answer.
-  claim match command {
-    :define(name, line) => result
-      == if coast.line_of(name) == line { :repeat(:defined) } else { :needs_running }
-    :record(crossing) => if coast.refusal_of(crossing) is some(reason) {
-      result == :refused(reason) or result is :needs_running
-    } else if coast.point_at(crossing.transect, crossing.survey) is not none {
-      result is :repeat(:recorded(distance))
-        and distance == coast.line_of(crossing.transect)?.along(crossing.position)
-    } else {
-      result is :needs_running
-    }
-    :retract(_) | :retract_known(_) | :redate(..) => result is :needs_running
-  }
-
-  match command {
-    :define(name, line) if coast.transects.get(name)?.line == line => :repeat(:defined)
-    :record(crossing) => {
-      distance = coast.find_repeat(crossing) catch refusal { return :refused(refusal) }
-      :repeat(:recorded(distance else return :needs_running))
-    }
-    else => :needs_running
+    :preview(command) => :preview(commands.preview(state.coast, command))
   }
 }
 

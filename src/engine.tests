@@ -1,4 +1,6 @@
-import ./geometry { Position }
+import ./coast { Crossing }
+import ./geometry { Line, Position }
+import ./names { SurveyId }
 
 test "when memory is short, only a retraction or a correction is still let through" (
   line: Line,

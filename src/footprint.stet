@@ -1,7 +1,7 @@
 // How much memory the coast needs, worked out from what it holds. The runtime's own measure can't
 // be read between one command and the next, and a few commands can add many megabytes.
 import ./coast { Coast, Crossing, FormerDate }
-import ./engine { Command }
+import ./commands { Command }
 import ./names { Name, SurveyId }
 
 // These were measured. A place has room for its date's mark too, on a transect or on the coast.

@@ -1,7 +1,8 @@
 // Reads requests and writes replies. README.md describes the protocol.
 import time { DayNumber }
 import ./coast { Crossing }
-import ./engine { Answer, Command, Query, Report }
+import ./commands { Answer, Command }
+import ./engine { Query, Report }
 import ./geometry { Coordinate, Line, Position }
 import ./names { Name, SurveyId }
 import ./period { Period, Summary }

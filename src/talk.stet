@@ -6,7 +6,8 @@ import time
 import server/listener
 import server/state_machine
 import ./access { Member, Roster }
-import ./engine { Answer, Command, Query, Report }
+import ./commands { Answer, Command }
+import ./engine { Query, Report }
 import ./protocol { Request }
 import ./refusal { Refusal }
 import ./reports { Cursor }
@@ -145,7 +146,7 @@ fn respond(
   // Every request is carried out, and the reply is made from its outcome.
   claim if succeeds {
     match request {
-      :command(command) => last execute(member, command, today) returned answer
+      :command(command) => last submit_if_allowed(member, command, today) returned answer
         and result == protocol.answer_line(answer)
       :query(query) =>
         last fetch(_, query) returned report and result == protocol.report_lines(report)
@@ -167,7 +168,7 @@ fn respond(
   }
 
   match request {
-    :command(command) => protocol.answer_line(execute(member, command, today))
+    :command(command) => protocol.answer_line(submit_if_allowed(member, command, today))
     :query(query) => protocol.report_lines(fetch(edit connection, query))
     :watch(cursor) => {
       report = fetch(edit connection, :news(Cursor { ..cursor, seen: 0 }))
@@ -223,7 +224,7 @@ fn wait_for_memory(edit connection: listener.Connection, bytes: Int) {
   }
 }
 
-fn execute(member: Member, command: Command, today: time.Date) -> Answer {
+fn submit_if_allowed(member: Member, command: Command, today: time.Date) -> Answer {
   // Nothing is confirmed unless the engine answered it, and a coordinator or a survey's own walker
   // is never turned away, except for a correction's date.
   claim if succeeds {
