@@ -6,20 +6,16 @@ import server/state_machine
 import ./coast { Coast, Row }
 import ./commands { Answer, Command, Preview }
 import ./footprint { Footprint }
-import ./names { Name }
 import ./refusal { Refusal }
-import ./reports { Cursor, News, Step }
-
-pub type Query = news(Cursor) | history(transect: Name)
-pub type Report = news(News) | history(List<Step>) | no_such_transect
+import ./reports { Query, Report }
 
 // The engine keeps each report until what it saw is on disk, and it may have one for every client.
 // So a client says how much memory it has room for, and is only told the size of a larger report.
-data Question { query: Query, room: Int }
-pub type Finding = fits(Report) | too_large(bytes: Int)
+pub type ReportOrSize = fits(Report) | too_large(bytes: Int)
 
-type Lookup = report(Question) | preview(Command)
-type Found = report(Finding) | preview(Preview)
+// The state machine takes one type for everything that only reads, and returns one type for it.
+type ReadCall = report(query: Query, room: Int) | preview(Command)
+type ReadResult = report(ReportOrSize) | preview(Preview)
 
 // The coast, and how much memory it needs. Only the coast is saved.
 type State { coast: Coast = Coast.new(), footprint: Footprint = Footprint {} }
@@ -37,7 +33,8 @@ State is state_machine.InRows {
   }
 }
 
-pub shared port Engine = state_machine.Machine<State, Command, Lookup, Answer, Refusal, Found>
+pub shared port Engine =
+  state_machine.Machine<State, Command, ReadCall, Answer, Refusal, ReadResult>
 
 // Loads what was saved in `folder`, and runs the engine for as long as `serve` runs.
 pub fn run(folder: Path, serve: concurrent fn()) {
@@ -48,8 +45,8 @@ pub fn run(folder: Path, serve: concurrent fn()) {
     folder,
     State.new,
     config,
-    apply_and_count,
-    find,
+    State.apply,
+    State.read,
     serve,
     precheck: (state, command) => check_room(state, command, budget),
   )
@@ -60,7 +57,7 @@ pub fn submit(command: Command) -> Answer {
   state_machine.execute(Engine, command) catch error.Error(failure) {
     // With no room on the disk or in memory, a command isn't run at all. But a repeat needs none.
     if failure.status != 507 { fail failure }
-    match ask_about(command) {
+    match request_preview(command) {
       :repeat(answer) => answer
       :refused(refusal) => fail refusal
       :needs_running => fail failure
@@ -68,16 +65,17 @@ pub fn submit(command: Command) -> Answer {
   }
 }
 
-fn ask_about(command: Command) -> Preview {
-  :preview(found) = state_machine.look_up(Engine, :preview(command)) else panic("it's a preview")
-  found
+fn request_preview(command: Command) -> Preview {
+  answered = state_machine.look_up(Engine, :preview(command))
+  :preview(preview) = answered else panic("it's a preview")
+  preview
 }
 
 // Runs a query. It reports nothing that isn't on disk.
-pub fn ask(query: Query, room: Int) -> Finding {
-  found = state_machine.look_up(Engine, :report(Question { query, room }))
-  :report(finding) = found else panic("it's a report")
-  finding
+pub fn request_report(query: Query, room: Int) -> ReportOrSize {
+  answered = state_machine.look_up(Engine, :report(query, room))
+  :report(report) = answered else panic("it's a report")
+  report
 }
 
 // A coordinator can still retract or correct a survey when memory is too short to take any more.
@@ -112,35 +110,35 @@ fn State.memory_needed(self) -> Int {
   @footprint.bytes + @footprint.next_growth(@coast) + lines * max_line_memory
 }
 
-fn apply_and_count(edit state: State, command: Command) -> Answer {
+fn State.apply(edit self, command: Command) -> Answer {
   claim commands.apply.calls.size == 1
   claim if succeeds {
     last commands.apply(_, command) returned answer and answer == result
   }
 
-  footprint = state.footprint.after(state.coast, command)
-  answer = commands.apply(edit state.coast, command)
-  state.footprint = footprint
+  footprint = @footprint.after(@coast, command)
+  answer = commands.apply(edit @coast, command)
+  @footprint = footprint
   answer
 }
 
-fn find(state: State, lookup: Lookup) -> Found {
-  match lookup {
-    :report(question) => :report(look_up_within(state.coast, question))
-    :preview(command) => :preview(commands.preview(state.coast, command))
+fn State.read(self, call: ReadCall) -> ReadResult {
+  match call {
+    :report(query, room) => :report(report_if_it_fits(@coast, query, room))
+    :preview(command) => :preview(commands.preview(@coast, command))
   }
 }
 
-fn look_up_within(coast: Coast, question: Question) -> Finding {
+fn report_if_it_fits(coast: Coast, query: Query, room: Int) -> ReportOrSize {
   // A report is handed over whole, if and only if there's room for it.
   claim match result {
-    :fits(report) => report == look_up(coast, question.query) and report.memory() <= question.room
-    :too_large(bytes) => bytes == look_up(coast, question.query).memory() and bytes > question.room
+    :fits(report) => report == query.report(coast) and report_bytes(report) <= room
+    :too_large(bytes) => bytes == report_bytes(query.report(coast)) and bytes > room
   }
 
-  report = look_up(coast, question.query)
-  bytes = report.memory()
-  if bytes > question.room { :too_large(bytes) } else { :fits(report) }
+  report = query.report(coast)
+  bytes = report_bytes(report)
+  if bytes > room { :too_large(bytes) } else { :fits(report) }
 }
 
 const max_named = 2_048      // A request has no room for more names than this.
@@ -148,42 +146,20 @@ const max_line_memory = 624  // No line of a report counts for more.
 
 // About how many bytes it takes to hold a report and put it into words. Each name is then in three
 // places: the report, its own line and the whole reply.
-fn Report.memory(self) -> Int {
+fn report_bytes(report: Report) -> Int {
   claim result
-    <= max_line_memory * match self {
+    <= max_line_memory * match report {
       :news(news) => news.readings.size
       :history(steps) => steps.size
       :no_such_transect => 0
     }
 
-  match self {
+  match report {
     :news(news) => news.readings.sum(reading => {
       (if reading.figures is :rates(..) { 170 } else { 400 }) + 3 * reading.transect.size
     })
     :history(steps) =>
       steps.sum(step => 240 + 3 * (step.survey.walker.size + step.survey.name.size))
     :no_such_transect => 0
-  }
-}
-
-fn look_up(coast: Coast, query: Query) -> Report {
-  // A report is about the transects that were asked for, and only an unknown name prevents one.
-  claim match query {
-    :news(cursor) => if reports.has_unknown_name(cursor.selection, coast) {
-      result is :no_such_transect
-    } else {
-      result is :news(news) and reports.is_news_of(news, coast, cursor)
-    }
-    :history(name) => if coast.transects.get(name) is some(transect) {
-      result is :history(steps) and reports.is_history_of(steps, transect)
-    } else {
-      result is :no_such_transect
-    }
-  }
-
-  match query {
-    :news(cursor) => :news(reports.news(coast, cursor) else return :no_such_transect)
-    :history(name) =>
-      :history(reports.history(coast.transects.get(name) else return :no_such_transect))
   }
 }

@@ -15,10 +15,10 @@ import ./talk
 // The only way to change the coast is through `serve_member`, whose claim says who may do what.
 claim never uses engine.submit except [talk.serve_member]
 claim never uses state_machine.execute except [engine.submit]
-claim never uses state_machine.call_all except [engine.submit, engine.ask]
+claim never uses state_machine.call_all except [engine.submit, engine.request_report]
 
 // Every query goes through `fetch`, which makes room for its report.
-claim never uses engine.ask except [talk.fetch]
+claim never uses engine.request_report except [talk.fetch]
 claim never uses listener.Connection.reserve_memory except [talk.fetch]
 
 data Options is cli.Cli {

@@ -2,12 +2,11 @@
 import time { DayNumber }
 import ./coast { Crossing }
 import ./commands { Answer, Command }
-import ./engine { Query, Report }
 import ./geometry { Coordinate, Line, Position }
 import ./names { Name, SurveyId }
 import ./period { Period, Summary }
 import ./refusal { Refusal }
-import ./reports { Cursor, Names, Reading, Selection, Step }
+import ./reports { Cursor, Names, Query, Reading, Report, Selection, Step }
 import ./trend { Rates }
 
 pub type Request = command(Command) | query(Query) | watch(Cursor)

@@ -11,6 +11,32 @@ import ./period {
 import ./transect { Transect }
 import ./trend { Point, Rates, Trend }
 
+pub type Query = news(Cursor) | history(transect: Name)
+pub type Report = news(News) | history(List<Step>) | no_such_transect
+
+pub fn Query.report(self, coast: Coast) -> Report {
+  // A report is about the transects that were asked for, and only an unknown name prevents one.
+  claim match self {
+    :news(cursor) => if has_unknown_name(cursor.selection, coast) {
+      result is :no_such_transect
+    } else {
+      result is :news(found) and is_news_of(found, coast, cursor)
+    }
+    :history(name) => if coast.transects.get(name) is some(transect) {
+      result is :history(steps) and is_history_of(steps, transect)
+    } else {
+      result is :no_such_transect
+    }
+  }
+
+  match self {
+    :news(cursor) => :news(news(coast, cursor) else return :no_such_transect)
+    :history(name) => :history(history(coast.transects.get(name) else return :no_such_transect))
+  }
+}
+
+// ## News
+
 pub type Selection = all | named(Names)
 
 // The names in a request. They're kept as one text, since a line can have 2,000 of them, and a list
@@ -347,6 +373,8 @@ proof fn reading_survives_correction(
     }
   }
 }
+
+// ## History
 
 // A survey's point on a transect, and the running rates up to and including it.
 pub data Step { survey: SurveyId, point: Point, rates: Rates? }

@@ -7,10 +7,10 @@ import server/listener
 import server/state_machine
 import ./access { Member, Roster }
 import ./commands { Answer, Command }
-import ./engine { Query, Report }
+import ./engine
 import ./protocol { Request }
 import ./refusal { Refusal }
-import ./reports { Cursor }
+import ./reports { Cursor, Query, Report }
 
 const max_line_size = 4_096
 
@@ -35,7 +35,7 @@ pub fn handle_connection(edit connection: listener.Connection, roster: Roster) {
     last Roster.sign_in returned signed_in and signed_in == member
   }
 
-  claim never uses engine.ask except [serve_member]
+  claim never uses engine.request_report except [serve_member]
 
   connection.mark_idle()
   line = connection.read_line(max_line_size)
@@ -181,22 +181,24 @@ fn respond(
 // Runs a query. If its report is large, this first waits until there's memory for it, which stays
 // reserved until the next send.
 fn fetch(edit connection: listener.Connection, query: Query) -> Report {
-  claim before engine.ask(asked, _) { asked == query }
-  claim if succeeds { last engine.ask returned :fits(report) and report == result }
+  claim before engine.request_report(asked, _) { asked == query }
+  claim if succeeds {
+    last engine.request_report returned :fits(report) and report == result
+  }
 
   // **Memory.** A large report is only asked for once there's room for it, so a crowd takes turns.
-  claim before engine.ask(_, room) {
+  claim before engine.request_report(_, room) {
     room <= small_report or last wait_for_memory(_, room) returned _
   }
 
   // And nobody waits for much more room than their own report needs.
   claim before wait_for_memory(_, reserved) {
-    last engine.ask returned :too_large(bytes) and reserved <= bytes + small_report
+    last engine.request_report returned :too_large(bytes) and reserved <= bytes + small_report
   }
 
   var room = small_report
   loop {
-    match engine.ask(query, room) {
+    match engine.request_report(query, room) {
       :fits(report) => return report
       :too_large(bytes) => {
         room = bytes + small_report  // More crossings may land before it's asked again.
