@@ -5,13 +5,9 @@ import runtime
 import server/state_machine
 import ./coast { Coast, Row }
 import ./commands { Answer, Command, Preview }
-import ./footprint { Footprint }
+import ./memory { Footprint, ReportOrSize }
 import ./refusal { Refusal }
-import ./reports { Query, Report }
-
-// The engine keeps each report until what it saw is on disk, and it may have one for every client.
-// So a client says how much memory it has room for, and is only told the size of a larger report.
-pub type ReportOrSize = fits(Report) | too_large(bytes: Int)
+import ./reports { Query }
 
 // The state machine takes one type for everything that only reads, and returns one type for it.
 type ReadCall = report(query: Query, room: Int) | preview(Command)
@@ -38,8 +34,8 @@ pub shared port Engine =
 
 // Loads what was saved in `folder`, and runs the engine for as long as `serve` runs.
 pub fn run(folder: Path, serve: concurrent fn()) {
-  config = state_machine.Config<Command> { may_grow }
-  budget = runtime.read(:memory_limit).map(limit => budget_within(limit))
+  config = state_machine.Config<Command> { may_grow: memory.may_grow }
+  budget = runtime.read(:memory_limit).map(limit => memory.budget_within(limit))
   state_machine.run(
     Engine,
     folder,
@@ -48,7 +44,7 @@ pub fn run(folder: Path, serve: concurrent fn()) {
     State.apply,
     State.read,
     serve,
-    precheck: (state, command) => check_room(state, command, budget),
+    precheck: (state, command) => memory.check_room(state.coast, state.footprint, command, budget),
   )
 }
 
@@ -78,38 +74,6 @@ pub fn request_report(query: Query, room: Int) -> ReportOrSize {
   report
 }
 
-// A coordinator can still retract or correct a survey when memory is too short to take any more.
-fn may_grow(command: Command) -> Bool { command is :define(..) | :record(_) }
-
-// The runtime only lets a connection hold a long listing while under three quarters of the limit is
-// in use. The connections themselves need an eighth, and the log and other buffers about 2 MB.
-fn budget_within(memory_limit: Int) -> Int { memory_limit / 8 * 5 - (2 << 20) }
-
-// Nothing more is added once that might leave no room for the longest listing.
-fn check_room(state: State, command: Command, budget: Int?) {
-  // **Room.** A retraction, a correction or a repeat is never refused for the lack of it.
-  claim if fails {
-    match command {
-      :define(name, line) => state.coast.line_of(name) != line
-      :record(crossing) => state.coast.refusal_of(crossing) is not none
-        or state.coast.point_at(crossing.transect, crossing.survey) is none
-      :retract(_) | :retract_known(_) | :redate(..) => false
-    }
-  }
-
-  if budget is some(bytes)
-      and state.memory_needed() > bytes
-      and may_grow(command)
-      and commands.preview(state.coast, command) is :needs_running {
-    fail Refusal.memory_full
-  }
-}
-
-fn State.memory_needed(self) -> Int {
-  lines = max(max(@footprint.busiest, @coast.transects.size), max_named)
-  @footprint.bytes + @footprint.next_growth(@coast) + lines * max_line_memory
-}
-
 fn State.apply(edit self, command: Command) -> Answer {
   claim commands.apply.calls.size == 1
   claim if succeeds {
@@ -124,42 +88,7 @@ fn State.apply(edit self, command: Command) -> Answer {
 
 fn State.read(self, call: ReadCall) -> ReadResult {
   match call {
-    :report(query, room) => :report(report_if_it_fits(@coast, query, room))
+    :report(query, room) => :report(memory.report_if_it_fits(@coast, query, room))
     :preview(command) => :preview(commands.preview(@coast, command))
-  }
-}
-
-fn report_if_it_fits(coast: Coast, query: Query, room: Int) -> ReportOrSize {
-  // A report is handed over whole, if and only if there's room for it.
-  claim match result {
-    :fits(report) => report == query.report(coast) and report_bytes(report) <= room
-    :too_large(bytes) => bytes == report_bytes(query.report(coast)) and bytes > room
-  }
-
-  report = query.report(coast)
-  bytes = report_bytes(report)
-  if bytes > room { :too_large(bytes) } else { :fits(report) }
-}
-
-const max_named = 2_048      // A request has no room for more names than this.
-const max_line_memory = 624  // No line of a report counts for more.
-
-// About how many bytes it takes to hold a report and put it into words. Each name is then in three
-// places: the report, its own line and the whole reply.
-fn report_bytes(report: Report) -> Int {
-  claim result
-    <= max_line_memory * match report {
-      :news(news) => news.readings.size
-      :history(steps) => steps.size
-      :no_such_transect => 0
-    }
-
-  match report {
-    :news(news) => news.readings.sum(reading => {
-      (if reading.figures is :rates(..) { 170 } else { 400 }) + 3 * reading.transect.size
-    })
-    :history(steps) =>
-      steps.sum(step => 240 + 3 * (step.survey.walker.size + step.survey.name.size))
-    :no_such_transect => 0
   }
 }

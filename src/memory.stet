@@ -1,8 +1,89 @@
-// How much memory the coast needs, worked out from what it holds. The runtime's own measure can't
-// be read between one command and the next, and a few commands can add many megabytes.
+// The memory budget. It decides when the coast may grow, and when a client may have a long report.
 import ./coast { Coast, Crossing, FormerDate }
 import ./commands { Command }
 import ./names { Name, SurveyId }
+import ./refusal { Refusal }
+import ./reports { Query, Report }
+
+// ## Room for commands
+
+// The runtime only lets a connection hold a long listing while under three quarters of the limit is
+// in use. The connections themselves need an eighth, and the log and other buffers about 2 MB.
+pub fn budget_within(memory_limit: Int) -> Int { memory_limit / 8 * 5 - (2 << 20) }
+
+// A coordinator can still retract or correct a survey when memory is too short to take any more.
+pub fn may_grow(command: Command) -> Bool { command is :define(..) | :record(_) }
+
+// Nothing more is added once that might leave no room for the longest listing.
+pub fn check_room(coast: Coast, footprint: Footprint, command: Command, budget: Int?) {
+  // **Room.** A retraction, a correction or a repeat is never refused for the lack of it.
+  claim if fails {
+    match command {
+      :define(name, line) => coast.line_of(name) != line
+      :record(crossing) => coast.refusal_of(crossing) is not none
+        or coast.point_at(crossing.transect, crossing.survey) is none
+      :retract(_) | :retract_known(_) | :redate(..) => false
+    }
+  }
+
+  if budget is some(bytes)
+      and bytes_needed(coast, footprint) > bytes
+      and may_grow(command)
+      and commands.preview(coast, command) is :needs_running {
+    fail Refusal.memory_full
+  }
+}
+
+const max_named = 2_048  // A request has no room for more names than this.
+
+fn bytes_needed(coast: Coast, footprint: Footprint) -> Int {
+  lines = max(max(footprint.busiest, coast.transects.size), max_named)
+  footprint.bytes + footprint.next_growth(coast) + lines * max_line_memory
+}
+
+// ## Room for reports
+
+// The engine keeps each report until what it saw is on disk, and it may have one for every client.
+// So a client says how much memory it has room for, and is only told the size of a larger report.
+pub type ReportOrSize = fits(Report) | too_large(bytes: Int)
+
+pub fn report_if_it_fits(coast: Coast, query: Query, room: Int) -> ReportOrSize {
+  // A report is handed over whole, if and only if there's room for it.
+  claim match result {
+    :fits(report) => report == query.report(coast) and report_bytes(report) <= room
+    :too_large(bytes) => bytes == report_bytes(query.report(coast)) and bytes > room
+  }
+
+  report = query.report(coast)
+  bytes = report_bytes(report)
+  if bytes > room { :too_large(bytes) } else { :fits(report) }
+}
+
+const max_line_memory = 624  // No line of a report counts for more.
+
+// About how many bytes it takes to hold a report and put it into words. Each name is then in three
+// places: the report, its own line and the whole reply.
+fn report_bytes(report: Report) -> Int {
+  claim result
+    <= max_line_memory * match report {
+      :news(news) => news.readings.size
+      :history(steps) => steps.size
+      :no_such_transect => 0
+    }
+
+  match report {
+    :news(news) => news.readings.sum(reading => {
+      (if reading.figures is :rates(..) { 170 } else { 400 }) + 3 * reading.transect.size
+    })
+    :history(steps) =>
+      steps.sum(step => 240 + 3 * (step.survey.walker.size + step.survey.name.size))
+    :no_such_transect => 0
+  }
+}
+
+// ## The coast's footprint
+// This is worked out from what the coast holds. The runtime's own measure can't be read between one
+// command and the next, and a few commands can add many megabytes.
 
 // These were measured. A place has room for its date's mark too, on a transect or on the coast.
 const bytes_per_place = 120
@@ -78,7 +159,7 @@ fn Footprint.after_retracting(self, coast: Coast, survey: SurveyId) -> Footprint
 }
 
 // The most that one more transect or crossing can make the tables grow by.
-pub fn Footprint.next_growth(self, coast: Coast) -> Int {
+fn Footprint.next_growth(self, coast: Coast) -> Int {
   max(
     bytes_per_transect * new_places(coast.transects.size),
     bytes_per_place * (@busiest + new_places(coast.survey_days.size)),

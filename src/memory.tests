@@ -4,6 +4,40 @@ fn at(easting: geometry.Coordinate) -> Position { Position { easting, northing: 
 
 const eastward = Line.between(at(0), at(100_000)) else panic("those ends are allowed")
 
+test "only a definition or a crossing counts as making the coast grow" (
+  line: Line,
+  position: Position,
+) {
+  survey = SurveyId { walker: "ann", name: "s" }
+  expect not may_grow(:retract(survey))
+  expect not may_grow(:retract_known(survey))
+  expect not may_grow(:redate(survey, 0))
+  expect may_grow(:define("a", line))
+  expect may_grow(:record(Crossing { survey, day: 0, transect: "a", position }))
+}
+
+fn check_with_no_room(coast: Coast, command: Command) {
+  check_room(coast, Footprint.of(coast), command, budget: 0)
+}
+
+test "when memory is short, a retraction, a correction or a repeat is still let through" {
+  survey = SurveyId { walker: "ann", name: "s" }
+  crossing = Crossing { survey, day: 0, transect: "a", position: at(0) }
+  var coast = Coast.new()
+  for name in ["a", "b"] { coast.define(name, eastward) }
+  _ = coast.record(crossing)
+
+  expect check_with_no_room(coast, :retract(survey)) succeeds
+  expect check_with_no_room(coast, :retract_known(survey)) succeeds
+  expect check_with_no_room(coast, :redate(survey, 1)) succeeds
+  expect check_with_no_room(coast, :define("a", eastward)) succeeds
+  expect check_with_no_room(coast, :record(crossing)) succeeds
+
+  elsewhere = Crossing { ..crossing, transect: "b" }
+  expect check_with_no_room(coast, :define("c", eastward)) fails :memory_full
+  expect check_with_no_room(coast, :record(elsewhere)) fails :memory_full
+}
+
 // There are enough of these to make a table grow, and their names differ in length.
 type Few = Int where 0 <= it <= 5
 
