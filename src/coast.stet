@@ -11,7 +11,8 @@ import ./marks { Marks, Revision }
 import ./names { Name, SurveyId }
 import ./period { Period }
 import ./refusal { Refusal }
-import ./transect { Transect, is_time_to_shrink, one_change_is_marked, only_surviving_points_count }
+import ./tables { is_time_to_shrink }
+import ./transect { Transect, one_change_is_marked, only_surviving_points_count }
 import ./trend { Point }
 
 const max_transects = 10_000

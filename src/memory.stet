@@ -4,6 +4,7 @@ import ./commands { Command }
 import ./names { Name, SurveyId }
 import ./refusal { Refusal }
 import ./reports { Query, Report }
+import ./tables { places }
 
 // ## Room for commands
 
@@ -174,11 +175,6 @@ fn entry_bytes(survey: SurveyId, others: Int) -> Int {
 fn table_bytes(entries: Int) -> Int { bytes_per_place * places(entries) }
 
 fn new_places(entries: Int) -> Int { places(entries + 1) - places(entries) }
-
-// A table starts with four places, and doubles them whenever it runs out.
-fn places(entries: Int) -> Int {
-  if entries == 0 { 0 } else { max(4, 1 << (entries - 1).bit_width()) }
-}
 
 fn survey_bytes(survey: SurveyId) -> Int { name_bytes(survey.walker) + name_bytes(survey.name) }
 

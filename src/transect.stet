@@ -7,6 +7,7 @@ import ./marks { Marks, Revision }
 import ./names { SurveyId }
 import ./period { Period }
 import ./refusal { Refusal }
+import ./tables { is_time_to_shrink }
 import ./trend { Point, Rates, Trend }
 
 // Even an emptied transect keeps this many marks, so that a follower who is a little behind can
@@ -144,10 +145,6 @@ pub fn Transect.withdraw(edit self, survey: SurveyId, revision: Revision) -> Boo
   proof one_change_is_marked(self, old self, survey, point.day, revision - 1)
   true
 }
-
-// A Map keeps its room as it empties, and doubles it as it fills. Shrinking it at these sizes
-// leaves it with the room that it would have if it had only ever grown.
-pub fn is_time_to_shrink(size: Size) -> Bool { size == 0 or size.is_power_of_two() }
 
 // Moves a survey's point to another date, and notes that both dates have changed. Returns whether
 // the survey has a point here. The trend starts afresh, as it does in `withdraw`.
