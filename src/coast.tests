@@ -1,9 +1,6 @@
 import ./period { Period }
 import ./reports
-
-fn at(easting: geometry.Coordinate) -> Position { Position { easting, northing: 0 } }
-
-const eastward = Line.between(at(0), at(100_000)) else panic("those ends are allowed")
+import ./samples { at, eastward }
 
 fn numbered(number: Int) -> Name { Name.of("n{number}") else panic("that's a name") }
 

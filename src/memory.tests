@@ -1,8 +1,5 @@
 import ./geometry { Line, Position }
-
-fn at(easting: geometry.Coordinate) -> Position { Position { easting, northing: 0 } }
-
-const eastward = Line.between(at(0), at(100_000)) else panic("those ends are allowed")
+import ./samples { at, eastward }
 
 test "only a definition or a crossing counts as making the coast grow" (
   line: Line,
