@@ -49,7 +49,7 @@ pub fn Roster.sign_in(self, socket: net.Conn, token: Str) -> Member {
 
 pub fn Member.may_run(self, command: Command) -> Bool {
   match command {
-    :define(..) | :retract(_) | :retract_known(_) | :redate(..) => @is_coordinator
+    :define(..) | :retract_ahead(_) | :retract_known(_) | :redate(..) => @is_coordinator
     :record(crossing) => crossing.survey.walker == @name
   }
 }

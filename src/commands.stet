@@ -11,11 +11,12 @@ import ./trend { Point }
 pub type Command =
   | define(transect: Name, line: Line)
   | record(Crossing)
-  | retract(SurveyId)        // This works whether or not the survey has arrived.
+  | retract_ahead(SurveyId)  // This works whether or not the survey has arrived.
   | retract_known(SurveyId)  // This refuses an unknown survey, whose name may be mistyped.
   | redate(survey: SurveyId, day: DayNumber)
 
-pub Command is Bytes
+// Logs on disk have the name that this case had when it was the only form.
+pub Command is Bytes { retract_ahead as "retract" }
 
 pub type Answer = defined | recorded(Distance) | retracted(crossings: Int) | redated(crossings: Int)
 
@@ -35,7 +36,7 @@ pub fn apply(edit coast: Coast, command: Command) -> Answer {
           == Point { day: (old coast).day_of(crossing), distance }
     }
     :retract_known(survey) if not (old coast).knows(survey) => fails Refusal(:no_such_survey)
-    :retract(survey) | :retract_known(survey) => succeeds
+    :retract_ahead(survey) | :retract_known(survey) => succeeds
       and coast.has_retracted(survey)
       and result is :retracted(count)
       and count == (old coast).crossing_count(survey)
@@ -48,7 +49,7 @@ pub fn apply(edit coast: Coast, command: Command) -> Answer {
   }
 
   claim every survey: SurveyId {
-    command == :retract(survey)
+    command == :retract_ahead(survey)
       or command == :retract_known(survey)
       or coast.has_retracted(survey) == (old coast).has_retracted(survey)
   }
@@ -61,7 +62,7 @@ pub fn apply(edit coast: Coast, command: Command) -> Answer {
         :record(crossing) => crossing.survey == survey
           and crossing.transect == name
           and (old coast).point_at(name, survey) is none
-        :retract(retracted) | :retract_known(retracted) => retracted == survey
+        :retract_ahead(retracted) | :retract_known(retracted) => retracted == survey
         :redate(corrected, _) => corrected == survey
       }
     }
@@ -79,7 +80,7 @@ pub fn apply(edit coast: Coast, command: Command) -> Answer {
     }
     :record(crossing) => :recorded(coast.record(crossing))
     :retract_known(survey) if not coast.knows(survey) => fail Refusal.no_such_survey
-    :retract(survey) | :retract_known(survey) => :retracted(coast.retract(survey))
+    :retract_ahead(survey) | :retract_known(survey) => :retracted(coast.retract(survey))
     :redate(survey, day) => :redated(coast.redate(survey, day))
   }
 }
@@ -89,7 +90,7 @@ spec fn is_dated_outside(command: Command, period: Period, coast: Coast) -> Bool
   match command {
     :define(..) => false
     :record(crossing) => not period.has(coast.day_of(crossing))
-    :retract(survey) | :retract_known(survey) => coast.is_outside(survey, period)
+    :retract_ahead(survey) | :retract_known(survey) => coast.is_outside(survey, period)
     :redate(survey, day) => coast.is_outside(survey, period) and not period.has(day)
   }
 }
@@ -111,7 +112,7 @@ pub fn preview(coast: Coast, command: Command) -> Preview {
     } else {
       result is :needs_running
     }
-    :retract(_) | :retract_known(_) | :redate(..) => result is :needs_running
+    :retract_ahead(_) | :retract_known(_) | :redate(..) => result is :needs_running
   }
 
   match command {

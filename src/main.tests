@@ -1169,7 +1169,7 @@ test "every period's trend agrees with the model, as a transect's surveys are re
         expect submit(:trends(period)) == expected.reply(:trends(period))
       }
 
-      expect submit(:retract(survey)) == expected.reply(:retract(survey))
+      expect submit(:retract_known(survey)) == expected.reply(:retract_known(survey))
     }
   })
 }
@@ -1324,9 +1324,9 @@ test "concurrent requests match some sequential order, and watchers end up curre
 
 test "a follower ends up current when changes inside and outside its period race" {
   check_race([
-    [:cross(:oldest, :a, 6_000), :cross(:autumn, :a, 5_000), :retract(:oldest)],
+    [:cross(:oldest, :a, 6_000), :cross(:autumn, :a, 5_000), :retract_known(:oldest)],
     [:cross(:spring, :a, 9_900), :cross(:newest, :a, 4_000), :trends(:since_spring)],
-    [:cross(:twin, :a, 5_100), :trends(:all_time), :retract(:autumn)],
+    [:cross(:twin, :a, 5_100), :trends(:all_time), :retract_known(:autumn)],
   ])
 }
 
@@ -1341,8 +1341,8 @@ test "a retraction that races with its survey's crossings removes them all" {
 test "a plain retraction that races with its survey's first crossing removes all or nothing" {
   check_race([
     [:cross(:spring, :a, 9_900), :cross(:spring, :b, 9_900), :rates],
-    [:retract(:spring), :rates],
-    [:rates, :retract(:spring), :rates],
+    [:retract_known(:spring), :rates],
+    [:rates, :retract_known(:spring), :rates],
   ])
 }
 
@@ -1366,7 +1366,7 @@ test "corrections that race with each other and with a retraction leave watchers
   check_race([
     [:cross(:spring, :a, 9_900), :redate(:spring, :a_day_later), :redate(:autumn, :tomorrow)],
     [:cross(:autumn, :a, 5_000), :redate(:spring, :in_autumn), :redate(:spring, :in_spring)],
-    [:cross(:newest, :a, 4_000), :redate(:autumn, :as_misdated), :retract(:autumn)],
+    [:cross(:newest, :a, 4_000), :redate(:autumn, :as_misdated), :retract_known(:autumn)],
   ])
 }
 
@@ -1384,7 +1384,7 @@ test "whatever fails, what's confirmed is kept, and resending counts nothing twi
 
     request: model.Request = each(
       model.Request.cross(:oldest, :a, 6_000),
-      :retract(:spring),
+      :retract_known(:spring),
       :retract_ahead(:spring),
       :redate(:spring, :as_misdated),
     )

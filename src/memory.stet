@@ -23,7 +23,7 @@ pub fn check_room(coast: Coast, footprint: Footprint, command: Command, budget: 
       :define(name, line) => coast.line_of(name) != line
       :record(crossing) => coast.refusal_of(crossing) is not none
         or coast.point_at(crossing.transect, crossing.survey) is none
-      :retract(_) | :retract_known(_) | :redate(..) => false
+      :retract_ahead(_) | :retract_known(_) | :redate(..) => false
     }
   }
 
@@ -116,7 +116,7 @@ pub fn Footprint.after(self, coast: Coast, command: Command) -> Footprint {
   match command {
     :define(name, _) => @after_defining(coast, name)
     :record(crossing) => @after_recording(coast, crossing)
-    :retract(survey) | :retract_known(survey) => @after_retracting(coast, survey)
+    :retract_ahead(survey) | :retract_known(survey) => @after_retracting(coast, survey)
     :redate(survey, day) => {
       was_on = coast.survey_days.get(survey) else return self
       if was_on == day or coast.former_dates.has(FormerDate { survey, day: was_on }) { return self }

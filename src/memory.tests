@@ -6,7 +6,7 @@ test "only a definition or a crossing counts as making the coast grow" (
   position: Position,
 ) {
   survey = SurveyId { walker: "ann", name: "s" }
-  expect not may_grow(:retract(survey))
+  expect not may_grow(:retract_ahead(survey))
   expect not may_grow(:retract_known(survey))
   expect not may_grow(:redate(survey, 0))
   expect may_grow(:define("a", line))
@@ -24,7 +24,7 @@ test "when memory is short, a retraction, a correction or a repeat is still let 
   for name in ["a", "b"] { coast.define(name, eastward) }
   _ = coast.record(crossing)
 
-  expect check_with_no_room(coast, :retract(survey)) succeeds
+  expect check_with_no_room(coast, :retract_ahead(survey)) succeeds
   expect check_with_no_room(coast, :retract_known(survey)) succeeds
   expect check_with_no_room(coast, :redate(survey, 1)) succeeds
   expect check_with_no_room(coast, :define("a", eastward)) succeeds
@@ -55,7 +55,7 @@ fn commands_for(change: Change) -> List<Command> {
         commands: List<Command> = [:define(name, eastward), :record(crossing)]
         commands
       })
-    :retract(survey) => [:retract(survey_of(survey))]
+    :retract(survey) => [:retract_ahead(survey_of(survey))]
     :redate(survey, day) => [:redate(survey_of(survey), day)]
   }
 }
@@ -76,7 +76,7 @@ test "a footprint that's kept up to date is the one that a restart would work ou
     match command {
       :define(name, line) => coast.define(name, line)
       :record(crossing) => _ = coast.record(crossing)
-      :retract(survey) | :retract_known(survey) => _ = coast.retract(survey)
+      :retract_ahead(survey) | :retract_known(survey) => _ = coast.retract(survey)
       :redate(survey, day) => _ = coast.redate(survey, day)
     } catch _ {
       continue

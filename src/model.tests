@@ -58,7 +58,7 @@ pub type Request =
   | misdate(Survey, Transect, Centimetres)   // A crossing that's sent with `wrong_date`.
   | backdate(Survey, Transect, Centimetres)  // One that's sent with `reset_date`.
   | stray(Survey, Transect, Centimetres, Side)
-  | retract(Survey)
+  | retract_known(Survey)  // A plain RETRACT.
   | retract_ahead(Survey)
   | redate(Survey, NewDate)
   | redate_own(Survey, NewDate)  // A correction that the survey's walker sends.
@@ -73,7 +73,7 @@ pub fn Request.sender(self) -> Str {
   match self {
     :cross(survey, _, _) | :misdate(survey, _, _) | :backdate(survey, _, _) => survey.walker
     :stray(survey, _, _, _) | :redate_own(survey, _) => survey.walker
-    :retract(_) | :retract_ahead(_) | :redate(..) => "cora"
+    :retract_known(_) | :retract_ahead(_) | :redate(..) => "cora"
     :rates | :trends(_) | :history(_) => "rita"
   }
 }
@@ -86,7 +86,7 @@ pub fn Request.line(self) -> Text {
       cross_line(survey, reset_date, transect, centimetres)
     :stray(survey, transect, centimetres, side) =>
       cross_line(survey, survey.date, transect, centimetres, side)
-    :retract(survey) => "RETRACT {survey.walker}/{survey.name}"
+    :retract_known(survey) => "RETRACT {survey.walker}/{survey.name}"
     :retract_ahead(survey) => "RETRACT {survey.walker}/{survey.name} AHEAD"
     :redate(survey, date) | :redate_own(survey, date) =>
       "REDATE {survey.walker}/{survey.name} {date.text}"
@@ -125,9 +125,9 @@ pub fn Model.reply(edit self, request: Request) -> Text {
     :backdate(survey, transect, centimetres) => @cross(survey, reset_date, transect, centimetres)
     :stray(survey, transect, centimetres, side) =>
       @cross(survey, survey.date, transect, centimetres, side)
-    :retract(survey) if not @arrived.has(survey) and not @retracted.has(survey) =>
+    :retract_known(survey) if not @arrived.has(survey) and not @retracted.has(survey) =>
       "ERR no_such_survey"
-    :retract(survey) | :retract_ahead(survey) => {
+    :retract_known(survey) | :retract_ahead(survey) => {
       @retracted.add(survey)
       withdrawn = @crossings.count(crossing => crossing.survey == survey)
       @crossings.retain(crossing => crossing.survey != survey)

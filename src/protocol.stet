@@ -42,7 +42,7 @@ pub fn parse(line: [u8], member: Name, today: time.Date) -> Request {
       :command(:record(crossing))
     }
     ["RETRACT", survey] => :command(:retract_known(parse_survey_id(survey)))
-    ["RETRACT", survey, "AHEAD"] => :command(:retract(parse_survey_id(survey)))
+    ["RETRACT", survey, "AHEAD"] => :command(:retract_ahead(parse_survey_id(survey)))
     ["REDATE", survey, date] => :command(:redate(parse_survey_id(survey), parse_date(date)))
     ["RATES", ..] => :query(:news(Cursor { selection: parse_selection(words[1..]) }))
     ["TRENDS", from, to, ..] => :query(:news(parse_trends(from, to, words[3..])))

@@ -35,7 +35,10 @@ expect parse_line("CROSS bo/s 2027-03-01 a 1 2") fails :syntax
 expect parse_line("CROSS s 2027-03-01 a 1") fails :syntax
 
 expect parse_line("RETRACT bo/s") == :command(:retract_known(SurveyId { walker: "bo", name: "s" }))
-expect parse_line("RETRACT bo/s AHEAD") == :command(:retract(SurveyId { walker: "bo", name: "s" }))
+
+expect parse_line("RETRACT bo/s AHEAD")
+  == :command(:retract_ahead(SurveyId { walker: "bo", name: "s" }))
+
 expect parse_line("RETRACT s") fails :syntax
 expect parse_line("RETRACT bo/s/t") fails :syntax
 
