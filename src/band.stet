@@ -1,11 +1,11 @@
 // Works out a regression rate's error band, which is half the width of its 95% confidence interval.
 // It's all done in whole numbers, so a band never depends on how floating point rounds.
-part of trend
+part of totals
 
 import big { Integer }
 
 // In millimetres per year. Returns none until the points are on three different dates.
-pub fn Trend.band(self) -> i128? {
+pub fn Totals.band(self) -> i128? {
   claim is_band_of(result, @points) and (result else 0) >= 0
 
   proof a_third_date_is_between(@points, @first.day, @last.day)

@@ -13,7 +13,7 @@ import ./period { Period }
 import ./refusal { Refusal }
 import ./tables { is_time_to_shrink }
 import ./transect { Transect, one_change_is_marked, only_surviving_points_count }
-import ./trend { Point }
+import ./totals { Point }
 
 const max_transects = 10_000
 

@@ -23,21 +23,21 @@ test "a full coast takes no new transect, but still accepts a repeat" {
 test "a full transect takes no new survey, but still accepts a repeat" {
   var coast = Coast.new()
   coast.define("a", eastward)
-  for survey in 0..trend.max_points { _ = coast.record(crossing(survey)) }
-  expect coast.record(crossing(trend.max_points)) fails :full
+  for survey in 0..totals.max_points { _ = coast.record(crossing(survey)) }
+  expect coast.record(crossing(totals.max_points)) fails :full
   expect coast.record(crossing(0)) == 5_000
 
   // A retracted survey doesn't use up the quota.
   expect coast.retract(crossing(0).survey) == 1
-  expect coast.record(crossing(trend.max_points)) == 5_000
+  expect coast.record(crossing(totals.max_points)) == 5_000
 }
 
 test "a survey on a full transect can be corrected" {
   var coast = Coast.new()
   coast.define("a", eastward)
-  for survey in 0..trend.max_points { _ = coast.record(crossing(survey)) }
+  for survey in 0..totals.max_points { _ = coast.record(crossing(survey)) }
   expect coast.redate(crossing(0).survey, 1) == 1
-  expect coast.transects["a"].trend.dates() == trend.Dates { first: 0, last: 1 }
+  expect coast.transects["a"].totals.dates() == totals.Dates { first: 0, last: 1 }
 }
 
 // With so few dates, surveys often share one. Some of them don't cross b.
@@ -73,7 +73,7 @@ test "a corrected survey is just as if it had been sent with the right date" (
     == if walks[wrong].day == day { 0 } else { crossings }
   expect corrected.survey_days == right.survey_days
   for name, transect in corrected.transects {
-    expect transect.trend.rates() == right.transects[name].trend.rates()
+    expect transect.totals.rates() == right.transects[name].totals.rates()
     expect reports.history(transect) == reports.history(right.transects[name])
   }
 }

@@ -6,7 +6,7 @@ import ./geometry { Distance, Line }
 import ./names { Name, SurveyId }
 import ./period { Period }
 import ./refusal { Refusal }
-import ./trend { Point }
+import ./totals { Point }
 
 pub type Command =
   | define(transect: Name, line: Line)

@@ -3,7 +3,7 @@ must not panic
 
 import time { DayNumber }
 import ./names { SurveyId }
-import ./trend { Dates, Point, Rates, Trend }
+import ./totals { Dates, Point, Rates, Totals }
 
 // Both dates are included, and none means no limit.
 pub data Period { from: DayNumber?, to: DayNumber? }
@@ -22,10 +22,10 @@ pub data Summary { surveys: Int, dates: Dates?, rates: Rates?, band: i128?, verd
 const min_days = 730
 
 pub fn summarize(points: Map<SurveyId, Point>, period: Period) -> Summary {
-  proved require points.size <= trend.max_points
+  proved require points.size <= totals.max_points
   claim is_summary_of(result, period.select(points))
 
-  var within = Trend.new()
+  var within = Totals.new()
   for _, point in points {
     invariant within.points
       == points.values()[..points.size - _rest.size()].filter(each => period.has(each.day))
@@ -38,13 +38,13 @@ pub fn summarize(points: Map<SurveyId, Point>, period: Period) -> Summary {
 
 // The same, for points that aren't a transect's own.
 pub fn summarize_list(points: [Point], period: Period) -> Summary {
-  proved require points.size <= trend.max_points
+  proved require points.size <= totals.max_points
   claim is_summary_of(result, points.filter(point => period.has(point.day)))
 
-  summary_of(Trend.of(points.filter(point => period.has(point.day))))
+  summary_of(Totals.of(points.filter(point => period.has(point.day))))
 }
 
-fn summary_of(within: Trend) -> Summary {
+fn summary_of(within: Totals) -> Summary {
   claim is_summary_of(result, within.points)
 
   dates = within.dates()
@@ -74,9 +74,9 @@ pub spec fn Period.select(self, points: Map<SurveyId, Point>) -> [Point] {
 pub spec fn is_summary_of(summary: Summary, points: [Point]) -> Bool {
   opaque
   summary.surveys == points.size
-    and trend.are_dates_of(summary.dates, points)
-    and trend.are_rates_of(summary.rates, points)
-    and trend.is_band_of(summary.band, points)
+    and totals.are_dates_of(summary.dates, points)
+    and totals.are_rates_of(summary.rates, points)
+    and totals.is_band_of(summary.band, points)
     and summary.verdict == verdict_of(summary.dates, summary.rates, summary.band)
 }
 
@@ -126,8 +126,8 @@ proof fn only_one_summary(a: Summary, b: Summary, points: [Point]) {
   require is_summary_of(a, points), is_summary_of(b, points)
   claim a == b
 
-  trend.only_one_pair_of_rates(a.rates, b.rates, points)
-  trend.only_one_band(a.band, b.band, points)
+  totals.only_one_pair_of_rates(a.rates, b.rates, points)
+  totals.only_one_band(a.band, b.band, points)
 }
 
 pub proof fn compare_summaries(
@@ -184,8 +184,8 @@ proof fn summary_ignores_order(summary: Summary, a: [Point], b: [Point]) {
   claim is_summary_of(summary, b)
 
   permutation_has_same_items(a, b)
-  trend.rates_ignore_order(summary.rates, a, b)
-  trend.band_ignores_order(summary.band, a, b)
+  totals.rates_ignore_order(summary.rates, a, b)
+  totals.band_ignores_order(summary.band, a, b)
 }
 
 pub proof fn summary_carries_over(

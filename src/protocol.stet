@@ -7,7 +7,7 @@ import ./names { Name, SurveyId }
 import ./period { Period, Summary }
 import ./refusal { Refusal }
 import ./reports { Cursor, Names, Query, Reading, Report, Selection, Step }
-import ./trend { Rates }
+import ./totals { Rates }
 
 pub type Request = command(Command) | query(Query) | watch(Cursor)
 

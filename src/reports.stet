@@ -9,7 +9,7 @@ import ./period {
   summarize_list, summary_carries_over,
 }
 import ./transect { Transect }
-import ./trend { Point, Rates, Trend }
+import ./totals { Point, Rates, Totals }
 
 pub type Query = news(Cursor) | history(transect: Name)
 pub type Report = news(News) | history(List<Step>) | no_such_transect
@@ -103,7 +103,7 @@ spec fn is_spared(cursor: Cursor, transect: Transect) -> Bool {
   opaque
   former = transect.former_at(cursor.seen) else return false
   match cursor.topic {
-    :rates => former.rates == transect.trend.rates()
+    :rates => former.rates == transect.totals.rates()
     :trend(period) =>
       period.has_same_summary(former.undo(transect.points.values()), transect.points.values())
   }
@@ -113,8 +113,8 @@ spec fn is_reading_of(found: Reading, transect: Transect, topic: Topic) -> Bool 
   match topic {
     :rates => found.figures is :rates(surveys, rates)
       and surveys == transect.points.size
-      and rates == transect.trend.rates()
-      and trend.are_rates_of(rates, transect.points.values())
+      and rates == transect.totals.rates()
+      and totals.are_rates_of(rates, transect.points.values())
     :trend(period) => found.figures is :trend(summary)
       and is_summary_of(summary.value, period.select(transect.points))
   }
@@ -130,7 +130,7 @@ pub proof fn no_limits_give_the_rates(plain: Reading, whole: Reading, transect: 
 
   prove period.select(transect.points) == transect.points.values()
   if whole.figures is :trend(summary) {
-    trend.only_one_pair_of_rates(summary.rates, transect.trend.rates(), transect.points.values())
+    totals.only_one_pair_of_rates(summary.rates, transect.totals.rates(), transect.points.values())
   }
 }
 
@@ -215,7 +215,7 @@ fn Cursor.already_has(self, current: Reading, transect: Transect) -> Bool {
 
   former = transect.former_at(@seen) else return false
   match @topic {
-    :rates => former.rates == transect.trend.rates()
+    :rates => former.rates == transect.totals.rates()
     :trend(period) => {
       :trend(summary) = current.figures else never
       points = transect.former_points(former)
@@ -230,7 +230,7 @@ fn reading(name: Name, transect: Transect, topic: Topic) -> Reading {
   claim result.transect == name and is_reading_of(result, transect, topic)
 
   figures: Figures = match topic {
-    :rates => :rates(transect.trend.count, transect.trend.rates())
+    :rates => :rates(transect.totals.count, transect.totals.rates())
     :trend(period) => :trend(Box.of(summarize(transect.points, period)))
   }
 
@@ -358,8 +358,8 @@ proof fn reading_survives_correction(
     prove is_permutation(was.points.values(), before)
     match cursor.topic {
       :rates => {
-        trend.rates_ignore_order(was.trend.rates(), was.points.values(), before)
-        trend.only_one_pair_of_rates(was.trend.rates(), former.rates, before)
+        totals.rates_ignore_order(was.totals.rates(), was.points.values(), before)
+        totals.only_one_pair_of_rates(was.totals.rates(), former.rates, before)
       }
       :trend(period) => if heard.figures is :trend(summary) {
         same_summary_carries_over(
@@ -391,8 +391,8 @@ pub spec fn is_history_of(steps: [Step], transect: Transect) -> Bool {
           < listing_order(steps[later].survey, steps[later].point)
       }
     })
-    and (every index, step in steps { trend.are_rates_of(step.rates, points[..=index]) })
-    and steps.last()?.rates == transect.trend.rates()
+    and (every index, step in steps { totals.are_rates_of(step.rates, points[..=index]) })
+    and steps.last()?.rates == transect.totals.rates()
 }
 
 spec fn listing_order(survey: SurveyId, point: Point) -> (Int, Str, Str) {
@@ -413,7 +413,7 @@ pub fn history(transect: Transect) -> List<Step> {
     every a in entries[..later] { a.key != b.key }
   }
 
-  var running = Trend.new(), steps = List<Step>()
+  var running = Totals.new(), steps = List<Step>()
   for index, entry in entries {
     invariant running.count == index and steps.size == index
     invariant running.points == entries[..index].map(each => each.value)
@@ -422,7 +422,7 @@ pub fn history(transect: Transect) -> List<Step> {
       step.survey == entries[at].key and step.point == entries[at].value
     }
 
-    invariant every at, step in steps { trend.are_rates_of(step.rates, running.points[..=at]) }
+    invariant every at, step in steps { totals.are_rates_of(step.rates, running.points[..=at]) }
     invariant steps.last()?.rates == running.rates()
 
     running.add(entry.value)
@@ -430,6 +430,6 @@ pub fn history(transect: Transect) -> List<Step> {
   }
 
   proof permutation_map(entries, transect.points.entry_list(), entry => entry.value)
-  proof trend.order_is_ignored(running, transect.trend)
+  proof totals.order_is_ignored(running, transect.totals)
   steps
 }

@@ -8,7 +8,7 @@ import ./names { SurveyId }
 import ./period { Period }
 import ./refusal { Refusal }
 import ./tables { is_time_to_shrink }
-import ./trend { Point, Rates, Trend }
+import ./totals { Point, Rates, Totals }
 
 // Even an emptied transect keeps this many marks, so that a follower who is a little behind can
 // tell its changes from those of other transects.
@@ -21,7 +21,7 @@ pub data Former { since: Revision, at: Size, day: DayNumber, rates: Rates? }
 pub type Transect {
   pub readonly line: Line,
   pub readonly points: Map<SurveyId, Point> = Map(),
-  pub readonly trend: Trend = Trend.new(),
+  pub readonly totals: Totals = Totals.new(),
   pub readonly changed_at: Revision,
   pub readonly all_changed_at: Revision,  // When it was defined, or loaded from a snapshot.
   pub readonly marks: Marks = Marks.since(0),
@@ -29,11 +29,11 @@ pub type Transect {
   pub readonly former: Former? = none,
 }
   // The rates come from exactly these points, with each survey counted once.
-  claim @trend.points == @points.values()
+  claim @totals.points == @points.values()
   claim if @former is some(former) {
     former.since >= 1
       and former.at < @points.size
-      and trend.are_rates_of(former.rates, former.undo(@points.values()))
+      and totals.are_rates_of(former.rates, former.undo(@points.values()))
   }
 
 // The points as they were before a correction.
@@ -95,7 +95,7 @@ pub fn Transect.record(edit self, survey: SurveyId, point: Point) {
     == if (old @points).get(survey) is some(existing) {
       existing == point
     } else {
-      old @points.size < trend.max_points
+      old @points.size < totals.max_points
     }
 
   claim if succeeds { @points.get(survey) == point } else { identical(self, old self) }
@@ -109,14 +109,14 @@ pub fn Transect.record(edit self, survey: SurveyId, point: Point) {
     return
   }
 
-  if @points.size >= trend.max_points { fail Refusal.full }
+  if @points.size >= totals.max_points { fail Refusal.full }
   @former = none
   @points[survey] = point
-  @trend.add(point)
+  @totals.add(point)
 }
 
 // Removes a survey's point, and notes that its date has changed. Returns whether there was one. The
-// trend starts afresh, since it can't tell which date comes next once its first or last is gone.
+// totals start afresh, since they can't tell which date comes next once the first or last is gone.
 pub fn Transect.withdraw(edit self, survey: SurveyId, revision: Revision) -> Bool {
   proved require revision > @changed_at
   claim result == (old @points).has(survey) and not @points.has(survey)
@@ -139,7 +139,7 @@ pub fn Transect.withdraw(edit self, survey: SurveyId, revision: Revision) -> Boo
   point = @points.swap_remove(survey) else return false
   if is_time_to_shrink(@points.size) { @points.shrink_to_fit() }
   @former = none
-  @trend = Trend.of(@points.values())
+  @totals = Totals.of(@points.values())
   @mark(point.day, revision)
   @marks.trim(kept: @points.size + recent_marks)
   proof one_change_is_marked(self, old self, survey, point.day, revision - 1)
@@ -147,7 +147,7 @@ pub fn Transect.withdraw(edit self, survey: SurveyId, revision: Revision) -> Boo
 }
 
 // Moves a survey's point to another date, and notes that both dates have changed. Returns whether
-// the survey has a point here. The trend starts afresh, as it does in `withdraw`.
+// the survey has a point here. The totals start afresh, as they do in `withdraw`.
 pub fn Transect.redate(edit self, survey: SurveyId, day: DayNumber, revision: Revision) -> Bool {
   proved require revision > @changed_at >= 1
   claim result == (old @points).has(survey)
@@ -159,10 +159,10 @@ pub fn Transect.redate(edit self, survey: SurveyId, day: DayNumber, revision: Re
 
   at = @points.position(survey) else return false
   was_on = @points.value_at(at).day
-  former = Former { since: @changed_at, at, day: was_on, rates: @trend.rates() }
+  former = Former { since: @changed_at, at, day: was_on, rates: @totals.rates() }
   @former = none  // The last one is about to be untrue, and `mark` needs a sound transect.
   @points.value_at(at).day = day
-  @trend = Trend.of(@points.values())
+  @totals = Totals.of(@points.values())
   @mark(was_on, revision)
   @mark(day, revision)
   prove former.undo(@points.values()) == (old @points).values()
@@ -316,8 +316,8 @@ pub proof fn unmarked_periods_are_the_same(
 // whatever order those arrived in, and whatever else came and went. `==` ignores a Map's order.
 pub proof fn only_surviving_points_count(a: Transect, b: Transect) {
   require a.points == b.points
-  claim a.trend.rates() == b.trend.rates()
+  claim a.totals.rates() == b.totals.rates()
 
   permutation_of_equal_maps(a.points, b.points)
-  trend.order_is_ignored(a.trend, b.trend)
+  totals.order_is_ignored(a.totals, b.totals)
 }

@@ -16,7 +16,7 @@ spec fn Coast.is_copy_of(self, saved: Coast) -> Bool {
     and (every name, restored in @transects {
       saved.transects.get(name) is some(original)
         and restored.points == original.points
-        and restored.trend.rates() == original.trend.rates()
+        and restored.totals.rates() == original.totals.rates()
     })
     and @revision == saved.revision
     and @follows(saved)
@@ -301,7 +301,7 @@ proof fn parts_are_equal(a: Coast, b: Coast) {
   claim every name, transect in b.transects {
     a.transects.get(name) is some(other)
       and transect.points == other.points
-      and transect.trend.rates() == other.trend.rates()
+      and transect.totals.rates() == other.totals.rates()
   } by {
     transect_is_part(b, a, name)
     transect_is_part(a, b, name)

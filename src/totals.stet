@@ -1,5 +1,6 @@
-// Works out a transect's rates from its crossings. A Trend keeps only exact whole-number totals,
-// which don't depend on the order of the crossings, and rounds once, when it's asked for the rates.
+// Works out a transect's rates from running totals of its crossings. The totals are exact whole
+// numbers, which don't depend on the crossings' order, and a rate is rounded once, when it's asked
+// for.
 must not panic
 
 part band
@@ -26,7 +27,7 @@ pub data Dates { first: DayNumber, last: DayNumber }
 // The points on one date.
 data DateTotal { day: DayNumber = 0, count: Count = 0, distances: Int = 0 }
 
-pub type Trend {
+pub type Totals {
   pub readonly points: ProofOnly<List<Point>> = proof_only([]),
   pub readonly count: Count = 0,
   days: Int = 0,
@@ -44,23 +45,23 @@ pub type Trend {
   claim every point in @points { @first.day <= point.day <= @last.day }
   claim is_total_of(@first, @points) and is_total_of(@last, @points)
 
-pub fn Trend.new() -> Trend {
+pub fn Totals.new() -> Totals {
   claim result.points == []
 
-  Trend {}
+  Totals {}
 }
 
-pub fn Trend.of(points: [Point]) -> Trend {
+pub fn Totals.of(points: [Point]) -> Totals {
   proved require points.size <= max_points
   claim result.points == points
 
-  var trend = Trend.new()
-  for point in points { trend.add(point) }
+  var totals = Totals.new()
+  for point in points { totals.add(point) }
 
-  trend
+  totals
 }
 
-pub fn Trend.add(edit self, point: Point) {
+pub fn Totals.add(edit self, point: Point) {
   proved require @count < max_points
   claim @points == old @points + [point]
 
@@ -83,13 +84,13 @@ inline fn DateTotal.add(edit self, point: Point) {
   @distances += point.distance
 }
 
-pub fn Trend.dates(self) -> Dates? {
+pub fn Totals.dates(self) -> Dates? {
   claim are_dates_of(result, @points)
 
   if @count == 0 { none } else { Dates { first: @first.day, last: @last.day } }
 }
 
-pub fn Trend.rates(self) -> Rates? {
+pub fn Totals.rates(self) -> Rates? {
   // **Rates.** There are none until the points are on two different dates. After that each is its
   // exact value, rounded once.
   claim (result is none) == every a in @points {
@@ -136,7 +137,7 @@ pub spec fn are_dates_of(dates: Dates?, points: [Point]) -> Bool {
     and any point in points { point.day == known.last }
 }
 
-// Whether these are the points' rates. It needs no Trend, so a claim about a report can use it.
+// Whether these are the points' rates. It needs no Totals, so a claim about a report can use it.
 pub spec fn are_rates_of(rates: Rates?, points: [Point]) -> Bool {
   opaque
   first = points.min_by(point => point.day) else return rates is none
@@ -205,7 +206,7 @@ spec fn is_total_of(total: DateTotal, points: [Point]) -> Bool {
 // ## Proofs
 
 // **Order.** The same points give the same rates, whatever order they were added in.
-pub proof fn order_is_ignored(a: Trend, b: Trend) {
+pub proof fn order_is_ignored(a: Totals, b: Totals) {
   require is_permutation(a.points, b.points)
   claim a.rates() == b.rates()
 
@@ -220,7 +221,7 @@ pub proof fn order_is_ignored(a: Trend, b: Trend) {
   }
 }
 
-// The same goes for any list of points, whether or not there's a Trend of them.
+// The same goes for any list of points, whether or not there are Totals of them.
 pub proof fn rates_ignore_order(rates: Rates?, a: [Point], b: [Point]) {
   require is_permutation(a, b), are_rates_of(rates, a)
   claim are_rates_of(rates, b)
@@ -246,7 +247,7 @@ proof fn same_totals(a: [Point], b: [Point]) {
   claim sum_of_squared_distances(a) == sum_of_squared_distances(b)
 }
 
-proof fn dates_are_within(a: Trend, b: Trend) {
+proof fn dates_are_within(a: Totals, b: Totals) {
   require is_permutation(a.points, b.points), a.count > 0
   claim b.first.day <= a.first.day and a.last.day <= b.last.day
 

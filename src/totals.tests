@@ -1,12 +1,12 @@
 // Each point is a day number and a distance in centimetres.
-fn trend_of(points: [(DayNumber, Distance)]) -> Trend {
-  var trend = Trend.new()
-  for (day, distance) in points { trend.add(Point { day, distance }) }
-  trend
+fn totals_of(points: [(DayNumber, Distance)]) -> Totals {
+  var totals = Totals.new()
+  for (day, distance) in points { totals.add(Point { day, distance }) }
+  totals
 }
 
-fn rates_of(points: [(DayNumber, Distance)]) -> Rates? { trend_of(points).rates() }
-fn band_of(points: [(DayNumber, Distance)]) -> i128? { trend_of(points).band() }
+fn rates_of(points: [(DayNumber, Distance)]) -> Rates? { totals_of(points).rates() }
+fn band_of(points: [(DayNumber, Distance)]) -> i128? { totals_of(points).band() }
 
 fn both(rate: i128) -> Rates { Rates { end_point: rate, regression: rate } }
 
@@ -39,7 +39,7 @@ test "the end-point rate uses the mean of the points on one date" {
   expect rates_of([(0, 1_000), (1_461, 1_100), (0, 1_200), (1_461, 1_900)]) == both(1_000)
 }
 
-test "a full trend of extreme points doesn't overflow" {
+test "the totals of a full transect of extreme points don't overflow" {
   (first, last): (DayNumber, DayNumber) = each((-719_528, 2_932_896), (2_932_895, 2_932_896))
   ends: List<(DayNumber, Distance)> = [(first, 0), (last, 1_500_000)]
   points = List.filled_by(max_points, i => ends[i % 2])
