@@ -16,14 +16,15 @@ pub fn Period.has(self, day: DayNumber) -> Bool {
 
 pub type Verdict = short | retreat | advance | unclear
 
-pub data Summary { surveys: Int, dates: Dates?, rates: Rates?, band: i128?, verdict: Verdict }
+// The figures in a TREND line.
+pub data Trend { surveys: Int, dates: Dates?, rates: Rates?, band: i128?, verdict: Verdict }
 
 // Over fewer days than this, a season looks like a trend.
 const min_days = 730
 
-pub fn summarize(points: Map<SurveyId, Point>, period: Period) -> Summary {
+pub fn trend_over(points: Map<SurveyId, Point>, period: Period) -> Trend {
   proved require points.size <= totals.max_points
-  claim is_summary_of(result, period.select(points))
+  claim is_trend_of(result, period.select(points))
 
   var within = Totals.new()
   for _, point in points {
@@ -33,24 +34,24 @@ pub fn summarize(points: Map<SurveyId, Point>, period: Period) -> Summary {
     if period.has(point.day) { within.add(point) }
   }
 
-  summary_of(within)
+  trend_from(within)
 }
 
 // The same, for points that aren't a transect's own.
-pub fn summarize_list(points: [Point], period: Period) -> Summary {
+pub fn list_trend_over(points: [Point], period: Period) -> Trend {
   proved require points.size <= totals.max_points
-  claim is_summary_of(result, points.filter(point => period.has(point.day)))
+  claim is_trend_of(result, points.filter(point => period.has(point.day)))
 
-  summary_of(Totals.of(points.filter(point => period.has(point.day))))
+  trend_from(Totals.of(points.filter(point => period.has(point.day))))
 }
 
-fn summary_of(within: Totals) -> Summary {
-  claim is_summary_of(result, within.points)
+fn trend_from(within: Totals) -> Trend {
+  claim is_trend_of(result, within.points)
 
   dates = within.dates()
   rates = within.rates()
   band = within.band()
-  Summary { surveys: within.count, dates, rates, band, verdict: verdict(dates, rates, band) }
+  Trend { surveys: within.count, dates, rates, band, verdict: verdict(dates, rates, band) }
 }
 
 // It goes by the rounded numbers, so that a reader can check it.
@@ -64,20 +65,20 @@ fn verdict(dates: Dates?, rates: Rates?, band: i128?) -> Verdict {
   if known.regression > error { :advance } else { :unclear }
 }
 
-// ## What a summary means
+// ## What a trend means
 
 pub spec fn Period.select(self, points: Map<SurveyId, Point>) -> [Point] {
   points.values().filter(point => @has(point.day))
 }
 
 // **Trends.** Every figure comes from these points alone.
-pub spec fn is_summary_of(summary: Summary, points: [Point]) -> Bool {
+pub spec fn is_trend_of(trend: Trend, points: [Point]) -> Bool {
   opaque
-  summary.surveys == points.size
-    and totals.are_dates_of(summary.dates, points)
-    and totals.are_rates_of(summary.rates, points)
-    and totals.is_band_of(summary.band, points)
-    and summary.verdict == verdict_of(summary.dates, summary.rates, summary.band)
+  trend.surveys == points.size
+    and totals.are_dates_of(trend.dates, points)
+    and totals.are_rates_of(trend.rates, points)
+    and totals.is_band_of(trend.band, points)
+    and trend.verdict == verdict_of(trend.dates, trend.rates, trend.band)
 }
 
 spec fn verdict_of(dates: Dates?, rates: Rates?, band: i128?) -> Verdict {
@@ -95,68 +96,62 @@ pub spec fn Period.sees_same(self, a: Map<SurveyId, Point>, b: Map<SurveyId, Poi
     and every survey, point in b { not @has(point.day) or a.get(survey) == point }
 }
 
-pub spec fn Period.has_same_summary(self, a: [Point], b: [Point]) -> Bool {
+pub spec fn Period.has_same_trend(self, a: [Point], b: [Point]) -> Bool {
   opaque
-  any summary: Summary {
-    is_summary_of(summary, a.filter(point => @has(point.day)))
-      and is_summary_of(summary, b.filter(point => @has(point.day)))
+  any trend: Trend {
+    is_trend_of(trend, a.filter(point => @has(point.day)))
+      and is_trend_of(trend, b.filter(point => @has(point.day)))
   }
 }
 
 // ## Proofs
 
 // **Only the period matters.** If two transects have the same surveys in it, they have the same
-// summary, whatever order those arrived in, and whatever is dated outside it.
+// trend, whatever order those arrived in, and whatever is dated outside it.
 pub proof fn only_the_period_counts(
-  of_a: Summary,
+  of_a: Trend,
   a: Map<SurveyId, Point>,
-  of_b: Summary,
+  of_b: Trend,
   b: Map<SurveyId, Point>,
   period: Period,
 ) {
-  require is_summary_of(of_a, period.select(a)), is_summary_of(of_b, period.select(b))
+  require is_trend_of(of_a, period.select(a)), is_trend_of(of_b, period.select(b))
   require period.sees_same(a, b)
   claim of_a == of_b
 
-  summary_carries_over(of_a, a, b, period)
-  only_one_summary(of_a, of_b, period.select(b))
+  trend_carries_over(of_a, a, b, period)
+  only_one_trend(of_a, of_b, period.select(b))
 }
 
-proof fn only_one_summary(a: Summary, b: Summary, points: [Point]) {
-  require is_summary_of(a, points), is_summary_of(b, points)
+proof fn only_one_trend(a: Trend, b: Trend, points: [Point]) {
+  require is_trend_of(a, points), is_trend_of(b, points)
   claim a == b
 
   totals.only_one_pair_of_rates(a.rates, b.rates, points)
   totals.only_one_band(a.band, b.band, points)
 }
 
-pub proof fn compare_summaries(
-  of_a: Summary,
-  a: [Point],
-  of_b: Summary,
-  b: [Point],
-  period: Period,
-) {
+pub proof fn compare_trends(of_a: Trend, a: [Point], of_b: Trend, b: [Point], period: Period) {
   spec in_a = a.filter(point => period.has(point.day))
   spec in_b = b.filter(point => period.has(point.day))
 
-  require is_summary_of(of_a, in_a), is_summary_of(of_b, in_b)
+  require is_trend_of(of_a, in_a), is_trend_of(of_b, in_b)
 
-  claim period.has_same_summary(a, b) == (of_a == of_b)
+  claim period.has_same_trend(a, b) == (of_a == of_b)
 
-  prove every other: Summary {
-    if is_summary_of(other, in_a) and is_summary_of(other, in_b) { of_a == of_b }
+  prove every other: Trend {
+    if is_trend_of(other, in_a) and is_trend_of(other, in_b) { of_a == of_b }
   } by {
-    if is_summary_of(other, in_a) and is_summary_of(other, in_b) {
-      only_one_summary(other, of_a, in_a)
-      only_one_summary(other, of_b, in_b)
+    if is_trend_of(other, in_a) and is_trend_of(other, in_b) {
+      only_one_trend(other, of_a, in_a)
+      only_one_trend(other, of_b, in_b)
     }
   }
 }
 
-// If `a` has the summary of `b`, so does `shuffled`.
-pub proof fn same_summary_carries_over(
-  summary: Summary,
+// If `a` has the trend of `b`, so does `shuffled`.
+pub proof fn same_trend_carries_over(
+  trend: Trend,
   shuffled: [Point],
   a: [Point],
   b: [Point],
@@ -165,40 +160,38 @@ pub proof fn same_summary_carries_over(
   spec in_shuffled = shuffled.filter(point => period.has(point.day))
   spec in_a = a.filter(point => period.has(point.day))
 
-  require is_summary_of(summary, in_shuffled),
-    is_permutation(shuffled, a),
-    period.has_same_summary(a, b)
+  require is_trend_of(trend, in_shuffled), is_permutation(shuffled, a), period.has_same_trend(a, b)
 
-  claim is_summary_of(summary, b.filter(point => period.has(point.day)))
+  claim is_trend_of(trend, b.filter(point => period.has(point.day)))
 
-  summary_ignores_order(summary, in_shuffled, in_a)
-  prove every other: Summary {
-    if is_summary_of(other, in_a) { other == summary }
+  trend_ignores_order(trend, in_shuffled, in_a)
+  prove every other: Trend {
+    if is_trend_of(other, in_a) { other == trend }
   } by {
-    if is_summary_of(other, in_a) { only_one_summary(other, summary, in_a) }
+    if is_trend_of(other, in_a) { only_one_trend(other, trend, in_a) }
   }
 }
 
-proof fn summary_ignores_order(summary: Summary, a: [Point], b: [Point]) {
-  require is_permutation(a, b), is_summary_of(summary, a)
-  claim is_summary_of(summary, b)
+proof fn trend_ignores_order(trend: Trend, a: [Point], b: [Point]) {
+  require is_permutation(a, b), is_trend_of(trend, a)
+  claim is_trend_of(trend, b)
 
   permutation_has_same_items(a, b)
-  totals.rates_ignore_order(summary.rates, a, b)
-  totals.band_ignores_order(summary.band, a, b)
+  totals.rates_ignore_order(trend.rates, a, b)
+  totals.band_ignores_order(trend.band, a, b)
 }
 
-pub proof fn summary_carries_over(
-  summary: Summary,
+pub proof fn trend_carries_over(
+  trend: Trend,
   a: Map<SurveyId, Point>,
   b: Map<SurveyId, Point>,
   period: Period,
 ) {
-  require period.sees_same(a, b), is_summary_of(summary, period.select(a))
-  claim is_summary_of(summary, period.select(b))
+  require period.sees_same(a, b), is_trend_of(trend, period.select(a))
+  claim is_trend_of(trend, period.select(b))
 
   same_selection(a, b, period)
-  summary_ignores_order(summary, period.select(a), period.select(b))
+  trend_ignores_order(trend, period.select(a), period.select(b))
 }
 
 proof fn same_selection(a: Map<SurveyId, Point>, b: Map<SurveyId, Point>, period: Period) {

@@ -4,7 +4,7 @@ import ./coast { Crossing }
 import ./commands { Answer, Command }
 import ./geometry { Coordinate, Line, Position }
 import ./names { Name, SurveyId }
-import ./period { Period, Summary }
+import ./period { Period, Trend }
 import ./refusal { Refusal }
 import ./reports { Cursor, Names, Query, Reading, Report, Selection, Step }
 import ./totals { Rates }
@@ -149,19 +149,19 @@ pub fn reading_lines(readings: [Reading]) -> Text { readings.map(reading_line).j
 fn reading_line(reading: Reading) -> Text {
   match reading.figures {
     :rates(surveys, rates) => "RATE {reading.transect} {surveys} {rate_words(rates)}\n"
-    :trend(summary) => "TREND {reading.transect} {summary_words(summary.value)}\n"
+    :trend(trend) => "TREND {reading.transect} {trend_words(trend.value)}\n"
   }
 }
 
-fn summary_words(summary: Summary) -> Text {
-  dates = if summary.dates is some(known) {
+fn trend_words(trend: Trend) -> Text {
+  dates = if trend.dates is some(known) {
     "{time.Date.from_day_number(known.first)} {time.Date.from_day_number(known.last)}"
   } else {
     "- -"
   }
 
-  band = if summary.band is some(known) { "{known}" } else { "-" }
-  "{summary.surveys} {dates} {rate_words(summary.rates)} {band} {summary.verdict.name}"
+  band = if trend.band is some(known) { "{known}" } else { "-" }
+  "{trend.surveys} {dates} {rate_words(trend.rates)} {band} {trend.verdict.name}"
 }
 
 fn step_line(step: Step) -> Text {

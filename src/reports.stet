@@ -5,8 +5,8 @@ import ./coast { Coast }
 import ./marks { Revision }
 import ./names { Name, SurveyId }
 import ./period {
-  Period, Summary, compare_summaries, is_summary_of, same_summary_carries_over, summarize,
-  summarize_list, summary_carries_over,
+  Period, Trend, compare_trends, is_trend_of, same_trend_carries_over, trend_over, list_trend_over,
+  trend_carries_over,
 }
 import ./transect { Transect }
 import ./totals { Point, Rates, Totals }
@@ -52,8 +52,8 @@ fn Names.list(self) -> List<Name> {
 // What a researcher wants to know about each transect.
 pub type Topic = rates | trend(Period)
 
-// A summary is boxed, so that a listing of rates needn't make room for one on every line.
-pub type Figures = rates(surveys: Int, rates: Rates?) | trend(Box<Summary>)
+// A trend is boxed, so that a listing of rates needn't make room for one on every line.
+pub type Figures = rates(surveys: Int, rates: Rates?) | trend(Box<Trend>)
 
 pub data Reading { transect: Name, figures: Figures }
 
@@ -105,7 +105,7 @@ spec fn is_spared(cursor: Cursor, transect: Transect) -> Bool {
   match cursor.topic {
     :rates => former.rates == transect.totals.rates()
     :trend(period) =>
-      period.has_same_summary(former.undo(transect.points.values()), transect.points.values())
+      period.has_same_trend(former.undo(transect.points.values()), transect.points.values())
   }
 }
 
@@ -115,8 +115,8 @@ spec fn is_reading_of(found: Reading, transect: Transect, topic: Topic) -> Bool 
       and surveys == transect.points.size
       and rates == transect.totals.rates()
       and totals.are_rates_of(rates, transect.points.values())
-    :trend(period) => found.figures is :trend(summary)
-      and is_summary_of(summary.value, period.select(transect.points))
+    :trend(period) =>
+      found.figures is :trend(trend) and is_trend_of(trend.value, period.select(transect.points))
   }
 }
 
@@ -126,11 +126,11 @@ pub proof fn no_limits_give_the_rates(plain: Reading, whole: Reading, transect: 
 
   require is_reading_of(plain, transect, :rates), is_reading_of(whole, transect, :trend(period))
 
-  claim whole.figures is :trend(summary) and plain.figures == :rates(summary.surveys, summary.rates)
+  claim whole.figures is :trend(trend) and plain.figures == :rates(trend.surveys, trend.rates)
 
   prove period.select(transect.points) == transect.points.values()
-  if whole.figures is :trend(summary) {
-    totals.only_one_pair_of_rates(summary.rates, transect.totals.rates(), transect.points.values())
+  if whole.figures is :trend(trend) {
+    totals.only_one_pair_of_rates(trend.rates, transect.totals.rates(), transect.points.values())
   }
 }
 
@@ -164,7 +164,7 @@ pub fn news(coast: Coast, cursor: Cursor) -> News? {
         transect = try coast.transects.get(name)
         if not cursor.is_behind(transect, coast, edit has_period_changed) { continue }
 
-        // A summary reads all of a transect's points, and one line can repeat a name 2,000 times.
+        // A trend reads all of a transect's points, and one line can repeat a name 2,000 times.
         if cursor.topic is :trend(_) and names[..index].has(name) {
           if readings.find_where(each => each.transect == name) is some(at) {
             readings.push(readings[at])
@@ -217,11 +217,11 @@ fn Cursor.already_has(self, current: Reading, transect: Transect) -> Bool {
   match @topic {
     :rates => former.rates == transect.totals.rates()
     :trend(period) => {
-      :trend(summary) = current.figures else never
+      :trend(trend) = current.figures else never
       points = transect.former_points(former)
-      before = summarize_list(points, period)
-      proof compare_summaries(before, points, summary.value, transect.points.values(), period)
-      before == summary.value
+      before = list_trend_over(points, period)
+      proof compare_trends(before, points, trend.value, transect.points.values(), period)
+      before == trend.value
     }
   }
 }
@@ -231,7 +231,7 @@ fn reading(name: Name, transect: Transect, topic: Topic) -> Reading {
 
   figures: Figures = match topic {
     :rates => :rates(transect.totals.count, transect.totals.rates())
-    :trend(period) => :trend(Box.of(summarize(transect.points, period)))
+    :trend(period) => :trend(Box.of(trend_over(transect.points, period)))
   }
 
   Reading { transect: name, figures }
@@ -332,12 +332,12 @@ proof fn reading_stays_true(
   if not is_reading_of(heard, was, cursor.topic) { return }
   match cursor.topic {
     :rates => transect.only_surviving_points_count(current, was)
-    :trend(period) => if heard.figures is :trend(summary) {
+    :trend(period) => if heard.figures is :trend(trend) {
       if not current.has_changed_in(period, cursor.seen) {
         transect.unmarked_periods_are_the_same(current, was, period, cursor.seen)
       }
 
-      summary_carries_over(summary.value, was.points, current.points, period)
+      trend_carries_over(trend.value, was.points, current.points, period)
     }
   }
 }
@@ -361,9 +361,9 @@ proof fn reading_survives_correction(
         totals.rates_ignore_order(was.totals.rates(), was.points.values(), before)
         totals.only_one_pair_of_rates(was.totals.rates(), former.rates, before)
       }
-      :trend(period) => if heard.figures is :trend(summary) {
-        same_summary_carries_over(
-          summary.value,
+      :trend(period) => if heard.figures is :trend(trend) {
+        same_trend_carries_over(
+          trend.value,
           was.points.values(),
           before,
           current.points.values(),
