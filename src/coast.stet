@@ -93,8 +93,9 @@ pub spec fn Coast.follows(self, earlier: Coast) -> Bool {
           and transect.marks_changes_since(was, earlier.revision))
     })
     and every name, transect in @transects {
-      if transect.former is some(former) and former.since <= earlier.revision {
-        earlier.transects.get(name) is some(was) and transect.recalls(former, was, earlier.revision)
+      if transect.last_correction is some(correction) and correction.since <= earlier.revision {
+        earlier.transects.get(name) is some(was)
+          and transect.recalls(correction, was, earlier.revision)
       }
     }
 }
@@ -148,14 +149,14 @@ pub proof fn following_is_transitive(first: Coast, second: Coast, third: Coast) 
   }
 
   prove every name, latest in third.transects {
-    if latest.former is some(former) and former.since <= first.revision {
-      first.transects.get(name) is some(was) and latest.recalls(former, was, first.revision)
+    if latest.last_correction is some(correction) and correction.since <= first.revision {
+      first.transects.get(name) is some(was) and latest.recalls(correction, was, first.revision)
     }
   } by {
-    if latest.former is some(former) and former.since <= first.revision {
+    if latest.last_correction is some(correction) and correction.since <= first.revision {
       spec middle = second.transects[name]
       transect.recall_adds_up(
-        former,
+        correction,
         first.transects[name],
         middle,
         latest,
@@ -169,7 +170,7 @@ pub proof fn following_is_transitive(first: Coast, second: Coast, third: Coast) 
 // So the coast's marks can answer for a transect that has freed its own.
 pub proof fn Coast.unmarked_period_is_the_same(self, earlier: Coast, name: Name, period: Period) {
   require @marks_dates_since(earlier), @transects.has(name), earlier.transects.has(name)
-  claim @marks.touch(period, earlier.revision)
+  claim @marks.may_have_changed_in(period, earlier.revision)
     or period.sees_same(earlier.transects[name].points, @transects[name].points)
 }
 
@@ -488,7 +489,7 @@ pub fn Coast.retract(edit self, survey: SurveyId) -> Int {
       (old @transects).get(name) is some(was)
         and ((each.changed_at == @revision
             and each.all_changed_at == was.all_changed_at
-            and each.former is none
+            and each.last_correction is none
             and each.marks_changes_since(was, old @revision))
           or identical(each, was))
     }

@@ -22,7 +22,7 @@ pub spec fn Marks.changed_on(self, day: DayNumber) -> Revision {
   latest_mark(@by_day, day, @freed_at)
 }
 
-pub spec fn Marks.touch(self, period: Period, seen: Revision) -> Bool {
+pub spec fn Marks.may_have_changed_in(self, period: Period, seen: Revision) -> Bool {
   @freed_at > seen or any day: DayNumber { period.has(day) and @changed_on(day) > seen }
 }
 
@@ -92,7 +92,7 @@ pub fn Marks.trim(edit self, kept: Size) {
 
 // Whether a point in the period may have changed after revision `seen`.
 pub fn Marks.has_changed_in(self, period: Period, seen: Revision) -> Bool {
-  claim result == @touch(period, seen)
+  claim result == @may_have_changed_in(period, seen)
 
   @freed_at > seen or @by_day.any(mark => mark.revision > seen and period.has(mark.day))
 }

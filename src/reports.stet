@@ -5,8 +5,8 @@ import ./coast { Coast }
 import ./marks { Revision }
 import ./names { Name, SurveyId }
 import ./period {
-  Period, Trend, compare_trends, is_trend_of, same_trend_carries_over, trend_over, list_trend_over,
-  trend_carries_over,
+  Period, Trend, compare_trends, is_trend_of, list_trend_over, same_trend_carries_over,
+  trend_carries_over, trend_over,
 }
 import ./transect { Transect }
 import ./totals { Point, Rates, Totals }
@@ -94,18 +94,19 @@ spec fn has_news_for(cursor: Cursor, transect: Transect, coast: Coast) -> Bool {
   transect.changed_at > cursor.seen
     and if cursor.topic is :trend(period) {
       transect.all_changed_at > cursor.seen
-        or (transect.marks.touch(period, cursor.seen) and coast.marks.touch(period, cursor.seen))
+        or (transect.marks.may_have_changed_in(period, cursor.seen)
+          and coast.marks.may_have_changed_in(period, cursor.seen))
     }
 }
 
 // Nor is it news if the one change is a correction, and the figures are the same without it.
 spec fn is_spared(cursor: Cursor, transect: Transect) -> Bool {
   opaque
-  former = transect.former_at(cursor.seen) else return false
+  correction = transect.lone_correction_after(cursor.seen) else return false
   match cursor.topic {
-    :rates => former.rates == transect.totals.rates()
+    :rates => correction.old_rates == transect.totals.rates()
     :trend(period) =>
-      period.has_same_trend(former.undo(transect.points.values()), transect.points.values())
+      period.has_same_trend(correction.undo(transect.points.values()), transect.points.values())
   }
 }
 
@@ -202,7 +203,7 @@ fn Cursor.is_behind(
 
 spec fn Cursor.agrees_with(self, has_period_changed: Bool?, coast: Coast) -> Bool {
   if has_period_changed is some(known) and @topic is :trend(period) {
-    known == coast.marks.touch(period, @seen)
+    known == coast.marks.may_have_changed_in(period, @seen)
   } else {
     true
   }
@@ -213,12 +214,12 @@ fn Cursor.already_has(self, current: Reading, transect: Transect) -> Bool {
   proved require is_reading_of(current, transect, @topic)
   claim result == is_spared(self, transect)
 
-  former = transect.former_at(@seen) else return false
+  correction = transect.lone_correction_after(@seen) else return false
   match @topic {
-    :rates => former.rates == transect.totals.rates()
+    :rates => correction.old_rates == transect.totals.rates()
     :trend(period) => {
       :trend(trend) = current.figures else never
-      points = transect.former_points(former)
+      points = transect.points_before(correction)
       before = list_trend_over(points, period)
       proof compare_trends(before, points, trend.value, transect.points.values(), period)
       before == trend.value
@@ -322,7 +323,8 @@ proof fn reading_stays_true(
 ) {
   require not has_news_for(cursor, current, coast)
   require if cursor.topic is :trend(period) {
-    coast.marks.touch(period, cursor.seen) or period.sees_same(was.points, current.points)
+    coast.marks.may_have_changed_in(period, cursor.seen)
+      or period.sees_same(was.points, current.points)
   }
 
   require current.changed_at > cursor.seen or current.points == was.points
@@ -349,17 +351,18 @@ proof fn reading_survives_correction(
   cursor: Cursor,
 ) {
   require is_spared(cursor, current)
-  require current.former is some(former) and current.recalls(former, was, cursor.seen)
+  require current.last_correction is some(correction)
+    and current.recalls(correction, was, cursor.seen)
   claim if is_reading_of(heard, was, cursor.topic) { is_reading_of(heard, current, cursor.topic) }
 
   if not is_reading_of(heard, was, cursor.topic) { return }
-  if current.former is some(former) {
-    spec before = former.undo(current.points.values())
+  if current.last_correction is some(correction) {
+    spec before = correction.undo(current.points.values())
     prove is_permutation(was.points.values(), before)
     match cursor.topic {
       :rates => {
         totals.rates_ignore_order(was.totals.rates(), was.points.values(), before)
-        totals.only_one_pair_of_rates(was.totals.rates(), former.rates, before)
+        totals.only_one_pair_of_rates(was.totals.rates(), correction.old_rates, before)
       }
       :trend(period) => if heard.figures is :trend(trend) {
         same_trend_carries_over(

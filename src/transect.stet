@@ -14,9 +14,9 @@ import ./totals { Point, Rates, Totals }
 // tell its changes from those of other transects.
 const recent_marks = 4
 
-// From revision `since` until a correction, the point at position `at` had this date, and the
-// transect had these rates.
-pub data Former { since: Revision, at: Size, day: DayNumber, rates: Rates? }
+// What a correction replaced. From revision `since` until then, the point at position `at` had the
+// old date, and the transect had the old rates.
+pub data LastCorrection { since: Revision, at: Size, old_day: DayNumber, old_rates: Rates? }
 
 pub type Transect {
   pub readonly line: Line,
@@ -26,34 +26,39 @@ pub type Transect {
   pub readonly all_changed_at: Revision,  // When it was defined, or loaded from a snapshot.
   pub readonly marks: Marks = Marks.since(0),
   // A correction is the one change that can leave a line as it was. Any later change ends this.
-  pub readonly former: Former? = none,
+  pub readonly last_correction: LastCorrection? = none,
 }
   // The rates come from exactly these points, with each survey counted once.
   claim @totals.points == @points.values()
-  claim if @former is some(former) {
-    former.since >= 1
-      and former.at < @points.size
-      and totals.are_rates_of(former.rates, former.undo(@points.values()))
+  claim if @last_correction is some(correction) {
+    correction.since >= 1
+      and correction.at < @points.size
+      and totals.are_rates_of(correction.old_rates, correction.undo(@points.values()))
   }
 
 // The points as they were before a correction.
-pub spec fn Former.undo(self, points: [Point]) -> [Point] {
+pub spec fn LastCorrection.undo(self, points: [Point]) -> [Point] {
   opaque
 
   point = points.get(@at) else return points
-  points[..@at] + [Point { ..point, day: @day }] + points[@at + 1..]
+  points[..@at] + [Point { ..point, day: @old_day }] + points[@at + 1..]
 }
 
 // Either a correction is the one change since `was`, which is how the transect stood at revision
 // `seen`, or there has been none.
-pub spec fn Transect.recalls(self, former: Former, was: Transect, seen: Revision) -> Bool {
+pub spec fn Transect.recalls(
+  self,
+  correction: LastCorrection,
+  was: Transect,
+  seen: Revision,
+) -> Bool {
   opaque
 
   claim if @changed_at <= seen { result == identical(self, was) }
 
   if @changed_at > seen {
-    was.changed_at <= former.since
-      and is_permutation(was.points.values(), former.undo(@points.values()))
+    was.changed_at <= correction.since
+      and is_permutation(was.points.values(), correction.undo(@points.values()))
   } else {
     identical(self, was)
   }
@@ -110,7 +115,7 @@ pub fn Transect.record(edit self, survey: SurveyId, point: Point) {
   }
 
   if @points.size >= totals.max_points { fail Refusal.full }
-  @former = none
+  @last_correction = none
   @points[survey] = point
   @totals.add(point)
 }
@@ -127,7 +132,7 @@ pub fn Transect.withdraw(edit self, survey: SurveyId, revision: Revision) -> Boo
   claim if result {
     @all_changed_at == old @all_changed_at
       and @changed_at == revision
-      and @former is none
+      and @last_correction is none
       and @marks_changes_since(old self, revision - 1)
       and @marks.only_add(old @marks, [(old @points)[survey].day], revision)
   } else {
@@ -138,7 +143,7 @@ pub fn Transect.withdraw(edit self, survey: SurveyId, revision: Revision) -> Boo
 
   point = @points.swap_remove(survey) else return false
   if is_time_to_shrink(@points.size) { @points.shrink_to_fit() }
-  @former = none
+  @last_correction = none
   @totals = Totals.of(@points.values())
   @mark(point.day, revision)
   @marks.trim(kept: @points.size + recent_marks)
@@ -159,14 +164,20 @@ pub fn Transect.redate(edit self, survey: SurveyId, day: DayNumber, revision: Re
 
   at = @points.position(survey) else return false
   was_on = @points.value_at(at).day
-  former = Former { since: @changed_at, at, day: was_on, rates: @totals.rates() }
-  @former = none  // The last one is about to be untrue, and `mark` needs a sound transect.
+  correction = LastCorrection {
+    since: @changed_at,
+    at,
+    old_day: was_on,
+    old_rates: @totals.rates(),
+  }
+
+  @last_correction = none  // The last one is about to be untrue, and `mark` needs a sound transect.
   @points.value_at(at).day = day
   @totals = Totals.of(@points.values())
   @mark(was_on, revision)
   @mark(day, revision)
-  prove former.undo(@points.values()) == (old @points).values()
-  @former = former
+  prove correction.undo(@points.values()) == (old @points).values()
+  @last_correction = correction
   true
 }
 
@@ -188,22 +199,22 @@ pub spec fn Transect.is_correction_of(
     and @all_changed_at == was.all_changed_at
     and @marks_changes_since(was, revision - 1)
     and @marks.only_add(was.marks, [point.day, day], revision)
-    and @former is some(former)
-    and @recalls(former, was, revision - 1)
+    and @last_correction is some(correction)
+    and @recalls(correction, was, revision - 1)
 }
 
 // What a correction replaced, if that's the only change after revision `seen`.
-pub fn Transect.former_at(self, seen: Revision) -> Former? {
-  former = try @former
-  if former.since <= seen < @changed_at { former } else { none }
+pub fn Transect.lone_correction_after(self, seen: Revision) -> LastCorrection? {
+  correction = try @last_correction
+  if correction.since <= seen < @changed_at { correction } else { none }
 }
 
-pub fn Transect.former_points(self, former: Former) -> List<Point> {
-  proved require former.at < @points.size
-  claim result == former.undo(@points.values())
+pub fn Transect.points_before(self, correction: LastCorrection) -> List<Point> {
+  proved require correction.at < @points.size
+  claim result == correction.undo(@points.values())
 
   var points = @points.values()
-  points[former.at].day = former.day
+  points[correction.at].day = correction.old_day
   points
 }
 
@@ -225,12 +236,13 @@ pub fn Transect.mark_all(edit self, revision: Revision) {
   @changed_at = revision
   @all_changed_at = revision
   @marks = Marks.since(revision)
-  @former = none
+  @last_correction = none
 }
 
 // Whether a point in the period may have changed after revision `seen`.
 pub fn Transect.has_changed_in(self, period: Period, seen: Revision) -> Bool {
-  claim result == (@changed_at > seen and (@all_changed_at > seen or @marks.touch(period, seen)))
+  claim result
+    == (@changed_at > seen and (@all_changed_at > seen or @marks.may_have_changed_in(period, seen)))
 
   @changed_at > seen and (@all_changed_at > seen or @marks.has_changed_in(period, seen))
 }
@@ -270,27 +282,27 @@ pub proof fn marks_add_up(
 
 // `second` either stood as `first` did, or had the correction already.
 pub proof fn recall_adds_up(
-  former: Former,
+  correction: LastCorrection,
   first: Transect,
   second: Transect,
   third: Transect,
   seen: Revision,
   later: Revision,
 ) {
-  require former.since <= seen <= later,
-    third.former == former,
-    third.recalls(former, second, later)
+  require correction.since <= seen <= later,
+    third.last_correction == correction,
+    third.recalls(correction, second, later)
   require second.changed_at > seen
     or (second.points == first.points and second.changed_at >= first.changed_at)
-  require second.former != former or second.recalls(former, first, seen)
-  claim third.recalls(former, first, seen)
+  require second.last_correction != correction or second.recalls(correction, first, seen)
+  claim third.recalls(correction, first, seen)
 
   if third.changed_at > later {
     permutation_of_equal_maps(first.points, second.points)
     permutation_transitive(
       first.points.values(),
       second.points.values(),
-      former.undo(third.points.values()),
+      correction.undo(third.points.values()),
     )
   }
 }

@@ -133,7 +133,7 @@ spec fn Coast.is_marked_as(self, revision: Int) -> Bool {
   @revision == revision and @marks.freed_at == revision and every _, transect in @transects {
     transect.changed_at == revision
       and transect.all_changed_at == revision
-      and transect.former is none
+      and transect.last_correction is none
   }
 }
 
