@@ -25,18 +25,18 @@ pub fn Totals.band(self) -> i128? {
   band
 }
 
-// The slope's variance is scatter / (freedom * dates * dates), in centimetres and days. Twice the
-// band is its root times t and 7305, since a centimetre a day is 7305 / 2 millimetres a year.
+// The slope's variance is scatter / (freedom * dates * dates), in centimetres and days. Its root
+// times t is the band, which this works out in half millimetres a year, and then halves.
 fn band_from(dates: i128, distances: i128, joint: i128, freedom: Int) -> i128 {
   proved require dates >= 1 and distances <= 1 << 70 and 1 <= freedom <= max_points
   proved require dates * distances >= joint * joint
   claim is_half_of_root(
     result,
-    (dates * distances - joint * joint) * squared(t_thousandths(freedom) * 7305),
+    (dates * distances - joint * joint) * squared(t_thousandths(freedom) * year_factor()),
     dates * dates * freedom * 1_000_000,
   )
 
-  scale = t_thousandths(freedom) * 7305
+  scale = t_thousandths(freedom) * half_millimetres_per_year
   scatter = product(dates, distances).sub(product(joint, joint))
   numerator = scatter.mul_int(scale * scale)
   denominator = product(dates, dates).mul_int(freedom * 1_000_000)
@@ -112,15 +112,19 @@ spec fn has_three_dates(points: [Point]) -> Bool {
 }
 
 // In square millimetres, S is 100 * residuals / (n * spread)². In square years, T is
-// spread / n / 365.25². And 4 * 100 * 365.25² is 7305².
+// spread / n / 365.25². And 4 * 100 * 365.25² is the square of `year_factor`.
 spec fn is_rounded_band(band: Int, points: [Point]) -> Bool {
   n = points.size
   is_half_of_root(
     band,
-    residuals(points) * squared(t_thousandths(n - 2) * 7305),
+    residuals(points) * squared(t_thousandths(n - 2) * year_factor()),
     n * spread(points) * spread(points) * spread(points) * (n - 2) * 1_000_000,
   )
 }
+
+// Twice the millimetres a year in a centimetre a day. The claims state it for themselves, so that
+// they check the code's constant.
+spec fn year_factor() -> Int { 2 * 10 * 36_525 / 100 }
 
 // The sum of the squared residuals from the least-squares line, which passes through the means with
 // a slope of covariation / spread. Each is multiplied by n * spread first, to keep it whole.
@@ -194,7 +198,7 @@ proof fn scaled_band(band: Int, points: [Point], unexplained: Int, dates: Int, f
   require unexplained == scatter(points), dates == spread(points), dates > 0
   require freedom == points.size - 2, 1 <= freedom <= max_points
 
-  spec numerator = unexplained * squared(t_thousandths(freedom) * 7305)
+  spec numerator = unexplained * squared(t_thousandths(freedom) * year_factor())
   spec denominator = dates * dates * freedom * 1_000_000
 
   require is_half_of_root(band, numerator, denominator)
@@ -228,7 +232,7 @@ pub proof fn only_one_band(a: i128?, b: i128?, points: [Point]) {
 
   if a is some(one) and b is some(other) {
     spec n = points.size
-    spec numerator = residuals(points) * squared(t_thousandths(n - 2) * 7305)
+    spec numerator = residuals(points) * squared(t_thousandths(n - 2) * year_factor())
     spec denominator = n * spread(points) * spread(points) * spread(points) * (n - 2) * 1_000_000
     residuals_from_totals(points)
     roots_are_ordered(one, other, numerator, denominator)

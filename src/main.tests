@@ -942,8 +942,9 @@ test "the rest of a corrected survey counts, under any date that the survey has 
 
 // Has ann cross dune on each of the first 60 days of 1990.
 fn flood_dune(prefix: Str) {
+  first_day = time.Date { year: 1990, month: 1, day: 1 }.day_number()
   for number in 0..60 {
-    date = time.Date.from_day_number(7_305 + number)
+    date = time.Date.from_day_number(first_day + number)
     expect ask("ann", "CROSS {prefix}{number} {date} dune 400 50") == "OK 5000"
   }
 }

@@ -89,10 +89,14 @@ fn parse_date(word: Str) -> DayNumber {
 // reset.
 const earliest_date = time.Date { year: 1990, month: 1, day: 1 }
 
+// The claims state that limit for themselves, so that they check `earliest_date`. Days are counted
+// from 1970, and 5 of the next 20 years were leap years.
+pub spec fn is_before_1990(day: Int) -> Bool { day < 20 * 365 + 5 }
+
 fn parse_survey_date(word: Str, today: time.Date) -> DayNumber {
-  // A date is accepted exactly when it's from 1990-01-01, which is day 7,305, to tomorrow.
+  // A date is accepted exactly when it's from 1990-01-01 to tomorrow.
   claim if time.Date.parse(word) is some(sent) {
-    if sent.day_number() < 7_305 {
+    if is_before_1990(sent.day_number()) {
       fails Refusal(:early_date)
     } else if sent.day_number() > today.day_number() + 1 {
       fails Refusal(:future_date)

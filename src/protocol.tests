@@ -10,6 +10,8 @@ test parse_coordinate {
   "NaN"            => none
 }
 
+const first_day_of_1990 = 7_305
+
 fn parse_line(line: [u8]) -> Request {
   parse(line, "ann", time.Date { year: 2027, month: 3, day: 1 })
 }
@@ -43,7 +45,7 @@ expect parse_line("RETRACT s") fails :syntax
 expect parse_line("RETRACT bo/s/t") fails :syntax
 
 expect parse_line("REDATE bo/s 1990-01-01")
-  == :command(:redate(SurveyId { walker: "bo", name: "s" }, 7_305))
+  == :command(:redate(SurveyId { walker: "bo", name: "s" }, first_day_of_1990))
 
 expect parse_line("TRENDS 0000-01-01 9999-12-31") succeeds
 expect parse_line("TRENDS 2020-01-01 2020-01-01") succeeds
@@ -131,7 +133,7 @@ test "a crossing is read to the millimetre, anywhere on the grid" (position: Pos
   line = "CROSS s 1990-01-01 a {metres(position.easting)} {metres(position.northing)}"
   survey = SurveyId { walker: "ann", name: "s" }
   expect parse_line(line)
-    == :command(:record(Crossing { survey, day: 7_305, transect: "a", position }))
+    == :command(:record(Crossing { survey, day: first_day_of_1990, transect: "a", position }))
 }
 
 test refusal_line {

@@ -8,7 +8,7 @@ import server/state_machine
 import ./access { Member, Roster }
 import ./commands { Answer, Command }
 import ./engine
-import ./protocol { Request }
+import ./protocol { Request, is_before_1990 }
 import ./refusal { Refusal }
 import ./reports { Cursor, Query, Report }
 
@@ -59,14 +59,13 @@ fn serve_member(edit connection: listener.Connection, member: Member) {
     }
   }
 
-  // **Dates.** No crossing or correction reaches the engine that's dated before 1990-01-01, which
-  // is day 7,305.
+  // **Dates.** No crossing or correction reaches the engine that's dated before 1990.
   claim before engine.submit(command) {
-    if command is :record(crossing) { crossing.day >= 7_305 }
-  }
-
-  claim before engine.submit(command) {
-    if command is :redate(_, day) { day >= 7_305 }
+    match command {
+      :record(crossing) => not is_before_1990(crossing.day)
+      :redate(_, day) => not is_before_1990(day)
+      :define(..) | :retract_ahead(_) | :retract_known(_) => true
+    }
   }
 
   var watched: Cursor? = none
@@ -237,7 +236,9 @@ fn submit_if_allowed(member: Member, command: Command, today: time.Date) -> Answ
     crossing.survey.walker == member.name
   } else {
     member.is_coordinator
-      and if command is :redate(_, day) { 7_305 <= day <= today.day_number() + 1 }
+      and if command is :redate(_, day) {
+        not is_before_1990(day) and day <= today.day_number() + 1
+      }
   }) {
     engine.submit(command) called
   }
@@ -246,7 +247,7 @@ fn submit_if_allowed(member: Member, command: Command, today: time.Date) -> Answ
   claim if command is :redate(_, day) {
     if not member.is_coordinator {
       fails Refusal(:forbidden) and engine.submit never called
-    } else if day < 7_305 {
+    } else if is_before_1990(day) {
       fails Refusal(:early_date) and engine.submit never called
     } else if day > today.day_number() + 1 {
       fails Refusal(:future_date) and engine.submit never called

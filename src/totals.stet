@@ -119,12 +119,14 @@ pub fn Totals.rates(self) -> Rates? {
   }
 }
 
-// A year is 365.25 days, so a centimetre a day is 7305 / 2 millimetres a year.
+// A year is 365.25 days, so a centimetre a day is this many half millimetres a year.
+const half_millimetres_per_year = 7_305
+
 fn millimetres_per_year(centimetres: i128, days: i128) -> i128 {
   proved require -(1 << 100) <= centimetres <= 1 << 100 and 0 < days <= 1 << 100
   claim is_yearly_rate(result, centimetres, days)
 
-  (centimetres * 7305).div_round(days * 2, :half_up) else never
+  (centimetres * half_millimetres_per_year).div_round(days * 2, :half_up) else never
 }
 
 // ## What the rates mean

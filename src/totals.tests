@@ -26,8 +26,8 @@ test "halves round away from zero" {
   expect rates_of([(0, 100), (1_461, 99)]) == both(-3)  // -2.5
   expect rates_of([(0, 100), (1_462, 101)]) == both(2)  // 2.498
   expect rates_of([(0, 100), (1_462, 99)]) == both(-2)
-  expect rates_of([(0, 100), (7_305, 99)]) == both(-1)  // -0.5
-  expect rates_of([(0, 100), (7_306, 99)]) == both(0)
+  expect rates_of([(0, 100), (5 * 1_461, 99)]) == both(-1)  // -0.5
+  expect rates_of([(0, 100), (5 * 1_461 + 1, 99)]) == both(0)
 }
 
 test "a point in the middle only affects the regression" {
