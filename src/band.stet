@@ -18,9 +18,9 @@ pub fn Totals.band(self) -> i128? {
   dates = i128(@count) * @squared_days - i128(@days) * @days
   distances = i128(@count) * @squared_distances - i128(@distances) * @distances
   joint = i128(@count) * @products - i128(@days) * @distances
-  band = band_from(dates, distances, joint, @count - 2)
   prove dates == spread(@points) and joint == covariation(@points)
   prove dates * distances - joint * joint == scatter(@points)
+  band = band_from(dates, distances, joint, @count - 2)
   proof scaled_band(band, @points, dates * distances - joint * joint, dates, @count - 2)
   band
 }
