@@ -12,7 +12,7 @@ import ./names { Name, SurveyId }
 import ./period { Period }
 import ./refusal { Refusal }
 import ./tables { is_time_to_shrink }
-import ./transect { Transect, one_change_is_marked, only_surviving_points_count }
+import ./transect { Transect, only_surviving_points_count }
 import ./totals { Point }
 
 const max_transects = 10_000
@@ -73,7 +73,9 @@ pub type Coast {
   }
   claim every day: DayNumber { @marks.changed_on(day) <= @revision }
   claim every _, transect in @transects { transect.marks.are_within(@marks) }
-  claim every method except [restore] { @follows(old self) and @revision <= old @revision + 1 }
+  claim every method except [restore, restore_point] {
+    @follows(old self) and @revision <= old @revision + 1
+  }
 
 // Every transect that's new since `earlier`, or has other points, is marked as changed since then.
 // So is the date of each point that has come or gone, on the transect and on the coast. If its one
@@ -395,8 +397,7 @@ fn Coast.measure(self, crossing: Crossing) -> Point {
   Point { day: @day_of(crossing), distance }
 }
 
-// A point from a snapshot keeps no mark on its transect, so loading needs no memory for those.
-fn Coast.add_point(edit self, name: Name, survey: SurveyId, point: Point, is_saved: Bool = false) {
+fn Coast.add_point(edit self, name: Name, survey: SurveyId, point: Point) {
   claim if (old @transects).get(name) is some(target) {
     if (old self).refusal_of_point(target, survey, point) is some(reason) {
       fails Refusal(refusal) and refusal == reason
@@ -414,27 +415,26 @@ fn Coast.add_point(edit self, name: Name, survey: SurveyId, point: Point, is_sav
     }
   }
 
-  claim every period: Period {
-    is_saved or period.has(point.day) or @leaves_alone(old self, period)
-  }
+  claim every period: Period { period.has(point.day) or @leaves_alone(old self, period) }
 
-  if @retracted.has(survey) { fail Refusal.retracted }
-  if @survey_days.get(survey) is some(day) and day != point.day { fail Refusal.other_date(day) }
+  @check_survey(survey, point.day)
   edit transect = @transects.get(name) else fail Refusal.no_such_transect
-  is_repeat = transect.points.has(survey)
-  transect.record(survey, point)
-  if is_repeat { return }
+  if not transect.check_is_new(survey, point) { return }
 
   @revision += 1
-  @marks.add(point.day, @revision)
-  if is_saved {
-    transect.mark_all(@revision)
-  } else {
-    transect.mark(point.day, @revision)
-    proof one_change_is_marked(transect, (old @transects)[name], survey, point.day, old @revision)
+  transect.record(survey, point, @revision)
+  prove every other, each in transect.points {
+    if other == survey { each == point } else { @survey_days.get(other) == each.day }
   }
 
+  @marks.add(point.day, @revision)
   @survey_days[survey] = point.day
+}
+
+// Fails unless a survey may have a point with this date.
+fn Coast.check_survey(self, survey: SurveyId, day: DayNumber) {
+  if @retracted.has(survey) { fail Refusal.retracted }
+  if @survey_days.get(survey) is some(known) and known != day { fail Refusal.other_date(known) }
 }
 
 // Whether a survey has ever had a crossing accepted, or has been retracted.
@@ -675,7 +675,7 @@ pub Coast is state_machine.InRows {
     match row {
       :retracted(survey) => _ = @retract(survey)
       :transect(name, line) => @define(name, line)
-      :point(transect, survey, point) => @add_point(transect, survey, point, is_saved: true)
+      :point(transect, survey, point) => @restore_point(transect, survey, point)
       :former_date(former) => _ = @former_dates.add(former)
 
       // A full disk makes the engine load a snapshot while watchers are connected. The count has
@@ -690,6 +690,20 @@ pub Coast is state_machine.InRows {
       panic("a snapshot only holds what was accepted")
     }
   }
+}
+
+// This marks nothing, since a snapshot's last row marks everything at once.
+fn Coast.restore_point(edit self, name: Name, survey: SurveyId, point: Point) {
+  claim succeeds
+    == ((old @transects).get(name) is some(target)
+      and (old self).refusal_of_point(target, survey, point) is none)
+
+  @check_survey(survey, point.day)
+  edit transect = @transects.get(name) else fail Refusal.no_such_transect
+  if not transect.check_is_new(survey, point) { return }
+
+  transect.add_unmarked(survey, point)
+  @survey_days[survey] = point.day
 }
 
 // A claim can't name a closure's calls, so each row goes through here.

@@ -94,30 +94,64 @@ pub fn Transect.new(line: Line, changed_at: Revision) -> Transect {
   Transect { line, changed_at, all_changed_at: changed_at }
 }
 
-// Recording the same point again does nothing, so a handheld can safely resend.
-pub fn Transect.record(edit self, survey: SurveyId, point: Point) {
+// Returns false for a point that it already has, so a handheld can safely resend. Fails if the
+// point is new and can't be added.
+pub fn Transect.check_is_new(self, survey: SurveyId, point: Point) -> Bool {
   claim succeeds
-    == if (old @points).get(survey) is some(existing) {
+    == if @points.get(survey) is some(existing) {
       existing == point
     } else {
-      old @points.size < totals.max_points
+      @points.size < totals.max_points
     }
 
-  claim if succeeds { @points.get(survey) == point } else { identical(self, old self) }
-  claim if (old @points).has(survey) { identical(self, old self) }
-  claim every other: SurveyId {
-    other == survey or @points.get(other) == (old @points).get(other)
-  }
+  claim if succeeds { result == not @points.has(survey) }
 
   if @points.get(survey) is some(existing) {
     if existing != point { fail Refusal.already_crossed(existing.distance) }
-    return
+    return false
   }
 
   if @points.size >= totals.max_points { fail Refusal.full }
+  true
+}
+
+// Adds a new point, and notes that its date has changed.
+pub fn Transect.record(edit self, survey: SurveyId, point: Point, revision: Revision) {
+  proved require not @points.has(survey), @points.size < totals.max_points, revision > @changed_at
+  claim @has_added(old self, survey, point) and @is_marked_on(point.day, old self, revision)
+
+  @add_unmarked(survey, point)
+  @mark(point.day, revision)
+  proof one_change_is_marked(self, old self, survey, point.day, revision - 1)
+}
+
+// Adds a new point without telling watchers. That's enough for one from a snapshot, since
+// `mark_all` follows, and it means that loading needs no memory for marks.
+pub fn Transect.add_unmarked(edit self, survey: SurveyId, point: Point) {
+  proved require not @points.has(survey), @points.size < totals.max_points
+  claim @has_added(old self, survey, point)
+
   @last_correction = none
   @points[survey] = point
   @totals.add(point)
+}
+
+// It has this point, and otherwise just those of `was`.
+pub spec fn Transect.has_added(self, was: Transect, survey: SurveyId, point: Point) -> Bool {
+  @points.get(survey) == point
+    and (every other: SurveyId {
+      other == survey or @points.get(other) == was.points.get(other)
+    })
+    and every other, each in @points { other == survey or was.points.get(other) == each }
+}
+
+// Watchers can tell that it changed from `was` at `revision`, and on just this date.
+pub spec fn Transect.is_marked_on(self, day: DayNumber, was: Transect, revision: Revision) -> Bool {
+  @all_changed_at == was.all_changed_at
+    and @changed_at == revision
+    and @last_correction is none
+    and @marks_changes_since(was, revision - 1)
+    and @marks.only_add(was.marks, [day], revision)
 }
 
 // Removes a survey's point, and notes that its date has changed. Returns whether there was one. The
@@ -130,11 +164,7 @@ pub fn Transect.withdraw(edit self, survey: SurveyId, revision: Revision) -> Boo
   }
 
   claim if result {
-    @all_changed_at == old @all_changed_at
-      and @changed_at == revision
-      and @last_correction is none
-      and @marks_changes_since(old self, revision - 1)
-      and @marks.only_add(old @marks, [(old @points)[survey].day], revision)
+    @is_marked_on((old @points)[survey].day, old self, revision)
   } else {
     identical(self, old self)
   }
@@ -219,7 +249,7 @@ pub fn Transect.points_before(self, correction: LastCorrection) -> List<Point> {
 }
 
 // Notes that a point with this date has been added or withdrawn.
-pub fn Transect.mark(edit self, day: DayNumber, revision: Revision) {
+fn Transect.mark(edit self, day: DayNumber, revision: Revision) {
   proved require revision >= @changed_at
   claim @changed_at == revision and @changed_on(day) == revision
   claim every each: DayNumber { @changed_on(each) >= (old self).changed_on(each) }
@@ -250,7 +280,7 @@ pub fn Transect.has_changed_in(self, period: Period, seen: Revision) -> Bool {
 // ## Proofs
 
 // When one survey's point comes or goes, it's enough to mark its date.
-pub proof fn one_change_is_marked(
+proof fn one_change_is_marked(
   now: Transect,
   was: Transect,
   survey: SurveyId,
