@@ -69,7 +69,7 @@ pub type Coast {
   // **Changes.** Each is marked with a later revision than any that a watcher could have seen.
   claim @revision >= @transects.size
   claim every _, transect in @transects {
-    1 <= transect.all_changed_at <= transect.changed_at <= @revision
+    1 <= transect.appeared_at <= transect.changed_at <= @revision
   }
   claim every day: DayNumber { @marks.changed_on(day) <= @revision }
   claim every _, transect in @transects { transect.marks.are_within(@marks) }
@@ -90,7 +90,7 @@ pub spec fn Coast.follows(self, earlier: Coast) -> Bool {
           and transect.changed_at >= was.changed_at)
     })
     and (every name, transect in @transects {
-      transect.all_changed_at > earlier.revision
+      transect.appeared_at > earlier.revision
         or (earlier.transects.get(name) is some(was)
           and transect.marks_changes_since(was, earlier.revision))
     })
@@ -131,7 +131,7 @@ pub proof fn following_is_transitive(first: Coast, second: Coast, third: Coast) 
   prove every name, latest in third.transects {
     if second.transects.get(name) is some(middle)
         and latest.marks_changes_since(middle, second.revision) {
-      latest.all_changed_at >= middle.all_changed_at
+      latest.appeared_at >= middle.appeared_at
         and if first.transects.get(name) is some(was)
             and middle.marks_changes_since(was, first.revision) {
               latest.marks_changes_since(was, first.revision)
@@ -187,7 +187,7 @@ pub spec fn Coast.leaves_alone(self, earlier: Coast, period: Period) -> Bool {
       not period.has(day) or @marks.changed_on(day) == earlier.marks.changed_on(day)
     })
     and every name, transect in @transects {
-      earlier.transects.get(name)?.all_changed_at == transect.all_changed_at
+      earlier.transects.get(name)?.appeared_at == transect.appeared_at
     }
 }
 
@@ -488,7 +488,7 @@ pub fn Coast.retract(edit self, survey: SurveyId) -> Int {
     invariant every name, each in @transects {
       (old @transects).get(name) is some(was)
         and ((each.changed_at == @revision
-            and each.all_changed_at == was.all_changed_at
+            and each.appeared_at == was.appeared_at
             and each.last_correction is none
             and each.marks_changes_since(was, old @revision))
           or identical(each, was))

@@ -93,7 +93,7 @@ spec fn is_listed(name: Name, coast: Coast, cursor: Cursor) -> Bool {
 spec fn has_news_for(cursor: Cursor, transect: Transect, coast: Coast) -> Bool {
   transect.changed_at > cursor.seen
     and if cursor.topic is :trend(period) {
-      transect.all_changed_at > cursor.seen
+      transect.appeared_at > cursor.seen
         or (transect.marks.may_have_changed_in(period, cursor.seen)
           and coast.marks.may_have_changed_in(period, cursor.seen))
     }
@@ -192,13 +192,15 @@ fn Cursor.is_behind(
   claim result == has_news_for(self, transect, coast) and @agrees_with(has_period_changed, coast)
 
   :trend(period) = @topic else return transect.changed_at > @seen
-  if not transect.has_changed_in(period, @seen) { return false }
-  if transect.all_changed_at > @seen or transect.marks.freed_at <= @seen { return true }
-
-  // The transect has freed marks that this follower missed, and no longer knows their dates.
-  has_changed = has_period_changed else coast.marks.has_changed_in(period, @seen)
-  has_period_changed = has_changed
-  has_changed
+  match transect.change_in(period, @seen) {
+    :unchanged => false
+    :changed => true
+    :forgotten => {
+      has_changed = has_period_changed else coast.marks.has_changed_in(period, @seen)
+      has_period_changed = has_changed
+      has_changed
+    }
+  }
 }
 
 spec fn Cursor.agrees_with(self, has_period_changed: Bool?, coast: Coast) -> Bool {
@@ -335,7 +337,7 @@ proof fn reading_stays_true(
   match cursor.topic {
     :rates => transect.only_surviving_points_count(current, was)
     :trend(period) => if heard.figures is :trend(trend) {
-      if not current.has_changed_in(period, cursor.seen) {
+      if not current.may_have_changed_in(period, cursor.seen) {
         transect.unmarked_periods_are_the_same(current, was, period, cursor.seen)
       }
 

@@ -23,7 +23,9 @@ pub type Transect {
   pub readonly points: Map<SurveyId, Point> = Map(),
   pub readonly totals: Totals = Totals.new(),
   pub readonly changed_at: Revision,
-  pub readonly all_changed_at: Revision,  // When it was defined, or loaded from a snapshot.
+  // When it was defined, or loaded from a snapshot. A watcher from before then may never have had
+  // its line, and no mark could show that, since a new transect has changed on no date.
+  pub readonly appeared_at: Revision,
   pub readonly marks: Marks = Marks.since(0),
   // A correction is the one change that can leave a line as it was. Any later change ends this.
   pub readonly last_correction: LastCorrection? = none,
@@ -66,7 +68,7 @@ pub spec fn Transect.recalls(
 
 // The latest revision at which a point with this date may have been added or withdrawn.
 pub spec fn Transect.changed_on(self, day: DayNumber) -> Revision {
-  min(max(@marks.changed_on(day), @all_changed_at), @changed_at)
+  min(max(@marks.changed_on(day), @appeared_at), @changed_at)
 }
 
 // Each point that has come or gone since `was` has its date marked as changed after `seen`, and no
@@ -76,7 +78,7 @@ pub spec fn Transect.marks_changes_since(self, was: Transect, seen: Revision) ->
 
   claim if identical(self, was) { result }
 
-  @all_changed_at >= was.all_changed_at
+  @appeared_at >= was.appeared_at
     and (every day: DayNumber { @changed_on(day) >= was.changed_on(day) })
     and (every survey, point in @points {
       was.points.get(survey) == point or @changed_on(point.day) > seen
@@ -88,10 +90,10 @@ pub spec fn Transect.marks_changes_since(self, was: Transect, seen: Revision) ->
 
 pub fn Transect.new(line: Line, changed_at: Revision) -> Transect {
   claim result.line == line and result.points.is_empty()
-  claim result.changed_at == changed_at and result.all_changed_at == changed_at
+  claim result.changed_at == changed_at and result.appeared_at == changed_at
   claim result.marks.are_all_freed()
 
-  Transect { line, changed_at, all_changed_at: changed_at }
+  Transect { line, changed_at, appeared_at: changed_at }
 }
 
 // Returns false for a point that it already has, so a handheld can safely resend. Fails if the
@@ -147,7 +149,7 @@ pub spec fn Transect.has_added(self, was: Transect, survey: SurveyId, point: Poi
 
 // Watchers can tell that it changed from `was` at `revision`, and on just this date.
 pub spec fn Transect.is_marked_on(self, day: DayNumber, was: Transect, revision: Revision) -> Bool {
-  @all_changed_at == was.all_changed_at
+  @appeared_at == was.appeared_at
     and @changed_at == revision
     and @last_correction is none
     and @marks_changes_since(was, revision - 1)
@@ -226,7 +228,7 @@ pub spec fn Transect.is_correction_of(
     })
     and @line == was.line
     and @changed_at == revision
-    and @all_changed_at == was.all_changed_at
+    and @appeared_at == was.appeared_at
     and @marks_changes_since(was, revision - 1)
     and @marks.only_add(was.marks, [point.day, day], revision)
     and @last_correction is some(correction)
@@ -261,20 +263,30 @@ fn Transect.mark(edit self, day: DayNumber, revision: Revision) {
 
 // Notes that any of the points may have changed.
 pub fn Transect.mark_all(edit self, revision: Revision) {
-  claim @changed_at == revision and @all_changed_at == revision and @marks.are_all_freed()
+  claim @changed_at == revision and @appeared_at == revision and @marks.are_all_freed()
 
   @changed_at = revision
-  @all_changed_at = revision
+  @appeared_at = revision
   @marks = Marks.since(revision)
   @last_correction = none
 }
 
-// Whether a point in the period may have changed after revision `seen`.
-pub fn Transect.has_changed_in(self, period: Period, seen: Revision) -> Bool {
-  claim result
-    == (@changed_at > seen and (@all_changed_at > seen or @marks.may_have_changed_in(period, seen)))
+// A transect has `forgotten` if it has freed the marks that would tell.
+pub type PeriodChange = unchanged | changed | forgotten
 
-  @changed_at > seen and (@all_changed_at > seen or @marks.has_changed_in(period, seen))
+// Whether its line for the period may have changed after revision `seen`.
+pub fn Transect.change_in(self, period: Period, seen: Revision) -> PeriodChange {
+  claim (result is not :unchanged) == @may_have_changed_in(period, seen)
+  claim (result is :forgotten) == (@changed_at > seen and @appeared_at <= seen < @marks.freed_at)
+
+  if @changed_at <= seen { return :unchanged }
+  if @appeared_at > seen { return :changed }
+  if @marks.freed_at > seen { return :forgotten }
+  if @marks.has_changed_in(period, seen) { :changed } else { :unchanged }
+}
+
+pub spec fn Transect.may_have_changed_in(self, period: Period, seen: Revision) -> Bool {
+  @changed_at > seen and (@appeared_at > seen or @marks.may_have_changed_in(period, seen))
 }
 
 // ## Proofs
@@ -293,7 +305,7 @@ proof fn one_change_is_marked(
 
   require (now.points.get(survey)?.day else day) == day
     and (was.points.get(survey)?.day else day) == day
-  require now.all_changed_at >= was.all_changed_at, now.changed_on(day) > seen
+  require now.appeared_at >= was.appeared_at, now.changed_on(day) > seen
   require every each: DayNumber { now.changed_on(each) >= was.changed_on(each) }
   claim now.marks_changes_since(was, seen)
 }
@@ -306,7 +318,7 @@ pub proof fn marks_add_up(
   later: Revision,
 ) {
   require later >= seen, third.marks_changes_since(second, later)
-  claim third.all_changed_at >= second.all_changed_at
+  claim third.appeared_at >= second.appeared_at
   claim if second.marks_changes_since(first, seen) { third.marks_changes_since(first, seen) }
 }
 
@@ -340,7 +352,7 @@ pub proof fn recall_adds_up(
 // A transect that has been loaded from a snapshot has all its dates marked as of then.
 pub proof fn loading_keeps_marks(loaded: Transect, saved: Transect, seen: Revision) {
   require loaded.points == saved.points
-  require loaded.changed_at >= loaded.all_changed_at >= saved.changed_at >= saved.all_changed_at
+  require loaded.changed_at >= loaded.appeared_at >= saved.changed_at >= saved.appeared_at
   claim loaded.marks_changes_since(saved, seen)
 }
 
@@ -350,7 +362,7 @@ pub proof fn unmarked_periods_are_the_same(
   period: Period,
   seen: Revision,
 ) {
-  require now.marks_changes_since(was, seen), not now.has_changed_in(period, seen)
+  require now.marks_changes_since(was, seen), not now.may_have_changed_in(period, seen)
   claim period.sees_same(was.points, now.points)
 }
 

@@ -132,7 +132,7 @@ fn restore_one(edit loaded: Coast, row: Row, saved: Coast) {
 spec fn Coast.is_marked_as(self, revision: Int) -> Bool {
   @revision == revision and @marks.freed_at == revision and every _, transect in @transects {
     transect.changed_at == revision
-      and transect.all_changed_at == revision
+      and transect.appeared_at == revision
       and transect.last_correction is none
   }
 }
