@@ -141,73 +141,77 @@ pub fn news(coast: Coast, cursor: Cursor) -> News? {
   claim (result is none) == has_unknown_name(cursor.selection, coast)
   claim if result is some(found) { is_news_of(found, coast, cursor) }
 
-  var readings = List<Reading>(), has_period_changed: Bool? = none
+  var batch = Batch { coast, cursor }
   match cursor.selection {
     :all => for name, transect in coast.transects {
-      invariant readings.map(each => each.transect)
-        == coast.transects.keys()[..coast.transects.size - _rest.size()]
-          .filter(earlier => is_listed(earlier, coast, cursor))
-      invariant every each in readings { is_current(each, coast, cursor.topic) }
-      invariant cursor.agrees_with(has_period_changed, coast)
+      invariant batch.covers(coast.transects.keys()[..coast.transects.size - _rest.size()])
 
-      if not cursor.is_behind(transect, coast, edit has_period_changed) { continue }
-      current = reading(name, transect, cursor.topic)
-      if not cursor.already_has(current, transect) { readings.push(current) }
+      batch.add(name, transect)
     }
     :named(selected) => {
       names = selected.list()
       for index, name in names {
-        invariant readings.map(each => each.transect)
-          == names[..index].filter(earlier => is_listed(earlier, coast, cursor))
-        invariant every each in readings { is_current(each, coast, cursor.topic) }
-        invariant cursor.agrees_with(has_period_changed, coast)
+        invariant batch.covers(names[..index])
 
-        transect = try coast.transects.get(name)
-        if not cursor.is_behind(transect, coast, edit has_period_changed) { continue }
-
-        // A trend reads all of a transect's points, and one line can repeat a name 2,000 times.
-        if cursor.topic is :trend(_) and names[..index].has(name) {
-          if readings.find_where(each => each.transect == name) is some(at) {
-            readings.push(readings[at])
-          }
-        } else {
-          current = reading(name, transect, cursor.topic)
-          if not cursor.already_has(current, transect) { readings.push(current) }
-        }
+        batch.add(name, try coast.transects.get(name), named_before: names[..index])
       }
     }
   }
 
-  News { readings, revision: coast.revision }
+  News { readings: take batch.readings, revision: coast.revision }
 }
 
-// `has_period_changed` keeps what the coast's marks say, so that one report only reads them once.
-fn Cursor.is_behind(
-  self,
-  transect: Transect,
-  coast: Coast,
-  edit has_period_changed: Bool?,
-) -> Bool {
-  proved require transect.marks.are_within(coast.marks), @agrees_with(has_period_changed, coast)
-  claim result == has_news_for(self, transect, coast) and @agrees_with(has_period_changed, coast)
+// The news for one cursor, as it's gathered.
+type Batch {
+  coast: read Coast,
+  cursor: read Cursor,
+  readings: List<Reading> = [],
+  // What the coast's marks say. There can be thousands, so they're read once, and only if needed.
+  has_period_changed: Bool? = none,
+}
+  claim every each in @readings { is_current(each, @coast, @cursor.topic) }
+  claim if @has_period_changed is some(known) and @cursor.topic is :trend(period) {
+    known == @coast.marks.may_have_changed_in(period, @cursor.seen)
+  }
 
-  :trend(period) = @topic else return transect.changed_at > @seen
-  match transect.change_in(period, @seen) {
-    :unchanged => false
-    :changed => true
-    :forgotten => {
-      has_changed = has_period_changed else coast.marks.has_changed_in(period, @seen)
-      has_period_changed = has_changed
-      has_changed
+spec fn Batch.covers(self, names: [Name]) -> Bool {
+  @readings.map(each => each.transect) == names.filter(name => is_listed(name, @coast, @cursor))
+}
+
+// Adds a transect's reading, if that's news.
+fn Batch.add(edit self, name: Name, transect: Transect, named_before: [Name] = []) {
+  proved require @coast.transects.get(name) is some(own) and identical(own, transect)
+  proved require named_before.is_empty() or @covers(named_before)
+  claim @readings.map(each => each.transect)
+    == (old @readings).map(each => each.transect)
+      + if is_listed(name, @coast, @cursor) { [name] } else { [] }
+
+  if not @is_behind(transect) { return }
+
+  // A trend reads all of a transect's points, and one line can repeat a name 2,000 times.
+  if @cursor.topic is :trend(_) and named_before.has(name) {
+    if @readings.find_where(each => each.transect == name) is some(at) {
+      @readings.push(@readings[at])
     }
+  } else {
+    current = reading(name, transect, @cursor.topic)
+    if not @cursor.already_has(current, transect) { @readings.push(current) }
   }
 }
 
-spec fn Cursor.agrees_with(self, has_period_changed: Bool?, coast: Coast) -> Bool {
-  if has_period_changed is some(known) and @topic is :trend(period) {
-    known == coast.marks.may_have_changed_in(period, @seen)
-  } else {
-    true
+fn Batch.is_behind(edit self, transect: Transect) -> Bool {
+  proved require transect.marks.are_within(@coast.marks)
+  claim result == has_news_for(@cursor, transect, @coast)
+
+  :trend(period) = @cursor.topic else return transect.changed_at > @cursor.seen
+  match transect.change_in(period, @cursor.seen) {
+    :unchanged => false
+    :changed => true
+    :forgotten => {
+      has_changed = @has_period_changed else @coast.marks.has_changed_in(period, @cursor.seen)
+      @has_period_changed = has_changed
+      has_changed
+    }
   }
 }
 
