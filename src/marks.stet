@@ -1,5 +1,29 @@
-// When each date last had a point added or withdrawn. With these, a follower needn't keep a copy of
-// its lines to tell which of them have changed.
+// How the server tells what a watcher has missed, without keeping a queue or a copy of its lines.
+//
+// Each change to the coast has the next *revision*. A watcher's `Cursor` only has the last one that
+// it has `seen`, and `reports.news` goes through these steps for each transect that it watches:
+//
+// 1. If the transect's `changed_at` isn't after `seen`, there's no news. Otherwise a watcher of
+//    rates goes on to step 5, and a follower of a period to step 2.
+// 2. If its `appeared_at` is after `seen`, it was defined or loaded from a snapshot meanwhile. The
+//    follower may not have its line at all, so that's news whatever the marks say.
+// 3. Otherwise the transect's own *marks* decide. A mark has a date, and the last revision at which
+//    a point with that date came or went. There's only news if one in the period is after `seen`.
+// 4. But a transect frees its older marks as retractions empty it. If its `marks.freed_at` is after
+//    `seen`, the coast's marks decide instead. Those are for all the transects together, so they
+//    can blame this one for another's change. There's only one for each date, so they're all kept
+//    until a snapshot is loaded.
+// 5. A correction is the one change that can leave a line as it was. If it's all that the watcher
+//    has missed on this transect, the `LastCorrection` gives the old line, and the new one is only
+//    sent if it differs.
+//
+// So `freed_at` says that a transect no longer knows which dates changed, and that the coast may.
+// `appeared_at` says that the dates don't matter.
+//
+// Transect's `record`, `withdraw` and `redate` each mark their own change, and the Coast method
+// that calls one marks the same dates on the coast. A snapshot has only the revision, so loading
+// one counts as a change to everything at that revision. A watcher who was up to date gets no news
+// of it.
 must not panic
 
 import time { DayNumber }

@@ -36,6 +36,7 @@ pub fn Query.report(self, coast: Coast) -> Report {
 }
 
 // ## News
+// The top of marks.stet explains how the server tells what a watcher has missed.
 
 pub type Selection = all | named(Names)
 

@@ -22,6 +22,7 @@ pub type Transect {
   pub readonly line: Line,
   pub readonly points: Map<SurveyId, Point> = Map(),
   pub readonly totals: Totals = Totals.new(),
+  // The rest is for telling what a watcher has missed, as the top of marks.stet explains.
   pub readonly changed_at: Revision,
   // When it was defined, or loaded from a snapshot. A watcher from before then may never have had
   // its line, and no mark could show that, since a new transect has changed on no date.
@@ -261,7 +262,7 @@ fn Transect.mark(edit self, day: DayNumber, revision: Revision) {
   @marks.add(day, revision)
 }
 
-// Notes that any of the points may have changed.
+// Notes that it has been loaded from a snapshot, so any of the points may have changed.
 pub fn Transect.mark_all(edit self, revision: Revision) {
   claim @changed_at == revision and @appeared_at == revision and @marks.are_all_freed()
 
