@@ -5,8 +5,8 @@ import time
 from concurrent.futures import ThreadPoolExecutor
 from contextlib import contextmanager
 
-from exact import date_of, trend_words
-from harness import Client, running_server, send_together
+from helpers.exact import date_of, trend_words
+from helpers.harness import Client, running_server, send_together
 
 TRANSECTS = 200
 SURVEYS = 500

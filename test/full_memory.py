@@ -3,7 +3,7 @@
 from concurrent.futures import ThreadPoolExecutor
 from datetime import date, timedelta
 
-from harness import WRITERS, Client, running_server, send_together
+from helpers.harness import WRITERS, Client, running_server, send_together
 
 TRANSECTS = 1_000
 

@@ -1,14 +1,11 @@
 #!/usr/bin/env python3
-"""Runs the built server at its quotas, with many clients, and checks it against exact fractions.
-
-It's run in an empty folder, with the program's path in PROGRAM and a free port in PORT.
-"""
+"""Runs the built server at its quotas, with many clients, and checks it against exact fractions."""
 import random
 import time
 from contextlib import contextmanager
 
-from exact import date_of, rate_words, trend_words
-from harness import Client, running_server, send_together
+from helpers.exact import date_of, rate_words, trend_words
+from helpers.harness import Client, running_server, send_together
 
 TRANSECTS = 10_000
 SURVEYS = 20_000

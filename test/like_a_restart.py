@@ -3,8 +3,8 @@
 import random
 import shutil
 
-from harness import running_server
-from memory import define, fill, numbered, retract
+from helpers.filling import define, fill, numbered, retract
+from helpers.harness import running_server
 
 OTHERS = numbered("u", 100)
 

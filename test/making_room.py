@@ -1,7 +1,7 @@
 #!/usr/bin/env python3
 """Fills the built server's memory, retracts surveys, and sees how much room that has made."""
-from harness import running_server
-from memory import define, fill, numbered, retract
+from helpers.filling import define, fill, numbered, retract
+from helpers.harness import running_server
 
 
 def main():

@@ -1,7 +1,7 @@
 #!/usr/bin/env python3
 """Fills the built server's memory, and sends it what it already has."""
-from harness import Client, running_server
-from memory import WALKERS, crossing, define, fill, numbered, send_all
+from helpers.filling import WALKERS, crossing, define, fill, numbered, send_all
+from helpers.harness import Client, running_server
 
 TRANSECTS = numbered("t", 340)
 

@@ -6,8 +6,8 @@ The expected answers are what those versions gave.
 import shutil
 from pathlib import Path
 
-from exact import trend_words
-from harness import Client, running_server
+from helpers.exact import trend_words
+from helpers.harness import Client, running_server
 
 HISTORY = [
     "SURVEY cora/reset 1980-01-06 5000 - -",

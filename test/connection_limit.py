@@ -7,8 +7,8 @@ import time
 from concurrent.futures import ThreadPoolExecutor
 from contextlib import ExitStack, contextmanager
 
-from harness import TOKEN, Client, Stranger, running_server
-from memory import crossing, define, fill, numbered
+from helpers.filling import crossing, define, fill, numbered
+from helpers.harness import TOKEN, Client, Stranger, running_server
 
 TRANSECTS = numbered("t", 340)
 

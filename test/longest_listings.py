@@ -4,8 +4,8 @@ import shutil
 from contextlib import ExitStack, contextmanager
 from itertools import count
 
-from harness import TOKEN, Client, Stranger, running_server
-from memory import WALKERS, crossing, define, fill, numbered, send_all
+from helpers.filling import WALKERS, crossing, define, fill, numbered, send_all
+from helpers.harness import TOKEN, Client, Stranger, running_server
 
 
 @contextmanager

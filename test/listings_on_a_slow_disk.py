@@ -9,7 +9,7 @@ import socket
 import subprocess
 from concurrent.futures import ThreadPoolExecutor
 
-from harness import Client, running_server, send_together
+from helpers.harness import Client, running_server, send_together
 
 TRANSECTS = 10_000
 SURVEYS = 10_000

@@ -1,9 +1,9 @@
-"""Fills the built server's memory, for the scripts in this folder."""
+"""Fills the built server's memory, for the scripts in test/."""
 from contextlib import ExitStack
 from itertools import count
 
-from exact import date_of
-from harness import Client
+from helpers.exact import date_of
+from helpers.harness import Client
 
 WALKERS = 50
 

@@ -1,4 +1,4 @@
-"""Works out rates and trends in exact fractions, from README.md's words, for the scripts here.
+"""Works out rates and trends in exact fractions, from README.md's words, for the scripts.
 
 Each point is a (day, centimetres) pair, and day 0 is 1990-01-01.
 """

@@ -1,4 +1,4 @@
-"""Starts the built server and talks to it, for the scripts in this folder.
+"""Starts the built server and talks to it, for the scripts in test/.
 
 Each is run in an empty folder, with the program's path in PROGRAM and a free port in PORT.
 """
