@@ -2,13 +2,12 @@
 """Sends more clients to the built server than its memory can serve, and then retracts a survey."""
 import random
 import resource
-import shutil
 import time
 from concurrent.futures import ThreadPoolExecutor
-from contextlib import ExitStack, contextmanager
+from contextlib import ExitStack
 
-from helpers.filling import crossing, define, fill, numbered
-from helpers.harness import TOKEN, Client, Stranger, running_server
+from helpers.filling import crossing, fill, fresh_server
+from helpers.harness import TOKEN, Client, Stranger, catch_up, numbered
 
 TRANSECTS = numbered("t", 340)
 
@@ -29,15 +28,6 @@ BACKLOGS = [
     (crossing("s0", 0, "t0") + "\n") * 2_000,
     "RATES" + " t0" * 1_000,
 ]
-
-
-@contextmanager
-def filled_server(surveys=None):
-    shutil.rmtree("data", ignore_errors=True)
-    with running_server(STET_MEMORY="64M"):
-        define(TRANSECTS)
-        fill(TRANSECTS, surveys=surveys)
-        yield
 
 
 def arrive(stack, how_many, stop_when_full=False):
@@ -82,15 +72,6 @@ def check_retraction(researchers, strangers=0):
     expect_an_answer()
 
 
-def catch_up(watcher, heard, current):
-    """Reads pushes until the latest line for each transect is the current one."""
-    latest = {line.split()[1]: line for line in heard}
-    wanted = {line.split()[1]: line for line in current}
-    while latest != wanted:
-        line = watcher.read()
-        latest[line.split()[1]] = line
-
-
 def check_crowd(requests, survey):
     """Clients come until they're turned away, and each sends the next of `requests`."""
     with ExitStack() as stack:
@@ -118,11 +99,14 @@ def main():
     _, most_files = resource.getrlimit(resource.RLIMIT_NOFILE)
     resource.setrlimit(resource.RLIMIT_NOFILE, (most_files, most_files))
 
-    with filled_server():
+    with fresh_server(TRANSECTS, "64M"):
+        fill(TRANSECTS)
         check_retraction(480)
-    with filled_server(surveys=300):
+    with fresh_server(TRANSECTS, "64M"):
+        fill(TRANSECTS, surveys=300)
         check_retraction(1_024)
-    with filled_server():
+    with fresh_server(TRANSECTS, "64M"):
+        fill(TRANSECTS)
         check_retraction(20, strangers=1_200)
 
         # A crowd of each kind of client comes in turn, and then some mixed ones.

@@ -1,25 +1,14 @@
 #!/usr/bin/env python3
 """Times trends on the built server, with 200 transects of 500 surveys each, and 50 followers."""
 import random
-import time
 from concurrent.futures import ThreadPoolExecutor
-from contextlib import contextmanager
 
 from helpers.exact import date_of, trend_words
-from helpers.harness import Client, running_server, send_together
+from helpers.harness import Client, catch_up, check_replies, running_server, timed
 
 TRANSECTS = 200
 SURVEYS = 500
 FOLLOWERS = 50
-
-
-@contextmanager
-def within_a_second(what):
-    start = time.monotonic()
-    yield
-    elapsed = time.monotonic() - start
-    print(f"{what}: {elapsed:.3f} s")
-    assert elapsed < 1, what
 
 
 def crossing(survey, day, transect, centimetres):
@@ -35,15 +24,6 @@ def arguments(follower):
     return " ".join(str(date_of(day)) for day in period(follower))
 
 
-def catch_up(follower, heard, current):
-    """Reads pushes until the follower's latest line for each transect is the current one."""
-    latest = {line.split()[1]: line for line in heard}
-    wanted = {line.split()[1]: line for line in current}
-    while latest != wanted:
-        line = follower.read()
-        latest[line.split()[1]] = line
-
-
 def main():
     generator = random.Random(1)
     points = [
@@ -55,13 +35,13 @@ def main():
         walker = Client()
         for transect in range(TRANSECTS):
             assert walker.ask(f"TRANSECT t{transect} 0 0 100 0") == "OK"
-        send_together([
+        check_replies([
             crossing(f"s{day}", day, transect, centimetres)
             for transect in range(TRANSECTS)
             for day, centimetres in points[transect]
         ])
 
-        with within_a_second("TRENDS"):
+        with timed("TRENDS", under=1):
             lines = walker.listing("TRENDS - -")
         assert len(lines) == TRANSECTS
         for transect in range(0, TRANSECTS, 20):
@@ -71,7 +51,7 @@ def main():
         followers = [Client() for _ in range(FOLLOWERS)]
         for number, follower in enumerate(followers):
             follower.send(f"FOLLOW {arguments(number)}")
-        with within_a_second("a crossing, as the followers arrive"):
+        with timed("a crossing, as the followers arrive", under=1):
             assert walker.ask("CROSS outside 2025-01-01 t0 50 0") == "OK 5000"
 
         heard = []
@@ -82,12 +62,12 @@ def main():
         assert walker.ask("RETRACT cora/s6000") == f"OK {TRANSECTS}"
         for transect in range(0, TRANSECTS, 20):
             request, reply = crossing("late", 6_000, transect, 5_000)
-            with within_a_second("a crossing, after a retraction from every transect"):
+            with timed("a crossing, after a retraction from every transect", under=1):
                 assert walker.ask(request) == reply
 
         # Some periods have both of these dates, and the others only one.
         assert walker.ask(f"REDATE cora/s5000 {date_of(510)}") == f"OK {TRANSECTS}"
-        with within_a_second("a crossing, after a correction on every transect"):
+        with timed("a crossing, after a correction on every transect", under=1):
             assert walker.ask("CROSS outside 2025-01-01 t1 50 0") == "OK 5000"
 
         current = [walker.listing(f"TRENDS {arguments(number)}") for number in range(FOLLOWERS)]

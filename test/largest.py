@@ -1,27 +1,14 @@
 #!/usr/bin/env python3
 """Runs the built server at its quotas, with many clients, and checks it against exact fractions."""
 import random
-import time
-from contextlib import contextmanager
 
 from helpers.exact import date_of, rate_words, trend_words
-from helpers.harness import Client, running_server, send_together
+from helpers.harness import Client, check_replies, long_name, running_server, stop_cleanly, timed
 
 TRANSECTS = 10_000
 SURVEYS = 20_000
 WATCHERS = 50
 FOLLOWERS = 10
-
-
-@contextmanager
-def timed(what):
-    start = time.monotonic()
-    yield
-    print(f"{what}: {time.monotonic() - start:.3f} s")
-
-
-def name(number):
-    return f"{number:064}"
 
 
 # Every transect is 500 m long, and goes 3 m east for each 4 m north.
@@ -32,8 +19,8 @@ def position(transect, centimetres):
 
 
 def crossing(survey, day, transect, centimetres):
-    request = f"CROSS {survey} {date_of(day)} {name(transect)} {position(transect, centimetres)}"
-    return request, f"OK {centimetres}"
+    where = f"{long_name(transect)} {position(transect, centimetres)}"
+    return f"CROSS {survey} {date_of(day)} {where}", f"OK {centimetres}"
 
 
 def main():
@@ -41,25 +28,25 @@ def main():
 
     # There are two surveys a day, so that they all fit between 1990 and today.
     points = [(n // 2, 45_000 - 2 * n + generator.randrange(3_000)) for n in range(SURVEYS)]
-    surveys = [crossing(name(n), day, 0, cm) for n, (day, cm) in enumerate(points)]
-    surveys[0] = crossing(name(0), 12_000, 0, points[0][1])  # This date is corrected later.
+    surveys = [crossing(long_name(n), day, 0, cm) for n, (day, cm) in enumerate(points)]
+    surveys[0] = crossing(long_name(0), 12_000, 0, points[0][1])  # This date is corrected later.
     generator.shuffle(surveys)
-    expected = [f"RATE {name(0)} {SURVEYS} {rate_words(points)}"]
-    expected += [f"RATE {name(transect)} 0 - -" for transect in range(1, TRANSECTS)]
-    trends = [f"TREND {name(0)} {trend_words(points)}"]
-    trends += [f"TREND {name(transect)} 0 - - - - - short" for transect in range(1, TRANSECTS)]
+    expected = [f"RATE {long_name(0)} {SURVEYS} {rate_words(points)}"]
+    expected += [f"RATE {long_name(transect)} 0 - -" for transect in range(1, TRANSECTS)]
+    trends = [f"TREND {long_name(0)} {trend_words(points)}"]
+    trends += [f"TREND {long_name(transect)} 0 - - - - - short" for transect in range(1, TRANSECTS)]
 
     with running_server():
         with timed(f"defining {TRANSECTS} transects"):
-            send_together([
-                (f"TRANSECT {name(t)} {position(t, 0)} {position(t, 50_000)}", "OK")
+            check_replies([
+                (f"TRANSECT {long_name(t)} {position(t, 0)} {position(t, 50_000)}", "OK")
                 for t in range(TRANSECTS)
             ])
 
         client = Client()
         assert client.ask("TRANSECT another 0 0 1 1") == "ERR full"
         with timed("one survey of every transect"):
-            send_together([crossing("bad", 12_000, t, 49_999) for t in range(TRANSECTS)])
+            check_replies([crossing("bad", 12_000, t, 49_999) for t in range(TRANSECTS)])
 
         watchers = [Client() for _ in range(WATCHERS)]
         for watcher in watchers:
@@ -78,12 +65,12 @@ def main():
         with timed("retracting it"):
             assert client.ask("RETRACT cora/bad") == f"OK {TRANSECTS}"
         with timed(f"{SURVEYS} surveys of one transect, with watchers and followers"):
-            send_together(surveys)
+            check_replies(surveys)
         assert client.ask(crossing("another", 0, 0, 0)[0]) == "ERR full"
         with timed("correcting a survey of the full transect"):
-            assert client.ask(f"REDATE cora/{name(0)} {date_of(0)}") == "OK 1"
+            assert client.ask(f"REDATE cora/{long_name(0)} {date_of(0)}") == "OK 1"
         with timed("a stray crossing, a mistyped retraction and one that's ahead"):
-            stray = f"CROSS another 1990-01-01 {name(0)} 80400000 -54000000"
+            stray = f"CROSS another 1990-01-01 {long_name(0)} 80400000 -54000000"
             assert client.ask(stray) == "ERR off_line 10000000000"
             assert client.ask("RETRACT cora/another") == "ERR no_such_survey"
             assert client.ask("RETRACT cora/another AHEAD") == "OK 0"
@@ -104,12 +91,11 @@ def main():
             with timed("TRENDS"):
                 assert sorted(client.listing("TRENDS - -")) == trends
             with timed("HISTORY"):
-                history = client.listing(f"HISTORY {name(0)}")
+                history = client.listing(f"HISTORY {long_name(0)}")
             assert [int(line.split()[3]) for line in history] == [cm for _, cm in points]
             assert history[999].endswith(" " + rate_words(points[:1_000]))
 
-            server.terminate()
-            assert server.wait(30) == 0
+            stop_cleanly(server)
 
 
 main()

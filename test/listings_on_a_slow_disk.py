@@ -9,7 +9,7 @@ import socket
 import subprocess
 from concurrent.futures import ThreadPoolExecutor
 
-from helpers.harness import Client, running_server, send_together
+from helpers.harness import Client, check_replies, long_name, running_server
 
 TRANSECTS = 10_000
 SURVEYS = 10_000
@@ -22,19 +22,15 @@ SLOW_DISK = [
 ]
 
 
-def name(number):
-    return f"{number:064}"
-
-
 def rates(surveys):
     """Every transect has that many surveys, and the first also has the ones for its history."""
-    return [f"RATE {name(t)} {surveys + (0 if t else SURVEYS)} - -" for t in range(TRANSECTS)]
+    return [f"RATE {long_name(t)} {surveys + (0 if t else SURVEYS)} - -" for t in range(TRANSECTS)]
 
 
 def trends():
     """These are the lines once only the first transect has surveys."""
-    empty = [f"TREND {name(t)} 0 - - - - - short" for t in range(1, TRANSECTS)]
-    return [f"TREND {name(0)} {SURVEYS} 2020-01-01 2020-01-01 - - - short", *empty]
+    empty = [f"TREND {long_name(t)} 0 - - - - - short" for t in range(1, TRANSECTS)]
+    return [f"TREND {long_name(0)} {SURVEYS} 2020-01-01 2020-01-01 - - - short", *empty]
 
 
 def expect_all(researchers, lines):
@@ -51,11 +47,11 @@ def expect_all(researchers, lines):
 
 def main():
     with running_server():
-        names = [name(t) for t in range(TRANSECTS)]
-        send_together([(f"TRANSECT {each} 0 0 100 0", "OK") for each in names])
-        send_together([(f"CROSS bad 2020-01-01 {each} 50 0", "OK 5000") for each in names])
-        send_together([
-            (f"CROSS {name(survey)} 2020-01-01 {name(0)} 50 0", "OK 5000")
+        names = [long_name(t) for t in range(TRANSECTS)]
+        check_replies([(f"TRANSECT {each} 0 0 100 0", "OK") for each in names])
+        check_replies([(f"CROSS bad 2020-01-01 {each} 50 0", "OK 5000") for each in names])
+        check_replies([
+            (f"CROSS {long_name(survey)} 2020-01-01 {long_name(0)} 50 0", "OK 5000")
             for survey in range(SURVEYS)
         ])
 
@@ -71,8 +67,8 @@ def main():
         assert coordinator.read() == f"OK {TRANSECTS}"
 
         # Each kind of listing is asked for while another command is waiting for the disk.
-        history = [f"SURVEY cora/{name(survey)} 2020-01-01 5000 - -" for survey in range(SURVEYS)]
-        listings = {"RATES": rates(0), "WATCH": rates(0), f"HISTORY {name(0)}": history}
+        history = [f"SURVEY cora/{long_name(n)} 2020-01-01 5000 - -" for n in range(SURVEYS)]
+        listings = {"RATES": rates(0), "WATCH": rates(0), f"HISTORY {long_name(0)}": history}
         listings |= {"TRENDS - -": trends(), "FOLLOW - -": trends()}
         for request, lines in listings.items():
             coordinator.send("RETRACT cora/unsent AHEAD")

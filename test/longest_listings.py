@@ -1,23 +1,14 @@
 #!/usr/bin/env python3
 """Fills the built server's memory, and asks for its longest listings."""
-import shutil
-from contextlib import ExitStack, contextmanager
+from contextlib import ExitStack
 from itertools import count
 
-from helpers.filling import WALKERS, crossing, define, fill, numbered, send_all
-from helpers.harness import TOKEN, Client, Stranger, running_server
-
-
-@contextmanager
-def server_with(transects, limit):
-    shutil.rmtree("data", ignore_errors=True)
-    with running_server(STET_MEMORY=limit):
-        define(transects)
-        yield
+from helpers.filling import crossing, fill, fresh_server
+from helpers.harness import TOKEN, Client, Stranger, long_name, many_walkers, numbered, send_all
 
 
 def check_history():
-    with server_with(numbered("t", 20), "64M"):
+    with fresh_server(numbered("t", 20), "64M"):
         fill(numbered("t", 20))
         client = Client()
         surveys = int(client.listing("RATES t0")[0].split()[2])
@@ -27,21 +18,16 @@ def check_history():
 
 
 def check_trends():
-    with server_with(numbered("t", 10_000), "128M"):
+    with fresh_server(numbered("t", 10_000), "128M"):
         fill(numbered("t", 10_000))
         client = Client()
         for _ in range(3):
             assert len(client.listing("TRENDS - -")) == 10_000
 
 
-def long_name(number):
-    return f"{number:064}"
-
-
 def fill_with_lone_crossings(transects):
     """Each crossing is a survey of its own."""
-    with ExitStack() as stack:
-        walkers = [stack.enter_context(Client()) for _ in range(WALKERS)]
+    with many_walkers() as walkers:
         for first in count(0, 1_000):
             numbers = range(first, first + 1_000)
             requests = [crossing(f"s{n}", n, transects[n % len(transects)]) for n in numbers]
@@ -56,7 +42,7 @@ def fill_around_a_full_transect(transects):
 
 def check_every_listing(transects, fill_up):
     """Every other connection that the server will take is following, but asks for nothing."""
-    with server_with(transects, "64M"), ExitStack() as stack:
+    with fresh_server(transects, "64M"), ExitStack() as stack:
         fill_up(transects)
         client = stack.enter_context(Client())
         while (follower := stack.enter_context(Stranger())).ask(f"AUTH {TOKEN}") == "OK cora":

@@ -2,8 +2,8 @@
 """Retracts many surveys at once on the built server, all dated outside a follower's period."""
 from contextlib import ExitStack
 
-from helpers.filling import define, fill, numbered, send_all
-from helpers.harness import Client, running_server
+from helpers.filling import define, fill
+from helpers.harness import Client, numbered, running_server, send_all
 
 TRANSECTS = numbered("t", 200)
 COORDINATORS = 16

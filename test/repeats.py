@@ -1,14 +1,13 @@
 #!/usr/bin/env python3
 """Fills the built server's memory, and sends it what it already has."""
-from helpers.filling import WALKERS, crossing, define, fill, numbered, send_all
-from helpers.harness import Client, running_server
+from helpers.filling import crossing, fill, fresh_server
+from helpers.harness import Client, many_walkers, numbered, running_server, send_all, stop_cleanly
 
 TRANSECTS = numbered("t", 340)
 
 
 def main():
-    with running_server(STET_MEMORY="64M"):
-        define(TRANSECTS)
+    with fresh_server(TRANSECTS, "64M"):
         surveys = fill(TRANSECTS)
 
         client = Client()
@@ -21,20 +20,18 @@ def main():
     repeats = [
         crossing(survey, number, transect)
         for number, survey in enumerate(surveys)
-        if number % 10 == 0 and surveys[survey] == len(TRANSECTS)
+        if number % 10 == 0 and surveys[survey] == TRANSECTS
         for transect in TRANSECTS
     ]
 
     # With a lower limit, it's well past full. Many walkers resend every tenth survey at once. That
     # server was killed, so the next one replays its log, and the one after loads a snapshot.
     for _ in range(2):
-        with running_server(STET_MEMORY="48M") as server:
-            walkers = [Client() for _ in range(WALKERS)]
+        with running_server(STET_MEMORY="48M") as server, many_walkers() as walkers:
             assert set(send_all(walkers, repeats)) == {"OK 5000"}
             assert walkers[0].ask("CROSS new 2020-01-01 t0 50 0") == "ERR full"
             assert walkers[0].listing("RATES") == rates
-            server.terminate()
-            assert server.wait(30) == 0
+            stop_cleanly(server)
 
 
 main()

@@ -7,7 +7,7 @@ import shutil
 from pathlib import Path
 
 from helpers.exact import trend_words
-from helpers.harness import Client, running_server
+from helpers.harness import Client, running_server, stop_cleanly
 
 HISTORY = [
     "SURVEY cora/reset 1980-01-06 5000 - -",
@@ -50,8 +50,7 @@ def check_before_off_line():
             assert client.listing("TRENDS - 1989-12-31") == [
                 "TREND north-1 1 1980-01-06 1980-01-06 - - - short"
             ]
-            server.terminate()
-            assert server.wait(30) == 0
+            stop_cleanly(server)
 
     with running_server():
         client = Client()

@@ -1,15 +1,10 @@
 """Fills the built server's memory, for the scripts in test/."""
-from contextlib import ExitStack
+import shutil
+from contextlib import contextmanager
 from itertools import count
 
 from helpers.exact import date_of
-from helpers.harness import Client
-
-WALKERS = 50
-
-
-def numbered(prefix, how_many):
-    return [f"{prefix}{number}" for number in range(how_many)]
+from helpers.harness import Client, many_walkers, running_server, send_all
 
 
 def define(transects):
@@ -18,30 +13,27 @@ def define(transects):
     assert set(replies) == {"OK"}, set(replies)
 
 
+@contextmanager
+def fresh_server(transects, memory):
+    """Runs a server that has these transects and no other data, with this limit on its memory."""
+    shutil.rmtree("data", ignore_errors=True)
+    with running_server(STET_MEMORY=memory) as server:
+        define(transects)
+        yield server
+
+
 def crossing(survey, number, transect):
     """The dates begin again after 35 years, so that none is in the future."""
     return f"CROSS {survey} {date_of(number % 13_000)} {transect} 50 0"
 
 
-def send_all(walkers, requests):
-    """Shares the requests out, and returns their replies in order."""
-    replies = []
-    for start in range(0, len(requests), 1_000):
-        batch = requests[start:start + 1_000]
-        for first, walker in enumerate(walkers[:len(batch)]):
-            walker.send("\n".join(batch[first::len(walkers)]))
-        replies += [walkers[index % len(walkers)].read() for index in range(len(batch))]
-    return replies
-
-
 def fill(transects, name_of="s{}".format, surveys=None):
     """Surveys the transects that many times, or else until there's no room.
 
-    Returns how many crossings each survey had accepted.
+    Returns the transects on which each survey was accepted.
     """
     accepted = {}
-    with ExitStack() as stack:
-        walkers = [stack.enter_context(Client()) for _ in range(WALKERS)]
+    with many_walkers() as walkers:
         at_once = max(1, 200 // len(transects))
         for first in count(0, at_once):
             numbers = [n for n in range(first, first + at_once) if surveys is None or n < surveys]
@@ -50,14 +42,16 @@ def fill(transects, name_of="s{}".format, surveys=None):
             assert set(replies) <= {"OK 5000", "ERR full"}, set(replies)
             for index, number in enumerate(numbers):
                 own = replies[index * len(transects):(index + 1) * len(transects)]
-                accepted[name_of(number)] = own.count("OK 5000")
+                crossed = [name for name, reply in zip(transects, own) if reply == "OK 5000"]
+                if crossed:
+                    accepted[name_of(number)] = crossed
             if not numbers or "ERR full" in replies:
                 assert surveys is None or not numbers, "there wasn't room for that many"
-                return {survey: crossings for survey, crossings in accepted.items() if crossings}
+                return accepted
 
 
 def retract(surveys):
-    """Takes each survey's number of crossings, as `fill` returns them."""
+    """Takes each survey's transects, as `fill` returns them."""
     with Client() as coordinator:
         replies = send_all([coordinator], [f"RETRACT cora/{survey}" for survey in surveys])
-    assert replies == [f"OK {crossings}" for crossings in surveys.values()]
+    assert replies == [f"OK {len(crossed)}" for crossed in surveys.values()]
