@@ -1,43 +1,29 @@
 # Live Shoreline Rate Feed
 
-A TCP server that takes walkers' GPS shoreline crossings, and keeps each transect's rates of retreat
-or advance. Surveys may arrive in any order, and be retracted or have their dates corrected at any
-time. Researchers can watch the rates change, or follow the trend over a period. SPEC.md is the brief,
-and NOTES.md has the rules.
+This is a TCP server that tells a coastal monitoring group how fast its shoreline is moving.
+
+A coordinator defines *transects*, which are fixed lines that run from the land out to sea. Volunteers
+walk the beach with GPS units, and send a *crossing* wherever the wet-dry line meets a transect. One
+walker's crossings from one walk are a *survey*. From those, the server keeps each transect's rates of
+retreat or advance, and researchers can watch the rates change or follow the trend over a period.
+Surveys may arrive in any order, and a coordinator can retract one or correct its date at any time.
+
+SPEC.md is the brief, and NOTES.md has the rules that must always hold, and some finer points.
 
 ## Running it
+These commands build the server and start it, with its data in the folder `data`.
 
     stet build
     TOKENS=cora:cora-example-token,ann:ann-example-token COORDINATORS=cora \
       tmp/main --listen 127.0.0.1:7000 --data data
 
 `TOKENS` gives each person a name and a token, and `COORDINATORS` says which of them are
-coordinators. Make real tokens from 16 random bytes, written in hex. One with a space in it can't sign
-in. There's no TLS, so on a public network put the server behind a tunnel. Stop it with SIGTERM. After
-a crash, start the same build again before you upgrade.
+coordinators. Anyone who has a token may send their own surveys and read the rates.
 
-Every crossing is kept in memory, at 160 to 280 bytes each, or more if names are long. The limit is
-`STET_MEMORY`, or else the container's or the machine's memory. New crossings and transects get
-`ERR full` once the data, the next growth of its tables and the longest listing would need more than
-five eighths of that, less 2 MB. The listing counts as 624 bytes for each transect, or for each survey
-of the busiest one if that's more, and at least 1.3 MB. So 128 MB holds about 460,000 crossings of
-1,000 transects, with room for any listing if nobody else is asking for one.
-
-A retraction makes about as much room as it would after a restart, for any transect. There are two
-cases in which memory can be fuller than the server reckons, so that a long listing gets
-`ERR try_again`:
-- The data was filled under a higher limit, or by an earlier version, which went up to 70%. Raise the
-  limit, or retract some surveys.
-- Memory was full of thousands of transects with under about 130 surveys each, and only some surveys
-  were retracted. What that frees can be too scattered for a transect with thousands of surveys to use,
-  so `ERR full` may come early too. A restart puts that right.
-
-The server takes one connection for each 512 KB of the limit, so 128 at 64 MB and 2,048 at 1 GB, and
-at most about half of its limit on open files. Watchers count too. Beyond that, a new client takes the
-place of one that hasn't begun to sign in, or else gets `ERR try_again` and is disconnected. Once three
-quarters of the places are taken, one Internet address may only have half of them.
-
-Here are two connections, such as `nc 127.0.0.1 7000` makes. `>` marks what the client sends.
+## A first example
+The examples on this page run in order on a fresh server. Each is a new connection, such as
+`nc 127.0.0.1 7000` makes, and `>` marks what the client sends. First cora defines a transect that's
+100 m long, and watches its rates.
 
     > AUTH cora-example-token
     OK cora
@@ -46,6 +32,9 @@ Here are two connections, such as `nc 127.0.0.1 7000` makes. `>` marks what the 
     > WATCH
     OK 1
     RATE north-1 0 - -
+
+While she's connected, ann sends three crossings. Two are accepted, at 50 m and 56 m along the
+transect, and the third is 5 m beyond its seaward end.
 
     > AUTH ann-example-token
     OK ann
@@ -59,13 +48,16 @@ Here are two connections, such as `nc 127.0.0.1 7000` makes. `>` marks what the 
     OK 1
     RATE north-1 2 -1500 -1500
 
-By then the first connection has been sent that last line too. The shoreline is retreating by
-1,500 mm a year.
+By then cora has been sent that last line too. The shoreline is retreating by 1,500 mm a year.
 
 ## The protocol
-A request is one line of words, and its reply begins with `OK` or `ERR`. A listing is `OK n` and then
-n lines. A name is 1 to 64 letters, digits, `-`, `_` or `.`, and a date is YYYY-MM-DD. A position is
-an easting and a northing in metres, with up to three decimals.
+A request is one line of words, with spaces or tabs between them, and its reply begins with `OK` or
+`ERR`. A listing is `OK n` and then n lines. A line that isn't a command gets `ERR unknown_command` and
+closes the connection, and **so does a blank line.**
+
+A name is 1 to 64 letters, digits, `-`, `_` or `.`, and a date is YYYY-MM-DD. A position is an easting
+and a northing in metres, each a whole number of millimetres. A coordinate may have an exponent or end
+in a point, so `400`, `4e2` and `400.` are the same, and so are `48` and `4.8e1`.
 
 | Request | What it does | Reply |
 |-|-|-|
@@ -92,14 +84,16 @@ retractions and corrections dated outside its period. A correction is outside if
 A follower who has also missed a change inside its period, on any transect, may be sent a line that it
 already has. So may one who was behind when a full disk or memory made the server load its data again.
 
+A survey's date is set by its first accepted crossing, and it has one distance on each transect.
 A crossing may be up to 20 m to either side of its transect's line, measured at right angles and
 rounded to whole centimetres. That limit can't catch a mix-up between transects that are closer
 together than that.
 
 A change is on disk before its `OK`. Any request is safe to repeat, so after `ERR try_again` or no
 reply, send it again. But a repeated `REDATE` replaces any correction that was made in between. Every
-other error means that nothing changed. A crossing that already counts, or a transect that's already
-defined, gets its usual `OK` even when the disk or memory is full.
+other error means that nothing changed. Repeating a retraction that succeeded gets `OK 0`. A crossing
+that already counts, or a transect that's already defined, gets its usual `OK` even when the disk or
+memory is full.
 
 | `ERR …` | Why |
 |-|-|
@@ -114,14 +108,20 @@ defined, gets its usual `OK` even when the disk or memory is full.
 | `bad_period` | `from` is after `to` |
 | `syntax`, `forbidden` | An argument is wrong, or the sender isn't a coordinator |
 | `full` | There are 10,000 transects, the transect has 20,000 surveys, or the disk or memory is full |
-| `unauthorized`, `unknown_command`, `too_long` | The sign-in failed, or the line isn't a command or is over 4,096 bytes. The connection closes |
+| `unauthorized`, `unknown_command`, `too_long` | The sign-in failed, or the line is blank, isn't a command or is over 4,096 bytes. The connection closes |
 
 ## Correcting a date
 A handheld with a wrong clock gives good positions under a wrong date. A coordinator can mend that for
-anyone's survey, however long ago it was saved.
+anyone's survey, however long ago it was saved. Say that ann's survey from 2020 was really walked in
+2016, so that the same retreat took twice as long.
 
-    > REDATE ann/y16 2018-04-01
-    OK 2
+    > AUTH cora-example-token
+    OK cora
+    > REDATE ann/spring-20 2016-04-01
+    OK 1
+    > RATES north-1
+    OK 1
+    RATE north-1 2 -750 -750
 
 The survey keeps its name and its distances, and counts just as if it had been sent with that date.
 The reply is `OK 0` if it already has it. It can be corrected again, or retracted. Watchers and
@@ -137,14 +137,23 @@ replaced, so for a correction that one of them made, that date still gets `other
 
 ## Trends and their bands
 A bare rate doesn't say whether the shore is moving, since seasons and GPS noise give a rate too.
+Here ann sends three older surveys, and asks for the trend since 2010.
 
-    > TRENDS 2008-01-01 - bay
+    > AUTH ann-example-token
+    OK ann
+    > CROSS spring-08 2008-04-01 north-1 431237.8 5612050.4
+    OK 6300
+    > CROSS spring-12 2012-04-01 north-1 431236 5612048
+    OK 6000
+    > CROSS spring-18 2018-04-01 north-1 431232.4 5612043.2
+    OK 5400
+    > TRENDS 2010-01-01 - north-1
     OK 1
-    TREND bay 5 2008-04-01 2024-04-01 -1188 -1175 328 retreat
+    TREND north-1 4 2012-04-01 2024-04-01 -833 -827 304 retreat
 
-Here bay has five surviving surveys in the period, from `first` to `last`, and the rates come from
-those alone. The regression rate is -1,175 mm a year, give or take 328. A period's dates may be any
-real ones, even in the future or before 1990. With no surveys, `first` and `last` are `-`.
+The transect has four surviving surveys in the period, from `first` to `last`, and the rates come from
+those alone. The regression rate is -827 mm a year, give or take 304. A period's dates may be any real
+ones, even in the future or before 1990. With no surveys, `first` and `last` are `-`.
 
 The **band** is half the width of the regression rate's 95% confidence interval, in millimetres a
 year. It's `-` until there are surveys on three dates. Then it's t × √(S / ((n − 2) × T)), rounded
@@ -169,6 +178,39 @@ A trend is worked out afresh from all of a transect's surveys, for each follower
 meanwhile. With 200 transects of 500 surveys, a retraction from all of them holds walkers up for about
 0.1 s if there are 50 followers. With 20,000 surveys on each, that's about 5 s. A correction
 can take about twice as long, since each trend is also worked out as it was before.
+
+## Looking after a server
+Make real tokens from 16 random bytes, written in hex. One with a space in it can't sign in. There's no
+TLS, so on a public network put the server behind a tunnel.
+
+Stop the server with SIGTERM. After a crash, start the same build again before you upgrade.
+
+**Only copy or replace the data folder while the server is stopped.** A log that's cut short, as an
+incomplete copy may be, opens without its last changes. And a folder that's replaced while it's in use
+can lose a crossing that was confirmed.
+
+### Memory
+Every crossing is kept in memory, at 160 to 280 bytes each, or more if names are long. The limit is
+`STET_MEMORY`, or else the container's or the machine's memory. New crossings and transects get
+`ERR full` once the data, the next growth of its tables and the longest listing would need more than
+five eighths of that, less 2 MB. The listing counts as 624 bytes for each transect, or for each survey
+of the busiest one if that's more, and at least 1.3 MB. So 128 MB holds about 460,000 crossings of
+1,000 transects, with room for any listing if nobody else is asking for one.
+
+Retractions and corrections are still accepted when memory is full. A retraction makes about as much
+room as it would after a restart, for any transect. There are two cases in which memory can be fuller
+than the server reckons, so that a long listing gets `ERR try_again`:
+- The data was filled under a higher limit, or by an earlier version, which went up to 70%. Raise the
+  limit, or retract some surveys.
+- Memory was full of thousands of transects with under about 130 surveys each, and only some surveys
+  were retracted. What that frees can be too scattered for a transect with thousands of surveys to use,
+  so `ERR full` may come early too. A restart puts that right.
+
+### Connections
+The server takes one connection for each 512 KB of the memory limit, so 128 at 64 MB and 2,048 at 1 GB,
+and at most about half of its limit on open files. Watchers count too. Beyond that, a new client takes
+the place of one that hasn't begun to sign in, or else gets `ERR try_again` and is disconnected. Once
+three quarters of the places are taken, one Internet address may only have half of them.
 
 ## What's proved
 These rules are proved of the code that decides each request. **Getting a request to that code, and its
@@ -258,10 +300,11 @@ assume that memory doesn't run out, and don't show that every request finishes.
 - Nobody can add a crossing to someone else's survey.
 
 ## What's only tested
+The tests check each of these, but no proof covers them.
 - Reading requests and keeping the names in them, passing them and their answers or refusals along,
   and writing and sending replies.
 - The timeouts, the settings, and that the date check is given today's date.
-- That data which the previous version saved at a clean stop opens unchanged, even with crossings that
+- That data which earlier versions saved at a clean stop opens unchanged, even with crossings that
   would now be refused.
 - That confirmed changes survive crashes and disk faults, and that concurrent requests match some
   sequential order.
@@ -277,7 +320,8 @@ assume that memory doesn't run out, and don't show that every request finishes.
 
 The tests compare the whole server's replies and pushes with a plain model. They also run the built
 program at each quota, with its memory full, with more clients than it takes, and with a crowd of
-readers and a slow disk. None of them sets off the limit on wrong tokens.
+readers and a slow disk, and they run this page's examples. None of them sets off the limit on wrong
+tokens. `stet prove` checks the proofs, and `stet test --scripts` runs all the tests.
 
 ## What's checked at run time
 Names, coordinates and distances are checked against their limits as they're read, from a client or
